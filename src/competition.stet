@@ -3,4 +3,11 @@
 pub type Name = Text
   where not it.is_blank() and it.char_count() <= 200, "must have 1 to 200 characters"
 
-pub data Competition { organizer_id: Text, title: Name, closes_at: Moment }
+pub const max_jurors = 25
+
+// A member's id, and the name that they log in with.
+pub data Person { id: Text, name: Text }
+
+// The jury is fixed before anyone can enter. If jurors could be added later, refusing one for
+// having entered would tell the organizer who had.
+pub data Competition { organizer: Person, title: Name, closes_at: Moment, jurors: List<Person> }

@@ -1,23 +1,82 @@
-// Announcing a competition, and reading its terms.
+// Announcing a competition, and reading its terms, which every member may do.
+import error
 import json { Json }
 import server/http { Created, Reply, Request, Response, SignedIn }
+import server/saved_state { Tx }
 import server/verbs { Verbs }
-import ./competition { Competition, Name }
-import ./state { database }
+import ./competition { Competition, Name, Person, max_jurors }
+import ./state { acting_member, database }
 
-pub fn add_routes(edit router: http.Router<Text>) { router.write("POST /competitions", announce) }
+pub fn add_routes(edit router: http.Router<Text>) {
+  router.write("POST /competitions", announce)
+  router.read("GET /competitions", list)
+  router.read("GET /competitions/:id", show)
+}
 
-data Announcement is Json { title: Name, closes_at: Moment }
+type JurorNames = List<Name> where 1 <= it.size <= max_jurors, "must list 1 to 25 members"
+
+data Announcement is Json { title: Name, closes_at: Moment, jurors: JurorNames }
 data Announced is Json { id: Text }
 
 fn announce(caller: SignedIn<Text>, request: Request, new: Announcement) -> Response {
   database.write(request, caller, (state, tx) => {
     competition = Competition {
-      organizer_id: tx.user_id,
+      organizer: acting_member(tx),
       title: new.title,
       closes_at: new.closes_at,
+      jurors: find_jurors(tx, new.jurors),
     }
 
     Created(Announced { id: state.announce(edit tx, competition) }).respond()
+  })
+}
+
+fn find_jurors(tx: Tx, names: [Name]) -> List<Person> {
+  var jurors = List<Person>()
+  for at, name in names {
+    field = "jurors[{at}]"
+    member = error.check_field(field, tx.members.by_name(name), "must be a member's name")
+    juror = Person { id: member.id, name: member.name }
+    if jurors.has(juror) {
+      fail error.with_field(error.bad_request("is listed twice"), field)
+    }
+
+    jurors.push(juror)
+  }
+
+  jurors
+}
+
+type PageSize = Int where 1 <= it <= 100
+pub data Paging is http.Query { from: Text = "", limit: PageSize = 50 }
+
+data Listed is Json { id: Text, title: Text, organizer: Text, closes_at: Moment }
+data Listing is Json { competitions: List<Listed>, next: Text? }
+
+fn list(_: SignedIn<Text>, request: Request, paging: Paging) -> Listing {
+  database.read(request, state => {
+    page = state.competitions.all().page(paging.from, paging.limit, (id, competition) => Listed {
+      id,
+      title: competition.title,
+      organizer: competition.organizer.name,
+      closes_at: competition.closes_at,
+    })
+
+    Listing { competitions: page.items, next: page.next }
+  })
+}
+
+data Terms is Json { id: Text, title: Text, organizer: Text, closes_at: Moment, jurors: List<Text> }
+
+fn show(_: SignedIn<Text>, request: Request, id: Str) -> Terms {
+  database.read(request, state => {
+    competition = state.competition(id)
+    Terms {
+      id,
+      title: competition.title,
+      organizer: competition.organizer.name,
+      closes_at: competition.closes_at,
+      jurors: competition.jurors.map(juror => juror.name),
+    }
   })
 }

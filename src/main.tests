@@ -11,25 +11,58 @@ fn sign_up(name: Str) -> TestClient {
 }
 
 // Scenes begin on the morning of 2027-03-01.
-fn announcement(closes_at: Str = "2027-03-02T00:00:00Z") -> Text {
-  json.object().put("title", "New school").put("closes_at", closes_at).finish()
+fn announcement(jurors: [Text], closes_at: Str = "2027-03-02T00:00:00Z") -> Text {
+  json.object()
+    .put("title", "New school")
+    .put("closes_at", closes_at)
+    .put("jurors", copy jurors)
+    .finish()
 }
 
-test "a member announces a competition that closes in the future" with scenarios {
+// A competition that's open, with the people who run it. `path` is its address.
+data Contest { path: Text, town: TestClient, jurors: List<TestClient> }
+
+fn open_contest(prefix: Str = "") -> Contest {
+  names: List<Text> = ["{prefix}jo", "{prefix}kim", "{prefix}lee"]
+  jurors = names.map(name => sign_up(name))
+  town = sign_up("{prefix}town")
+  id = town.post("/competitions", announcement(names)).text_at("id")
+  Contest { path: "/competitions/{id}", town, jurors }
+}
+
+test "every member can read a competition's terms, even after a crash" with scenarios {
+  with_server(() => {
+    contest = open_contest()
+    ann = sign_up("ann")
+    kill()
+    start([])
+    terms = ann.get(contest.path)
+    expect terms.text_at("organizer") == "town" and terms.json_at("jurors") == `["jo","kim","lee"]`
+    expect ann.get("/competitions").text_at("competitions.0.title") == "New school"
+    expect ann.get("/competitions/unknown").status() == 404
+    expect anonymous().get(contest.path).status() == 401
+  })
+}
+
+test "a competition needs a closing time in the future, and a jury of members" with scenarios {
   with_server(() => {
     town = sign_up("town")
-    expect town.post("/competitions", announcement()).status() == 201
-    expect anonymous().post("/competitions", announcement()).status() == 401
-
-    too_late = town.post("/competitions", announcement(closes_at: "2027-03-01T09:00:00Z"))
-    expect too_late.status() == 400 and too_late.text_at("field") == "closes_at"
+    _ = sign_up("jo")
+    for (body, field) in [
+      (announcement(["jo"], closes_at: "2027-03-01T09:00:00Z"), "closes_at"),
+      (announcement([]), "jurors"),
+      (announcement(["jo", "nobody"]), "jurors[1]"),
+      (announcement(["jo", "town", "jo"]), "jurors[2]"),
+    ] {
+      refusal = town.post("/competitions", body)
+      expect refusal.status() == 400 and refusal.text_at("field") == field
+    }
   })
 }
 
 fn set_up_customer(name: Str) -> Customer {
-  organizer = sign_up(name)
-  expect organizer.post("/competitions", announcement()).status() == 201
-  Customer { people: [organizer] }
+  contest = open_contest(prefix: name)
+  Customer { people: [contest.town] + contest.jurors }
 }
 
 // This sends thousands of generated requests, and fails if one breaks a rule in state.stet, causes

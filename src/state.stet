@@ -2,7 +2,7 @@
 import error
 import server/saved_state { Tx }
 import server/store
-import ./competition { Competition }
+import ./competition { Competition, Person }
 
 const max_competitions_per_member = 1_000
 
@@ -10,12 +10,13 @@ pub data CompetitionIndexes { organizer: store.Index<Text> }
 
 pub CompetitionIndexes is store.Indexes<Text, Competition> {
   fn add_keys(edit self, _id: Text, competition: Competition) {
-    @organizer.add(competition.organizer_id)
+    @organizer.add(competition.organizer.id)
   }
 }
 
 pub type State {
-  competitions: store.Table<Text, Competition, store.InMemory, CompetitionIndexes> = store.Table(),
+  pub readonly competitions: store.Table<Text, Competition, store.InMemory, CompetitionIndexes> =
+    store.Table(),
 }
 
 pub State is store.Tables
@@ -33,6 +34,14 @@ pub State is saved_state.Stored {
     proved require kept_terms
   }
 }
+
+// The member that a route's change is made for.
+pub fn acting_member(tx: Tx) -> Person {
+  member = tx.members.get(tx.user_id) else panic("the caller is signed in, and nobody is removed")
+  Person { id: tx.user_id, name: member.name }
+}
+
+pub fn State.competition(self, id: Str) -> Competition { error.found(@competitions.get(id)) }
 
 // Returns the new competition's id.
 pub fn State.announce(edit self, edit tx: Tx, competition: Competition) -> Text {

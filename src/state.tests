@@ -3,8 +3,11 @@
 
 const closing = Moment.epoch() + 24h
 
+fn person(name: Str) -> Person { Person { id: name, name } }
+
 fn school() -> Competition {
-  Competition { organizer_id: "town", title: "School", closes_at: closing }
+  jurors = [person("jo"), person("kim"), person("lee")]
+  Competition { organizer: person("town"), title: "School", closes_at: closing, jurors }
 }
 
 fn announced() -> State {
