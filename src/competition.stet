@@ -1,4 +1,5 @@
 // What an organizer announces. None of it changes afterward.
+import ./brief { Brief }
 
 pub type Name = Text
   where not it.is_blank() and it.char_count() <= 200, "must have 1 to 200 characters"
@@ -10,4 +11,10 @@ pub data Person { id: Text, name: Text }
 
 // The jury is fixed before anyone can enter. If jurors could be added later, refusing one for
 // having entered would tell the organizer who had.
-pub data Competition { organizer: Person, title: Name, closes_at: Moment, jurors: List<Person> }
+pub data Competition {
+  organizer: Person,
+  title: Name,
+  closes_at: Moment,
+  jurors: List<Person>,
+  brief: Brief,
+}

@@ -4,18 +4,22 @@ import json { Json }
 import server/http { Created, Reply, Request, Response, SignedIn }
 import server/saved_state { Tx }
 import server/verbs { Verbs }
+import ./brief { Brief }
 import ./competition { Competition, Name, Person, max_jurors }
 import ./state { acting_member, database }
 
 pub fn add_routes(edit router: http.Router<Text>) {
-  router.write("POST /competitions", announce)
+  router.with(
+    http.Options { max_body: 1 << 20 },
+    group => group.write("POST /competitions", announce),
+  )
   router.read("GET /competitions", list)
   router.read("GET /competitions/:id", show)
 }
 
 type JurorNames = List<Name> where 1 <= it.size <= max_jurors, "must list 1 to 25 members"
 
-data Announcement is Json { title: Name, closes_at: Moment, jurors: JurorNames }
+data Announcement is Json { title: Name, closes_at: Moment, jurors: JurorNames, brief: Brief }
 data Announced is Json { id: Text }
 
 fn announce(caller: SignedIn<Text>, request: Request, new: Announcement) -> Response {
@@ -25,6 +29,7 @@ fn announce(caller: SignedIn<Text>, request: Request, new: Announcement) -> Resp
       title: new.title,
       closes_at: new.closes_at,
       jurors: find_jurors(tx, new.jurors),
+      brief: new.brief,
     }
 
     Created(Announced { id: state.announce(edit tx, competition) }).respond()
@@ -66,7 +71,14 @@ fn list(_: SignedIn<Text>, request: Request, paging: Paging) -> Listing {
   })
 }
 
-data Terms is Json { id: Text, title: Text, organizer: Text, closes_at: Moment, jurors: List<Text> }
+data Terms is Json {
+  id: Text,
+  title: Text,
+  organizer: Text,
+  closes_at: Moment,
+  jurors: List<Text>,
+  brief: Brief,
+}
 
 fn show(_: SignedIn<Text>, request: Request, id: Str) -> Terms {
   database.read(request, state => {
@@ -77,6 +89,7 @@ fn show(_: SignedIn<Text>, request: Request, id: Str) -> Terms {
       organizer: competition.organizer.name,
       closes_at: competition.closes_at,
       jurors: competition.jurors.map(juror => juror.name),
+      brief: competition.brief,
     }
   })
 }

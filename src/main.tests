@@ -3,6 +3,7 @@ import json
 import server/access_test { Customer }
 import server/request_search
 import server/scenarios { Reply, TestClient, anonymous, as_user, day, kill, start }
+import ./samples
 
 fn with_server(scene: fn()) { scenarios.run(main, scene) }
 
@@ -16,6 +17,7 @@ fn announcement(jurors: [Text], closes_at: Str = "2027-03-02T00:00:00Z") -> Text
     .put("title", "New school")
     .put("closes_at", closes_at)
     .put("jurors", copy jurors)
+    .put("brief", samples.school_brief())
     .finish()
 }
 
@@ -38,6 +40,7 @@ test "every member can read a competition's terms, even after a crash" with scen
     start([])
     terms = ann.get(contest.path)
     expect terms.text_at("organizer") == "town" and terms.json_at("jurors") == `["jo","kim","lee"]`
+    expect terms.json_at("brief") == json.encode(samples.school_brief())
     expect ann.get("/competitions").text_at("competitions.0.title") == "New school"
     expect ann.get("/competitions/unknown").status() == 404
     expect anonymous().get(contest.path).status() == 401

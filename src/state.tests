@@ -1,5 +1,6 @@
 // These tests break each rule in `State.rules` on purpose. The routes never do, so nothing else
 // would notice if a rule were weakened or removed.
+import ./samples
 
 const closing = Moment.epoch() + 24h
 
@@ -7,7 +8,13 @@ fn person(name: Str) -> Person { Person { id: name, name } }
 
 fn school() -> Competition {
   jurors = [person("jo"), person("kim"), person("lee")]
-  Competition { organizer: person("town"), title: "School", closes_at: closing, jurors }
+  Competition {
+    organizer: person("town"),
+    title: "School",
+    closes_at: closing,
+    jurors,
+    brief: samples.school_brief(),
+  }
 }
 
 fn announced() -> State {
