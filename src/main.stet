@@ -11,11 +11,13 @@ import server/members
 import server/saved_state
 import ./accounts
 import ./competition_routes
+import ./entry_routes
 import ./state { database }
 
 fn add_routes(edit router: http.Router<Text>) {
   accounts.add_routes(edit router)
   competition_routes.add_routes(edit router)
+  entry_routes.add_routes(edit router)
   router.health("/healthz", () => true)
 }
 

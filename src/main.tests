@@ -63,6 +63,22 @@ test "a competition needs a closing time in the future, and a jury of members" w
   })
 }
 
+test "an architect can try a plan" with scenarios {
+  with_server(() => {
+    trial = "{open_contest().path}/trial"
+    ann = sign_up("ann")
+    good = ann.post(trial, json.encode(samples.school_plan()))
+    expect good.json_at("passed") == "true" and good.int_at("total_area") == 2_880_000
+
+    bad = ann.post(trial, json.encode(samples.overlapping_plan()))
+    expect bad.json_at("passed") == "false"
+    expect bad.json_at("faults.0") == `{"kind":"overlap","room":2,"other_room":1}`
+
+    fractional = json.encode(samples.school_plan()).replace(`"width":600`, `"width":600.5`)
+    expect ann.post(trial, fractional).text_at("field") == "rooms[2].width"
+  })
+}
+
 fn set_up_customer(name: Str) -> Customer {
   contest = open_contest(prefix: name)
   Customer { people: [contest.town] + contest.jurors }

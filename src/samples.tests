@@ -1,5 +1,6 @@
 // A small school, for the other tests to start from.
 import ./brief { Brief, Requirement }
+import ./plan { Plan, Room }
 
 pub fn school_brief() -> Brief {
   classroom = Requirement { name: "classroom", count: 2, min_area: 560_000, min_daylight: 700 }
@@ -11,4 +12,36 @@ pub fn school_brief() -> Brief {
     stair_length: 800,
     daylight_clearance: 300,
   }
+}
+
+pub fn room(
+  x: Int,
+  y: Int,
+  width: Int,
+  depth: Int,
+  floor: Int = 0,
+  requirement: Text? = none,
+) -> Room {
+  Room { floor, x, y, width, depth, requirement }
+}
+
+// The hall and the kitchen are south of a corridor, and the classrooms are above them.
+pub fn school_plan() -> Plan {
+  Plan {
+    rooms: [
+      room(0, 700, 1_600, 200),
+      room(0, 0, 1_000, 700, requirement: "hall"),
+      room(1_000, 0, 600, 700, requirement: "kitchen"),
+      room(0, 700, 1_600, 200, floor: 1),
+      room(0, 0, 800, 700, floor: 1, requirement: "classroom"),
+      room(800, 0, 800, 700, floor: 1, requirement: "classroom"),
+    ],
+  }
+}
+
+// The same, with the kitchen a centimeter inside the hall.
+pub fn overlapping_plan() -> Plan {
+  var plan = school_plan()
+  plan.rooms[2].x -= 1
+  plan
 }
