@@ -20,9 +20,20 @@ pub data Room {
   requirement: RequirementName? = none,  // A corridor, for instance, may be for none.
 }
 
-pub type Rooms = List<Room> where 1 <= it.size <= max_rooms, "must list 1 to 1,000 rooms"
+// An inner door joins two rooms. The others lead outside, and an exit is only a way out.
+pub type DoorKind = inner | entrance | exit
 
-pub data Plan { rooms: Rooms }
+// A point in a wall, and not at a corner.
+pub data Door { floor: Floor, x: Coordinate, y: Coordinate, kind: DoorKind = :inner }
+
+// A point inside a room, from which a flight leads up to the same point on the next floor.
+pub data Stair { floor: Floor, x: Coordinate, y: Coordinate }
+
+pub type Rooms = List<Room> where 1 <= it.size <= max_rooms, "must list 1 to 1,000 rooms"
+pub type Doors = List<Door> where it.size <= 2_000, "must list at most 2,000 doors"
+pub type Stairs = List<Stair> where it.size <= 200, "must list at most 200 stairs"
+
+pub data Plan { rooms: Rooms, doors: Doors = [], stairs: Stairs = [] }
 pub Plan is Json
 
 pub fn Room.east(self) -> Int { @x + @width }
@@ -36,4 +47,18 @@ pub fn Room.overlaps(self, other: Room) -> Bool {
     and other.x < @east()
     and @y < other.north()
     and other.y < @north()
+}
+
+// Whether the point is inside the room, and not on a wall.
+pub fn Room.surrounds(self, floor: Int, x: Int, y: Int) -> Bool {
+  @floor == floor and @x < x < @east() and @y < y < @north()
+}
+
+pub fn Room.touches(self, door: Door) -> Bool {
+  @floor == door.floor and @x <= door.x <= @east() and @y <= door.y <= @north()
+}
+
+pub fn Room.has_in_wall(self, door: Door) -> Bool {
+  // A point that's in line with two walls is a corner.
+  @touches(door) and (door.x == @x or door.x == @east()) != (door.y == @y or door.y == @north())
 }

@@ -1,11 +1,20 @@
 // The check of a plan, and the report that it makes.
 import json { Json }
+import ./layout { Layout, can_be_reached }
 import ./plan { Plan, Room }
 
+pub data AtRoom { room: Size }
+pub data AtDoor { door: Size }
+pub data AtStair { stair: Size }
 pub data RoomPair { room: Size, other_room: Size }
 
 // A reason that a plan doesn't pass.
-pub type Fault = overlap(RoomPair)
+pub type Fault =
+  | overlap(RoomPair)
+  | misplaced_door(AtDoor)
+  | misplaced_stair(AtStair)
+  | unreachable(AtRoom)
+
 pub Fault is Json { tag = :member("kind") }
 
 pub data RoomMeasures { area: Int }
@@ -33,11 +42,16 @@ spec fn are_apart(rooms: [Room]) -> Bool {
 
 pub fn measure(plan: Plan) -> Report {
   claim if result.passed { are_apart(plan.rooms) }
+  claim if result.passed {
+    every at in 0..plan.rooms.size { can_be_reached(plan, at) }
+  }
+
   claim result.total_area == plan.rooms.sum(room => room.width * room.depth)
   claim result.rooms.size == plan.rooms.size
   claim every at, room in plan.rooms { result.rooms[at].area == room.width * room.depth }
 
-  faults = overlap_faults(plan.rooms)
+  layout = Layout.of(plan)
+  faults = overlap_faults(plan.rooms) + access_faults(plan, layout)
   Report {
     passed: faults.is_empty(),
     faults,
@@ -56,6 +70,22 @@ fn overlap_faults(rooms: [Room]) -> List<Fault> {
     if rooms[..at].find_where(earlier => room.overlaps(earlier)) is some(other_room) {
       faults.push(:overlap(RoomPair { room: at, other_room }))
     }
+  }
+
+  faults
+}
+
+fn access_faults(plan: Plan, layout: Layout) -> List<Fault> {
+  proved require layout.is_drawn_in(plan)
+  claim if result.is_empty() {
+    every at in 0..plan.rooms.size { can_be_reached(plan, at) }
+  }
+
+  var faults = List<Fault>()
+  for door in layout.misplaced_doors { faults.push(:misplaced_door(AtDoor { door })) }
+  for stair in layout.misplaced_stairs { faults.push(:misplaced_stair(AtStair { stair })) }
+  for room, is_reached in layout.reached_rooms(plan) {
+    if not is_reached { faults.push(:unreachable(AtRoom { room })) }
   }
 
   faults

@@ -20,3 +20,21 @@ test "areas are exact, even for the largest plan" {
   report = measure(Plan { rooms: List.filled(1_000, room(0, 0, 999_999, 999_999)) })
   expect report.rooms[0].area == 999_998_000_001 and report.total_area == 999_998_000_001_000
 }
+
+test "the school passes, but not if its stair or a door is misplaced" {
+  var school = samples.school_plan()
+  expect measure(school).faults == []
+
+  school.stairs[0].y = 1_000
+  school.doors[1].y = 600
+  report = measure(school)
+  expect not report.passed
+  expect report.faults == [
+    :misplaced_door(AtDoor { door: 1 }),
+    :misplaced_stair(AtStair { stair: 0 }),
+    :unreachable(AtRoom { room: 1 }),
+    :unreachable(AtRoom { room: 3 }),
+    :unreachable(AtRoom { room: 4 }),
+    :unreachable(AtRoom { room: 5 }),
+  ]
+}

@@ -1,6 +1,6 @@
 // A small school, for the other tests to start from.
 import ./brief { Brief, Requirement }
-import ./plan { Plan, Room }
+import ./plan { Door, DoorKind, Plan, Room, Stair }
 
 pub fn school_brief() -> Brief {
   classroom = Requirement { name: "classroom", count: 2, min_area: 560_000, min_daylight: 700 }
@@ -25,6 +25,10 @@ pub fn room(
   Room { floor, x, y, width, depth, requirement }
 }
 
+pub fn door(x: Int, y: Int, kind: DoorKind = :inner, floor: Int = 0) -> Door {
+  Door { floor, x, y, kind }
+}
+
 // The hall and the kitchen are south of a corridor, and the classrooms are above them.
 pub fn school_plan() -> Plan {
   Plan {
@@ -36,6 +40,14 @@ pub fn school_plan() -> Plan {
       room(0, 0, 800, 700, floor: 1, requirement: "classroom"),
       room(800, 0, 800, 700, floor: 1, requirement: "classroom"),
     ],
+    doors: [
+      door(0, 800, :entrance),
+      door(500, 700),
+      door(1_300, 700),
+      door(400, 700, floor: 1),
+      door(1_200, 700, floor: 1),
+    ],
+    stairs: [Stair { floor: 0, x: 800, y: 800 }],
   }
 }
 
