@@ -1,4 +1,5 @@
 // Works out which rooms a plan's doors and stairs lead between.
+import ./outdoors { Outdoors }
 import ./plan { Door, Plan, Room, Stair }
 
 // A door or a stair between two rooms, which can be walked either way.
@@ -71,11 +72,12 @@ pub spec fn Layout.is_drawn_in(self, plan: Plan) -> Bool {
 pub fn Layout.of(plan: Plan) -> Layout {
   claim result.is_drawn_in(plan)
 
+  outdoors = Outdoors.around(plan.rooms)
   var layout = Layout {}
   for at, door in plan.doors {
     if inner_door(plan, door) is some(passage) {
       layout.passages.push(passage)
-    } else if outer_door(plan, door) is some(exit) {
+    } else if outer_door(plan, outdoors, door) is some(exit) {
       layout.exits.push(exit)
     } else {
       layout.misplaced_doors.push(at)
@@ -101,8 +103,8 @@ fn inner_door(plan: Plan, door: Door) -> Passage? {
   Passage { x: door.x, y: door.y, from, to, is_stair: false }
 }
 
-fn outer_door(plan: Plan, door: Door) -> Exit? {
-  if door.kind == :inner or door.floor != 0 { return none }
+fn outer_door(plan: Plan, outdoors: Outdoors, door: Door) -> Exit? {
+  if door.kind == :inner or door.floor != 0 or not outdoors.is_at(door) { return none }
   if plan.rooms.count(room => room.touches(door)) != 1 { return none }
   room = try plan.rooms.find_where(it => it.has_in_wall(door))
   Exit { x: door.x, y: door.y, room, is_entrance: door.kind == :entrance }

@@ -49,3 +49,17 @@ test "the end of a row of 1,000 rooms is reached, with the doors listed from the
   doors = List.filled_by(999, i => door((999 - i) * 100, 50)) + [door(0, 50, :entrance)]
   expect reached(Plan { rooms, doors }).all(is_reached => is_reached)
 }
+
+test "an entrance from a closed courtyard is misplaced" {
+  plan = Plan {
+    rooms: [
+      room(0, 0, 300, 100),
+      room(0, 100, 100, 100),
+      room(200, 100, 100, 100),
+      room(0, 200, 300, 100),
+    ],
+    doors: [door(150, 100, :entrance), door(150, 300, :entrance)],
+  }
+
+  expect Layout.of(plan).misplaced_doors == [0] and reached(plan) == [false, false, false, true]
+}
