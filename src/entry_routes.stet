@@ -1,6 +1,8 @@
 // What an architect does before closing.
+import error
 import server/http { Request, SignedIn }
 import server/verbs { Verbs }
+import ./brief { Brief }
 import ./plan { Plan }
 import ./report { Report }
 import ./state { database }
@@ -13,6 +15,16 @@ pub fn add_routes(edit router: http.Router<Text>) {
 
 // Shows the report that a plan would get, and saves nothing.
 fn try_plan(_: SignedIn<Text>, request: Request, id: Str, plan: Plan) -> Report {
-  _ = database.state().competition(id)
-  request.compute(() => report.measure(plan))
+  brief = database.state().competition(id).brief
+  check_names(brief, plan)
+  request.compute(() => report.measure(brief, plan))
+}
+
+// Besides catching a slip, this keeps an architect from signing a plan in a room's label.
+fn check_names(brief: Brief, plan: Plan) {
+  for at, room in plan.rooms {
+    if room.requirement is some(name) and not brief.rooms.any(wanted => wanted.name == name) {
+      fail error.with_field(error.bad_request("isn't in the brief"), "rooms[{at}].requirement")
+    }
+  }
 }

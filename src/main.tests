@@ -76,6 +76,9 @@ test "an architect can try a plan" with scenarios {
 
     fractional = json.encode(samples.school_plan()).replace(`"width":600`, `"width":600.5`)
     expect ann.post(trial, fractional).text_at("field") == "rooms[2].width"
+
+    signed = json.encode(samples.school_plan()).replace("kitchen", "by Ann")
+    expect ann.post(trial, signed).text_at("field") == "rooms[2].requirement"
   })
 }
 

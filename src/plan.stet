@@ -62,3 +62,13 @@ pub fn Room.has_in_wall(self, door: Door) -> Bool {
   // A point that's in line with two walls is a corner.
   @touches(door) and (door.x == @x or door.x == @east()) != (door.y == @y or door.y == @north())
 }
+
+// Whether the rooms have a stretch of wall in common. A corner isn't enough.
+pub fn Room.adjoins(self, other: Room) -> Bool {
+  shared_width = min(@east(), other.east()) - max(@x, other.x)
+  shared_depth = min(@north(), other.north()) - max(@y, other.y)
+  @floor == other.floor
+    and ((shared_width == 0 and shared_depth > 0) or (shared_depth == 0 and shared_width > 0))
+}
+
+pub fn Room.is_for(self, name: Str) -> Bool { @requirement is some(own) and own == name }

@@ -1,5 +1,6 @@
 // The check of a plan, and the report that it makes.
 import json { Json }
+import ./brief { Brief, Requirement }
 import ./layout { Layout, can_be_reached }
 import ./plan { Plan, Room }
 
@@ -7,6 +8,8 @@ pub data AtRoom { room: Size }
 pub data AtDoor { door: Size }
 pub data AtStair { stair: Size }
 pub data RoomPair { room: Size, other_room: Size }
+pub data AtRequirement { requirement: Text }
+pub data MissingNeighbor { room: Size, neighbor: Text }
 
 // A reason that a plan doesn't pass.
 pub type Fault =
@@ -14,13 +17,27 @@ pub type Fault =
   | misplaced_door(AtDoor)
   | misplaced_stair(AtStair)
   | unreachable(AtRoom)
+  | too_few_rooms(AtRequirement)
+  | too_small(AtRoom)
+  | too_large(AtRoom)
+  | missing_neighbor(MissingNeighbor)
 
 pub Fault is Json { tag = :member("kind") }
 
 pub data RoomMeasures { area: Int }
 
-// `rooms` is in the plan's order.
-pub data Report { passed: Bool, faults: List<Fault>, total_area: Int, rooms: List<RoomMeasures> }
+// The rooms that were counted toward one requirement, and their total area.
+pub data Tally { name: Text, is_met: Bool, rooms: List<Size>, area: Int }
+
+// `requirements` is in the brief's order, and `rooms` in the plan's.
+pub data Report {
+  passed: Bool,
+  faults: List<Fault>,
+  total_area: Int,
+  requirements: List<Tally>,
+  rooms: List<RoomMeasures>,
+}
+
 pub Report is Json
 
 // Whether the square centimeter to the north-east of (x, y) is part of the room.
@@ -40,7 +57,18 @@ spec fn are_apart(rooms: [Room]) -> Bool {
   }
 }
 
-pub fn measure(plan: Plan) -> Report {
+// Whether the tally has just the rooms that are for this requirement, once each, and their area.
+spec fn Tally.is_exact(self, rooms: [Room], name: Str) -> Bool {
+  @rooms
+      == range_list(0, rooms.size).filter(at => rooms[at].requirement is some(own) and own == name)
+    and @area == rooms.sum(room => if room.requirement is some(own) and own == name {
+      room.width * room.depth
+    } else {
+      0
+    })
+}
+
+pub fn measure(brief: Brief, plan: Plan) -> Report {
   claim if result.passed { are_apart(plan.rooms) }
   claim if result.passed {
     every at in 0..plan.rooms.size { can_be_reached(plan, at) }
@@ -49,13 +77,31 @@ pub fn measure(plan: Plan) -> Report {
   claim result.total_area == plan.rooms.sum(room => room.width * room.depth)
   claim result.rooms.size == plan.rooms.size
   claim every at, room in plan.rooms { result.rooms[at].area == room.width * room.depth }
+  claim result.requirements.size == brief.rooms.size
+  claim every at, wanted in brief.rooms {
+    result.requirements[at].is_exact(plan.rooms, wanted.name)
+  }
+
+  // No room is counted toward two requirements.
+  claim every i, one in result.requirements {
+    every j, other in result.requirements {
+      if i != j {
+        every room in one.rooms { not other.rooms.has(room) }
+      }
+    }
+  }
 
   layout = Layout.of(plan)
-  faults = overlap_faults(plan.rooms) + access_faults(plan, layout)
+  shortfalls = brief.rooms.map(wanted => requirement_faults(wanted, plan.rooms))
+  faults = overlap_faults(plan.rooms) + access_faults(plan, layout) + shortfalls.flat_map(it => it)
   Report {
     passed: faults.is_empty(),
     faults,
     total_area: plan.rooms.sum(room => room.area()),
+    requirements: List.filled_by(
+      brief.rooms.size,
+      at => tally(brief.rooms[at].name, plan.rooms, shortfalls[at].is_empty()),
+    ),
     rooms: plan.rooms.map(room => RoomMeasures { area: room.area() }),
   }
 }
@@ -86,6 +132,46 @@ fn access_faults(plan: Plan, layout: Layout) -> List<Fault> {
   for stair in layout.misplaced_stairs { faults.push(:misplaced_stair(AtStair { stair })) }
   for room, is_reached in layout.reached_rooms(plan) {
     if not is_reached { faults.push(:unreachable(AtRoom { room })) }
+  }
+
+  faults
+}
+
+fn tally(name: Str, rooms: [Room], is_met: Bool) -> Tally {
+  claim result.is_exact(rooms, name)
+
+  var counted = List<Size>(), area = 0
+  for at, room in rooms {
+    if room.is_for(name) {
+      counted.push(at)
+      area += room.area()
+    }
+  }
+
+  Tally { name, is_met, rooms: counted, area }
+}
+
+// Every room that's for the requirement has to meet it, even beyond the count. Otherwise a cupboard
+// that was called a hall could stand in as a kitchen's neighbor.
+fn requirement_faults(wanted: Requirement, rooms: [Room]) -> List<Fault> {
+  var faults = List<Fault>()
+  if rooms.count(room => room.is_for(wanted.name)) < wanted.count {
+    faults.push(:too_few_rooms(AtRequirement { requirement: wanted.name }))
+  }
+
+  for at, room in rooms {
+    if not room.is_for(wanted.name) { continue }
+    if room.area() < wanted.min_area { faults.push(:too_small(AtRoom { room: at })) }
+    if wanted.max_area is some(most) and room.area() > most {
+      faults.push(:too_large(AtRoom { room: at }))
+    }
+
+    missing = wanted.next_to.first_where(
+      name => not rooms.any(other => room.adjoins(other) and other.is_for(name))
+    )
+    if missing is some(neighbor) {
+      faults.push(:missing_neighbor(MissingNeighbor { room: at, neighbor }))
+    }
   }
 
   faults

@@ -1,4 +1,4 @@
-import ./samples { room }
+import ./samples { room, school_brief }
 
 test "rooms may touch, or lie above one another, but not overlap" {
   first = room(0, 0, 500, 400)
@@ -11,23 +11,23 @@ test "rooms may touch, or lie above one another, but not overlap" {
     (room(100, -100, 10, 900), true),  // across it, with no corner inside
     (first, true),
   ] {
-    report = measure(Plan { rooms: [first, second] })
+    report = measure(school_brief(), Plan { rooms: [first, second] })
     expect report.faults.has(:overlap(RoomPair { room: 1, other_room: 0 })) == overlaps
   }
 }
 
 test "areas are exact, even for the largest plan" {
-  report = measure(Plan { rooms: List.filled(1_000, room(0, 0, 999_999, 999_999)) })
+  report = measure(school_brief(), Plan { rooms: List.filled(1_000, room(0, 0, 999_999, 999_999)) })
   expect report.rooms[0].area == 999_998_000_001 and report.total_area == 999_998_000_001_000
 }
 
 test "the school passes, but not if its stair or a door is misplaced" {
   var school = samples.school_plan()
-  expect measure(school).faults == []
+  expect measure(school_brief(), school).faults == []
 
   school.stairs[0].y = 1_000
   school.doors[1].y = 600
-  report = measure(school)
+  report = measure(school_brief(), school)
   expect not report.passed
   expect report.faults == [
     :misplaced_door(AtDoor { door: 1 }),
@@ -37,4 +37,52 @@ test "the school passes, but not if its stair or a door is misplaced" {
     :unreachable(AtRoom { room: 4 }),
     :unreachable(AtRoom { room: 5 }),
   ]
+}
+
+fn faults_after(change: fn(edit Plan)) -> List<Fault> {
+  var plan = samples.school_plan()
+  change(edit plan)
+  measure(school_brief(), plan).faults
+}
+
+test "each requirement is reported with its own rooms" {
+  var plan = samples.school_plan()
+  plan.rooms[5].requirement = none
+  report = measure(school_brief(), plan)
+  expect report.faults == [:too_few_rooms(AtRequirement { requirement: "classroom" })]
+  expect report.requirements == [
+    Tally { name: "classroom", is_met: false, rooms: [4], area: 560_000 },
+    Tally { name: "hall", is_met: true, rooms: [1], area: 700_000 },
+    Tally { name: "kitchen", is_met: true, rooms: [2], area: 420_000 },
+  ]
+}
+
+test "an area may equal a limit, but not pass it by a square centimeter" {
+  for (min_area, max_area, faults) in [
+    (700_000, 700_000, List<Fault>()),
+    (700_001, 800_000, [:too_small(AtRoom { room: 1 })]),
+    (600_000, 699_999, [:too_large(AtRoom { room: 1 })]),
+  ] {
+    brief = Brief { ..school_brief(), rooms: [Requirement { name: "hall", min_area, max_area }] }
+    expect measure(brief, samples.school_plan()).faults == faults
+  }
+}
+
+test "a neighbor has to share a stretch of wall, on the same floor" {
+  lonely: Fault = :missing_neighbor(MissingNeighbor { room: 2, neighbor: "hall" })
+  for (x, y, floor, is_neighbor) in [
+    (1_000, -699, 0, true),
+    (0, -700, 0, true),
+    (1_000, -700, 0, false),
+    (1_001, 0, 0, false),
+    (1_000, 0, 1, false),
+  ] {
+    kitchen = room(x, y, 600, 700, floor, requirement: "kitchen")
+    expect faults_after(plan => plan.rooms[2] = kitchen).has(lonely) != is_neighbor
+  }
+}
+
+test "a room isn't its own neighbor" {
+  paired = Requirement { name: "hall", min_area: 1, next_to: ["hall"] }
+  expect not measure(Brief { ..school_brief(), rooms: [paired] }, samples.school_plan()).passed
 }
