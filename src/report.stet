@@ -1,6 +1,7 @@
 // The check of a plan, and the report that it makes.
 import json { Json }
 import ./brief { Brief, Requirement }
+import ./daylight
 import ./layout { Layout, can_be_reached }
 import ./plan { Plan, Room }
 
@@ -20,11 +21,12 @@ pub type Fault =
   | too_few_rooms(AtRequirement)
   | too_small(AtRoom)
   | too_large(AtRoom)
+  | too_dark(AtRoom)
   | missing_neighbor(MissingNeighbor)
 
 pub Fault is Json { tag = :member("kind") }
 
-pub data RoomMeasures { area: Int }
+pub data RoomMeasures { area: Int, daylight: Int }
 
 // The rooms that were counted toward one requirement, and their total area.
 pub data Tally { name: Text, is_met: Bool, rooms: List<Size>, area: Int }
@@ -92,7 +94,8 @@ pub fn measure(brief: Brief, plan: Plan) -> Report {
   }
 
   layout = Layout.of(plan)
-  shortfalls = brief.rooms.map(wanted => requirement_faults(wanted, plan.rooms))
+  lit = daylight.wall_lengths(plan.rooms, brief.daylight_clearance)
+  shortfalls = brief.rooms.map(wanted => requirement_faults(wanted, plan.rooms, lit))
   faults = overlap_faults(plan.rooms) + access_faults(plan, layout) + shortfalls.flat_map(it => it)
   Report {
     passed: faults.is_empty(),
@@ -102,7 +105,10 @@ pub fn measure(brief: Brief, plan: Plan) -> Report {
       brief.rooms.size,
       at => tally(brief.rooms[at].name, plan.rooms, shortfalls[at].is_empty()),
     ),
-    rooms: plan.rooms.map(room => RoomMeasures { area: room.area() }),
+    rooms: List.filled_by(plan.rooms.size, at => RoomMeasures {
+      area: plan.rooms[at].area(),
+      daylight: lit[at],
+    }),
   }
 }
 
@@ -153,7 +159,7 @@ fn tally(name: Str, rooms: [Room], is_met: Bool) -> Tally {
 
 // Every room that's for the requirement has to meet it, even beyond the count. Otherwise a cupboard
 // that was called a hall could stand in as a kitchen's neighbor.
-fn requirement_faults(wanted: Requirement, rooms: [Room]) -> List<Fault> {
+fn requirement_faults(wanted: Requirement, rooms: [Room], lit: [Int]) -> List<Fault> {
   var faults = List<Fault>()
   if rooms.count(room => room.is_for(wanted.name)) < wanted.count {
     faults.push(:too_few_rooms(AtRequirement { requirement: wanted.name }))
@@ -164,6 +170,10 @@ fn requirement_faults(wanted: Requirement, rooms: [Room]) -> List<Fault> {
     if room.area() < wanted.min_area { faults.push(:too_small(AtRoom { room: at })) }
     if wanted.max_area is some(most) and room.area() > most {
       faults.push(:too_large(AtRoom { room: at }))
+    }
+
+    if wanted.min_daylight is some(least) and lit[at] < least {
+      faults.push(:too_dark(AtRoom { room: at }))
     }
 
     missing = wanted.next_to.first_where(

@@ -86,3 +86,11 @@ test "a room isn't its own neighbor" {
   paired = Requirement { name: "hall", min_area: 1, next_to: ["hall"] }
   expect not measure(Brief { ..school_brief(), rooms: [paired] }, samples.school_plan()).passed
 }
+
+test "a room needs as much daylight wall as its requirement says" {
+  for (min_daylight, faults) in [(1_700, List<Fault>()), (1_701, [:too_dark(AtRoom { room: 1 })])] {
+    hall = Requirement { name: "hall", min_area: 1, min_daylight }
+    report = measure(Brief { ..school_brief(), rooms: [hall] }, samples.school_plan())
+    expect report.rooms[1].daylight == 1_700 and report.faults == faults
+  }
+}

@@ -57,3 +57,16 @@ pub fn overlapping_plan() -> Plan {
   plan.rooms[2].x -= 1
   plan
 }
+
+// Generated rooms are small and close together, so that they often touch.
+pub type Near = Int where -3 <= it <= 6
+pub type Short = Int where 1 <= it <= 5
+pub type Low = Int where -1 <= it <= 1
+pub data SmallRoom { floor: Low, x: Near, y: Near, width: Short, depth: Short }
+
+pub fn SmallRoom.room(self) -> Room { room(@x, @y, @width, @depth, @floor) }
+
+// Whether the room has the square centimeter to the north-east of (x, y), on its own floor.
+pub fn has_square(owner: Room, x: Int, y: Int) -> Bool {
+  owner.x <= x < owner.x + owner.width and owner.y <= y < owner.y + owner.depth
+}
