@@ -4,6 +4,7 @@ import ./brief { Brief, Requirement }
 import ./daylight
 import ./layout { Layout, can_be_reached }
 import ./plan { Plan, Room }
+import ./walking
 
 pub data AtRoom { room: Size }
 pub data AtDoor { door: Size }
@@ -18,6 +19,7 @@ pub type Fault =
   | misplaced_door(AtDoor)
   | misplaced_stair(AtStair)
   | unreachable(AtRoom)
+  | too_far_from_exit(AtRoom)
   | too_few_rooms(AtRequirement)
   | too_small(AtRoom)
   | too_large(AtRoom)
@@ -26,7 +28,8 @@ pub type Fault =
 
 pub Fault is Json { tag = :member("kind") }
 
-pub data RoomMeasures { area: Int, daylight: Int }
+// `walk` is none if the room has no way out.
+pub data RoomMeasures { area: Int, daylight: Int, walk: Int? }
 
 // The rooms that were counted toward one requirement, and their total area.
 pub data Tally { name: Text, is_met: Bool, rooms: List<Size>, area: Int }
@@ -36,6 +39,7 @@ pub data Report {
   passed: Bool,
   faults: List<Fault>,
   total_area: Int,
+  longest_walk: Int?,  // This is none if any room has no way out.
   requirements: List<Tally>,
   rooms: List<RoomMeasures>,
 }
@@ -95,12 +99,17 @@ pub fn measure(brief: Brief, plan: Plan) -> Report {
 
   layout = Layout.of(plan)
   lit = daylight.wall_lengths(plan.rooms, brief.daylight_clearance)
+  walks = walking.longest_walks(plan.rooms, layout, brief.stair_length)
   shortfalls = brief.rooms.map(wanted => requirement_faults(wanted, plan.rooms, lit))
-  faults = overlap_faults(plan.rooms) + access_faults(plan, layout) + shortfalls.flat_map(it => it)
+  faults = overlap_faults(plan.rooms)
+    + access_faults(plan, layout)
+    + walk_faults(walks, brief.max_walk)
+    + shortfalls.flat_map(it => it)
   Report {
     passed: faults.is_empty(),
     faults,
     total_area: plan.rooms.sum(room => room.area()),
+    longest_walk: if walks.has(none) { none } else { walks.filter_map(walk => walk).max() },
     requirements: List.filled_by(
       brief.rooms.size,
       at => tally(brief.rooms[at].name, plan.rooms, shortfalls[at].is_empty()),
@@ -108,6 +117,7 @@ pub fn measure(brief: Brief, plan: Plan) -> Report {
     rooms: List.filled_by(plan.rooms.size, at => RoomMeasures {
       area: plan.rooms[at].area(),
       daylight: lit[at],
+      walk: walks[at],
     }),
   }
 }
@@ -138,6 +148,18 @@ fn access_faults(plan: Plan, layout: Layout) -> List<Fault> {
   for stair in layout.misplaced_stairs { faults.push(:misplaced_stair(AtStair { stair })) }
   for room, is_reached in layout.reached_rooms(plan) {
     if not is_reached { faults.push(:unreachable(AtRoom { room })) }
+  }
+
+  faults
+}
+
+// A room with no way out has no way in either, and is reported as unreachable.
+fn walk_faults(walks: [Int?], max_walk: Int) -> List<Fault> {
+  var faults = List<Fault>()
+  for room, walk in walks {
+    if walk is some(distance) and distance > max_walk {
+      faults.push(:too_far_from_exit(AtRoom { room }))
+    }
   }
 
   faults

@@ -28,7 +28,7 @@ test "the school passes, but not if its stair or a door is misplaced" {
   school.stairs[0].y = 1_000
   school.doors[1].y = 600
   report = measure(school_brief(), school)
-  expect not report.passed
+  expect not report.passed and report.longest_walk is none
   expect report.faults == [
     :misplaced_door(AtDoor { door: 1 }),
     :misplaced_stair(AtStair { stair: 0 }),
@@ -93,4 +93,12 @@ test "a room needs as much daylight wall as its requirement says" {
     report = measure(Brief { ..school_brief(), rooms: [hall] }, samples.school_plan())
     expect report.rooms[1].daylight == 1_700 and report.faults == faults
   }
+}
+
+test "a walk may be as long as the limit, and no longer" {
+  expect measure(Brief { ..school_brief(), max_walk: 3_200 }, samples.school_plan()).passed
+  report = measure(Brief { ..school_brief(), max_walk: 3_199 }, samples.school_plan())
+  expect report.longest_walk == 3_200
+  expect report.faults
+    == [:too_far_from_exit(AtRoom { room: 4 }), :too_far_from_exit(AtRoom { room: 5 })]
 }
