@@ -6,6 +6,9 @@ pub type Name = Text
 
 pub const max_jurors = 25
 
+// The number that an entry goes by while its author is hidden.
+pub type Code = Int where 100_000 <= it <= 999_999
+
 // A member's id, and the name that they log in with.
 pub data Person { id: Text, name: Text }
 
@@ -17,4 +20,12 @@ pub data Competition {
   closes_at: Moment,
   jurors: List<Person>,
   brief: Brief,
+}
+
+pub fn Competition.has_juror(self, member_id: Str) -> Bool {
+  @jurors.any(juror => juror.id == member_id)
+}
+
+pub fn Competition.is_run_by(self, member_id: Str) -> Bool {
+  @organizer.id == member_id or @has_juror(member_id)
 }

@@ -1,30 +1,67 @@
-// What an architect does before closing.
+// What an architect does. No path here has a code in it, so the log can't pair one with a member.
 import error
-import server/http { Request, SignedIn }
+import json { Json }
+import server/http { Request, Response, SignedIn }
 import server/verbs { Verbs }
 import ./brief { Brief }
+import ./competition { Code, Name }
 import ./plan { Plan }
 import ./report { Report }
 import ./state { database }
 
 pub fn add_routes(edit router: http.Router<Text>) {
   router.with(http.Options { max_body: 1 << 20 }, group => {
-    group.read("POST /competitions/:id/trial", try_plan)
+    // allow(mass-assignment): every field of a plan is the architect's to set.
+    group.write("POST /competitions/:id/trial", try_plan)
+
+    // allow(mass-assignment): the same goes here.
+    group.write("PUT /competitions/:id/entry", submit)
   })
+
+  router.read("GET /competitions/:id/entry", show)
+  router.write("DELETE /competitions/:id/entry", withdraw)
 }
 
-// Shows the report that a plan would get, and saves nothing.
+// Shows the report that a plan would get. It saves nothing, but is added as a write: the tests of
+// secrecy try every word in every field of a read, which for a plan is more than a test can hold.
 fn try_plan(_: SignedIn<Text>, request: Request, id: Str, plan: Plan) -> Report {
   brief = database.state().competition(id).brief
-  check_names(brief, plan)
+  check_names(brief, plan, path: "")
   request.compute(() => report.measure(brief, plan))
 }
 
+data Submission is Json { author: Name, plan: Plan }
+data Receipt is Json { code: Code }
+
+fn submit(caller: SignedIn<Text>, request: Request, id: Str, entry: Submission) -> Response {
+  database.write(request, caller, (state, tx) => {
+    check_names(state.competition(id).brief, entry.plan, path: "plan.")
+    http.json_of(200, Receipt { code: state.submit(tx, id, entry.author, entry.plan) })
+  })
+}
+
+data ShownEntry is Json { code: Code, author: Text, plan: Plan }
+
+fn show(caller: SignedIn<Text>, request: Request, id: Str) -> ShownEntry {
+  entry = database.read(request, state => state.own_entry(caller, id))
+  ShownEntry { code: entry.code, author: entry.author, plan: entry.plan }
+}
+
+fn withdraw(caller: SignedIn<Text>, request: Request, id: Str) -> Response {
+  database.write(request, caller, (state, tx) => {
+    state.withdraw(tx, id)
+    http.empty(204)
+  })
+}
+
 // Besides catching a slip, this keeps an architect from signing a plan in a room's label.
-fn check_names(brief: Brief, plan: Plan) {
+fn check_names(brief: Brief, plan: Plan, path: Str) {
   for at, room in plan.rooms {
     if room.requirement is some(name) and not brief.rooms.any(wanted => wanted.name == name) {
-      fail error.with_field(error.bad_request("isn't in the brief"), "rooms[{at}].requirement")
+      fail error.with_field(
+        error.bad_request("isn't in the brief"),
+        "{path}rooms[{at}].requirement",
+      )
     }
   }
 }

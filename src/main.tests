@@ -2,7 +2,9 @@
 import json
 import server/access_test { Customer }
 import server/request_search
-import server/scenarios { Reply, TestClient, anonymous, as_user, day, kill, start }
+import server/scenarios { Reply, TestClient, anonymous, as_user, day, kill, start, wait }
+import server/two_worlds
+import ./plan { Plan }
 import ./samples
 
 fn with_server(scene: fn()) { scenarios.run(main, scene) }
@@ -82,9 +84,60 @@ test "an architect can try a plan" with scenarios {
   })
 }
 
+fn Contest.enter(
+  self,
+  architect: TestClient,
+  author: Str,
+  plan: Plan = samples.school_plan(),
+) -> Reply {
+  architect.put("{@path}/entry", json.object().put("author", author).put("plan", plan).finish())
+}
+
+test "an entry can be replaced or withdrawn until closing" with scenarios {
+  with_server(() => {
+    contest = open_contest()
+    (ann, bo, entry) = (sign_up("ann"), sign_up("bo"), "{contest.path}/entry")
+    code = contest.enter(ann, "Draft", samples.overlapping_plan()).int_at("code")
+    expect contest.enter(ann, "Ann & Co").int_at("code") == code
+    expect contest.enter(bo, "Bo").int_at("code") != code
+    expect bo.delete(entry).status() == 204 and bo.get(entry).status() == 404
+
+    wait(day)
+    expect contest.enter(ann, "Late").text_at("error") == "closed"
+    expect contest.enter(bo, "Late").text_at("error") == "closed"
+    expect ann.delete(entry).text_at("error") == "closed"
+    expect ann.get(entry).text_at("author") == "Ann & Co"
+    expect ann.get(entry).json_at("plan") == json.encode(samples.school_plan())
+  })
+}
+
+test "an insider's entry is refused, and so is one with a name on the plan" with scenarios {
+  with_server(() => {
+    contest = open_contest()
+    expect contest.enter(contest.town, "Town").status() == 403
+    expect contest.enter(contest.jurors[1], "Kim").status() == 403
+
+    var signed = samples.school_plan()
+    signed.rooms[0].requirement = "by Ann"
+    expect contest.enter(sign_up("ann"), "Ann", signed).text_at("field")
+      == "plan.rooms[0].requirement"
+  })
+}
+
+test "before closing, nobody else can tell that Ann has entered" with scenarios {
+  two_worlds.run(with_server, worlds => {
+    contest = open_contest()
+    (ann, bo) = (sign_up("ann"), sign_up("bo"))
+    outsiders = [contest.town, contest.jurors[0], bo, anonymous()]
+    _ = worlds.secretly(owner: ann, outsiders, () => contest.enter(ann, "Ann & Co"))
+  })
+}
+
 fn set_up_customer(name: Str) -> Customer {
   contest = open_contest(prefix: name)
-  Customer { people: [contest.town] + contest.jurors }
+  architect = sign_up("{name}ann")
+  expect contest.enter(architect, name).status() == 200
+  Customer { people: [contest.town, architect] + contest.jurors }
 }
 
 // This sends thousands of generated requests, and fails if one breaks a rule in state.stet, causes

@@ -1,8 +1,12 @@
 // The stored data, and the rules that every change to it has to follow.
+part entries
+
 import error
+import server/http { SignedIn }
 import server/saved_state { Tx }
 import server/store
-import ./competition { Competition, Person }
+import ./competition { Code, Competition, Name, Person }
+import ./plan { Plan }
 
 const max_competitions_per_member = 1_000
 
@@ -17,6 +21,10 @@ pub CompetitionIndexes is store.Indexes<Text, Competition> {
 pub type State {
   pub readonly competitions: store.Table<Text, Competition, store.InMemory, CompetitionIndexes> =
     store.Table(),
+
+  // These are by competition and code.
+  envelopes: store.Table<(Text, Code), Envelope, store.InMemory, EnvelopeIndexes> = store.Table(),
+  plans: store.Table<(Text, Code), Plan> = store.Table(),
 }
 
 pub State is store.Tables
@@ -27,12 +35,43 @@ pub State is saved_state.Stored {
   keeps_members = true
 
   fn rules(before: State, after: State, edit tx: Tx) {
-    State { competitions } = after  // A new table won't compile until it's listed here.
+    // A new table won't compile until it's listed here.
+    State { competitions, envelopes, plans } = after
 
     terms_are_fixed = competitions.all_old_rows(before.competitions, _ => false)
     kept_terms = tx.keeps_rule("a competition's terms never change", terms_are_fixed)
     proved require kept_terms
+
+    only_own_entries = envelopes.all_old_rows(before.envelopes, it => it.member.id == tx.user_id)
+      and envelopes.all_new_values(before.envelopes, it => it.member.id, id => id == tx.user_id)
+      and plans.all_changes(before.plans, (key, _, _) => {
+        (before.envelopes.get(key) else envelopes.get(key))?.member.id == tx.user_id
+      })
+
+    kept_own_entries = tx.keeps_rule("only its author can change an entry", only_own_entries)
+    proved require kept_own_entries
+
+    in_time = envelopes.all_changes(before.envelopes, ((id, _), _, _) => before.is_open(id, tx.now))
+      and plans.all_changes(before.plans, ((id, _), _, _) => before.is_open(id, tx.now))
+    kept_in_time = tx.keeps_rule("no entry changes after closing", in_time)
+    proved require kept_in_time
+
+    only_outsiders = envelopes.all_changes(before.envelopes, ((id, _), _, new) => {
+      envelope = new else return true
+      competition = competitions.get(id) else return false
+      (competition.jurors + [competition.organizer]).all(
+        insider => insider.id != envelope.member.id
+      )
+    })
+
+    kept_outsiders = tx.keeps_rule("the organizer and the jurors don't enter", only_outsiders)
+    proved require kept_outsiders
   }
+}
+
+// This is for the rules alone, so that a slip in a route's own test isn't in them too.
+fn State.is_open(self, id: Str, now: Moment) -> Bool {
+  @competitions.get(id) is some(competition) and now < competition.closes_at
 }
 
 // The member that a route's change is made for.

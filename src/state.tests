@@ -24,8 +24,13 @@ fn announced() -> State {
 }
 
 // Returns the name of the rule that the edit breaks, or "" if it breaks none.
-fn broken_rule(before: State, user_id: Str, make_edit: fn(edit State)) -> Text {
-  var after = copy before, tx = saved_state.fake_tx(user_id, Moment.epoch())
+fn broken_rule(
+  before: State,
+  user_id: Str,
+  now: Moment = Moment.epoch(),
+  make_edit: fn(edit State),
+) -> Text {
+  var after = copy before, tx = saved_state.fake_tx(user_id, now)
   make_edit(edit after)
   saved_state.run_rules(before, after, edit tx)
   if tx.broken_rule is some(broken) { "{broken.text()}" } else { "" }
@@ -42,4 +47,52 @@ test "a member announces at most 1,000 competitions" {
   var state = State {}, tx = saved_state.fake_tx("town", Moment.epoch())
   for _ in 0..1_000 { _ = state.announce(edit tx, school()) }
   expect state.announce(edit tx, school()) fails error.Error { status: 409, .. }
+}
+
+const anns_key: (Text, Code) = ("c", 111_111)
+
+fn put_entry(edit state: State, key: (Text, Code), member: Str) {
+  state.envelopes.put(key, Envelope { member: person(member), author: member })
+  state.plans.put(key, samples.school_plan())
+}
+
+fn entered() -> State {
+  var state = announced()
+  put_entry(edit state, anns_key, "ann")
+  state
+}
+
+fn redraw(edit state: State) { state.plans.put(anns_key, samples.overlapping_plan()) }
+
+test "only its author can change an entry" {
+  rule = "only its author can change an entry"
+  expect broken_rule(entered(), "ann", redraw) == ""
+  expect broken_rule(entered(), "bo", redraw) == rule
+  expect broken_rule(entered(), "bo", state => put_entry(edit state, anns_key, "bo")) == rule
+  expect broken_rule(announced(), "bo", state => put_entry(edit state, anns_key, "ann")) == rule
+}
+
+test "no entry changes after closing" {
+  rule = "no entry changes after closing"
+  expect broken_rule(entered(), "ann", closing - 1ms, redraw) == ""
+  expect broken_rule(entered(), "ann", closing, redraw) == rule
+  expect broken_rule(entered(), "ann", closing, state => state.envelopes.remove(anns_key)) == rule
+}
+
+test "the organizer and the jurors don't enter" {
+  insider = each("town", "kim")
+  expect broken_rule(announced(), insider, state => put_entry(edit state, anns_key, insider))
+    == "the organizer and the jurors don't enter"
+}
+
+test "a competition takes 1,000 entries, and a member makes as many" {
+  var state = State {}
+  for i in 0..1_000 {
+    put_entry(edit state, ("c", 100_000 + i), "member {i}")
+    put_entry(edit state, ("other {i}", 100_000), "ann")
+  }
+
+  expect state.new_code("c", "bo") fails error.Error { status: 409, .. }
+  expect state.new_code("d", "ann") fails error.Error { status: 409, .. }
+  expect state.new_code("other 0", "bo") != 100_000
 }
