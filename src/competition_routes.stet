@@ -6,6 +6,7 @@ import server/saved_state { Tx }
 import server/verbs { Verbs }
 import ./brief { Brief }
 import ./competition { Competition, Name, Person, max_jurors }
+import ./stage { Phase }
 import ./state { acting_member, database }
 
 pub fn add_routes(edit router: http.Router<Text>) {
@@ -55,7 +56,7 @@ fn find_jurors(tx: Tx, names: [Name]) -> List<Person> {
 type PageSize = Int where 1 <= it <= 100
 pub data Paging is http.Query { from: Text = "", limit: PageSize = 50 }
 
-data Listed is Json { id: Text, title: Text, organizer: Text, closes_at: Moment }
+data Listed is Json { id: Text, title: Text, organizer: Text, closes_at: Moment, stage: Phase }
 data Listing is Json { competitions: List<Listed>, next: Text? }
 
 fn list(_: SignedIn<Text>, request: Request, paging: Paging) -> Listing {
@@ -65,6 +66,7 @@ fn list(_: SignedIn<Text>, request: Request, paging: Paging) -> Listing {
       title: competition.title,
       organizer: competition.organizer.name,
       closes_at: competition.closes_at,
+      stage: state.stage(id).phase(),
     })
 
     Listing { competitions: page.items, next: page.next }
@@ -76,6 +78,7 @@ data Terms is Json {
   title: Text,
   organizer: Text,
   closes_at: Moment,
+  stage: Phase,
   jurors: List<Text>,
   brief: Brief,
 }
@@ -88,6 +91,7 @@ fn show(_: SignedIn<Text>, request: Request, id: Str) -> Terms {
       title: competition.title,
       organizer: competition.organizer.name,
       closes_at: competition.closes_at,
+      stage: state.stage(id).phase(),
       jurors: competition.jurors.map(juror => juror.name),
       brief: competition.brief,
     }

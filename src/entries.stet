@@ -18,7 +18,7 @@ pub EnvelopeIndexes is store.Indexes<(Text, Code), Envelope> {
   }
 }
 
-pub data OwnEntry { code: Code, author: Text, plan: Plan }
+pub data OwnEntry { code: Code, author: Text, plan: Plan, report: Report? }
 
 pub fn State.own_entry(self, caller: SignedIn<Text>, id: Str) -> OwnEntry {
   claim if succeeds { @envelopes.row((id, result.code))?.member.id == caller.id }
@@ -26,7 +26,7 @@ pub fn State.own_entry(self, caller: SignedIn<Text>, id: Str) -> OwnEntry {
   code = error.found(@code_of(id, caller.id))
   envelope = @envelopes.get((id, code)) else panic("code_of has just found it")
   plan = @plans.get((id, code)) else panic("every envelope has a plan")
-  OwnEntry { code, author: envelope.author, plan }
+  OwnEntry { code, author: envelope.author, plan, report: @reports.get((id, code)) }
 }
 
 // Saves the member's entry, in place of any earlier one, and returns its code.
@@ -49,8 +49,9 @@ pub fn State.withdraw(edit self, tx: Tx, id: Str) {
   @plans.remove((id, code))
 }
 
+// The deadline holds even if the closing step is late, and the step even if the clock is set back.
 fn State.check_open(self, id: Str, now: Moment) {
-  if now >= @competition(id).closes_at {
+  if now >= @competition(id).closes_at or @stage(id) is not :open(_) {
     fail error.conflict("entries have closed", code: "closed")
   }
 }

@@ -40,11 +40,11 @@ fn submit(caller: SignedIn<Text>, request: Request, id: Str, entry: Submission) 
   })
 }
 
-data ShownEntry is Json { code: Code, author: Text, plan: Plan }
+data ShownEntry is Json { code: Code, author: Text, plan: Plan, report: Report? }
 
 fn show(caller: SignedIn<Text>, request: Request, id: Str) -> ShownEntry {
   entry = database.read(request, state => state.own_entry(caller, id))
-  ShownEntry { code: entry.code, author: entry.author, plan: entry.plan }
+  ShownEntry { code: entry.code, author: entry.author, plan: entry.plan, report: entry.report }
 }
 
 fn withdraw(caller: SignedIn<Text>, request: Request, id: Str) -> Response {

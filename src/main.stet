@@ -18,6 +18,7 @@ fn add_routes(edit router: http.Router<Text>) {
   accounts.add_routes(edit router)
   competition_routes.add_routes(edit router)
   entry_routes.add_routes(edit router)
+  router.background(() => state.close_when_due())
   router.health("/healthz", () => true)
 }
 

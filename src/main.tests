@@ -1,5 +1,6 @@
 // These tests run the real server on a simulated network, disk and clock.
 import json
+import tasks
 import server/access_test { Customer }
 import server/request_search
 import server/scenarios { Reply, TestClient, anonymous, as_user, day, kill, start, wait }
@@ -13,11 +14,13 @@ fn sign_up(name: Str) -> TestClient {
   as_user(name).with_login(anonymous().post("/join", "name={name}&password={name}+password", :form))
 }
 
-// Scenes begin on the morning of 2027-03-01.
-fn announcement(jurors: [Text], closes_at: Str = "2027-03-02T00:00:00Z") -> Text {
+// Scenes begin on the morning of 2027-03-01, and this is the following midnight.
+const closing = Moment.from_seconds(1_803_945_600)
+
+fn announcement(jurors: [Text], closes_at: Moment = closing) -> Text {
   json.object()
     .put("title", "New school")
-    .put("closes_at", closes_at)
+    .put("closes_at", "{closes_at}")
     .put("jurors", copy jurors)
     .put("brief", samples.school_brief())
     .finish()
@@ -54,7 +57,7 @@ test "a competition needs a closing time in the future, and a jury of members" w
     town = sign_up("town")
     _ = sign_up("jo")
     for (body, field) in [
-      (announcement(["jo"], closes_at: "2027-03-01T09:00:00Z"), "closes_at"),
+      (announcement(["jo"], closes_at: closing - 15h), "closes_at"),
       (announcement([]), "jurors"),
       (announcement(["jo", "nobody"]), "jurors[1]"),
       (announcement(["jo", "town", "jo"]), "jurors[2]"),
@@ -130,6 +133,53 @@ test "before closing, nobody else can tell that Ann has entered" with scenarios 
     (ann, bo) = (sign_up("ann"), sign_up("bo"))
     outsiders = [contest.town, contest.jurors[0], bo, anonymous()]
     _ = worlds.secretly(owner: ann, outsiders, () => contest.enter(ann, "Ann & Co"))
+  })
+}
+
+// Enters three plans that pass and then one that doesn't, and returns their architects.
+fn Contest.enter_four(self, prefix: Str = "") -> List<TestClient> {
+  ["ann", "bo", "cy", "di"].map(name => {
+    architect = sign_up("{prefix}{name}")
+    plan = if name == "di" { samples.overlapping_plan() } else { samples.school_plan() }
+    expect @enter(architect, "Studio {prefix}{name}", plan).status() == 200
+    architect
+  })
+}
+
+fn Contest.stage(self) -> Text { @town.get(@path).text_at("stage") }
+
+test "whatever fails at closing, every entry is measured" with scenarios {
+  with_server(() => {
+    contest = open_contest()
+    architects = contest.enter_four()
+    expect not architects[0].get("{contest.path}/entry").contains("report")
+
+    wait(closing - Clock.now() - 1s)
+    expect contest.stage() == "open"
+    simulate(() => wait(2s))
+    wait(5m)
+    expect contest.stage() == "voting"
+    passed = architects.map(it => it.get("{contest.path}/entry").json_at("report.passed"))
+    expect passed == ["true", "true", "true", "false"]
+  })
+}
+
+test "an entry that's sent at the moment of closing is either refused or measured" with scenarios {
+  with_server(() => {
+    contest = open_contest()
+    architects = ["ann", "bo", "cy"].map(name => sign_up(name))
+    wait(closing - Clock.now() - each(1ms, 5ms, 20ms))
+    replies =
+      simulate(only: [], () => tasks.map_index(3, i => contest.enter(architects[i], "Late")))
+    wait(1m)
+    for i, reply in replies {
+      entry = architects[i].get("{contest.path}/entry")
+      if reply.status() == 200 {
+        expect entry.json_at("report.passed") == "true"
+      } else {
+        expect reply.text_at("error") == "closed" and entry.status() == 404
+      }
+    }
   })
 }
 

@@ -1,12 +1,15 @@
 // The stored data, and the rules that every change to it has to follow.
-part entries
+part closing, entries
 
 import error
 import server/http { SignedIn }
+import server/jobs
 import server/saved_state { Tx }
 import server/store
 import ./competition { Code, Competition, Name, Person }
 import ./plan { Plan }
+import ./report { Report }
+import ./stage { Stage }
 
 const max_competitions_per_member = 1_000
 
@@ -21,10 +24,12 @@ pub CompetitionIndexes is store.Indexes<Text, Competition> {
 pub type State {
   pub readonly competitions: store.Table<Text, Competition, store.InMemory, CompetitionIndexes> =
     store.Table(),
+  stages: store.Table<Text, Stage, store.InMemory, StageIndexes> = store.Table(),
 
   // These are by competition and code.
   envelopes: store.Table<(Text, Code), Envelope, store.InMemory, EnvelopeIndexes> = store.Table(),
   plans: store.Table<(Text, Code), Plan> = store.Table(),
+  reports: store.Table<(Text, Code), Report> = store.Table(),
 }
 
 pub State is store.Tables
@@ -36,7 +41,7 @@ pub State is saved_state.Stored {
 
   fn rules(before: State, after: State, edit tx: Tx) {
     // A new table won't compile until it's listed here.
-    State { competitions, envelopes, plans } = after
+    State { competitions, stages, envelopes, plans, reports } = after
 
     terms_are_fixed = competitions.all_old_rows(before.competitions, _ => false)
     kept_terms = tx.keeps_rule("a competition's terms never change", terms_are_fixed)
@@ -66,12 +71,31 @@ pub State is saved_state.Stored {
 
     kept_outsiders = tx.keeps_rule("the organizer and the jurors don't enter", only_outsiders)
     proved require kept_outsiders
+
+    only_forward = stages.all_changes(before.stages, (id, old_stage, new_stage) => {
+      new = new_stage else return false
+      was = old_stage else return new is :open(_)
+      new.phase().order >= was.phase().order
+        and (was is not :open(_) or not before.is_open(id, tx.now))
+    })
+
+    kept_order = tx.keeps_rule("a competition never closes early or goes back", only_forward)
+    proved require kept_order
+
+    made_at_closing = reports.all_changes(before.reports, ((id, _), old_report, _) => {
+      old_report is none and before.stages.get(id) is some(:measuring(_))
+    })
+
+    kept_reports = tx.keeps_rule("a report is made at closing, and never changes", made_at_closing)
+    proved require kept_reports
   }
 }
 
 // This is for the rules alone, so that a slip in a route's own test isn't in them too.
 fn State.is_open(self, id: Str, now: Moment) -> Bool {
-  @competitions.get(id) is some(competition) and now < competition.closes_at
+  @stages.get(id) is some(:open(_))
+    and @competitions.get(id) is some(competition)
+    and now < competition.closes_at
 }
 
 // The member that a route's change is made for.
@@ -81,6 +105,8 @@ pub fn acting_member(tx: Tx) -> Person {
 }
 
 pub fn State.competition(self, id: Str) -> Competition { error.found(@competitions.get(id)) }
+
+pub fn State.stage(self, id: Str) -> Stage { error.found(@stages.get(id)) }
 
 // Returns the new competition's id.
 pub fn State.announce(edit self, edit tx: Tx, competition: Competition) -> Text {
@@ -93,6 +119,7 @@ pub fn State.announce(edit self, edit tx: Tx, competition: Competition) -> Text 
   }
 
   id = tx.new_id()
+  @stages.insert(id, :open(competition.closes_at))
   @competitions.insert(id, competition)
   id
 }

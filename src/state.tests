@@ -20,6 +20,7 @@ fn school() -> Competition {
 fn announced() -> State {
   var state = State {}
   state.competitions.insert("c", school())
+  state.stages.insert("c", :open(closing))
   state
 }
 
@@ -95,4 +96,38 @@ test "a competition takes 1,000 entries, and a member makes as many" {
   expect state.new_code("c", "bo") fails error.Error { status: 409, .. }
   expect state.new_code("d", "ann") fails error.Error { status: 409, .. }
   expect state.new_code("other 0", "bo") != 100_000
+}
+
+fn at_stage(stage: Stage) -> State {
+  var state = entered()
+  state.stages.put("c", stage)
+  state
+}
+
+test "a closed competition stays closed if the clock is set back" {
+  var state = at_stage(:measuring(closing))
+  expect broken_rule(state, "ann", redraw) == "no entry changes after closing"
+  expect state.withdraw(saved_state.fake_tx("ann", Moment.epoch()), "c") fails error.Error {
+    status: 409,
+    ..,
+  }
+}
+
+test "a competition never closes early or goes back" {
+  rule = "a competition never closes early or goes back"
+  closed: Stage = :measuring(closing)
+  expect broken_rule(entered(), "", closing, state => state.stages.put("c", closed)) == ""
+  expect broken_rule(entered(), "", closing - 1ms, state => state.stages.put("c", closed)) == rule
+  expect broken_rule(at_stage(closed), "", state => state.stages.put("c", :open(closing))) == rule
+  expect broken_rule(at_stage(closed), "", state => state.stages.remove("c")) == rule
+}
+
+test "a report is made at closing, and never changes" {
+  rule = "a report is made at closing, and never changes"
+  expect broken_rule(entered(), "", state => state.measure_entry("c", anns_key.1)) == rule
+
+  var measured = at_stage(:measuring(closing))
+  measured.measure_entry("c", anns_key.1)
+  other = report.measure(samples.school_brief(), samples.overlapping_plan())
+  expect broken_rule(measured, "", state => state.reports.put(anns_key, other)) == rule
 }
