@@ -12,12 +12,14 @@ import server/saved_state
 import ./accounts
 import ./competition_routes
 import ./entry_routes
+import ./jury_routes
 import ./state { database }
 
 fn add_routes(edit router: http.Router<Text>) {
   accounts.add_routes(edit router)
   competition_routes.add_routes(edit router)
   entry_routes.add_routes(edit router)
+  jury_routes.add_routes(edit router)
   router.background(() => state.close_when_due())
   router.health("/healthz", () => true)
 }

@@ -183,6 +183,37 @@ test "an entry that's sent at the moment of closing is either refused or measure
   })
 }
 
+fn Contest.code_of(self, architect: TestClient) -> Int {
+  architect.get("{@path}/entry").int_at("code")
+}
+
+test "only the jurors and the organizer get the reports, and only after closing" with scenarios {
+  with_server(() => {
+    contest = open_contest()
+    architects = contest.enter_four()
+    codes = architects.map(it => contest.code_of(it))
+    (list, failed) = ("{contest.path}/reports", "{contest.path}/reports/{codes[3]}")
+    for insider in [contest.town, contest.jurors[0]] {
+      expect [list, failed].all(path => insider.get(path).text_at("error") == "sealed")
+    }
+
+    wait(day)
+    expect [list, failed].all(path => architects[0].get(path).status() == 403)
+    expect contest.town.get(list).int_at("reports.size") == 4
+
+    juror = contest.jurors[2]
+    expect juror.get(failed).text_at("report.faults.0.kind") == "overlap"
+    expect juror.get(failed).json_at("plan") == json.encode(samples.overlapping_plan())
+    first = juror.get("{list}?limit=3")
+    last = juror.get("{list}?from={first.text_at("next")}")
+    expect List.filled_by(3, i => first.int_at("reports.{i}.code"))
+        + [last.int_at("reports.0.code")]
+      == codes.sorted()
+    expect first.json_at("reports.0.requirements.0")
+      == `{"name":"classroom","is_met":true,"count":2,"area":1120000}`
+  })
+}
+
 fn set_up_customer(name: Str) -> Customer {
   contest = open_contest(prefix: name)
   architect = sign_up("{name}ann")

@@ -1,7 +1,8 @@
 // The stored data, and the rules that every change to it has to follow.
-part closing, entries
+part closing, entries, judging
 
 import error
+import json { Json }
 import server/http { SignedIn }
 import server/jobs
 import server/saved_state { Tx }
