@@ -1,0 +1,86 @@
+import random
+
+// Entries are written as letters here, so that "ab" is a ballot against the first two.
+fn codes(letters: Str) -> List<Code> { letters.bytes.map(letter => Code(100_000 + Int(letter))) }
+
+fn after_rounds(entries: Str, rounds: [Str]) -> Voting {
+  var voting = Voting { remaining: codes(entries) }
+  for round in rounds {
+    for juror, against in round.words().list() {
+      voting.cast(Ballot { juror_id: "{juror}", against: codes(against) })
+    }
+
+    voting.close_round()
+  }
+
+  voting
+}
+
+fn places(voting: Voting) -> Text {
+  voting.ranking().map(it => "{it.place}{Char(u8(it.code - 100_000))}").join(" ")
+}
+
+test "a round eliminates what a majority names, or else what has the most votes" {
+  for (ballots, left) in [
+    ("ab abc ad", "cde"),
+    ("a b c", "de"),
+    ("ab ac d e", "bcde"),  // Half isn't a majority, but it's the most here.
+    ("ab ab a c", "bcde"),
+    ("abcd abce abde", "cde"),  // Every entry has a majority against it.
+    ("ab cd e", "abcde"),
+  ] {
+    expect after_rounds("abcde", [ballots]).remaining == codes(left)
+  }
+}
+
+test "the ranking goes by round and then by votes, and level entries share a place" {
+  voting = after_rounds("abcde", ["abc ab ac", "e e d"])
+  expect voting.is_over() and places(voting) == "1d 2e 3b 3c 5a"
+}
+
+test "two dead heats in a row end the voting, with first place shared" {
+  expect not after_rounds("abc", ["a b c", "c c", "a b"]).is_over()
+  voting = after_rounds("abc", ["c c", "a b", "b a"])
+  expect voting.is_over() and places(voting) == "1a 1b 3c"
+}
+
+test "only a juror's latest ballot counts" {
+  var voting = Voting { remaining: codes("abc") }
+  for against in ["a", "a", "b"] {
+    voting.cast(Ballot { juror_id: "jo", against: codes(against) })
+  }
+
+  voting.close_round()
+  expect voting.remaining == codes("ac")
+}
+
+test "a ballot names some of the remaining entries, once each" {
+  voting = after_rounds("abcd", ["d"])
+  expect voting.accepts(codes(each("a", "cb")))
+  expect not voting.accepts(codes(each("", "abc", "aa", "d", "z")))
+}
+
+type JurySize = Int where 1 <= it <= 5
+
+test "however the jurors vote, they finish, and every entry is ranked once" (
+  jurors: JurySize,
+  seed: u32,
+) {
+  entries = codes("abcdef")
+  var voting = Voting { remaining: entries }, rng = random.new(seed)
+  while not voting.is_over() {
+    expect voting.round <= 2 * entries.size
+    for juror in 0..jurors {
+      var against = copy voting.remaining
+      rng.shuffle(edit against)
+      against.truncate(1 + rng.below(against.size - 1))
+      voting.cast(Ballot { juror_id: "{juror}", against })
+    }
+
+    voting.close_round()
+  }
+
+  ranking = voting.ranking()
+  expect ranking.map(it => it.code).sorted() == entries
+  expect ranking.filter(it => it.place == 1).map(it => it.code) == voting.remaining
+}
