@@ -10,6 +10,14 @@ pub StageIndexes is store.Indexes<Text, Stage> {
   }
 }
 
+pub data ReportIndexes { passed_in: store.Index<Text> }
+
+pub ReportIndexes is store.Indexes<(Text, Code), Report> {
+  fn add_keys(edit self, key: (Text, Code), report: Report) {
+    if report.passed { @passed_in.add(key.0) }
+  }
+}
+
 pub fn close_when_due() {
   jobs.when_due(database, state => state.stages.times(it => it.next_step), take_step)
 }
@@ -24,9 +32,10 @@ fn take_step(edit state: State, edit tx: Tx, id: Str) {
       state.measure_entry(id, code)
       state.stages.put(id, :measuring(due + 1ms))
     } else {
-      state.stages.put(id, :voting)
+      passed = state.reports.all_with_key(it => it.passed_in, id).keys().map(((_, code)) => code)
+      state.stages.put(id, Stage.after(Voting { remaining: passed }))
     }
-    :voting => panic("no step is due once the entries are measured")
+    else => panic("no step is due once the entries are measured")
   }
 }
 

@@ -29,3 +29,10 @@ pub fn Competition.has_juror(self, member_id: Str) -> Bool {
 pub fn Competition.is_run_by(self, member_id: Str) -> Bool {
   @organizer.id == member_id or @has_juror(member_id)
 }
+
+pub fn Competition.is_majority(self, juror_count: Int) -> Bool { 2 * juror_count > @jurors.size }
+
+// The names of the jurors who have these ids, in the jury's order.
+pub fn Competition.juror_names(self, ids: [Text]) -> List<Text> {
+  @jurors.filter(juror => ids.has(juror.id)).map(juror => juror.name)
+}

@@ -66,7 +66,7 @@ fn list(_: SignedIn<Text>, request: Request, paging: Paging) -> Listing {
       title: competition.title,
       organizer: competition.organizer.name,
       closes_at: competition.closes_at,
-      stage: state.stage(id).phase(),
+      stage: state.phase(id),
     })
 
     Listing { competitions: page.items, next: page.next }
@@ -91,7 +91,7 @@ fn show(_: SignedIn<Text>, request: Request, id: Str) -> Terms {
       title: competition.title,
       organizer: competition.organizer.name,
       closes_at: competition.closes_at,
-      stage: state.stage(id).phase(),
+      stage: state.phase(id),
       jurors: competition.jurors.map(juror => juror.name),
       brief: competition.brief,
     }

@@ -25,6 +25,54 @@ pub fn State.reports_for(
   @reports.all().under(id)
 }
 
+// The voting or the verdict. A caller has to leave out the other jurors' ballots.
+pub fn State.deliberation(self, caller: SignedIn<Text>, id: Str) -> Stage {
+  claim if succeeds { @may_study(id, caller.id) }
+
+  @check_may_study(id, caller.id)
+  @stage(id)
+}
+
+// The last juror's ballot closes the round.
+pub fn State.vote(edit self, tx: Tx, id: Str, round: Int, against: List<Code>) {
+  competition = @competition(id)
+  if not competition.has_juror(tx.user_id) {
+    fail error.forbidden("only a juror may vote", code: "not_on_jury")
+  }
+
+  var voting = @open_round(id, round)
+  if not voting.accepts(against) {
+    reason = error.bad_request("must name some but not all of the remaining entries, once each")
+    fail error.with_field(reason, "against")
+  }
+
+  voting.cast(Ballot { juror_id: tx.user_id, against })
+  if voting.ballots.size == competition.jurors.size { voting.close_round() }
+  @stages.put(id, Stage.after(voting))
+}
+
+// This is for when a juror is absent.
+pub fn State.close_round(edit self, tx: Tx, id: Str, round: Int) {
+  competition = @competition(id)
+  if competition.organizer.id != tx.user_id {
+    fail error.forbidden("only the organizer may close a round", code: "not_organizer")
+  }
+
+  var voting = @open_round(id, round)
+  if not competition.is_majority(voting.ballots.size) {
+    fail error.conflict("more than half of the jurors have to vote first", code: "no_quorum")
+  }
+
+  voting.close_round()
+  @stages.put(id, Stage.after(voting))
+}
+
+// A request names its round, so that one that's late or repeated doesn't count in the next.
+fn State.open_round(self, id: Str, round: Int) -> Voting {
+  if @stage(id) is :voting(voting) and voting.round == round { return voting }
+  fail error.conflict("that round isn't open", code: "wrong_round")
+}
+
 spec fn State.may_study(self, id: Str, member_id: Str) -> Bool {
   competition = @competitions.row(id) else return false
   stage = @stages.row(id) else return false

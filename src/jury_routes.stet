@@ -1,15 +1,20 @@
 // What the jurors and the organizer do after closing.
 import json { Json }
-import server/http { Request, SignedIn }
+import server/http { Request, Response, SignedIn }
 import server/verbs { Verbs }
 import ./competition { Code }
 import ./competition_routes { Paging }
 import ./report { Report }
+import ./stage { Phase }
 import ./state { Exhibit, database }
+import ./voting { Elimination, Place }
 
 pub fn add_routes(edit router: http.Router<Text>) {
   router.read("GET /competitions/:id/reports", compare)
   router.read("GET /competitions/:id/reports/:code", study)
+  router.read("GET /competitions/:id/jury", show_progress)
+  router.write("PUT /competitions/:id/rounds/:round/ballot", vote)
+  router.write("POST /competitions/:id/rounds/:round/close", close_round)
 }
 
 // Every entry's summary has the same rows, so that they can be set side by side.
@@ -51,4 +56,58 @@ fn compare(caller: SignedIn<Text>, request: Request, id: Str, paging: Paging) ->
 
 fn study(caller: SignedIn<Text>, request: Request, id: Str, code: Code) -> Exhibit {
   database.read(request, state => state.exhibit(caller, id, code))
+}
+
+// Everyone here sees who has voted, but only their own ballot.
+data Round {
+  number: Int,
+  remaining: List<Code>,
+  eliminated: List<Elimination>,
+  voted: List<Text>,
+  own_ballot: List<Code>?,
+}
+
+data Progress is Json { stage: Phase, round: Round? = none, ranking: List<Place>? = none }
+
+fn show_progress(caller: SignedIn<Text>, request: Request, id: Str) -> Progress {
+  database.read(request, state => {
+    stage = state.deliberation(caller, id)
+    competition = state.competition(id)
+    match stage {
+      :open(_) | :measuring(_) => panic("there's no deliberation until the entries are measured")
+      :voting(voting) => Progress {
+        stage: stage.phase(),
+        round: Round {
+          number: voting.round,
+          remaining: voting.remaining,
+          eliminated: voting.eliminated,
+          voted: competition.juror_names(voting.ballots.map(ballot => ballot.juror_id)),
+          own_ballot: voting.ballots.first_where(ballot => ballot.juror_id == caller.id)?.against,
+        },
+      }
+      :signing(verdict) => Progress { stage: stage.phase(), ranking: verdict.ranking }
+    }
+  })
+}
+
+data SentBallot is Json { against: List<Code> }
+
+fn vote(
+  caller: SignedIn<Text>,
+  request: Request,
+  id: Str,
+  round: Int,
+  ballot: SentBallot,
+) -> Response {
+  database.write(request, caller, (state, tx) => {
+    state.vote(tx, id, round, ballot.against)
+    http.empty(204)
+  })
+}
+
+fn close_round(caller: SignedIn<Text>, request: Request, id: Str, round: Int) -> Response {
+  database.write(request, caller, (state, tx) => {
+    state.close_round(tx, id, round)
+    http.empty(204)
+  })
 }

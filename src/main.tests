@@ -214,6 +214,77 @@ test "only the jurors and the organizer get the reports, and only after closing"
   })
 }
 
+// A contest whose four entries have been measured, with their architects and their codes.
+fn closed_contest() -> (Contest, List<TestClient>, List<Int>) {
+  contest = open_contest()
+  architects = contest.enter_four()
+  wait(day)
+  codes = architects.map(it => contest.code_of(it))
+  (contest, architects, codes)
+}
+
+fn Contest.vote(self, voter: TestClient, round: Int, against: [Int]) -> Reply {
+  voter.put("{@path}/rounds/{round}/ballot", json.object().put("against", copy against).finish())
+}
+
+fn Contest.progress(self) -> Reply { @town.get("{@path}/jury") }
+
+test "jurors who vote at the same time eliminate entries until one is left" with scenarios {
+  with_server(() => {
+    (contest, _, codes) = closed_contest()
+    expect contest.progress().json_at("round.remaining") == json.encode(codes[..3].sorted())
+    for round, against in [[codes[0], codes[0], codes[1]], [codes[2], codes[1], codes[2]]] {
+      replies = simulate(
+        only: [],
+        () => tasks.map_index(3, i => contest.vote(contest.jurors[i], round + 1, [against[i]])),
+      )
+      expect replies.all(reply => reply.status() == 204)
+    }
+
+    verdict = contest.progress()
+    expect verdict.text_at("stage") == "signing" and verdict.int_at("ranking.size") == 3
+    expect [0, 1, 2].map(i => verdict.int_at("ranking.{i}.code")) == [codes[1], codes[2], codes[0]]
+  })
+}
+
+test "a ballot has to be a juror's, for the open round, and against entries that are in it"
+    with scenarios {
+  with_server(() => {
+    (contest, architects, codes) = closed_contest()
+    jo = contest.jurors[0]
+    expect contest.vote(contest.town, 1, [codes[0]]).status() == 403
+    expect contest.vote(architects[1], 1, [codes[0]]).status() == 403
+    expect contest.vote(jo, 2, [codes[0]]).text_at("error") == "wrong_round"
+    expect contest.vote(jo, 1, [codes[3]]).text_at("field") == "against"
+
+    expect contest.vote(jo, 1, [codes[0]]).status() == 204
+    expect jo.get("{contest.path}/jury").int_at("round.own_ballot.0") == codes[0]
+    seen_by_kim = contest.jurors[1].get("{contest.path}/jury")
+    expect seen_by_kim.json_at("round.voted") == `["jo"]` and not seen_by_kim.contains("ballot")
+    expect architects[0].get("{contest.path}/jury").status() == 403
+  })
+}
+
+test "the organizer can close a round without an absent juror, but not without a majority"
+    with scenarios {
+  with_server(() => {
+    (contest, _, codes) = closed_contest()
+    close = "{contest.path}/rounds/1/close"
+    for _ in 0..2 {
+      expect contest.vote(contest.jurors[0], 1, [codes[0]]).status() == 204
+    }
+
+    expect contest.town.post(close, "").text_at("error") == "no_quorum"
+
+    expect contest.vote(contest.jurors[1], 1, [codes[0]]).status() == 204
+    expect contest.jurors[0].post(close, "").status() == 403
+    expect contest.town.post(close, "").status() == 204
+    expect contest.vote(contest.jurors[2], 1, [codes[1]]).text_at("error") == "wrong_round"
+    expect contest.progress().json_at("round.eliminated")
+      == `[{"code":` + "{codes[0]}" + `,"round":1,"votes":2}]`
+  })
+}
+
 fn set_up_customer(name: Str) -> Customer {
   contest = open_contest(prefix: name)
   architect = sign_up("{name}ann")

@@ -1,20 +1,31 @@
 // How far a competition has got. It only moves forward.
+import ./voting { Place, Voting }
+
+// `signed_by` has jurors' ids.
+pub data Verdict { ranking: List<Place>, signed_by: List<Text> = [] }
 
 // The first two hold the time at which the service takes its next step.
-pub type Stage = open(Moment) | measuring(Moment) | voting
+pub type Stage = open(Moment) | measuring(Moment) | voting(Voting) | signing(Verdict)
 
 pub table Phase | order: Int {
   open          | 0
   measuring     | 1
   voting        | 2
+  signing       | 3
 }
 
 pub fn Stage.phase(self) -> Phase {
   match self {
     :open(_) => :open
     :measuring(_) => :measuring
-    :voting => :voting
+    :voting(_) => :voting
+    :signing(_) => :signing
   }
 }
 
 pub fn Stage.is_measured(self) -> Bool { self is not :open(_) and self is not :measuring(_) }
+
+// The next round, or the signing if there's nothing left to vote on.
+pub fn Stage.after(take voting: Voting) -> Stage {
+  if voting.is_over() { :signing(Verdict { ranking: voting.ranking() }) } else { :voting(voting) }
+}

@@ -10,7 +10,8 @@ import server/store
 import ./competition { Code, Competition, Name, Person }
 import ./plan { Plan }
 import ./report { Report }
-import ./stage { Stage }
+import ./stage { Phase, Stage }
+import ./voting { Ballot, Voting }
 
 const max_competitions_per_member = 1_000
 
@@ -30,7 +31,7 @@ pub type State {
   // These are by competition and code.
   envelopes: store.Table<(Text, Code), Envelope, store.InMemory, EnvelopeIndexes> = store.Table(),
   plans: store.Table<(Text, Code), Plan> = store.Table(),
-  reports: store.Table<(Text, Code), Report> = store.Table(),
+  reports: store.Table<(Text, Code), Report, store.InMemory, ReportIndexes> = store.Table(),
 }
 
 pub State is store.Tables
@@ -89,14 +90,30 @@ pub State is saved_state.Stored {
 
     kept_reports = tx.keeps_rule("a report is made at closing, and never changes", made_at_closing)
     proved require kept_reports
+
+    only_own_ballots = stages.all_changes(before.stages, (id, old_stage, new_stage) => {
+      some(:voting(new)) = new_stage else return true
+      new.ballots.all(ballot => {
+        was_cast = old_stage is some(:voting(was)) and was.ballots.has(ballot)
+        was_cast or (ballot.juror_id == tx.user_id and before.is_juror(id, tx.user_id))
+      })
+    })
+
+    kept_ballots = tx.keeps_rule("only a juror votes, and only for themselves", only_own_ballots)
+    proved require kept_ballots
   }
 }
 
-// This is for the rules alone, so that a slip in a route's own test isn't in them too.
+// These are for the rules alone, so that a slip in a route's own test isn't in them too.
 fn State.is_open(self, id: Str, now: Moment) -> Bool {
   @stages.get(id) is some(:open(_))
     and @competitions.get(id) is some(competition)
     and now < competition.closes_at
+}
+
+fn State.is_juror(self, id: Str, member_id: Str) -> Bool {
+  @competitions.get(id) is some(competition)
+    and competition.jurors.any(juror => juror.id == member_id)
 }
 
 // The member that a route's change is made for.
@@ -107,7 +124,9 @@ pub fn acting_member(tx: Tx) -> Person {
 
 pub fn State.competition(self, id: Str) -> Competition { error.found(@competitions.get(id)) }
 
-pub fn State.stage(self, id: Str) -> Stage { error.found(@stages.get(id)) }
+pub fn State.phase(self, id: Str) -> Phase { @stage(id).phase() }
+
+fn State.stage(self, id: Str) -> Stage { error.found(@stages.get(id)) }
 
 // Returns the new competition's id.
 pub fn State.announce(edit self, edit tx: Tx, competition: Competition) -> Text {

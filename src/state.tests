@@ -131,3 +131,16 @@ test "a report is made at closing, and never changes" {
   other = report.measure(samples.school_brief(), samples.overlapping_plan())
   expect broken_rule(measured, "", state => state.reports.put(anns_key, other)) == rule
 }
+
+test "only a juror votes, and only for themselves" {
+  rule = "only a juror votes, and only for themselves"
+  voting = Voting { remaining: [111_111, 222_222] }
+  for (user, voter, broken) in [("jo", "jo", ""), ("jo", "kim", rule), ("town", "town", rule)] {
+    voted = Voting { ..voting, ballots: [Ballot { juror_id: voter, against: [111_111] }] }
+    expect broken_rule(
+      at_stage(:voting(voting)),
+      user,
+      state => state.stages.put("c", :voting(voted)),
+    ) == broken
+  }
+}
