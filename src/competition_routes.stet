@@ -1,13 +1,13 @@
-// Announcing a competition, and reading its terms, which every member may do.
+// Announcing a competition, and reading its terms and its results, which every member may do.
 import error
 import json { Json }
 import server/http { Created, Reply, Request, Response, SignedIn }
 import server/saved_state { Tx }
 import server/verbs { Verbs }
 import ./brief { Brief }
-import ./competition { Competition, Name, Person, max_jurors }
+import ./competition { Code, Competition, Name, Person, max_jurors }
 import ./stage { Phase }
-import ./state { acting_member, database }
+import ./state { Envelope, acting_member, database }
 
 pub fn add_routes(edit router: http.Router<Text>) {
   router.with(
@@ -16,6 +16,7 @@ pub fn add_routes(edit router: http.Router<Text>) {
   )
   router.read("GET /competitions", list)
   router.read("GET /competitions/:id", show)
+  router.read("GET /competitions/:id/results", show_results)
 }
 
 type JurorNames = List<Name> where 1 <= it.size <= max_jurors, "must list 1 to 25 members"
@@ -96,4 +97,27 @@ fn show(_: SignedIn<Text>, request: Request, id: Str) -> Terms {
       brief: competition.brief,
     }
   })
+}
+
+// An entry that didn't pass the check has no place.
+data Outcome { place: Int?, code: Code, author: Text, member: Text }
+data Results is Json { signed_by: List<Text>, ranking: List<Outcome>, not_passed: List<Outcome> }
+
+fn show_results(_: SignedIn<Text>, request: Request, id: Str) -> Results {
+  database.read(request, state => {
+    (verdict, envelopes) = state.open_envelopes(id)
+    ranked = Set.of(verdict.ranking.map(it => it.code))
+    Results {
+      signed_by: state.competition(id).juror_names(verdict.signed_by),
+      ranking: verdict.ranking.map(it => Outcome.of(it.code, it.place, envelopes)),
+      not_passed: envelopes.keys()
+        .filter(code => not ranked.has(code))
+        .map(code => Outcome.of(code, none, envelopes)),
+    }
+  })
+}
+
+fn Outcome.of(code: Code, place: Int?, envelopes: Map<Code, Envelope>) -> Outcome {
+  envelope = envelopes.get(code) else panic("every entry has an envelope")
+  Outcome { place, code, author: envelope.author, member: envelope.member.name }
 }

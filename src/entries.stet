@@ -1,5 +1,5 @@
 // Sealed entries. An entry is a plan, and an envelope that says who drew it. Both are kept under
-// the entry's code number, and this is the only file that looks in an envelope.
+// the entry's code number, and only this file gives out what's in an envelope.
 part of state
 
 const max_entries_per_competition = 1_000
@@ -27,6 +27,24 @@ pub fn State.own_entry(self, caller: SignedIn<Text>, id: Str) -> OwnEntry {
   envelope = @envelopes.get((id, code)) else panic("code_of has just found it")
   plan = @plans.get((id, code)) else panic("every envelope has a plan")
   OwnEntry { code, author: envelope.author, plan, report: @reports.get((id, code)) }
+}
+
+// Returns the signed verdict, and every entry's envelope. Apart from `own_entry`, this is the only
+// way to an author's name.
+pub fn State.open_envelopes(self, id: Str) -> (Verdict, Map<Code, Envelope>) {
+  claim succeeds == (@stages.row(id) is some(:revealed(_)))
+  claim if succeeds {
+    @stages.row(id) is some(:revealed(signed)) and result.0 == signed
+  }
+
+  :revealed(verdict) =
+    @stage(id) else fail error.conflict("the ranking hasn't been signed", code: "sealed")
+  (
+    verdict,
+    Map.of_pairs(
+      @envelopes.all().under(id).to_list().map((((_, code), envelope)) => (code, envelope))
+    ),
+  )
 }
 
 // Saves the member's entry, in place of any earlier one, and returns its code.

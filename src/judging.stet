@@ -73,6 +73,28 @@ fn State.open_round(self, id: Str, round: Int) -> Voting {
   fail error.conflict("that round isn't open", code: "wrong_round")
 }
 
+// The signature that makes a majority reveals the names, in the same change.
+pub fn State.sign(edit self, tx: Tx, id: Str) {
+  competition = @competition(id)
+  if not competition.has_juror(tx.user_id) {
+    fail error.forbidden("only a juror may sign", code: "not_on_jury")
+  }
+
+  var verdict = match @stage(id) {
+    :signing(unsigned) => unsigned
+    :revealed(_) => fail error.conflict("the names are already revealed", code: "revealed")
+    :open(_) | :measuring(_) | :voting(_) =>
+      fail error.conflict("there's no ranking yet", code: "no_ranking")
+  }
+
+  verdict.signed_by.push_unique(tx.user_id)
+  signatures = competition.jurors.count(juror => verdict.signed_by.has(juror.id))
+  @stages.put(
+    id,
+    if competition.is_majority(signatures) { :revealed(verdict) } else { :signing(verdict) },
+  )
+}
+
 spec fn State.may_study(self, id: Str, member_id: Str) -> Bool {
   competition = @competitions.row(id) else return false
   stage = @stages.row(id) else return false

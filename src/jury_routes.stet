@@ -15,6 +15,7 @@ pub fn add_routes(edit router: http.Router<Text>) {
   router.read("GET /competitions/:id/jury", show_progress)
   router.write("PUT /competitions/:id/rounds/:round/ballot", vote)
   router.write("POST /competitions/:id/rounds/:round/close", close_round)
+  router.write("POST /competitions/:id/signatures", sign)
 }
 
 // Every entry's summary has the same rows, so that they can be set side by side.
@@ -67,7 +68,12 @@ data Round {
   own_ballot: List<Code>?,
 }
 
-data Progress is Json { stage: Phase, round: Round? = none, ranking: List<Place>? = none }
+data Progress is Json {
+  stage: Phase,
+  round: Round? = none,
+  ranking: List<Place>? = none,
+  signed_by: List<Text>? = none,
+}
 
 fn show_progress(caller: SignedIn<Text>, request: Request, id: Str) -> Progress {
   database.read(request, state => {
@@ -85,7 +91,11 @@ fn show_progress(caller: SignedIn<Text>, request: Request, id: Str) -> Progress 
           own_ballot: voting.ballots.first_where(ballot => ballot.juror_id == caller.id)?.against,
         },
       }
-      :signing(verdict) => Progress { stage: stage.phase(), ranking: verdict.ranking }
+      :signing(verdict) | :revealed(verdict) => Progress {
+        stage: stage.phase(),
+        ranking: verdict.ranking,
+        signed_by: competition.juror_names(verdict.signed_by),
+      }
     }
   })
 }
@@ -108,6 +118,13 @@ fn vote(
 fn close_round(caller: SignedIn<Text>, request: Request, id: Str, round: Int) -> Response {
   database.write(request, caller, (state, tx) => {
     state.close_round(tx, id, round)
+    http.empty(204)
+  })
+}
+
+fn sign(caller: SignedIn<Text>, request: Request, id: Str) -> Response {
+  database.write(request, caller, (state, tx) => {
+    state.sign(tx, id)
     http.empty(204)
   })
 }

@@ -285,6 +285,70 @@ test "the organizer can close a round without an absent juror, but not without a
   })
 }
 
+fn Contest.sign(self, signer: TestClient) -> Reply { signer.post("{@path}/signatures", "") }
+
+fn Contest.eliminate(self, round: Int, against: [Int]) {
+  for juror in @jurors { expect @vote(juror, round, against).status() == 204 }
+}
+
+test "the names are revealed once a majority has signed, and then nothing changes" with scenarios {
+  with_server(() => {
+    (contest, architects, codes) = closed_contest()
+    ([jo, kim, lee], results) =
+      (contest.jurors[..], "{contest.path}/results") else panic("there are three jurors")
+    expect contest.sign(jo).text_at("error") == "no_ranking"
+    contest.eliminate(1, [codes[0], codes[2]])
+
+    expect contest.sign(contest.town).status() == 403
+    for _ in 0..2 { expect contest.sign(jo).status() == 204 }
+    expect [contest.town, jo, architects[1]].all(it => it.get(results).text_at("error") == "sealed")
+
+    expect contest.sign(lee).status() == 204
+    revealed = architects[0].get(results)
+    expect revealed.json_at("signed_by") == `["jo","lee"]`
+    expect revealed.text_at("ranking.0.author") == "Studio bo"
+      and revealed.text_at("ranking.0.member") == "bo"
+    expect [0, 1, 2].map(i => revealed.int_at("ranking.{i}.place")) == [1, 2, 2]
+    expect revealed.text_at("not_passed.0.author") == "Studio di"
+
+    expect contest.sign(kim).text_at("error") == "revealed"
+    expect contest.vote(kim, each(1, 2), [codes[1]]).status() == 409
+    expect contest.town.post("{contest.path}/rounds/2/close", "").status() == 409
+    expect architects[1].delete("{contest.path}/entry").status() == 409
+    kill()
+    start([])
+    expect kim.get(results).body == revealed.body
+  })
+}
+
+test "whatever fails while the jurors sign, the names stay hidden or the signatures are kept"
+    with scenarios {
+  with_server(() => {
+    (contest, _, codes) = closed_contest()
+    contest.eliminate(1, [codes[0], codes[2]])
+    replies = simulate(() => tasks.map_index(3, i => contest.sign(contest.jurors[i])))
+
+    progress = contest.progress()
+    for i, name in ["jo", "kim", "lee"] {
+      if replies[i].end is :status(204) { expect progress.json_at("signed_by").contains(name) }
+    }
+
+    results = contest.town.get("{contest.path}/results")
+    expect results.status() == if progress.int_at("signed_by.size") == 2 { 200 } else { 409 }
+  })
+}
+
+test "with one entry that passes, or none, the jury has only to sign" with scenarios {
+  entry_count = each(0, 1)
+  with_server(() => {
+    contest = open_contest()
+    if entry_count == 1 { expect contest.enter(sign_up("ann"), "Ann").status() == 200 }
+    wait(day)
+    for juror in contest.jurors[..2] { expect contest.sign(juror).status() == 204 }
+    expect contest.town.get("{contest.path}/results").int_at("ranking.size") == entry_count
+  })
+}
+
 fn set_up_customer(name: Str) -> Customer {
   contest = open_contest(prefix: name)
   architect = sign_up("{name}ann")

@@ -5,13 +5,19 @@ import ./voting { Place, Voting }
 pub data Verdict { ranking: List<Place>, signed_by: List<Text> = [] }
 
 // The first two hold the time at which the service takes its next step.
-pub type Stage = open(Moment) | measuring(Moment) | voting(Voting) | signing(Verdict)
+pub type Stage =
+  | open(Moment)
+  | measuring(Moment)
+  | voting(Voting)
+  | signing(Verdict)
+  | revealed(Verdict)
 
 pub table Phase | order: Int {
   open          | 0
   measuring     | 1
   voting        | 2
   signing       | 3
+  revealed      | 4
 }
 
 pub fn Stage.phase(self) -> Phase {
@@ -20,6 +26,7 @@ pub fn Stage.phase(self) -> Phase {
     :measuring(_) => :measuring
     :voting(_) => :voting
     :signing(_) => :signing
+    :revealed(_) => :revealed
   }
 }
 

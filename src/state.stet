@@ -10,7 +10,7 @@ import server/store
 import ./competition { Code, Competition, Name, Person }
 import ./plan { Plan }
 import ./report { Report }
-import ./stage { Phase, Stage }
+import ./stage { Phase, Stage, Verdict }
 import ./voting { Ballot, Voting }
 
 const max_competitions_per_member = 1_000
@@ -101,6 +101,40 @@ pub State is saved_state.Stored {
 
     kept_ballots = tx.keeps_rule("only a juror votes, and only for themselves", only_own_ballots)
     proved require kept_ballots
+
+    ranking_is_final = stages.all_changes(
+      before.stages,
+      (_, old_stage, new_stage) => match old_stage {
+        some(:signing(was)) =>
+          new_stage is some(:signing(new) | :revealed(new)) and new.ranking == was.ranking
+        some(:revealed(_)) => new_stage == old_stage
+        else => true
+      },
+    )
+    kept_ranking = tx.keeps_rule("a ranking never changes", ranking_is_final)
+    proved require kept_ranking
+
+    only_own_signatures = stages.all_changes(before.stages, (id, old_stage, new_stage) => {
+      some(:signing(new) | :revealed(new)) = new_stage else return true
+      new.signed_by.all(signer => {
+        had_signed = old_stage is some(:signing(was)) and was.signed_by.has(signer)
+        had_signed or (signer == tx.user_id and before.is_juror(id, signer))
+      })
+    })
+
+    kept_signatures =
+      tx.keeps_rule("only a juror signs, and only for themselves", only_own_signatures)
+    proved require kept_signatures
+
+    signed_first = stages.all_changes(before.stages, (id, _, new_stage) => {
+      some(:revealed(verdict)) = new_stage else return true
+      competition = competitions.get(id) else return false
+      competition.jurors.count(juror => verdict.signed_by.has(juror.id))
+        > competition.jurors.size / 2
+    })
+
+    kept_secret = tx.keeps_rule("names are revealed only once a majority has signed", signed_first)
+    proved require kept_secret
   }
 }
 

@@ -134,13 +134,47 @@ test "a report is made at closing, and never changes" {
 
 test "only a juror votes, and only for themselves" {
   rule = "only a juror votes, and only for themselves"
-  voting = Voting { remaining: [111_111, 222_222] }
+  fresh = Voting { remaining: [111_111, 222_222] }
   for (user, voter, broken) in [("jo", "jo", ""), ("jo", "kim", rule), ("town", "town", rule)] {
-    voted = Voting { ..voting, ballots: [Ballot { juror_id: voter, against: [111_111] }] }
+    voted = Voting { ..fresh, ballots: [Ballot { juror_id: voter, against: [111_111] }] }
     expect broken_rule(
-      at_stage(:voting(voting)),
+      at_stage(:voting(fresh)),
       user,
       state => state.stages.put("c", :voting(voted)),
     ) == broken
   }
+}
+
+fn verdict_for(winner: Code, signed_by: List<Text>) -> Verdict {
+  Verdict { ranking: [voting.Place { place: 1, code: winner }], signed_by }
+}
+
+fn rule_broken_by_move(user_id: Str, from: Stage, to: Stage) -> Text {
+  broken_rule(at_stage(from), user_id, state => state.stages.put("c", to))
+}
+
+test "a ranking never changes" {
+  rule = "a ranking never changes"
+  (drawn, signed) = (verdict_for(111_111, []), verdict_for(111_111, ["jo", "kim"]))
+  expect rule_broken_by_move("jo", :signing(drawn), :signing(verdict_for(222_222, []))) == rule
+  expect rule_broken_by_move(
+    "jo",
+    :revealed(signed),
+    :revealed(verdict_for(222_222, ["jo", "kim"])),
+  ) == rule
+}
+
+test "only a juror signs, and only for themselves" {
+  rule = "only a juror signs, and only for themselves"
+  for (user, signer, broken) in [("jo", "jo", ""), ("jo", "kim", rule), ("town", "town", rule)] {
+    (unsigned, signed) = (verdict_for(111_111, []), verdict_for(111_111, [signer]))
+    expect rule_broken_by_move(user, :signing(unsigned), :signing(signed)) == broken
+  }
+}
+
+test "names are revealed only once a majority has signed" {
+  by_jo: Stage = :signing(verdict_for(111_111, ["jo"]))
+  expect rule_broken_by_move("kim", by_jo, :revealed(verdict_for(111_111, ["jo", "kim"]))) == ""
+  expect rule_broken_by_move("jo", by_jo, :revealed(verdict_for(111_111, ["jo", "jo"])))
+    == "names are revealed only once a majority has signed"
 }
