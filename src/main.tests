@@ -29,11 +29,11 @@ fn announcement(jurors: [Text], closes_at: Moment = closing) -> Text {
 // A competition that's open, with the people who run it. `path` is its address.
 data Contest { path: Text, town: TestClient, jurors: List<TestClient> }
 
-fn open_contest(prefix: Str = "") -> Contest {
+fn open_contest(prefix: Str = "", closes_at: Moment = closing) -> Contest {
   names: List<Text> = ["{prefix}jo", "{prefix}kim", "{prefix}lee"]
   jurors = names.map(name => sign_up(name))
   town = sign_up("{prefix}town")
-  id = town.post("/competitions", announcement(names)).text_at("id")
+  id = town.post("/competitions", announcement(names, closes_at)).text_at("id")
   Contest { path: "/competitions/{id}", town, jurors }
 }
 
@@ -128,11 +128,17 @@ test "an insider's entry is refused, and so is one with a name on the plan" with
 }
 
 test "before closing, nobody else can tell that Ann has entered" with scenarios {
+  set_time_limit(5m)
   two_worlds.run(with_server, worlds => {
     contest = open_contest()
     (ann, bo) = (sign_up("ann"), sign_up("bo"))
     outsiders = [contest.town, contest.jurors[0], bo, anonymous()]
     _ = worlds.secretly(owner: ann, outsiders, () => contest.enter(ann, "Ann & Co"))
+    for outsider in outsiders {
+      _ = contest.vote(outsider, 1, [100_000])
+      _ = outsider.post("{contest.path}/rounds/1/close", "")
+      _ = contest.sign(outsider)
+    }
   })
 }
 
@@ -349,15 +355,50 @@ test "with one entry that passes, or none, the jury has only to sign" with scena
   })
 }
 
+// The same plan is entered by Ann in one world and by Bo in the other.
+test "one signature short of a majority, nobody can tell who drew a plan" with scenarios {
+  set_time_limit(5m)
+  two_worlds.run(with_server, worlds => {
+    contest = open_contest()
+    (ann, bo, cy) = (sign_up("ann"), sign_up("bo"), sign_up("cy"))
+    rival = contest.enter(cy, "Studio cy").int_at("code")
+    _ = worlds.secretly_either(
+      owner: ann,
+      outsiders: [contest.town, contest.jurors[0], cy],
+      () => contest.enter(ann, "Studio ann"),
+      () => contest.enter(bo, "Studio bo"),
+    )
+
+    wait(day)
+    expect cy.delete("{contest.path}/entry").status() == 409
+    expect contest.vote(contest.jurors[0], 1, [rival]).status() == 204
+    expect contest.vote(contest.jurors[1], 1, [rival]).status() == 204
+    expect contest.town.post("{contest.path}/rounds/1/close", "").status() == 204
+    expect contest.sign(contest.jurors[0]).status() == 204
+  })
+}
+
+// Takes one competition from its announcement to its results, so that the search can replay each
+// step as other people and in other orders. A second is left open.
 fn set_up_customer(name: Str) -> Customer {
-  contest = open_contest(prefix: name)
-  architect = sign_up("{name}ann")
-  expect contest.enter(architect, name).status() == 200
-  Customer { people: [contest.town, architect] + contest.jurors }
+  contest = open_contest(prefix: name, closes_at: Clock.now() + 1m)
+  architects = contest.enter_four(prefix: name)
+  wait(2m)
+  codes = architects.map(it => contest.code_of(it))
+  contest.eliminate(1, [codes[0]])
+  for juror in contest.jurors[..2] { expect contest.vote(juror, 2, [codes[1]]).status() == 204 }
+  expect contest.town.post("{contest.path}/rounds/2/close", "").status() == 204
+  for juror in contest.jurors[..2] { expect contest.sign(juror).status() == 204 }
+
+  id = contest.town.post("/competitions", announcement(["{name}jo"])).text_at("id")
+  expect Contest { ..contest, path: "/competitions/{id}" }.enter(architects[0], name).status()
+    == 200
+  Customer { people: [contest.town, architects[0]] + contest.jurors }
 }
 
 // This sends thousands of generated requests, and fails if one breaks a rule in state.stet, causes
 // a panic or gets a 500.
 test "no sequence of requests breaks a rule" (seed: request_search.Seed) with scenarios {
+  set_time_limit(5m)
   request_search.run(with_server, seed, set_up_customer)
 }
