@@ -1,12 +1,13 @@
-// Runs the built server, on a real socket and real files. It starts in an empty folder, with the
-// program's path in PROGRAM, a free port in PORT, and its address in URL.
+// Takes the largest brief and the costliest plans through the built server, from announcement to
+// results, on a real socket and real files. It starts in an empty folder, with the program's path
+// in PROGRAM, a free port in PORT, and its address in URL.
 import exec
-import json { Json }
+import json
 import settings
+import tasks
 import web
-
-data Login is Json { name: Text, password: Text }
-data Joined is Json { token: Text }
+import /src/brief { Brief, Requirement }
+import /src/plan { Door, Plan, Room, Stair }
 
 // Starts the server, and waits until it says that it's ready.
 fn start() -> exec.Child {
@@ -17,15 +18,128 @@ fn start() -> exec.Child {
   server
 }
 
+fn call(client: web.Client, method: Str, path: Url, body: Str = "\{}") -> json.Doc {
+  reply = client.request(path, web.Request { method, body: :json(body) })
+  json.parse(if reply.body.is_empty() { "\{}".bytes } else { reply.body[..] })
+}
+
+fn get(client: web.Client, path: Url) -> json.Doc { json.parse(client.get(path).body) }
+
+fn join(url: Url, name: Str) -> web.Client {
+  guest = web.Client { site: web.site(url) }
+  login = json.object().put("name", name).put("password", "a long password").finish()
+  token = call(guest, "POST", "/join", login).at("token").text()
+  web.Client { site: web.site(url), auth: web.bearer_from_secret(token, url) }
+}
+
+fn kind(number: Int) -> Text { "kind {number % 200}".pad_end(64, '.') }
+
+// In a row of rooms whose kinds go in order, each has the neighbor that it needs.
+fn largest_brief() -> Brief {
+  rooms = List.filled_by(200, i => {
+    next_to = List.filled(10, kind(if i % 2 == 0 { i + 1 } else { i - 1 }))
+    Requirement {
+      name: kind(i),
+      count: 5,
+      min_area: 1,
+      min_daylight: 1,
+      next_to: next_to.map(it => it),
+    }
+  })
+
+  Brief { rooms, max_walk: 1_000_000, stair_length: 800, daylight_clearance: 1_000_000 }
+}
+
+// 1,000 rooms in a staggered row, so that the site has as many cells as it can. This one passes.
+fn long_row() -> Plan {
+  rooms = List.filled_by(1_000, i => Room {
+    floor: 0,
+    x: i * 100,
+    y: i,
+    width: 100,
+    depth: 5_000,
+    requirement: kind(i),
+  })
+
+  inner = List.filled_by(999, i => Door { floor: 0, x: (999 - i) * 100, y: 2_000 })
+  Plan { rooms, doors: inner + [Door { floor: 0, x: 0, y: 2_000, kind: :entrance }] }
+}
+
+// One hall that has every door and stair, each on lines of its own, beside scattered rooms.
+fn many_doors() -> Plan {
+  halls = [0, 1].map(floor => Room { floor, x: -9_000, y: -9_000, width: 8_000, depth: 8_000 })
+  scattered = List.filled_by(998, i => Room {
+    floor: 0,
+    x: i * 20,
+    y: i * 20,
+    width: 10,
+    depth: 10,
+    requirement: kind(i),
+  })
+
+  south =
+    List.filled_by(1_000, i => Door { floor: 0, x: -8_999 + i * 7, y: -9_000, kind: :entrance })
+  west = List.filled_by(1_000, i => Door { floor: 0, x: -9_000, y: -8_999 + i * 7, kind: :exit })
+  stairs = List.filled_by(200, i => Stair { floor: 0, x: -8_998 + i * 7, y: -8_998 + i * 7 })
+  Plan { rooms: halls + scattered, doors: south + west, stairs }
+}
+
+fn heap_of_rooms() -> Plan {
+  Plan {
+    ..many_doors(),
+    rooms: List.filled_by(1_000, i => Room {
+      floor: 0,
+      x: i,
+      y: i,
+      width: 1_000_000,
+      depth: 1_000_000,
+      requirement: kind(i),
+    }),
+  }
+}
+
 fn main() {
   url = settings.url("URL") else panic("URL isn't set")
-  api = web.Client { site: web.site(url) }
   var server = start()
-  login = json.encode(Login { name: "town", password: "a long password" })
-  _ = api.post_json<Joined>("/join", login)
+  town = join(url, "town")
+  plans = [long_row(), long_row(), many_doors(), heap_of_rooms()]
+  architects = List.filled_by(plans.size, i => join(url, "architect{i}"))
 
+  closes_at = Clock.now() + 15s
+  announcement = json.object()
+    .put("title", "School")
+    .put("closes_at", "{closes_at}")
+    .put("jurors", List<Text>.filled(1, "town"))
+    .put("brief", largest_brief())
+  id = call(town, "POST", "/competitions", announcement.finish()).at("id").text()
+  codes = List.filled_by(plans.size, i => {
+    entry = json.object().put("author", "Studio {i}").put("plan", plans[i]).finish()
+    call(architects[i], "PUT", "/competitions/{id}/entry", entry).at("code").int()
+  })
+
+  // The entries are really on the disk.
   _ = exec.stop(server, :kill, 0s)
   server = start()
-  _ = api.post_json<Joined>("/login", login)
+  trials = plans.map(
+    plan => call(town, "POST", "/competitions/{id}/trial", json.encode(plan)).root().json()
+  )
+  while get(town, "/competitions/{id}").at("stage").text() != "voting" {
+    if Clock.now() > closes_at + 60s { panic("the entries weren't measured") }
+    _ = tasks.sleep(200ms)
+  }
+
+  for i, code in codes {
+    report = get(town, "/competitions/{id}/reports/{code}").at("report").json()
+    if report != trials[i] { panic("a report differs from its trial") }
+  }
+
+  ballot = json.object().put("against", List.filled(1, codes[0])).finish()
+  _ = call(town, "PUT", "/competitions/{id}/rounds/1/ballot", ballot)
+  _ = call(town, "POST", "/competitions/{id}/signatures")
+  results = get(architects[0], "/competitions/{id}/results")
+  if results.at("ranking").item(0).at("author").text() != "Studio 1" {
+    panic("the wrong entry won")
+  }
+
   if exec.stop(server, :term, 10s) is not :exited(0) { panic("the server didn't stop cleanly") }
 }
