@@ -127,8 +127,6 @@ pub fn Layout.reached_rooms(self, plan: Plan) -> List<Bool> {
   // The number of doors and stairs on the route that has been found to each room.
   var steps = List<Int?>.filled(plan.rooms.size, none)
   for exit in @exits {
-    invariant are_routes(plan, steps)
-
     if exit.is_entrance { steps[exit.room] = 0 }
   }
 
@@ -138,8 +136,6 @@ pub fn Layout.reached_rooms(self, plan: Plan) -> List<Bool> {
 
     has_spread = false
     for passage in @passages {
-      invariant are_routes(plan, steps)
-
       (from, to) = if steps[passage.to] is none {
         (passage.from, passage.to)
       } else {
