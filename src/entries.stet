@@ -39,12 +39,9 @@ pub fn State.open_envelopes(self, id: Str) -> (Verdict, Map<Code, Envelope>) {
 
   :revealed(verdict) =
     @stage(id) else fail error.conflict("the ranking hasn't been signed", code: "sealed")
-  (
-    verdict,
-    Map.of_pairs(
-      @envelopes.all().under(id).to_list().map((((_, code), envelope)) => (code, envelope))
-    ),
-  )
+  var opened = Map<Code, Envelope>()
+  for row in @envelopes.all().under(id) { opened[row.key().1] = row.value() }
+  (verdict, opened)
 }
 
 // Saves the member's entry, in place of any earlier one, and returns its code.

@@ -63,15 +63,12 @@ spec fn are_apart(rooms: [Room]) -> Bool {
   }
 }
 
+spec fn is_labeled(room: Room, name: Str) -> Bool { room.requirement is some(own) and own == name }
+
 // Whether the tally has just the rooms that are for this requirement, once each, and their area.
 spec fn Tally.is_exact(self, rooms: [Room], name: Str) -> Bool {
-  @rooms
-      == range_list(0, rooms.size).filter(at => rooms[at].requirement is some(own) and own == name)
-    and @area == rooms.sum(room => if room.requirement is some(own) and own == name {
-      room.width * room.depth
-    } else {
-      0
-    })
+  @rooms == range_list(0, rooms.size).filter(at => is_labeled(rooms[at], name))
+    and @area == rooms.sum(room => if is_labeled(room, name) { room.width * room.depth } else { 0 })
 }
 
 pub fn measure(brief: Brief, plan: Plan) -> Report {
