@@ -17,3 +17,28 @@
 5. Nobody learns who drew a plan until the jury has signed the ranking.
 6. The ranking can't change once names are revealed.
 7. Every entry is measured against the same requirements, and judged by the jury that was announced.
+
+## Other rules that a user would notice
+- Anyone may sign up. Nothing ties an account to a person, so one person could enter twice, or both
+  judge and enter, from two accounts. The results show the account's name beside the stated author.
+- Accounts and competitions can't be deleted, and an announcement can't be edited. To correct one,
+  announce another.
+- Jurors aren't asked before they're named, and the organizer may be one of them.
+- Before closing, nobody is told how many entries there are, unless the competition is full.
+- A code is six random digits, and stays the same when an entry is replaced.
+- A plan has no free text, and is refused if a room names a requirement that isn't in the brief. A
+  plan with faults is accepted, and fails at closing.
+- Walls have no thickness, and doors, stairs and gaps need no particular width. A walk may go through
+  any room, and is rounded up to a whole centimeter. Nothing checks that upper floors are supported.
+- A report gives just one overlap and one missing neighbor for each room.
+- A juror may replace their ballot until its round closes. Others see who has voted, and how many
+  votes each eliminated entry had, but never a ballot.
+- If one entry passes, or none, there's no voting, but the jury still has to sign.
+- Signing twice counts once, and a signature is refused once the names are revealed.
+- The names of entries that didn't pass are revealed too. Plans are never published.
+- Sizes: a plan has up to 1,000 rooms, 2,000 doors and 200 stairs, on floors -20 to 200, and no
+  coordinate or length is over 10 km. A brief has up to 200 requirements, each with a name of up to
+  64 bytes and 10 neighbors. A title or an author has up to 200 characters, and a request with a
+  brief or a plan up to 1 MiB.
+- Quotas: a competition has up to 25 jurors and 1,000 entries. A member may announce 1,000
+  competitions and enter 1,000.
