@@ -378,8 +378,8 @@ test "one signature short of a majority, nobody can tell who drew a plan" with s
   })
 }
 
-// Takes one competition from its announcement to its results, so that the search can replay each
-// step as other people and in other orders. A second is left open.
+// Takes one competition from its announcement to its results, and leaves a second one open. The
+// search's replays don't get as far as a ballot, so state.tests has generated steps for the jury.
 fn set_up_customer(name: Str) -> Customer {
   contest = open_contest(prefix: name, closes_at: Clock.now() + 1m)
   architects = contest.enter_four(prefix: name)

@@ -178,3 +178,44 @@ test "names are revealed only once a majority has signed" {
   expect rule_broken_by_move("jo", by_jo, :revealed(verdict_for(111_111, ["jo", "jo"])))
     == "names are revealed only once a majority has signed"
 }
+
+type Member = town | jo | kim | lee | ann
+type Action = vote(Bool) | close_round | sign | withdraw | enter
+
+fn act(edit state: State, tx: Tx, action: Action) {
+  current = if state.stage("c") is :voting(open) { open } else { Voting { remaining: [111_111] } }
+  match action {
+    :vote(is_against_first) => {
+      code = current.remaining[if is_against_first { 0 } else { current.remaining.size - 1 }]
+      state.vote(tx, "c", current.round, [code])
+    }
+    :close_round => state.close_round(tx, "c", current.round)
+    :sign => state.sign(tx, "c")
+    :withdraw => state.withdraw(tx, "c")
+    :enter => _ = state.submit(tx, "c", "Late", samples.school_plan())
+  }
+}
+
+// In each turn, some of the members try the same thing.
+test "whatever anyone tries after closing, no rule breaks, and revealed results stay the same" (
+  turns: List<(Action, List<Member>)>,
+) {
+  var state = at_stage(:voting(Voting { remaining: [111_111, 222_222, 333_333] }))
+  for (action, members) in turns
+      + [(:vote(true), Member.all), (:vote(true), Member.all), (:sign, Member.all)]
+      + turns {
+    for member in members {
+      var after = copy state, tx = saved_state.fake_tx(member.name, closing)
+      act(edit after, tx, action) catch e {
+        expect 400 <= e.status < 500
+        continue
+      }
+
+      saved_state.run_rules(state, after, edit tx)
+      expect tx.broken_rule is none and state.phase("c") != :revealed
+      state = after
+    }
+  }
+
+  expect state.phase("c") == :revealed
+}
