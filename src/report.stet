@@ -71,10 +71,54 @@ spec fn Tally.is_exact(self, rooms: [Room], name: Str) -> Bool {
     and @area == rooms.sum(room => if is_labeled(room, name) { room.width * room.depth } else { 0 })
 }
 
+// Whether a square centimeter of one room is side by side with a square centimeter of the other.
+spec fn share_wall(a: Room, b: Room) -> Bool {
+  not share_ground(a, b) and any x: Int {
+    any y: Int { covers(a, a.floor, x, y) and is_beside(b, a.floor, x, y) }
+  }
+}
+
+spec fn is_beside(room: Room, floor: Int, x: Int, y: Int) -> Bool {
+  covers(room, floor, x - 1, y)
+    or covers(room, floor, x + 1, y)
+    or covers(room, floor, x, y - 1)
+    or covers(room, floor, x, y + 1)
+}
+
+spec fn suits(wanted: Requirement, room: Room, daylight: Int, rooms: [Room]) -> Bool {
+  area = room.width * room.depth
+  wanted.min_area <= area
+    and (wanted.max_area is not some(most) or area <= most)
+    and (wanted.min_daylight is not some(least) or daylight >= least)
+    and every name in wanted.next_to {
+      any other in rooms { is_labeled(other, name) and share_wall(room, other) }
+    }
+}
+
+// `lit` has the length of each room's daylight walls.
+spec fn is_met(wanted: Requirement, rooms: [Room], lit: [Int]) -> Bool {
+  opaque
+
+  rooms.count(room => is_labeled(room, wanted.name)) >= wanted.count and every at, room in rooms {
+    if is_labeled(room, wanted.name) { suits(wanted, room, lit.get(at) else 0, rooms) }
+  }
+}
+
 pub fn measure(brief: Brief, plan: Plan) -> Report {
   claim if result.passed { are_apart(plan.rooms) }
   claim if result.passed {
     every at in 0..plan.rooms.size { can_be_reached(plan, at) }
+  }
+
+  // Daylight and walks are judged by the report's own figures, which are only tested.
+  claim if result.passed { result.requirements.all(it => it.is_met) }
+  claim if result.passed {
+    result.rooms.all(room => (room.walk else 0) <= brief.max_walk)
+  }
+
+  claim every at, wanted in brief.rooms {
+    result.requirements[at].is_met
+      == is_met(wanted, plan.rooms, result.rooms.map(room => room.daylight))
   }
 
   claim result.total_area == plan.rooms.sum(room => room.width * room.depth)
@@ -102,6 +146,18 @@ pub fn measure(brief: Brief, plan: Plan) -> Report {
     + access_faults(plan, layout)
     + walk_faults(walks, brief.max_walk)
     + shortfalls.flat_map(it => it)
+  prove if faults.is_empty() { shortfalls.all(it => it.is_empty()) }
+  prove every at, wanted in brief.rooms {
+    shortfalls[at].is_empty() == is_met(wanted, plan.rooms, lit)
+  }
+
+  rooms = List.filled_by(plan.rooms.size, at => RoomMeasures {
+    area: plan.rooms[at].area(),
+    daylight: lit[at],
+    walk: walks[at],
+  })
+
+  prove rooms.map(room => room.daylight) == lit
   Report {
     passed: faults.is_empty(),
     faults,
@@ -111,18 +167,14 @@ pub fn measure(brief: Brief, plan: Plan) -> Report {
       brief.rooms.size,
       at => tally(brief.rooms[at].name, plan.rooms, shortfalls[at].is_empty()),
     ),
-    rooms: List.filled_by(plan.rooms.size, at => RoomMeasures {
-      area: plan.rooms[at].area(),
-      daylight: lit[at],
-      walk: walks[at],
-    }),
+    rooms,
   }
 }
 
 // Each room is reported with just the first that it overlaps, since there could be half a million
 // pairs.
 fn overlap_faults(rooms: [Room]) -> List<Fault> {
-  claim if result.is_empty() { are_apart(rooms) }
+  claim result.is_empty() == are_apart(rooms)
 
   var faults = List<Fault>()
   for at, room in rooms {
@@ -152,6 +204,8 @@ fn access_faults(plan: Plan, layout: Layout) -> List<Fault> {
 
 // A room with no way out has no way in either, and is reported as unreachable.
 fn walk_faults(walks: [Int?], max_walk: Int) -> List<Fault> {
+  claim result.is_empty() == walks.all(walk => walk is not some(distance) or distance <= max_walk)
+
   var faults = List<Fault>()
   for room, walk in walks {
     if walk is some(distance) and distance > max_walk {
@@ -163,7 +217,7 @@ fn walk_faults(walks: [Int?], max_walk: Int) -> List<Fault> {
 }
 
 fn tally(name: Str, rooms: [Room], is_met: Bool) -> Tally {
-  claim result.is_exact(rooms, name)
+  claim result.is_exact(rooms, name) and result.is_met == is_met
 
   var counted = List<Size>(), area = 0
   for at, room in rooms {
@@ -179,6 +233,8 @@ fn tally(name: Str, rooms: [Room], is_met: Bool) -> Tally {
 // Every room that's for the requirement has to meet it, even beyond the count. Otherwise a cupboard
 // that was called a hall could stand in as a kitchen's neighbor.
 fn requirement_faults(wanted: Requirement, rooms: [Room], lit: [Int]) -> List<Fault> {
+  claim result.is_empty() == is_met(wanted, rooms, lit)
+
   var faults = List<Fault>()
   if rooms.count(room => room.is_for(wanted.name)) < wanted.count {
     faults.push(:too_few_rooms(AtRequirement { requirement: wanted.name }))
@@ -204,4 +260,23 @@ fn requirement_faults(wanted: Requirement, rooms: [Room], lit: [Int]) -> List<Fa
   }
 
   faults
+}
+
+proof fn overlapping_is_sharing_ground(a: Room, b: Room) {
+  about share_ground(a, b)
+  claim a.overlaps(b) == share_ground(a, b)
+
+  (x, y) = (max(a.x, b.x), max(a.y, b.y))
+  prove if a.overlaps(b) { covers(a, a.floor, x, y) and covers(b, a.floor, x, y) }
+}
+
+proof fn adjoining_is_sharing_a_wall(a: Room, b: Room) {
+  about share_wall(a, b)
+  claim a.adjoins(b) == share_wall(a, b)
+
+  overlapping_is_sharing_ground(a, b)
+
+  // This is the square of `a` that's nearest to the south-west corner of `b`.
+  (x, y) = (min(max(a.x, b.x), a.east() - 1), min(max(a.y, b.y), a.north() - 1))
+  prove if a.adjoins(b) { covers(a, a.floor, x, y) and is_beside(b, a.floor, x, y) }
 }
