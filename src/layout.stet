@@ -1,5 +1,5 @@
 // Works out which rooms a plan's doors and stairs lead between.
-import ./outdoors { Outdoors }
+import ./outdoors { Outdoors, is_outdoors }
 import ./plan { Door, Plan, Room, Stair }
 
 // A door or a stair between two rooms, which can be walked either way.
@@ -39,16 +39,25 @@ spec fn leads_up(stair: Stair, lower: Room, upper: Room) -> Bool {
 spec fn are_joined(plan: Plan, a: Int, b: Int) -> Bool {
   first = plan.rooms.get(a) else return false
   second = plan.rooms.get(b) else return false
-  plan.doors.any(door => is_in_wall(door, first) and is_in_wall(door, second))
-    or plan.stairs.any(stair => leads_up(stair, first, second) or leads_up(stair, second, first))
+  plan.doors.any(
+    door => door.kind == :inner and is_in_wall(door, first) and is_in_wall(door, second)
+  ) or plan.stairs.any(stair => leads_up(stair, first, second) or leads_up(stair, second, first))
+}
+
+// These are the square centimeters on each side of a door, whichever way its wall runs.
+spec fn leads_outside(door: Door, rooms: [Room]) -> Bool {
+  door.floor == 0
+    and (is_outdoors(rooms, door.x, door.y) or is_outdoors(rooms, door.x - 1, door.y - 1))
 }
 
 spec fn has_entrance(plan: Plan, at: Int) -> Bool {
   room = plan.rooms.get(at) else return false
-  room.floor == 0 and plan.doors.any(door => door.kind == :entrance and is_in_wall(door, room))
+  plan.doors.any(
+    door => door.kind == :entrance and is_in_wall(door, room) and leads_outside(door, plan.rooms)
+  )
 }
 
-// Whether someone can come in by an entrance, and be in the room after that many doors and stairs.
+// Whether someone can come in from outdoors, and be in the room after that many doors and stairs.
 spec fn has_route(plan: Plan, at: Int, steps: Int) -> Bool {
   decreases steps
 
