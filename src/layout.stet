@@ -1,6 +1,8 @@
 // Works out which rooms a plan's doors and stairs lead between.
+part proofs/layout
+
 import ./outdoors { Outdoors, is_outdoors }
-import ./plan { Door, Plan, Room, Stair }
+import ./plan { Door, Plan, Room, Stair, are_apart }
 
 // A door or a stair between two rooms, which can be walked either way.
 pub data Passage { x: Int, y: Int, from: Size, to: Size, is_stair: Bool }
@@ -71,19 +73,55 @@ pub spec fn can_be_reached(plan: Plan, at: Int) -> Bool {
   any steps: Int { has_route(plan, at, steps) }
 }
 
-pub spec fn Layout.is_drawn_in(self, plan: Plan) -> Bool {
-  @passages.all(it => are_joined(plan, it.from, it.to) and are_joined(plan, it.to, it.from))
-    and @exits.all(exit => not exit.is_entrance or has_entrance(plan, exit.room))
+// An inner door is in the walls of two rooms. Any other is in the wall of one, and touches no
+// other.
+spec fn is_door_placed(door: Door, rooms: [Room]) -> Bool {
+  if door.kind == :inner {
+    return any j in 0..rooms.size {
+      any i in 0..j { is_in_wall(door, rooms[i]) and is_in_wall(door, rooms[j]) }
+    }
+  }
+
+  leads_outside(door, rooms)
+    and rooms.any(room => is_in_wall(door, room))
+    and rooms.count(room => is_within(door, room)) == 1
+}
+
+spec fn is_within(door: Door, room: Room) -> Bool {
+  door.floor == room.floor
+    and 0 <= door.x - room.x <= room.width
+    and 0 <= door.y - room.y <= room.depth
+}
+
+spec fn is_stair_placed(stair: Stair, rooms: [Room]) -> Bool {
+  rooms.any(lower => rooms.any(upper => leads_up(stair, lower, upper)))
+}
+
+pub spec fn are_openings_placed(plan: Plan) -> Bool {
+  plan.doors.all(door => is_door_placed(door, plan.rooms))
+    and plan.stairs.all(stair => is_stair_placed(stair, plan.rooms))
 }
 
 // ## Reading the drawing
 
 pub fn Layout.of(plan: Plan) -> Layout {
   claim result.is_drawn_in(plan)
+  claim result.has_all_of(plan)
 
   outdoors = Outdoors.around(plan.rooms)
   var layout = Layout {}
   for at, door in plan.doors {
+    invariant layout.misplaced_stairs.is_empty()
+    invariant layout.misplaced_doors.is_empty()
+      == plan.doors[..at].all(it => is_door_placed(it, plan.rooms))
+    invariant every it in plan.doors[..at] {
+      if inner_door(plan, it) is some(passage) { layout.passages.has(passage) }
+    }
+
+    invariant every it in plan.doors[..at] {
+      if outer_door(plan, outdoors, it) is some(exit) { layout.exits.has(exit) }
+    }
+
     if inner_door(plan, door) is some(passage) {
       layout.passages.push(passage)
     } else if outer_door(plan, outdoors, door) is some(exit) {
@@ -94,6 +132,16 @@ pub fn Layout.of(plan: Plan) -> Layout {
   }
 
   for at, stair in plan.stairs {
+    invariant layout.misplaced_stairs.is_empty()
+      == plan.stairs[..at].all(it => is_stair_placed(it, plan.rooms))
+    invariant every it in plan.doors {
+      if inner_door(plan, it) is some(passage) { layout.passages.has(passage) }
+    }
+
+    invariant every it in plan.stairs[..at] {
+      if flight(plan, it) is some(passage) { layout.passages.has(passage) }
+    }
+
     if flight(plan, stair) is some(passage) {
       layout.passages.push(passage)
     } else {
@@ -105,14 +153,31 @@ pub fn Layout.of(plan: Plan) -> Layout {
 }
 
 fn inner_door(plan: Plan, door: Door) -> Passage? {
+  claim (result is not none) == (door.kind == :inner and is_door_placed(door, plan.rooms))
+  claim if result is some(passage) and are_apart(plan.rooms) {
+    every at, room in plan.rooms {
+      is_in_wall(door, room) == (at == passage.from or at == passage.to)
+    }
+  }
+
   if door.kind != :inner { return none }
   from = try plan.rooms.find_where(room => room.has_in_wall(door))
   to = try plan.rooms.find_last_where(room => room.has_in_wall(door))
   if from == to { return none }
+  proof no_two_overlap(plan.rooms)
   Passage { x: door.x, y: door.y, from, to, is_stair: false }
 }
 
 fn outer_door(plan: Plan, outdoors: Outdoors, door: Door) -> Exit? {
+  claim if outdoors.is_map_of(plan.rooms) {
+    (result is not none) == (door.kind != :inner and is_door_placed(door, plan.rooms))
+  }
+
+  claim if result is some(exit) {
+    exit.is_entrance == (door.kind == :entrance)
+      and every at, room in plan.rooms { is_in_wall(door, room) == (at == exit.room) }
+  }
+
   if door.kind == :inner or door.floor != 0 or not outdoors.is_at(door) { return none }
   if plan.rooms.count(room => room.touches(door)) != 1 { return none }
   room = try plan.rooms.find_where(it => it.has_in_wall(door))
@@ -120,8 +185,18 @@ fn outer_door(plan: Plan, outdoors: Outdoors, door: Door) -> Exit? {
 }
 
 fn flight(plan: Plan, stair: Stair) -> Passage? {
+  claim (result is not none) == is_stair_placed(stair, plan.rooms)
+  claim if result is some(passage) and are_apart(plan.rooms) {
+    every a, lower in plan.rooms {
+      every b, upper in plan.rooms {
+        leads_up(stair, lower, upper) == (a == passage.from and b == passage.to)
+      }
+    }
+  }
+
   from = try plan.rooms.find_where(room => room.surrounds(stair.floor, stair.x, stair.y))
   to = try plan.rooms.find_where(room => room.surrounds(stair.floor + 1, stair.x, stair.y))
+  proof no_two_overlap(plan.rooms)
   Passage { x: stair.x, y: stair.y, from, to, is_stair: true }
 }
 
@@ -133,18 +208,28 @@ pub fn Layout.reached_rooms(self, plan: Plan) -> List<Bool> {
     if is_reached { can_be_reached(plan, at) }
   }
 
+  claim if @has_every_way(plan) {
+    every at, is_reached in result { is_reached or not can_be_reached(plan, at) }
+  }
+
   // The number of doors and stairs on the route that has been found to each room.
   var steps = List<Int?>.filled(plan.rooms.size, none)
-  for exit in @exits {
+  for done, exit in @exits {
+    invariant every it in @exits[..done] { not it.is_entrance or steps[it.room] is not none }
+
     if exit.is_entrance { steps[exit.room] = 0 }
   }
 
   var has_spread = true
   while has_spread {
     invariant are_routes(plan, steps)
+    invariant every it in @exits { not it.is_entrance or steps[it.room] is not none }
+    invariant has_spread or are_level(@passages, steps)
 
     has_spread = false
-    for passage in @passages {
+    for done, passage in @passages {
+      invariant has_spread or are_level(@passages[..done], steps)
+
       (from, to) = if steps[passage.to] is none {
         (passage.from, passage.to)
       } else {
@@ -158,11 +243,13 @@ pub fn Layout.reached_rooms(self, plan: Plan) -> List<Bool> {
     }
   }
 
-  steps.map(count => count is not none)
-}
-
-spec fn are_routes(plan: Plan, steps: [Int?]) -> Bool {
-  steps.size == plan.rooms.size and every at, found in steps {
-    if found is some(count) { count >= 0 and has_route(plan, at, count) }
+  prove every at in 0..plan.rooms.size {
+    every count: Int {
+      if @has_every_way(plan) and has_route(plan, at, count) { steps[at] is not none }
+    }
+  } by {
+    finds_every_route(self, plan, steps, at, count)
   }
+
+  steps.map(count => count is not none)
 }

@@ -36,12 +36,52 @@ pub type Stairs = List<Stair> where it.size <= 200, "must list at most 200 stair
 pub data Plan { rooms: Rooms, doors: Doors = [], stairs: Stairs = [] }
 pub Plan is Json
 
+// ## What it means for rooms to overlap or to be neighbors
+
+// Whether the square centimeter to the north-east of (x, y) is part of the room.
+spec fn covers(room: Room, floor: Int, x: Int, y: Int) -> Bool {
+  room.floor == floor and room.x <= x < room.x + room.width and room.y <= y < room.y + room.depth
+}
+
+pub spec fn share_ground(a: Room, b: Room) -> Bool {
+  any x: Int {
+    any y: Int { covers(a, a.floor, x, y) and covers(b, a.floor, x, y) }
+  }
+}
+
+pub spec fn are_apart(rooms: [Room]) -> Bool {
+  every i in 0..rooms.size {
+    every j in 0..i { not share_ground(rooms[i], rooms[j]) }
+  }
+}
+
+// Whether a square centimeter of one room is side by side with a square centimeter of the other.
+pub spec fn share_wall(a: Room, b: Room) -> Bool {
+  not share_ground(a, b) and any x: Int {
+    any y: Int { covers(a, a.floor, x, y) and is_beside(b, a.floor, x, y) }
+  }
+}
+
+spec fn is_beside(room: Room, floor: Int, x: Int, y: Int) -> Bool {
+  covers(room, floor, x - 1, y)
+    or covers(room, floor, x + 1, y)
+    or covers(room, floor, x, y - 1)
+    or covers(room, floor, x, y + 1)
+}
+
+// ## Testing rooms
+
 pub fn Room.east(self) -> Int { @x + @width }
 pub fn Room.north(self) -> Int { @y + @depth }
 pub fn Room.area(self) -> Int { @width * @depth }
 
 // Rooms that only touch don't overlap.
 pub fn Room.overlaps(self, other: Room) -> Bool {
+  claim result == share_ground(self, other)
+
+  spec (x, y) = (max(@x, other.x), max(@y, other.y))
+  prove covers(self, @floor, x, y) == (x < @east() and y < @north())
+  prove covers(other, other.floor, x, y) == (x < other.east() and y < other.north())
   @floor == other.floor
     and @x < other.east()
     and other.x < @east()
@@ -65,6 +105,13 @@ pub fn Room.has_in_wall(self, door: Door) -> Bool {
 
 // Whether the rooms have a stretch of wall in common. A corner isn't enough.
 pub fn Room.adjoins(self, other: Room) -> Bool {
+  claim result == share_wall(self, other)
+
+  prove @overlaps(other) == share_ground(self, other)
+
+  // This is the room's square that's nearest to the south-west corner of the other.
+  spec (x, y) = (min(max(@x, other.x), @east() - 1), min(max(@y, other.y), @north() - 1))
+  prove covers(self, @floor, x, y)
   shared_width = min(@east(), other.east()) - max(@x, other.x)
   shared_depth = min(@north(), other.north()) - max(@y, other.y)
   @floor == other.floor

@@ -2,8 +2,8 @@
 import json { Json }
 import ./brief { Brief, Requirement }
 import ./daylight
-import ./layout { Layout, can_be_reached }
-import ./plan { Plan, Room }
+import ./layout { Layout, are_openings_placed, can_be_reached }
+import ./plan { Plan, Room, are_apart, share_wall }
 import ./walking
 
 pub data AtRoom { room: Size }
@@ -46,43 +46,12 @@ pub data Report {
 
 pub Report is Json
 
-// Whether the square centimeter to the north-east of (x, y) is part of the room.
-spec fn covers(room: Room, floor: Int, x: Int, y: Int) -> Bool {
-  room.floor == floor and room.x <= x < room.x + room.width and room.y <= y < room.y + room.depth
-}
-
-spec fn share_ground(a: Room, b: Room) -> Bool {
-  any x: Int {
-    any y: Int { covers(a, a.floor, x, y) and covers(b, a.floor, x, y) }
-  }
-}
-
-spec fn are_apart(rooms: [Room]) -> Bool {
-  every i in 0..rooms.size {
-    every j in 0..i { not share_ground(rooms[i], rooms[j]) }
-  }
-}
-
 spec fn is_labeled(room: Room, name: Str) -> Bool { room.requirement is some(own) and own == name }
 
 // Whether the tally has just the rooms that are for this requirement, once each, and their area.
 spec fn Tally.is_exact(self, rooms: [Room], name: Str) -> Bool {
   @rooms == range_list(0, rooms.size).filter(at => is_labeled(rooms[at], name))
     and @area == rooms.sum(room => if is_labeled(room, name) { room.width * room.depth } else { 0 })
-}
-
-// Whether a square centimeter of one room is side by side with a square centimeter of the other.
-spec fn share_wall(a: Room, b: Room) -> Bool {
-  not share_ground(a, b) and any x: Int {
-    any y: Int { covers(a, a.floor, x, y) and is_beside(b, a.floor, x, y) }
-  }
-}
-
-spec fn is_beside(room: Room, floor: Int, x: Int, y: Int) -> Bool {
-  covers(room, floor, x - 1, y)
-    or covers(room, floor, x + 1, y)
-    or covers(room, floor, x, y - 1)
-    or covers(room, floor, x, y + 1)
 }
 
 spec fn suits(wanted: Requirement, room: Room, daylight: Int, rooms: [Room]) -> Bool {
@@ -102,6 +71,10 @@ spec fn is_met(wanted: Requirement, rooms: [Room], lit: [Int]) -> Bool {
   rooms.count(room => is_labeled(room, wanted.name)) >= wanted.count and every at, room in rooms {
     if is_labeled(room, wanted.name) { suits(wanted, room, lit.get(at) else 0, rooms) }
   }
+}
+
+spec fn is_accessible(plan: Plan) -> Bool {
+  are_openings_placed(plan) and every at in 0..plan.rooms.size { can_be_reached(plan, at) }
 }
 
 pub fn measure(brief: Brief, plan: Plan) -> Report {
@@ -146,7 +119,7 @@ pub fn measure(brief: Brief, plan: Plan) -> Report {
     + access_faults(plan, layout)
     + walk_faults(walks, brief.max_walk)
     + shortfalls.flat_map(it => it)
-  prove if faults.is_empty() { shortfalls.all(it => it.is_empty()) }
+  prove shortfalls.flat_map(it => it).is_empty() == shortfalls.all(it => it.is_empty())
   prove every at, wanted in brief.rooms {
     shortfalls[at].is_empty() == is_met(wanted, plan.rooms, lit)
   }
@@ -187,7 +160,8 @@ fn overlap_faults(rooms: [Room]) -> List<Fault> {
 }
 
 fn access_faults(plan: Plan, layout: Layout) -> List<Fault> {
-  proved require layout.is_drawn_in(plan)
+  proved require layout.is_drawn_in(plan) and layout.has_all_of(plan)
+  claim if are_apart(plan.rooms) { result.is_empty() == is_accessible(plan) }
   claim if result.is_empty() {
     every at in 0..plan.rooms.size { can_be_reached(plan, at) }
   }
@@ -260,23 +234,4 @@ fn requirement_faults(wanted: Requirement, rooms: [Room], lit: [Int]) -> List<Fa
   }
 
   faults
-}
-
-proof fn overlapping_is_sharing_ground(a: Room, b: Room) {
-  about share_ground(a, b)
-  claim a.overlaps(b) == share_ground(a, b)
-
-  (x, y) = (max(a.x, b.x), max(a.y, b.y))
-  prove if a.overlaps(b) { covers(a, a.floor, x, y) and covers(b, a.floor, x, y) }
-}
-
-proof fn adjoining_is_sharing_a_wall(a: Room, b: Room) {
-  about share_wall(a, b)
-  claim a.adjoins(b) == share_wall(a, b)
-
-  overlapping_is_sharing_ground(a, b)
-
-  // This is the square of `a` that's nearest to the south-west corner of `b`.
-  (x, y) = (min(max(a.x, b.x), a.east() - 1), min(max(a.y, b.y), a.north() - 1))
-  prove if a.adjoins(b) { covers(a, a.floor, x, y) and is_beside(b, a.floor, x, y) }
 }
