@@ -34,5 +34,13 @@ pub fn Stage.is_measured(self) -> Bool { self is not :open(_) and self is not :m
 
 // The next round, or the signing if there's nothing left to vote on.
 pub fn Stage.after(take voting: Voting) -> Stage {
+  claim if voting.remaining.size > 1 and voting.dead_heats < 2 {
+    result == :voting(voting)
+  } else {
+    result is :signing(verdict)
+      and verdict.ranking == voting.ranking()
+      and verdict.signed_by.is_empty()
+  }
+
   if voting.is_over() { :signing(Verdict { ranking: voting.ranking() }) } else { :voting(voting) }
 }

@@ -1,4 +1,6 @@
 // The jury's voting rounds, and the ranking that comes of them.
+part proofs/voting
+
 import ./competition { Code }
 
 // The entries that one juror wants to eliminate in this round.
@@ -18,7 +20,17 @@ pub data Voting {
 pub fn Voting.is_over(self) -> Bool { @remaining.size <= 1 or @dead_heats >= 2 }
 
 // A ballot names some of the remaining entries, once each, and spares at least one.
+pub spec fn Voting.is_fair(self, against: [Code]) -> Bool {
+  0 < against.size < @remaining.size
+    and every code in against { @remaining.has(code) }
+    and every j in 0..against.size {
+      every i in 0..j { against[i] != against[j] }
+    }
+}
+
 pub fn Voting.accepts(self, against: [Code]) -> Bool {
+  claim result == @is_fair(against)
+
   0 < against.size < @remaining.size
     and Set.of(against).size == against.size
     and against.all(code => @remaining.has(code))
@@ -26,12 +38,22 @@ pub fn Voting.accepts(self, against: [Code]) -> Bool {
 
 // A juror may change their mind until the round closes.
 pub fn Voting.cast(edit self, ballot: Ballot) {
+  claim self == Voting { ..old self, ballots: @ballots }
+  claim @ballots == (old @ballots).filter(it => it.juror_id != ballot.juror_id) + [ballot]
+
   @ballots.retain(earlier => earlier.juror_id != ballot.juror_id)
   @ballots.push(ballot)
 }
 
 spec fn Voting.votes_against(self, code: Int) -> Int {
   @ballots.count(ballot => ballot.against.has(code))
+}
+
+spec fn Voting.goes_out(self, code: Int) -> Bool {
+  votes = @votes_against(code)
+  has_most = @remaining.all(other => @votes_against(other) <= votes)
+  has_fewest = @remaining.all(other => @votes_against(other) >= votes)
+  (2 * votes > @ballots.size or has_most) and not has_fewest
 }
 
 // Eliminates the entries that most ballots name, or if there are none, those with the most votes.
@@ -41,6 +63,17 @@ pub fn Voting.close_round(edit self) {
 
   claim not @remaining.is_empty()
   claim @round == old @round + 1 and @ballots.is_empty()
+
+  claim @remaining == (old @remaining).filter(code => not (old self).goes_out(code))
+  claim @dead_heats == if @remaining == old @remaining { old @dead_heats + 1 } else { 0 }
+
+  // Each entry that goes out is recorded once, with this round and its votes.
+  claim @eliminated.size >= old @eliminated.size
+  claim @eliminated[old @eliminated.size..].map(out => out.code)
+    == (old @remaining).filter(code => (old self).goes_out(code))
+  claim every out in @eliminated[old @eliminated.size..] {
+    out.round == old @round and out.votes == (old self).votes_against(out.code)
+  }
 
   // No entry goes out unless it had more votes against it than each one that stays.
   claim every gone in old @remaining {
@@ -54,6 +87,7 @@ pub fn Voting.close_round(edit self) {
     @remaining.has(code) or @eliminated.any(out => out.code == code)
   }
 
+  claim every code: Code { @times_entered(code) == (old self).times_entered(code) }
   claim every code in @remaining { (old @remaining).has(code) }
   claim (old @eliminated).is_prefix_of(@eliminated)
 
@@ -68,6 +102,16 @@ pub fn Voting.close_round(edit self) {
   majority = @ballots.size / 2 + 1
   enough = max(min(majority, most), fewest + 1)
 
+  prove every count in counts { (count.votes >= enough) == @goes_out(count.code) }
+  proof filters_agree(counts, @remaining, count => count.votes >= enough, code => @goes_out(code))
+  proof filters_agree(
+    counts,
+    @remaining,
+    count => count.votes < enough,
+    code => not @goes_out(code),
+  )
+  prove (most == fewest) == (counts.count(count => count.votes < enough) == counts.size)
+
   @eliminated += counts.filter(count => count.votes >= enough)
   @remaining = counts.filter(count => count.votes < enough).map(count => count.code)
   @dead_heats = if most == fewest { @dead_heats + 1 } else { 0 }
@@ -78,9 +122,41 @@ pub fn Voting.close_round(edit self) {
 // `eliminated_in` and `votes` are none for a winner.
 pub data Place { place: Int, code: Code, eliminated_in: Int? = none, votes: Int? = none }
 
+// Whether one entry lasted longer than the other, or as long and with fewer votes against it.
+spec fn Place.beats(self, other: Place) -> Bool {
+  their_round = other.eliminated_in else return false
+  round = @eliminated_in else return true
+  round > their_round or (round == their_round and (@votes else 0) < (other.votes else 0))
+}
+
+// How many times the entry is in the voting, whether or not it has been eliminated.
+pub spec fn Voting.times_entered(self, code: Int) -> Int {
+  @remaining.count(it => it == code) + @eliminated.count(it => it.code == code)
+}
+
 // An entry ranks higher if it lasted longer, and then if it went out with fewer votes against it.
 // Entries that are level share a place, and the places after it are skipped, as in 1, 2, 2, 4.
 pub fn Voting.ranking(self) -> List<Place> {
+  // Each entry is listed once, with how it fared.
+  claim every code: Code { result.count(it => it.code == code) == @times_entered(code) }
+  claim every it in result {
+    if it.eliminated_in is some(round) {
+      @eliminated.any(out => out.code == it.code and out.round == round and out.votes == it.votes)
+    } else {
+      @remaining.has(it.code)
+    }
+  }
+
+  claim every it in result { it.place == 1 + result.count(other => other.beats(it)) }
+  claim every i in 1..result.size { result[i - 1].place <= result[i].place }
+
+  // No entry is placed level with one that it beat, or below it.
+  claim every one in result {
+    every other in result {
+      if one.beats(other) { one.place < other.place }
+    }
+  }
+
   winners = @remaining.map(code => Place { place: 1, code })
   others = @eliminated.map(out => {
     ahead = @eliminated.count(other => (other.round, -other.votes) > (out.round, -out.votes))
@@ -92,5 +168,32 @@ pub fn Voting.ranking(self) -> List<Place> {
     }
   })
 
-  (winners + others).sorted_by(it => (it.place, it.code))
+  prove every it in winners {
+    it.place == 1 + (winners + others).count(other => other.beats(it))
+  }
+
+  prove every i, it in others {
+    it.place == 1 + (winners + others).count(other => other.beats(it))
+  } by {
+    prove winners.count(other => other.beats(it)) == winners.size
+    out = @eliminated[i]
+    prove others.count(other => other.beats(it))
+      == @eliminated.count(other => (other.round, -other.votes) > (out.round, -out.votes))
+  }
+
+  spec unsorted = winners + others
+  places = (winners + others).sorted_by(it => (it.place, it.code))
+  prove every it in places { it.place == 1 + places.count(other => other.beats(it)) } by {
+    prove places.count(other => other.beats(it)) == unsorted.count(other => other.beats(it))
+  }
+
+  prove every one in places {
+    every other in places {
+      if one.beats(other) { one.place < other.place }
+    }
+  } by {
+    more_are_ahead(places, one, other)
+  }
+
+  places
 }
