@@ -1,5 +1,5 @@
 // The stored data, and the rules that every change to it has to follow.
-part closing, entries, judging
+part closing, consistency, entries, judging
 
 import error
 import json { Json }
@@ -7,6 +7,7 @@ import server/http { SignedIn }
 import server/jobs
 import server/saved_state { Tx }
 import server/store
+import ./brief { Brief }
 import ./competition { Code, Competition, Name, Person }
 import ./plan { Plan }
 import ./report { Report }
@@ -135,6 +136,12 @@ pub State is saved_state.Stored {
 
     kept_secret = tx.keeps_rule("names are revealed only once a majority has signed", signed_first)
     proved require kept_secret
+
+    // These are proved, but not checked as the server runs. Only tests skip them.
+    if not tx.skips_proof {
+      proved require if before.is_valid() { after.has_whole_entries() }
+      proved require if before.is_valid() { after.has_true_reports() }
+    }
   }
 }
 
