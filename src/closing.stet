@@ -32,8 +32,7 @@ fn take_step(edit state: State, edit tx: Tx, id: Str) {
       state.measure_entry(id, code)
       state.stages.put(id, :measuring(due + 1ms))
     } else {
-      passed = state.reports.all_with_key(it => it.passed_in, id).keys().map(((_, code)) => code)
-      state.stages.put(id, Stage.after(Voting { remaining: passed }))
+      state.stages.put(id, Stage.after(Voting { remaining: state.passed_codes(id) }))
     }
     else => panic("no step is due once the entries are measured")
   }
@@ -41,10 +40,46 @@ fn take_step(edit state: State, edit tx: Tx, id: Str) {
 
 // Entries are measured in the order of their codes.
 fn State.next_unmeasured(self, id: Str) -> Code? {
-  var waiting = @plans.all().under(id)
-  if @reports.all().under(id).reversed().limit(1).keys() is [last] { waiting = waiting.after(last) }
-  [(_, code)] = waiting.limit(1).keys() else return none
+  claim if result is none {
+    every code: Code {
+      @plans.row((id, code)) is none or @reports.row((id, code)) is not none
+    }
+  }
+
+  (_, code) = try @plans.all().under(id).keys().first_where(key => not @reports.has(key))
   code
+}
+
+fn State.passed_codes(self, id: Str) -> List<Code> {
+  claim every code: Code {
+    result.count(it => it == code)
+      == if @reports.row((id, code)) is some(saved) and saved.passed { 1 } else { 0 }
+  }
+
+  keys = @reports.all_with_key(it => it.passed_in, id).keys()
+  prove every key in keys {
+    key.0 == id and @reports.row(key) is some(saved) and saved.passed
+  }
+
+  prove every code: Code {
+    if @reports.row((id, code)) is some(saved) and saved.passed { keys.has((id, code)) }
+  }
+
+  prove every j in 0..keys.size {
+    every i in 0..j { keys[i] != keys[j] }
+  }
+
+  codes = keys.map(((_, code)) => code)
+  prove every j in 0..codes.size {
+    every i in 0..j { codes[i] != codes[j] }
+  }
+
+  prove every code: Code { codes.count(it => it == code) <= 1 }
+  prove every code: Code {
+    codes.has(code) == (@reports.row((id, code)) is some(saved) and saved.passed)
+  }
+
+  codes
 }
 
 fn State.measure_entry(edit self, id: Str, code: Code) {

@@ -9,7 +9,8 @@ import server/saved_state { Tx }
 import server/store
 import ./brief { Brief }
 import ./competition { Code, Competition, Name, Person }
-import ./plan { Plan }
+import ./layout { can_be_reached }
+import ./plan { Plan, are_apart }
 import ./report { Report }
 import ./stage { Phase, Stage, Verdict }
 import ./voting { Ballot, Voting }
@@ -141,6 +142,8 @@ pub State is saved_state.Stored {
     if not tx.skips_proof {
       proved require if before.is_valid() { after.has_whole_entries() }
       proved require if before.is_valid() { after.has_true_reports() }
+      proved require if before.is_valid() { after.has_every_report() }
+      proved require if before.is_valid() { after.judges_those_that_passed() }
     }
   }
 }
