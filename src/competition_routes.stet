@@ -39,12 +39,16 @@ fn announce(caller: SignedIn<Text>, request: Request, new: Announcement) -> Resp
 }
 
 fn find_jurors(tx: Tx, names: [Name]) -> List<Person> {
+  claim if succeeds {
+    result.all(one => result.count(other => other.id == one.id) == 1)
+  }
+
   var jurors = List<Person>()
   for at, name in names {
     field = "jurors[{at}]"
     member = error.check_field(field, tx.members.by_name(name), "must be a member's name")
     juror = Person { id: member.id, name: member.name }
-    if jurors.has(juror) {
+    if jurors.any(listed => listed.id == juror.id) {
       fail error.with_field(error.bad_request("is listed twice"), field)
     }
 

@@ -51,6 +51,14 @@ pub State is saved_state.Stored {
     kept_terms = tx.keeps_rule("a competition's terms never change", terms_are_fixed)
     proved require kept_terms
 
+    jurors_differ = competitions.all_changes(before.competitions, (_, _, new) => {
+      competition = new else return true
+      competition.jurors.all(one => competition.jurors.count(other => other.id == one.id) == 1)
+    })
+
+    kept_jury = tx.keeps_rule("nobody is on a jury twice", jurors_differ)
+    proved require kept_jury
+
     only_own_entries = envelopes.all_old_rows(before.envelopes, it => it.member.id == tx.user_id)
       and envelopes.all_new_values(before.envelopes, it => it.member.id, id => id == tx.user_id)
       and plans.all_changes(before.plans, (key, _, _) => {
@@ -104,6 +112,19 @@ pub State is saved_state.Stored {
     kept_ballots = tx.keeps_rule("only a juror votes, and only for themselves", only_own_ballots)
     proved require kept_ballots
 
+    round_is_intact = stages.all_changes(before.stages, (_, old_stage, new_stage) => {
+      (some(:voting(was)), some(:voting(new))) = (old_stage, new_stage) else return true
+      if new.round != was.round { return true }
+      others = new.ballots.filter(ballot => ballot.juror_id != tx.user_id)
+      others == was.ballots.filter(ballot => ballot.juror_id != tx.user_id)
+        and new.ballots.size <= others.size + 1
+        and Voting { ..new, ballots: was.ballots } == was
+    })
+
+    kept_round =
+      tx.keeps_rule("during a round, a juror changes just their one ballot", round_is_intact)
+    proved require kept_round
+
     ranking_is_final = stages.all_changes(
       before.stages,
       (_, old_stage, new_stage) => match old_stage {
@@ -127,6 +148,15 @@ pub State is saved_state.Stored {
     kept_signatures =
       tx.keeps_rule("only a juror signs, and only for themselves", only_own_signatures)
     proved require kept_signatures
+
+    signatures_stay = stages.all_changes(before.stages, (_, old_stage, new_stage) => {
+      some(:signing(was)) = old_stage else return true
+      new_stage is some(:signing(new) | :revealed(new))
+        and was.signed_by.all(signer => new.signed_by.has(signer))
+    })
+
+    kept_signers = tx.keeps_rule("a signature is never removed", signatures_stay)
+    proved require kept_signers
 
     signed_first = stages.all_changes(before.stages, (id, _, new_stage) => {
       some(:revealed(verdict)) = new_stage else return true

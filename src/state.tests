@@ -44,6 +44,17 @@ test "a competition's terms never change" {
   expect broken_rule(announced(), "town", state => state.competitions.remove("c")) == rule
 }
 
+// Otherwise one signature could count twice.
+test "nobody is on a jury twice" {
+  for (third, broken) in [("lee", ""), ("jo", "nobody is on a jury twice")] {
+    jurors = [person("jo"), person("kim"), Person { id: third, name: "Lee" }]
+    expect broken_rule(State {}, "town", state => state.competitions.put("c", Competition {
+      ..school(),
+      jurors,
+    })) == broken
+  }
+}
+
 test "a member announces at most 1,000 competitions" {
   var state = State {}, tx = saved_state.fake_tx("town", Moment.epoch())
   for _ in 0..1_000 { _ = state.announce(edit tx, school()) }
@@ -153,6 +164,24 @@ fn rule_broken_by_move(user_id: Str, from: Stage, to: Stage) -> Text {
   broken_rule(at_stage(from), user_id, state => state.stages.put("c", to))
 }
 
+test "during a round, a juror changes just their one ballot" {
+  rule = "during a round, a juror changes just their one ballot"
+  (jos, kims) =
+    (Ballot { juror_id: "jo", against: [111_111] }, Ballot { juror_id: "kim", against: [222_222] })
+  replaced = Ballot { ..jos, against: [333_333] }
+  was = Voting { remaining: [111_111, 222_222, 333_333], ballots: [jos, kims] }
+  for (new, broken) in [
+    (Voting { ..was, ballots: [kims, replaced] }, ""),
+    (Voting { ..was, ballots: [replaced] }, rule),
+    (Voting { ..was, ballots: [jos, kims, replaced] }, rule),
+    (Voting { ..was, ballots: [jos, kims, kims] }, rule),
+    (Voting { ..was, remaining: [111_111, 222_222] }, rule),
+    (Voting { ..was, dead_heats: 1 }, rule),
+  ] {
+    expect rule_broken_by_move("jo", :voting(was), :voting(new)) == broken
+  }
+}
+
 test "a ranking never changes" {
   rule = "a ranking never changes"
   (drawn, signed) = (verdict_for(111_111, []), verdict_for(111_111, ["jo", "kim"]))
@@ -170,6 +199,12 @@ test "only a juror signs, and only for themselves" {
     (unsigned, signed) = (verdict_for(111_111, []), verdict_for(111_111, [signer]))
     expect rule_broken_by_move(user, :signing(unsigned), :signing(signed)) == broken
   }
+}
+
+test "a signature is never removed" {
+  (by_jo, by_kim) = (verdict_for(111_111, ["jo"]), verdict_for(111_111, ["kim"]))
+  expect rule_broken_by_move("kim", :signing(by_jo), :signing(by_kim))
+    == "a signature is never removed"
 }
 
 test "names are revealed only once a majority has signed" {
