@@ -32,15 +32,21 @@ pub fn Stage.phase(self) -> Phase {
 
 pub fn Stage.is_measured(self) -> Bool { self is not :open(_) and self is not :measuring(_) }
 
+pub spec fn Stage.comes_after(self, voting: Voting) -> Bool {
+  opaque
+
+  if voting.remaining.size > 1 and voting.dead_heats < 2 {
+    return self is :voting(next) and next == voting
+  }
+
+  self is :signing(verdict)
+    and voting.is_ranked_as(verdict.ranking)
+    and verdict.signed_by.is_empty()
+}
+
 // The next round, or the signing if there's nothing left to vote on.
 pub fn Stage.after(take voting: Voting) -> Stage {
-  claim if voting.remaining.size > 1 and voting.dead_heats < 2 {
-    result == :voting(voting)
-  } else {
-    result is :signing(verdict)
-      and verdict.ranking == voting.ranking()
-      and verdict.signed_by.is_empty()
-  }
+  claim result.comes_after(voting)
 
   if voting.is_over() { :signing(Verdict { ranking: voting.ranking() }) } else { :voting(voting) }
 }

@@ -1,5 +1,5 @@
 // The stored data, and the rules that every change to it has to follow.
-part closing, consistency, entries, judging
+part closing, consistency, entries, judging, procedure
 
 import error
 import json { Json }
@@ -174,6 +174,7 @@ pub State is saved_state.Stored {
       proved require if before.is_valid() { after.has_true_reports() }
       proved require if before.is_valid() { after.has_every_report() }
       proved require if before.is_valid() { after.judges_those_that_passed() }
+      proved require after.follows_procedure(before, tx.user_id)
     }
   }
 }

@@ -36,10 +36,14 @@ pub fn Voting.accepts(self, against: [Code]) -> Bool {
     and against.all(code => @remaining.has(code))
 }
 
+pub spec fn Voting.adds_ballot(self, earlier: Voting, ballot: Ballot) -> Bool {
+  self == Voting { ..earlier, ballots: @ballots }
+    and @ballots == earlier.ballots.filter(it => it.juror_id != ballot.juror_id) + [ballot]
+}
+
 // A juror may change their mind until the round closes.
 pub fn Voting.cast(edit self, ballot: Ballot) {
-  claim self == Voting { ..old self, ballots: @ballots }
-  claim @ballots == (old @ballots).filter(it => it.juror_id != ballot.juror_id) + [ballot]
+  claim @adds_ballot(old self, ballot)
 
   @ballots.retain(earlier => earlier.juror_id != ballot.juror_id)
   @ballots.push(ballot)
@@ -56,24 +60,27 @@ spec fn Voting.goes_out(self, code: Int) -> Bool {
   (2 * votes > @ballots.size or has_most) and not has_fewest
 }
 
+// Whether this is the round that comes of counting the ballots in `last`.
+pub spec fn Voting.follows_from(self, last: Voting) -> Bool {
+  opaque
+
+  if not last.eliminated.is_prefix_of(@eliminated) { return false }
+  gone = @eliminated[last.eliminated.size..]
+  @round == last.round + 1
+    and @ballots.is_empty()
+    and @remaining == last.remaining.filter(code => not last.goes_out(code))
+    and gone.map(out => out.code) == last.remaining.filter(code => last.goes_out(code))
+    and gone.all(out => out.round == last.round and out.votes == last.votes_against(out.code))
+    and @dead_heats == if @remaining == last.remaining { last.dead_heats + 1 } else { 0 }
+}
+
 // Eliminates the entries that most ballots name, or if there are none, those with the most votes.
 // But the entries with the fewest votes always stay, so a round never eliminates them all.
 pub fn Voting.close_round(edit self) {
   require not @remaining.is_empty()
 
   claim not @remaining.is_empty()
-  claim @round == old @round + 1 and @ballots.is_empty()
-
-  claim @remaining == (old @remaining).filter(code => not (old self).goes_out(code))
-  claim @dead_heats == if @remaining == old @remaining { old @dead_heats + 1 } else { 0 }
-
-  // Each entry that goes out is recorded once, with this round and its votes.
-  claim @eliminated.size >= old @eliminated.size
-  claim @eliminated[old @eliminated.size..].map(out => out.code)
-    == (old @remaining).filter(code => (old self).goes_out(code))
-  claim every out in @eliminated[old @eliminated.size..] {
-    out.round == old @round and out.votes == (old self).votes_against(out.code)
-  }
+  claim @follows_from(old self)
 
   // No entry goes out unless it had more votes against it than each one that stays.
   claim every gone in old @remaining {
@@ -134,21 +141,24 @@ pub spec fn Voting.times_entered(self, code: Int) -> Int {
   @remaining.count(it => it == code) + @eliminated.count(it => it.code == code)
 }
 
+// Whether the list has each entry once, with how it fared, in the order of their places. An entry's
+// place is one more than the number that beat it.
+pub spec fn Voting.is_ranked_as(self, places: [Place]) -> Bool {
+  (every code: Code { places.count(it => it.code == code) == @times_entered(code) })
+    and places.all(it => @has_record_of(it))
+    and places.all(it => it.place == 1 + places.count(other => other.beats(it)))
+    and every i in 1..places.size { places[i - 1].place <= places[i].place }
+}
+
+spec fn Voting.has_record_of(self, place: Place) -> Bool {
+  round = place.eliminated_in else return @remaining.has(place.code)
+  @eliminated.any(out => out.code == place.code and out.round == round and out.votes == place.votes)
+}
+
 // An entry ranks higher if it lasted longer, and then if it went out with fewer votes against it.
 // Entries that are level share a place, and the places after it are skipped, as in 1, 2, 2, 4.
 pub fn Voting.ranking(self) -> List<Place> {
-  // Each entry is listed once, with how it fared.
-  claim every code: Code { result.count(it => it.code == code) == @times_entered(code) }
-  claim every it in result {
-    if it.eliminated_in is some(round) {
-      @eliminated.any(out => out.code == it.code and out.round == round and out.votes == it.votes)
-    } else {
-      @remaining.has(it.code)
-    }
-  }
-
-  claim every it in result { it.place == 1 + result.count(other => other.beats(it)) }
-  claim every i in 1..result.size { result[i - 1].place <= result[i].place }
+  claim @is_ranked_as(result)
 
   // No entry is placed level with one that it beat, or below it.
   claim every one in result {

@@ -1,0 +1,51 @@
+// The only ways in which the voting may begin, go on and end in a ranking. `State.rules` has every
+// change prove that it takes one of them. None of this runs, since the last ballot of a round is
+// counted without ever being saved.
+part of state
+
+spec fn State.follows_procedure(self, before: State, member_id: Str) -> Bool {
+  every id: Text {
+    if @stages.row(id) is some(new)
+        and before.stages.row(id) is some(old_stage)
+        and new != old_stage {
+      match old_stage {
+        :open(_) | :measuring(_) => new is :open(_) | :measuring(_) or is_first_round(new)
+        :voting(was) => before.competitions.row(id) is some(competition)
+          and (is_vote(competition, member_id, was, new)
+            or is_close(competition, member_id, was, new))
+        :signing(_) | :revealed(_) => true  // Other rules keep the ranking as it is from here on.
+      }
+    }
+  }
+}
+
+spec fn is_first_round(new: Stage) -> Bool {
+  any first: Voting {
+    first == Voting { remaining: first.remaining } and new.comes_after(first)
+  }
+}
+
+// A juror casts a ballot. If theirs was the last to come, the round is counted.
+spec fn is_vote(competition: Competition, member_id: Str, was: Voting, new: Stage) -> Bool {
+  competition.jurors.any(juror => juror.id == member_id) and any ballot: Ballot {
+    ballot.juror_id == member_id and was.is_fair(ballot.against) and any voted: Voting {
+      voted.adds_ballot(was, ballot)
+        and if voted.ballots.size == competition.jurors.size {
+          is_count(voted, new)
+        } else {
+          new.comes_after(voted)
+        }
+    }
+  }
+}
+
+// The organizer has the round counted, once more than half of the jurors have voted.
+spec fn is_close(competition: Competition, member_id: Str, was: Voting, new: Stage) -> Bool {
+  member_id == competition.organizer.id
+    and was.ballots.size > competition.jurors.size / 2
+    and is_count(was, new)
+}
+
+spec fn is_count(voted: Voting, new: Stage) -> Bool {
+  any next: Voting { next.follows_from(voted) and new.comes_after(next) }
+}
