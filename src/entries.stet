@@ -48,6 +48,13 @@ pub fn State.open_envelopes(self, id: Str) -> (Verdict, Map<Code, Envelope>) {
 
 // Saves the member's entry, in place of any earlier one, and returns its code.
 pub fn State.submit(edit self, tx: Tx, id: Str, author: Name, plan: Plan) -> Code {
+  claim if succeeds { @plans.row((id, result)) == plan }
+  claim if succeeds {
+    @envelopes.row((id, result)) is some(saved)
+      and saved.member.id == tx.user_id
+      and saved.author == author
+  }
+
   if @competition(id).is_run_by(tx.user_id) {
     fail error.forbidden("the organizer and the jurors may not enter", code: "not_eligible")
   }

@@ -35,6 +35,19 @@ pub fn State.deliberation(self, caller: SignedIn<Text>, id: Str) -> Stage {
 
 // The last juror's ballot closes the round.
 pub fn State.vote(edit self, tx: Tx, id: Str, round: Int, against: List<Code>) {
+  // A juror's fair ballot for the open round is always accepted, and counts as it was sent.
+  claim succeeds
+    == ((old self).is_juror(id, tx.user_id)
+      and (old @stages).row(id) is some(:voting(was))
+      and was.round == round
+      and was.is_fair(against))
+  claim if succeeds {
+    @competitions.row(id) is some(terms)
+      and (old @stages).row(id) is some(:voting(was))
+      and @stages.row(id) is some(new)
+      and is_cast(terms, Ballot { juror_id: tx.user_id, against }, was, new)
+  }
+
   competition = @competition(id)
   if not competition.has_juror(tx.user_id) {
     fail error.forbidden("only a juror may vote", code: "not_on_jury")
@@ -75,6 +88,19 @@ fn State.open_round(self, id: Str, round: Int) -> Voting {
 
 // The signature that makes a majority reveals the names, in the same change.
 pub fn State.sign(edit self, tx: Tx, id: Str) {
+  // A juror can always sign a ranking, and the names don't stay hidden once a majority has.
+  claim succeeds
+    == ((old self).is_juror(id, tx.user_id) and (old @stages).row(id) is some(:signing(_)))
+  claim if succeeds {
+    @stages.row(id) is some(:signing(new) | :revealed(new)) and new.signed_by.has(tx.user_id)
+  }
+
+  claim if succeeds
+      and @stages.row(id) is some(:signing(new))
+      and @competitions.row(id) is some(terms) {
+    terms.jurors.count(juror => new.signed_by.has(juror.id)) <= terms.jurors.size / 2
+  }
+
   competition = @competition(id)
   if not competition.has_juror(tx.user_id) {
     fail error.forbidden("only a juror may sign", code: "not_on_jury")

@@ -25,17 +25,20 @@ spec fn is_first_round(new: Stage) -> Bool {
   }
 }
 
-// A juror casts a ballot. If theirs was the last to come, the round is counted.
 spec fn is_vote(competition: Competition, member_id: Str, was: Voting, new: Stage) -> Bool {
   competition.jurors.any(juror => juror.id == member_id) and any ballot: Ballot {
-    ballot.juror_id == member_id and was.is_fair(ballot.against) and any voted: Voting {
-      voted.adds_ballot(was, ballot)
-        and if voted.ballots.size == competition.jurors.size {
-          is_count(voted, new)
-        } else {
-          new.comes_after(voted)
-        }
-    }
+    ballot.juror_id == member_id
+      and was.is_fair(ballot.against)
+      and is_cast(competition, ballot, was, new)
+  }
+}
+
+// The ballot is added to the round, and if it was the last to come, the round is counted.
+spec fn is_cast(competition: Competition, ballot: Ballot, was: Voting, new: Stage) -> Bool {
+  any voted: Voting {
+    is_last = voted.ballots.size == competition.jurors.size
+    voted.adds_ballot(was, ballot)
+      and if is_last { is_count(voted, new) } else { new.comes_after(voted) }
   }
 }
 
