@@ -46,8 +46,7 @@ fn State.next_unmeasured(self, id: Str) -> Code? {
     }
   }
 
-  (_, code) = try @plans.all().under(id).keys().first_where(key => not @reports.has(key))
-  code
+  @entry_codes(id).first_where(code => not @reports.has((id, code)))
 }
 
 fn State.passed_codes(self, id: Str) -> List<Code> {

@@ -5,9 +5,9 @@ import server/http { Created, Reply, Request, Response, SignedIn }
 import server/saved_state { Tx }
 import server/verbs { Verbs }
 import ./brief { Brief }
-import ./competition { Code, Competition, Name, Person, max_jurors }
+import ./competition { Competition, Name, Person, max_jurors }
 import ./stage { Phase }
-import ./state { Envelope, acting_member, database }
+import ./state { Results, State, acting_member, database }
 
 pub fn add_routes(edit router: http.Router<Text>) {
   router.with(
@@ -103,25 +103,10 @@ fn show(_: SignedIn<Text>, request: Request, id: Str) -> Terms {
   })
 }
 
-// An entry that didn't pass the check has no place.
-data Outcome { place: Int?, code: Code, author: Text, member: Text }
-data Results is Json { signed_by: List<Text>, ranking: List<Outcome>, not_passed: List<Outcome> }
-
 fn show_results(_: SignedIn<Text>, request: Request, id: Str) -> Results {
-  database.read(request, state => {
-    (verdict, envelopes) = state.open_envelopes(id)
-    ranked = Set.of(verdict.ranking.map(it => it.code))
-    Results {
-      signed_by: state.competition(id).juror_names(verdict.signed_by),
-      ranking: verdict.ranking.map(it => Outcome.of(it.code, it.place, envelopes)),
-      not_passed: envelopes.keys()
-        .filter(code => not ranked.has(code))
-        .map(code => Outcome.of(code, none, envelopes)),
-    }
-  })
-}
+  claim if succeeds {
+    any State.results(_, asked) returned found { asked == id and found == result }
+  }
 
-fn Outcome.of(code: Code, place: Int?, envelopes: Map<Code, Envelope>) -> Outcome {
-  envelope = envelopes.get(code) else panic("every entry has an envelope")
-  Outcome { place, code, author: envelope.author, member: envelope.member.name }
+  database.read(request, state => state.results(id))
 }

@@ -1,5 +1,5 @@
 // Sealed entries. An entry is a plan, and an envelope that says who drew it. Both are kept under
-// the entry's code number, and only this file gives out what's in an envelope.
+// the entry's code number, and only `own_entry` and `results` give out what's in an envelope.
 part of state
 
 const max_entries_per_competition = 1_000
@@ -29,21 +29,6 @@ pub fn State.own_entry(self, caller: SignedIn<Text>, id: Str) -> OwnEntry {
   envelope = @envelopes.get((id, code)) else panic("code_of has just found it")
   plan = @plans.get((id, code)) else panic("every envelope has a plan")
   OwnEntry { code, author: envelope.author, plan, report: @reports.get((id, code)) }
-}
-
-// Returns the signed verdict, and every entry's envelope. Apart from `own_entry`, this is the only
-// way to an author's name.
-pub fn State.open_envelopes(self, id: Str) -> (Verdict, Map<Code, Envelope>) {
-  claim succeeds == (@stages.row(id) is some(:revealed(_)))
-  claim if succeeds {
-    @stages.row(id) is some(:revealed(signed)) and result.0 == signed
-  }
-
-  :revealed(verdict) =
-    @stage(id) else fail error.conflict("the ranking hasn't been signed", code: "sealed")
-  var opened = Map<Code, Envelope>()
-  for row in @envelopes.all().under(id) { opened[row.key().1] = row.value() }
-  (verdict, opened)
 }
 
 // Saves the member's entry, in place of any earlier one, and returns its code.
@@ -78,6 +63,14 @@ fn State.check_open(self, id: Str, now: Moment) {
   if now >= @competition(id).closes_at or @stage(id) is not :open(_) {
     fail error.conflict("entries have closed", code: "closed")
   }
+}
+
+fn State.entry_codes(self, id: Str) -> List<Code> {
+  claim every code: Code { result.has(code) == (@plans.row((id, code)) is not none) }
+
+  keys = @plans.all().under(id).keys()
+  prove every code: Code { keys.has((id, code)) == (@plans.row((id, code)) is not none) }
+  keys.map(((_, code)) => code)
 }
 
 fn State.code_of(self, id: Str, member_id: Str) -> Code? {

@@ -316,6 +316,10 @@ test "the names are revealed once a majority has signed, and then nothing change
       and revealed.text_at("ranking.0.member") == "bo"
     expect [0, 1, 2].map(i => revealed.int_at("ranking.{i}.place")) == [1, 2, 2]
     expect revealed.text_at("not_passed.0.author") == "Studio di"
+    for row in ["ranking.0", "ranking.1", "ranking.2", "not_passed.0"] {
+      entrant = codes.find(revealed.int_at("{row}.code")) else panic("the code isn't an entry's")
+      expect revealed.text_at("{row}.member") == ["ann", "bo", "cy", "di"][entrant]
+    }
 
     expect contest.sign(kim).text_at("error") == "revealed"
     expect contest.vote(kim, each(1, 2), [codes[1]]).status() == 409

@@ -1,5 +1,5 @@
 // The stored data, and the rules that every change to it has to follow.
-part closing, consistency, entries, judging, procedure
+part closing, consistency, entries, judging, procedure, results
 
 import error
 import json { Json }
