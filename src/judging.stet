@@ -7,6 +7,11 @@ pub Exhibit is Json
 
 pub fn State.exhibit(self, caller: SignedIn<Text>, id: Str, code: Code) -> Exhibit {
   claim if succeeds { @may_study(id, caller.id) }
+  claim if succeeds {
+    result.code == code
+      and @plans.row((id, code)) == result.plan
+      and @reports.row((id, code)) == result.report
+  }
 
   @check_may_study(id, caller.id)
   report = error.found(@reports.get((id, code)))
@@ -25,12 +30,53 @@ pub fn State.reports_for(
   @reports.all().under(id)
 }
 
-// The voting or the verdict. A caller has to leave out the other jurors' ballots.
-pub fn State.deliberation(self, caller: SignedIn<Text>, id: Str) -> Stage {
+// Everyone here sees who has voted, but only their own ballot.
+pub data Round {
+  number: Int,
+  remaining: List<Code>,
+  eliminated: List<Elimination>,
+  voted: List<Text>,
+  own_ballot: List<Code>?,
+}
+
+pub data Progress {
+  stage: Phase,
+  round: Round? = none,
+  ranking: List<Place>? = none,
+  signed_by: List<Text>? = none,
+}
+
+pub Progress is Json
+
+// The open round or the verdict. No other juror's ballot leaves this module.
+pub fn State.progress(self, caller: SignedIn<Text>, id: Str) -> Progress {
   claim if succeeds { @may_study(id, caller.id) }
 
+  // The ranking that a juror reads is the one that they would sign.
+  claim if succeeds and @stages.row(id) is some(:signing(verdict) | :revealed(verdict)) {
+    result.ranking == verdict.ranking
+  }
+
   @check_may_study(id, caller.id)
-  @stage(id)
+  (competition, stage) = (@competition(id), @stage(id))
+  match stage {
+    :open(_) | :measuring(_) => panic("there's no deliberation until the entries are measured")
+    :voting(voting) => Progress {
+      stage: stage.phase(),
+      round: Round {
+        number: voting.round,
+        remaining: voting.remaining,
+        eliminated: voting.eliminated,
+        voted: competition.juror_names(voting.ballots.map(ballot => ballot.juror_id)),
+        own_ballot: voting.ballots.first_where(ballot => ballot.juror_id == caller.id)?.against,
+      },
+    }
+    :signing(verdict) | :revealed(verdict) => Progress {
+      stage: stage.phase(),
+      ranking: verdict.ranking,
+      signed_by: competition.juror_names(verdict.signed_by),
+    }
+  }
 }
 
 // The last juror's ballot closes the round.

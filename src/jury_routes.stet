@@ -5,9 +5,7 @@ import server/verbs { Verbs }
 import ./competition { Code }
 import ./competition_routes { Paging }
 import ./report { Report }
-import ./stage { Phase }
-import ./state { Exhibit, database }
-import ./voting { Elimination, Place }
+import ./state { Exhibit, Progress, database }
 
 pub fn add_routes(edit router: http.Router<Text>) {
   router.read("GET /competitions/:id/reports", compare)
@@ -59,45 +57,8 @@ fn study(caller: SignedIn<Text>, request: Request, id: Str, code: Code) -> Exhib
   database.read(request, state => state.exhibit(caller, id, code))
 }
 
-// Everyone here sees who has voted, but only their own ballot.
-data Round {
-  number: Int,
-  remaining: List<Code>,
-  eliminated: List<Elimination>,
-  voted: List<Text>,
-  own_ballot: List<Code>?,
-}
-
-data Progress is Json {
-  stage: Phase,
-  round: Round? = none,
-  ranking: List<Place>? = none,
-  signed_by: List<Text>? = none,
-}
-
 fn show_progress(caller: SignedIn<Text>, request: Request, id: Str) -> Progress {
-  database.read(request, state => {
-    stage = state.deliberation(caller, id)
-    competition = state.competition(id)
-    match stage {
-      :open(_) | :measuring(_) => panic("there's no deliberation until the entries are measured")
-      :voting(voting) => Progress {
-        stage: stage.phase(),
-        round: Round {
-          number: voting.round,
-          remaining: voting.remaining,
-          eliminated: voting.eliminated,
-          voted: competition.juror_names(voting.ballots.map(ballot => ballot.juror_id)),
-          own_ballot: voting.ballots.first_where(ballot => ballot.juror_id == caller.id)?.against,
-        },
-      }
-      :signing(verdict) | :revealed(verdict) => Progress {
-        stage: stage.phase(),
-        ranking: verdict.ranking,
-        signed_by: competition.juror_names(verdict.signed_by),
-      }
-    }
-  })
+  database.read(request, state => state.progress(caller, id))
 }
 
 data SentBallot is Json { against: List<Code> }

@@ -374,12 +374,44 @@ test "one signature short of a majority, nobody can tell who drew a plan" with s
     )
 
     wait(day)
-    expect cy.delete("{contest.path}/entry").status() == 409
+    for outsider in [contest.town, contest.jurors[0], cy] {
+      expect outsider.delete("{contest.path}/entry").status() == 409
+    }
+
     expect contest.vote(contest.jurors[0], 1, [rival]).status() == 204
     expect contest.vote(contest.jurors[1], 1, [rival]).status() == 204
     expect contest.town.post("{contest.path}/rounds/1/close", "").status() == 204
     expect contest.sign(contest.jurors[0]).status() == 204
   })
+}
+
+fn vote_in_secret(edit worlds: two_worlds.Worlds) {
+  (contest, architects, codes) = closed_contest()
+  [jo, kim, _] = contest.jurors[..] else panic("there are three jurors")
+  outsiders = [contest.town, kim, architects[0]]
+  _ = worlds.secretly_either(
+    owner: jo,
+    outsiders,
+    () => contest.vote(jo, 1, [codes[0]]),
+    () => contest.vote(jo, 1, [codes[1], codes[2]]),
+  )
+
+  for outsider in outsiders {
+    _ = contest.vote(outsider, 1, [codes[3]])
+    _ = outsider.post("{contest.path}/rounds/1/close", "")
+    _ = outsider.delete("{contest.path}/entry")
+    _ = contest.sign(outsider)
+  }
+
+  expect contest.vote(kim, 1, [codes[0]]).status() == 204
+}
+
+// Once Kim has voted too, the round can be closed, which is meant to show the count.
+test "while a round is open, nobody else can tell how Jo voted" with scenarios {
+  set_time_limit(5m)
+  two_worlds.run(with_server, vote_in_secret, except: [
+    "POST /competitions/:id/rounds/:round/close",
+  ])
 }
 
 // Takes one competition from its announcement to its results, and leaves a second one open. The

@@ -13,7 +13,7 @@ import ./layout { can_be_reached }
 import ./plan { Plan, are_apart }
 import ./report { Report }
 import ./stage { Phase, Stage, Verdict }
-import ./voting { Ballot, Voting }
+import ./voting { Ballot, Elimination, Place, Voting }
 
 const max_competitions_per_member = 1_000
 

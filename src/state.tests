@@ -157,7 +157,7 @@ test "only a juror votes, and only for themselves" {
 }
 
 fn verdict_for(winner: Code, signed_by: List<Text>) -> Verdict {
-  Verdict { ranking: [voting.Place { place: 1, code: winner }], signed_by }
+  Verdict { ranking: [Place { place: 1, code: winner }], signed_by }
 }
 
 fn rule_broken_by_move(user_id: Str, from: Stage, to: Stage) -> Text {
