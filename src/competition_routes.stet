@@ -61,24 +61,26 @@ fn find_jurors(tx: Tx, names: [Name]) -> List<Person> {
 type PageSize = Int where 1 <= it <= 100
 pub data Paging is http.Query { from: Text = "", limit: PageSize = 50 }
 
-data Listed is Json { id: Text, title: Text, organizer: Text, closes_at: Moment, stage: Phase }
-data Listing is Json { competitions: List<Listed>, next: Text? }
+pub data Listed is Json { id: Text, title: Text, organizer: Text, closes_at: Moment, stage: Phase }
+pub data Listing is Json { competitions: List<Listed>, next: Text? }
 
 fn list(_: SignedIn<Text>, request: Request, paging: Paging) -> Listing {
-  database.read(request, state => {
-    page = state.competitions.all().page(paging.from, paging.limit, (id, competition) => Listed {
-      id,
-      title: competition.title,
-      organizer: competition.organizer.name,
-      closes_at: competition.closes_at,
-      stage: state.phase(id),
-    })
-
-    Listing { competitions: page.items, next: page.next }
-  })
+  database.read(request, state => listing(state, paging))
 }
 
-data Terms is Json {
+pub fn listing(state: State, paging: Paging) -> Listing {
+  page = state.competitions.all().page(paging.from, paging.limit, (id, competition) => Listed {
+    id,
+    title: competition.title,
+    organizer: competition.organizer.name,
+    closes_at: competition.closes_at,
+    stage: state.phase(id),
+  })
+
+  Listing { competitions: page.items, next: page.next }
+}
+
+pub data Terms is Json {
   id: Text,
   title: Text,
   organizer: Text,
@@ -89,18 +91,20 @@ data Terms is Json {
 }
 
 fn show(_: SignedIn<Text>, request: Request, id: Str) -> Terms {
-  database.read(request, state => {
-    competition = state.competition(id)
-    Terms {
-      id,
-      title: competition.title,
-      organizer: competition.organizer.name,
-      closes_at: competition.closes_at,
-      stage: state.phase(id),
-      jurors: competition.jurors.map(juror => juror.name),
-      brief: competition.brief,
-    }
-  })
+  database.read(request, state => terms(state, id))
+}
+
+pub fn terms(state: State, id: Str) -> Terms {
+  competition = state.competition(id)
+  Terms {
+    id,
+    title: competition.title,
+    organizer: competition.organizer.name,
+    closes_at: competition.closes_at,
+    stage: state.phase(id),
+    jurors: competition.jurors.map(juror => juror.name),
+    brief: competition.brief,
+  }
 }
 
 fn show_results(_: SignedIn<Text>, request: Request, id: Str) -> Results {

@@ -19,6 +19,7 @@ pub EnvelopeIndexes is store.Indexes<(Text, Code), Envelope> {
 }
 
 pub data OwnEntry { code: Code, author: Text, plan: Plan, report: Report? }
+pub OwnEntry is Json
 
 pub fn State.own_entry(self, caller: SignedIn<Text>, id: Str) -> OwnEntry {
   claim if succeeds { @envelopes.row((id, result.code))?.member.id == caller.id }

@@ -7,7 +7,7 @@ import ./brief { Brief }
 import ./competition { Code, Name }
 import ./plan { Plan }
 import ./report { Report }
-import ./state { database }
+import ./state { OwnEntry, database }
 
 pub fn add_routes(edit router: http.Router<Text>) {
   router.with(http.Options { max_body: 1 << 20 }, group => {
@@ -40,11 +40,8 @@ fn submit(caller: SignedIn<Text>, request: Request, id: Str, entry: Submission) 
   })
 }
 
-data ShownEntry is Json { code: Code, author: Text, plan: Plan, report: Report? }
-
-fn show(caller: SignedIn<Text>, request: Request, id: Str) -> ShownEntry {
-  entry = database.read(request, state => state.own_entry(caller, id))
-  ShownEntry { code: entry.code, author: entry.author, plan: entry.plan, report: entry.report }
+fn show(caller: SignedIn<Text>, request: Request, id: Str) -> OwnEntry {
+  database.read(request, state => state.own_entry(caller, id))
 }
 
 fn withdraw(caller: SignedIn<Text>, request: Request, id: Str) -> Response {

@@ -5,7 +5,7 @@ import server/verbs { Verbs }
 import ./competition { Code }
 import ./competition_routes { Paging }
 import ./report { Report }
-import ./state { Exhibit, Progress, database }
+import ./state { Exhibit, Progress, State, database }
 
 pub fn add_routes(edit router: http.Router<Text>) {
   router.read("GET /competitions/:id/reports", compare)
@@ -17,7 +17,7 @@ pub fn add_routes(edit router: http.Router<Text>) {
 }
 
 // Every entry's summary has the same rows, so that they can be set side by side.
-data Summary {
+pub data Summary {
   code: Code,
   passed: Bool,
   fault_count: Int,
@@ -26,8 +26,8 @@ data Summary {
   requirements: List<SummaryRow>,
 }
 
-data SummaryRow { name: Text, is_met: Bool, count: Int, area: Int }
-data Comparison is Json { reports: List<Summary>, next: Text? }
+pub data SummaryRow { name: Text, is_met: Bool, count: Int, area: Int }
+pub data Comparison is Json { reports: List<Summary>, next: Text? }
 
 fn Summary.of(code: Code, report: Report) -> Summary {
   Summary {
@@ -46,11 +46,13 @@ fn Summary.of(code: Code, report: Report) -> Summary {
 }
 
 fn compare(caller: SignedIn<Text>, request: Request, id: Str, paging: Paging) -> Comparison {
-  database.read(request, state => {
-    reports = state.reports_for(caller, id)
-    page = reports.page(paging.from, paging.limit, ((_, code), report) => Summary.of(code, report))
-    Comparison { reports: page.items, next: page.next }
-  })
+  database.read(request, state => comparison(state, caller, id, paging))
+}
+
+pub fn comparison(state: State, caller: SignedIn<Text>, id: Str, paging: Paging) -> Comparison {
+  reports = state.reports_for(caller, id)
+  page = reports.page(paging.from, paging.limit, ((_, code), report) => Summary.of(code, report))
+  Comparison { reports: page.items, next: page.next }
 }
 
 fn study(caller: SignedIn<Text>, request: Request, id: Str, code: Code) -> Exhibit {

@@ -1,5 +1,5 @@
 // The stored data, and the rules that every change to it has to follow.
-part closing, consistency, entries, judging, procedure, results
+part closing, consistency, entries, judging, procedure, results, secrecy
 
 import error
 import json { Json }
@@ -9,6 +9,8 @@ import server/saved_state { Tx }
 import server/store
 import ./brief { Brief }
 import ./competition { Code, Competition, Name, Person }
+import ./competition_routes { Paging }
+import ./jury_routes
 import ./layout { can_be_reached }
 import ./plan { Plan, are_apart }
 import ./report { Report }
