@@ -46,7 +46,7 @@ fn State.next_unmeasured(self, id: Str) -> Code? {
     }
   }
 
-  @entry_codes(id).first_where(code => not @reports.has((id, code)))
+  codes_in(@plans, id).first_where(code => not @reports.has((id, code)))
 }
 
 fn State.passed_codes(self, id: Str) -> List<Code> {

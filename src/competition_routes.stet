@@ -69,15 +69,20 @@ fn list(_: SignedIn<Text>, request: Request, paging: Paging) -> Listing {
 }
 
 pub fn listing(state: State, paging: Paging) -> Listing {
-  page = state.competitions.all().page(paging.from, paging.limit, (id, competition) => Listed {
+  // The stages are looked up after the walk, where the proofs of secrecy can follow them.
+  page = state.competitions.all().page(paging.from, paging.limit, (id, competition) => {
+    (id, competition.title, competition.organizer.name, competition.closes_at)
+  })
+
+  competitions = page.items.map(((id, title, organizer, closes_at)) => Listed {
     id,
-    title: competition.title,
-    organizer: competition.organizer.name,
-    closes_at: competition.closes_at,
+    title,
+    organizer,
+    closes_at,
     stage: state.phase(id),
   })
 
-  Listing { competitions: page.items, next: page.next }
+  Listing { competitions, next: page.next }
 }
 
 pub data Terms is Json {

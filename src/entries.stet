@@ -66,11 +66,15 @@ fn State.check_open(self, id: Str, now: Moment) {
   }
 }
 
-fn State.entry_codes(self, id: Str) -> List<Code> {
-  claim every code: Code { result.has(code) == (@plans.row((id, code)) is not none) }
+// The codes that a table has for this competition, in order.
+fn codes_in<V: Copy + Owned, By: store.Indexes<(Text, Code), V>>(
+  rows: store.Table<(Text, Code), V, store.InMemory, By>,
+  id: Str,
+) -> List<Code> {
+  claim every code: Code { result.has(code) == (rows.row((id, code)) is not none) }
 
-  keys = @plans.all().under(id).keys()
-  prove every code: Code { keys.has((id, code)) == (@plans.row((id, code)) is not none) }
+  keys = rows.all().under(id).keys()
+  prove every code: Code { keys.has((id, code)) == (rows.row((id, code)) is not none) }
   keys.map(((_, code)) => code)
 }
 

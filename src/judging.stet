@@ -19,15 +19,23 @@ pub fn State.exhibit(self, caller: SignedIn<Text>, id: Str, code: Code) -> Exhib
 }
 
 // The reports are in the order of their codes.
-pub fn State.reports_for(
-  self,
-  caller: SignedIn<Text>,
-  id: Str,
-) -> store.Iter<(Text, Code), Report, store.InMemory> {
+pub fn State.comparison(self, caller: SignedIn<Text>, id: Str, paging: Paging) -> Comparison {
   claim if succeeds { @may_study(id, caller.id) }
 
   @check_may_study(id, caller.id)
-  @reports.all().under(id)
+  summarize(@reports, id, paging)
+}
+
+// This is given just the one table, so the proofs of secrecy needn't follow its walk.
+fn summarize(
+  reports: store.Table<(Text, Code), Report, store.InMemory, ReportIndexes>,
+  id: Str,
+  paging: Paging,
+) -> Comparison {
+  page = reports.all()
+    .under(id)
+    .page(paging.from, paging.limit, ((_, code), report) => Summary.of(code, report))
+  Comparison { reports: page.items, next: page.next }
 }
 
 // Everyone here sees who has voted, but only their own ballot.

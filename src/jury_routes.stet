@@ -4,8 +4,8 @@ import server/http { Request, Response, SignedIn }
 import server/verbs { Verbs }
 import ./competition { Code }
 import ./competition_routes { Paging }
-import ./report { Report }
-import ./state { Exhibit, Progress, State, database }
+import ./state { Exhibit, Progress, database }
+import ./summary { Comparison }
 
 pub fn add_routes(edit router: http.Router<Text>) {
   router.read("GET /competitions/:id/reports", compare)
@@ -16,43 +16,8 @@ pub fn add_routes(edit router: http.Router<Text>) {
   router.write("POST /competitions/:id/signatures", sign)
 }
 
-// Every entry's summary has the same rows, so that they can be set side by side.
-pub data Summary {
-  code: Code,
-  passed: Bool,
-  fault_count: Int,
-  total_area: Int,
-  longest_walk: Int?,
-  requirements: List<SummaryRow>,
-}
-
-pub data SummaryRow { name: Text, is_met: Bool, count: Int, area: Int }
-pub data Comparison is Json { reports: List<Summary>, next: Text? }
-
-fn Summary.of(code: Code, report: Report) -> Summary {
-  Summary {
-    code,
-    passed: report.passed,
-    fault_count: report.faults.size,
-    total_area: report.total_area,
-    longest_walk: report.longest_walk,
-    requirements: report.requirements.map(tally => SummaryRow {
-      name: tally.name,
-      is_met: tally.is_met,
-      count: tally.rooms.size,
-      area: tally.area,
-    }),
-  }
-}
-
 fn compare(caller: SignedIn<Text>, request: Request, id: Str, paging: Paging) -> Comparison {
-  database.read(request, state => comparison(state, caller, id, paging))
-}
-
-pub fn comparison(state: State, caller: SignedIn<Text>, id: Str, paging: Paging) -> Comparison {
-  reports = state.reports_for(caller, id)
-  page = reports.page(paging.from, paging.limit, ((_, code), report) => Summary.of(code, report))
-  Comparison { reports: page.items, next: page.next }
+  database.read(request, state => state.comparison(caller, id, paging))
 }
 
 fn study(caller: SignedIn<Text>, request: Request, id: Str, code: Code) -> Exhibit {

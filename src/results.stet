@@ -23,11 +23,11 @@ pub fn State.results(self, id: Str) -> Results {
     }
   }
 
-  // Each of the other entries is listed too, with no place.
+  // Each other entry that was measured is listed too, with no place.
   claim if succeeds and @stages.row(id) is some(:revealed(signed)) {
     every code: Code {
       result.not_passed.any(it => it.code == code)
-        == (@plans.row((id, code)) is not none and signed.ranking.all(it => it.code != code))
+        == (@reports.row((id, code)) is not none and signed.ranking.all(it => it.code != code))
     }
   }
 
@@ -40,13 +40,13 @@ pub fn State.results(self, id: Str) -> Results {
   :revealed(verdict) =
     @stage(id) else fail error.conflict("the ranking hasn't been signed", code: "sealed")
   ranked = Set.of(verdict.ranking.map(it => it.code))
-  others = @entry_codes(id).filter(code => not ranked.has(code))
+  others = codes_in(@reports, id).filter(code => not ranked.has(code))
   prove every code: Code {
     ranked.has(code) == verdict.ranking.any(it => it.code == code)
   }
 
   prove every code: Code {
-    others.has(code) == (@plans.row((id, code)) is not none and not ranked.has(code))
+    others.has(code) == (@reports.row((id, code)) is not none and not ranked.has(code))
   }
 
   Results {

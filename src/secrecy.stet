@@ -1,5 +1,5 @@
-// Proves that no GET gives a secret away. Each proof makes a reply, changes the secret, and makes
-// the reply again. Nothing calls this code.
+// Proves that authors, sealed entries and ballots aren't given away. Each proof gets an answer,
+// changes the secret, and gets the answer again. Nothing calls this code.
 part of state
 
 // Every GET route that reads the tables, with its parameters. Add a case for each new one.
@@ -20,7 +20,7 @@ fn State.reply_to(self, caller: SignedIn<Text>, get: Get) -> Text {
     :terms(id) => json.encode(competition_routes.terms(self, id))
     :results(id) => json.encode(@results(id))
     :own_entry(id) => json.encode(@own_entry(caller, id))
-    :reports(id, paging) => json.encode(jury_routes.comparison(self, caller, id, paging))
+    :reports(id, paging) => json.encode(@comparison(caller, id, paging))
     :report(id, code) => json.encode(@exhibit(caller, id, code))
     :jury(id) => json.encode(@progress(caller, id))
   }
@@ -48,4 +48,110 @@ pub fn hidden_author_changes_no_reply(
   state.envelopes.put(key, other)
   after = state.answer(caller, get)
   proof_only(identical(before, after))
+}
+
+// Before closing, a reply is the same whether or not someone else has entered, and with any plan.
+pub fn sealed_entry_changes_no_reply(
+  edit state: State,
+  caller: SignedIn<Text>,
+  get: Get,
+  key: (Text, Code),
+  envelope: Envelope,
+  plan: Plan,
+) -> ProofOnly<Bool> fails nothing {
+  claim result
+
+  if state.stages.get(key.0) is not some(:open(_)) { return proof_only(true) }
+  if state.envelopes.get(key)?.member.id == caller.id or envelope.member.id == caller.id {
+    return proof_only(true)
+  }
+
+  before = state.answer(caller, get)
+  state.envelopes.put(key, envelope)
+  state.plans.put(key, plan)
+  after = state.answer(caller, get)
+  proof_only(identical(before, after))
+}
+
+// While a round is open, a reply is the same whichever entries another juror voted against.
+pub fn hidden_ballot_changes_no_reply(
+  edit state: State,
+  caller: SignedIn<Text>,
+  get: Get,
+  id: Text,
+  at: Size,
+  against: List<Code>,
+) -> ProofOnly<Bool> fails nothing {
+  claim result
+
+  some(:voting(real)) = state.stages.get(id) else return proof_only(true)
+  if at >= real.ballots.size or real.ballots[at].juror_id == caller.id { return proof_only(true) }
+
+  before = state.answer(caller, get)
+  var other = copy real
+  other.ballots[at].against = against
+  prove other.ballots.map(it => it.juror_id) == real.ballots.map(it => it.juror_id)
+  prove other.ballots.first_where(it => it.juror_id == caller.id)
+    == real.ballots.first_where(it => it.juror_id == caller.id)
+  state.stages.put(id, :voting(other))
+  after = state.answer(caller, get)
+  prove identical(before, after) by { cases get }
+  proof_only(identical(before, after))
+}
+
+// Every change but an announcement or an entry, whose ids and codes are random.
+pub type Change =
+  | withdraw(Text)
+  | closing_step(Text)
+  | vote(Text, Int, List<Code>)
+  | close_round(Text, Int)
+  | sign(Text)
+
+// Returns the refusal, if there is one, and the state that the change leaves.
+fn attempt(take state: State, edit tx: Tx, change: Change) -> (error.Error?, State) {
+  match change {
+    :withdraw(id) => state.withdraw(tx, id)
+    :closing_step(id) => take_step(edit state, edit tx, id)
+    :vote(id, round, against) => state.vote(tx, id, round, against)
+    :close_round(id, round) => state.close_round(tx, id, round)
+    :sign(id) => state.sign(tx, id)
+  } catch refusal {
+    return (refusal, state)
+  }
+
+  (none, state)
+}
+
+// Who drew someone else's plan makes no difference to whether a change is refused, or to what it
+// saves in any other table. So it can't sway a report or the ranking, or be copied into one.
+pub fn hidden_author_affects_no_change(
+  edit state: State,
+  edit tx: Tx,
+  change: Change,
+  key: (Text, Code),
+  other: Envelope,
+) -> ProofOnly<Bool> fails nothing {
+  claim result
+
+  real = state.envelopes.get(key) else return proof_only(true)
+  if real.member.id == tx.user_id or other.member.id == tx.user_id { return proof_only(true) }
+
+  (first, one) = attempt(copy state, edit tx, change)
+  state.envelopes.put(key, other)
+  (second, two) = attempt(copy state, edit tx, change)
+  prove identical(first, second) by { cases change }
+  prove one.has_rows_of(two) by { cases change }
+  proof_only(identical(first, second) and one.has_rows_of(two))
+}
+
+// Whether every table but the envelopes has the same rows in both states.
+spec fn State.has_rows_of(self, other: State) -> Bool {
+  // A new table won't compile until it's listed here.
+  State { competitions, stages, envelopes: _, plans, reports } = other
+  (every id: Text {
+    @competitions.row(id) == competitions.row(id) and @stages.row(id) == stages.row(id)
+  })
+    and every key: (Text, Code) {
+      @plans.row(key) == plans.row(key) and @reports.row(key) == reports.row(key)
+    }
 }

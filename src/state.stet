@@ -10,11 +10,11 @@ import server/store
 import ./brief { Brief }
 import ./competition { Code, Competition, Name, Person }
 import ./competition_routes { Paging }
-import ./jury_routes
 import ./layout { can_be_reached }
 import ./plan { Plan, are_apart }
 import ./report { Report }
 import ./stage { Phase, Stage, Verdict }
+import ./summary { Comparison, Summary }
 import ./voting { Ballot, Elimination, Place, Voting }
 
 const max_competitions_per_member = 1_000
