@@ -83,11 +83,13 @@ pub fn measure(brief: Brief, plan: Plan) -> Report {
     every at in 0..plan.rooms.size { can_be_reached(plan, at) }
   }
 
-  // Daylight and walks are judged by the report's own figures, which are only tested.
-  claim if result.passed { result.requirements.all(it => it.is_met) }
-  claim if result.passed {
-    result.rooms.all(room => (room.walk else 0) <= brief.max_walk)
-  }
+  // A plan passes if nothing is wrong with it, and only then. Daylight and walks are judged by the
+  // report's own figures, which are only tested.
+  claim result.passed
+    == (are_apart(plan.rooms)
+      and is_accessible(plan)
+      and result.requirements.all(it => it.is_met)
+      and result.rooms.all(room => (room.walk else 0) <= brief.max_walk))
 
   claim every at, wanted in brief.rooms {
     result.requirements[at].is_met
