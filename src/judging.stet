@@ -102,6 +102,15 @@ pub fn State.vote(edit self, tx: Tx, id: Str, round: Int, against: List<Code>) {
       and is_cast(terms, Ballot { juror_id: tx.user_id, against }, was, new)
   }
 
+  // Unless it closes the round, it leaves the other ballots alone.
+  claim if succeeds
+      and (old @stages).row(id) is some(:voting(was))
+      and @stages.row(id) is some(:voting(new))
+      and new.round == was.round {
+    new.ballots.filter(it => it.juror_id != tx.user_id)
+      == was.ballots.filter(it => it.juror_id != tx.user_id)
+  }
+
   competition = @competition(id)
   if not competition.has_juror(tx.user_id) {
     fail error.forbidden("only a juror may vote", code: "not_on_jury")
