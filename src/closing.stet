@@ -60,25 +60,7 @@ fn State.passed_codes(self, id: Str) -> List<Code> {
     key.0 == id and @reports.row(key) is some(saved) and saved.passed
   }
 
-  prove every code: Code {
-    if @reports.row((id, code)) is some(saved) and saved.passed { keys.has((id, code)) }
-  }
-
-  prove every j in 0..keys.size {
-    every i in 0..j { keys[i] != keys[j] }
-  }
-
-  codes = keys.map(((_, code)) => code)
-  prove every j in 0..codes.size {
-    every i in 0..j { codes[i] != codes[j] }
-  }
-
-  prove every code: Code { codes.count(it => it == code) <= 1 }
-  prove every code: Code {
-    codes.has(code) == (@reports.row((id, code)) is some(saved) and saved.passed)
-  }
-
-  codes
+  keys.map(((_, code)) => code)
 }
 
 fn State.measure_entry(edit self, id: Str, code: Code) {

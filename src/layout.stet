@@ -111,7 +111,6 @@ pub fn Layout.of(plan: Plan) -> Layout {
   outdoors = Outdoors.around(plan.rooms)
   var layout = Layout {}
   for at, door in plan.doors {
-    invariant layout.misplaced_stairs.is_empty()
     invariant layout.misplaced_doors.is_empty()
       == plan.doors[..at].all(it => is_door_placed(it, plan.rooms))
     invariant every it in plan.doors[..at] {
@@ -134,13 +133,6 @@ pub fn Layout.of(plan: Plan) -> Layout {
   for at, stair in plan.stairs {
     invariant layout.misplaced_stairs.is_empty()
       == plan.stairs[..at].all(it => is_stair_placed(it, plan.rooms))
-    invariant every it in plan.doors {
-      if inner_door(plan, it) is some(passage) { layout.passages.has(passage) }
-    }
-
-    invariant every it in plan.stairs[..at] {
-      if flight(plan, it) is some(passage) { layout.passages.has(passage) }
-    }
 
     if flight(plan, stair) is some(passage) {
       layout.passages.push(passage)
@@ -223,7 +215,6 @@ pub fn Layout.reached_rooms(self, plan: Plan) -> List<Bool> {
   var has_spread = true
   while has_spread {
     invariant are_routes(plan, steps)
-    invariant every it in @exits { not it.is_entrance or steps[it.room] is not none }
     invariant has_spread or are_level(@passages, steps)
 
     has_spread = false

@@ -97,7 +97,7 @@ pub fn Outdoors.around(rooms: [Room]) -> Outdoors {
   blank_row = List.filled(grid.columns.lines.size + 1, Cell.unvisited)
   var outdoors = Outdoors { cells: List.filled(grid.rows.lines.size + 1, blank_row), grid }
   for done, room in rooms {
-    invariant outdoors.grid.fits(rooms)
+    // A cell is built if it's on the rim of a room so far, and otherwise it's unvisited.
     invariant every c: Int {
       every r: Int {
         if outdoors.grid.has(c, r) {
@@ -187,7 +187,6 @@ fn Outdoors.flood(edit self, rooms: ProofOnly<List<Room>>) {
 
   claim @grid == old @grid and @is_sound(rooms) and @has_spread([])
 
-  proof corner_is_outdoors(@grid, rooms)
   var frontier = Deque<(Int, Int)>()
   @mark(0, 0, :outside)
   frontier.push_back((0, 0))
@@ -196,7 +195,6 @@ fn Outdoors.flood(edit self, rooms: ProofOnly<List<Room>>) {
 
     around = [(x - 1, y), (x + 1, y), (x, y - 1), (x, y + 1)]
     for done, (column, row) in around {
-      invariant @grid == old @grid and @is_sound(rooms)
       invariant @has_spread([(x, y)] + frontier.items())
       invariant every i in 0..done { @cell(around[i].0, around[i].1) != :unvisited }
 

@@ -79,9 +79,9 @@ pub fn Room.area(self) -> Int { @width * @depth }
 pub fn Room.overlaps(self, other: Room) -> Bool {
   claim result == share_ground(self, other)
 
+  // If the rooms have any square in common, they have this one.
   spec (x, y) = (max(@x, other.x), max(@y, other.y))
   prove covers(self, @floor, x, y) == (x < @east() and y < @north())
-  prove covers(other, other.floor, x, y) == (x < other.east() and y < other.north())
   @floor == other.floor
     and @x < other.east()
     and other.x < @east()
@@ -106,8 +106,6 @@ pub fn Room.has_in_wall(self, door: Door) -> Bool {
 // Whether the rooms have a stretch of wall in common. A corner isn't enough.
 pub fn Room.adjoins(self, other: Room) -> Bool {
   claim result == share_wall(self, other)
-
-  prove @overlaps(other) == share_ground(self, other)
 
   // This is the room's square that's nearest to the south-west corner of the other.
   spec (x, y) = (min(max(@x, other.x), @east() - 1), min(max(@y, other.y), @north() - 1))

@@ -41,14 +41,6 @@ pub fn State.results(self, id: Str) -> Results {
     @stage(id) else fail error.conflict("the ranking hasn't been signed", code: "sealed")
   ranked = Set.of(verdict.ranking.map(it => it.code))
   others = codes_in(@reports, id).filter(code => not ranked.has(code))
-  prove every code: Code {
-    ranked.has(code) == verdict.ranking.any(it => it.code == code)
-  }
-
-  prove every code: Code {
-    others.has(code) == (@reports.row((id, code)) is not none and not ranked.has(code))
-  }
-
   Results {
     signed_by: @competition(id).juror_names(verdict.signed_by),
     ranking: verdict.ranking.map(it => @outcome(id, it.code, it.place)),

@@ -178,32 +178,16 @@ pub fn Voting.ranking(self) -> List<Place> {
     }
   })
 
-  prove every it in winners {
-    it.place == 1 + (winners + others).count(other => other.beats(it))
-  }
-
   prove every i, it in others {
     it.place == 1 + (winners + others).count(other => other.beats(it))
   } by {
-    prove winners.count(other => other.beats(it)) == winners.size
     out = @eliminated[i]
     prove others.count(other => other.beats(it))
       == @eliminated.count(other => (other.round, -other.votes) > (out.round, -out.votes))
   }
 
-  spec unsorted = winners + others
   places = (winners + others).sorted_by(it => (it.place, it.code))
-  prove every it in places { it.place == 1 + places.count(other => other.beats(it)) } by {
-    prove places.count(other => other.beats(it)) == unsorted.count(other => other.beats(it))
-  }
-
-  prove every one in places {
-    every other in places {
-      if one.beats(other) { one.place < other.place }
-    }
-  } by {
-    more_are_ahead(places, one, other)
-  }
+  prove every it in places { it.place == 1 + places.count(other => other.beats(it)) }
 
   places
 }

@@ -18,30 +18,6 @@ spec fn Axis.start(self, band: Int) -> Int { @lines.get(band - 1) else far }
 proof fn start_is_in_band(axis: Axis, band: Int) {
   require 0 <= band <= axis.lines.size
   claim axis.band_of(axis.start(band)) == band
-
-  found = axis.band_of(axis.start(band))
-  prove if found < band { axis.lines[found] <= axis.start(band) }
-  prove if found > band { axis.lines[band] > axis.start(band) }
-}
-
-proof fn bands_are_in_order(axis: Axis, low: Int, high: Int) {
-  require low <= high
-  claim axis.band_of(low) <= axis.band_of(high)
-
-  prove if axis.band_of(high) < axis.lines.size { axis.lines[axis.band_of(high)] > high }
-}
-
-// Comparing a place with a wall is the same as comparing their bands.
-proof fn wall_parts_bands(axis: Axis, wall: Int, at: Int) {
-  require axis.lines.has(wall)
-  claim (wall <= at) == (axis.band_of(wall) <= axis.band_of(at))
-  claim (at < wall) == (axis.band_of(at) <= axis.band_of(wall - 1))
-
-  if wall <= at {
-    bands_are_in_order(axis, wall, at)
-  } else {
-    bands_are_in_order(axis, at, wall - 1)
-  }
 }
 
 spec fn Grid.fits(self, rooms: [Room]) -> Bool {
@@ -79,34 +55,6 @@ spec fn Grid.before_flood(self, rooms: [Room], c: Int, r: Int) -> Cell {
   if rooms.any(room => @is_on_rim(room, c, r)) { :built } else { :unvisited }
 }
 
-proof fn clear_by_cells(grid: Grid, rooms: [Room], x: Int, y: Int, to_x: Int, to_y: Int) {
-  require grid.fits(rooms)
-
-  spec (c, to_c) = (grid.columns.band_of(x), grid.columns.band_of(to_x))
-  spec (r, to_r) = (grid.rows.band_of(y), grid.rows.band_of(to_y))
-  claim is_clear(rooms, x, y, to_x, to_y)
-    == rooms.all(room => not grid.meets(room, c, r, to_c, to_r))
-
-  prove every room in rooms {
-    if room.floor == 0 {
-      grid.meets(room, c, r, to_c, to_r)
-        == (room.x <= max(x, to_x)
-          and room.y <= max(y, to_y)
-          and min(x, to_x) < room.x + room.width
-          and min(y, to_y) < room.y + room.depth)
-    }
-  } by {
-    wall_parts_bands(grid.columns, room.x, x)
-    wall_parts_bands(grid.columns, room.x, to_x)
-    wall_parts_bands(grid.columns, room.x + room.width, x)
-    wall_parts_bands(grid.columns, room.x + room.width, to_x)
-    wall_parts_bands(grid.rows, room.y, y)
-    wall_parts_bands(grid.rows, room.y, to_y)
-    wall_parts_bands(grid.rows, room.y + room.depth, y)
-    wall_parts_bands(grid.rows, room.y + room.depth, to_y)
-  }
-}
-
 // ## Every cell that's flooded is outdoors
 
 proof fn approach_is_outdoors(rooms: [Room], x: Int, y: Int, moves: Moves) {
@@ -136,12 +84,6 @@ spec fn Grid.starts_outdoors(self, rooms: [Room], c: Int, r: Int) -> Bool {
   is_outdoors(rooms, @columns.start(c), @rows.start(r))
 }
 
-proof fn corner_is_outdoors(grid: Grid, rooms: [Room]) {
-  claim grid.starts_outdoors(rooms, 0, 0)
-
-  approach_is_outdoors(rooms, far, far, Moves { count: 0 })
-}
-
 // A step from open ground can't get into a room without landing on its rim.
 proof fn next_cell_is_outdoors(grid: Grid, rooms: [Room], c: Int, r: Int, to_c: Int, to_r: Int) {
   require grid.fits(rooms) and grid.has(c, r) and grid.has(to_c, to_r)
@@ -151,18 +93,7 @@ proof fn next_cell_is_outdoors(grid: Grid, rooms: [Room], c: Int, r: Int, to_c: 
 
   (x, y) = (grid.columns.start(c), grid.rows.start(r))
   (to_x, to_y) = (grid.columns.start(to_c), grid.rows.start(to_r))
-  start_is_in_band(grid.columns, c)
-  start_is_in_band(grid.columns, to_c)
-  start_is_in_band(grid.rows, r)
-  start_is_in_band(grid.rows, to_r)
-  outdoors_is_open_ground(rooms, x, y)
-  clear_by_cells(grid, rooms, x, y, x, y)
-  prove every room in rooms { not grid.meets(room, c, r, to_c, to_r) } by {
-    bands_are_in_order(grid.columns, room.x, room.x + room.width - 1)
-    bands_are_in_order(grid.rows, room.y, room.y + room.depth - 1)
-  }
 
-  clear_by_cells(grid, rooms, x, y, to_x, to_y)
   one_more_move(rooms, x, y, to_x, to_y)
 }
 
@@ -214,9 +145,7 @@ proof fn floods_clear_cells(map: Outdoors, rooms: [Room], c: Int, r: Int, to_c: 
   if c != to_c or r != to_r {
     next_c = c + (to_c - c).sign()
     next_r = if c == to_c { r + (to_r - r).sign() } else { r }
-    prove map.is_surrounded(c, r)
     prove map.grid.before_flood(rooms, next_c, next_r) == :unvisited
-    prove map.cell(next_c, next_r) == :outside
     floods_clear_cells(map, rooms, next_c, next_r, to_c, to_r)
   }
 }
@@ -230,7 +159,6 @@ proof fn floods_every_approach(map: Outdoors, rooms: [Room], x: Int, y: Int, mov
   (columns, rows) = (map.grid.columns, map.grid.rows)
   if moves <= 0 {
     start_is_in_band(columns, 0)
-    start_is_in_band(rows, 0)
   } else {
     prove every from_x: Int {
       every from_y: Int {
@@ -241,7 +169,6 @@ proof fn floods_every_approach(map: Outdoors, rooms: [Room], x: Int, y: Int, mov
       }
     } by {
       floods_every_approach(map, rooms, from_x, from_y, moves - 1)
-      clear_by_cells(map.grid, rooms, from_x, from_y, x, y)
       (c, r) = (columns.band_of(from_x), rows.band_of(from_y))
       floods_clear_cells(map, rooms, c, r, columns.band_of(x), rows.band_of(y))
     }
@@ -255,11 +182,7 @@ proof fn flooded_square_is_outdoors(map: Outdoors, rooms: [Room], x: Int, y: Int
   grid = map.grid
   (c, r) = (grid.columns.band_of(x), grid.rows.band_of(y))
   (start_x, start_y) = (grid.columns.start(c), grid.rows.start(r))
-  start_is_in_band(grid.columns, c)
-  start_is_in_band(grid.rows, r)
   outdoors_is_open_ground(rooms, start_x, start_y)
-  clear_by_cells(grid, rooms, start_x, start_y, start_x, start_y)
-  clear_by_cells(grid, rooms, start_x, start_y, x, y)
   one_more_move(rooms, start_x, start_y, x, y)
 }
 

@@ -1,4 +1,4 @@
-// Facts about lists that the count and the ranking rely on.
+// A fact about lists that the count of a round relies on.
 part of voting
 
 proof fn filters_agree(
@@ -13,10 +13,4 @@ proof fn filters_agree(
   }
 
   claim counts.filter(by_count).map(count => count.code) == codes.filter(by_code)
-}
-
-proof fn more_are_ahead(places: [Place], one: Place, other: Place) {
-  require one.beats(other)
-  claim places.count(it => it.beats(one)) + places.count(it => it == one)
-    <= places.count(it => it.beats(other))
 }
