@@ -16,6 +16,9 @@ import ./jury_routes
 import ./state { database }
 
 fn add_routes(edit router: http.Router<Text>) {
+  // A new read can't be left out of the proofs in secrecy.stet by mistake.
+  claim before http.Router.adds(_, route, _) { route.writes or state.is_known_read(route.text) }
+
   accounts.add_routes(edit router)
   competition_routes.add_routes(edit router)
   entry_routes.add_routes(edit router)

@@ -12,6 +12,13 @@ pub type Get =
   | report(Text, Code)
   | jury(Text)
 
+// The routes that `Get` stands for, and the one that reads no table.
+pub spec fn is_known_read(route: Str) -> Bool {
+  route is "GET /competitions" | "GET /competitions/:id" | "GET /competitions/:id/results"
+    | "GET /competitions/:id/entry" | "GET /competitions/:id/reports"
+    | "GET /competitions/:id/reports/:code" | "GET /competitions/:id/jury" | "GET /healthz"
+}
+
 type Answer = replied(Text) | refused(error.Error)
 
 fn State.reply_to(self, caller: SignedIn<Text>, get: Get) -> Text {
