@@ -8,6 +8,8 @@
 - **How many jurors have to sign?** Here more than half, so that one who is absent can't hold up the
   result. If a majority never votes or never signs, the names stay hidden for good.
 - **How does a round eliminate entries?** The spec gives no method. README.md has the one chosen.
+- **May a closed round's counts be shown?** Here they are, though they can give a ballot away: if all
+  voted against an entry, so did each juror. The spec doesn't ask for secret ballots.
 
 ## Rules that must always hold
 1. A plan with overlapping rooms never passes the check.
@@ -17,6 +19,9 @@
 5. Nobody learns who drew a plan until the jury has signed the ranking.
 6. The ranking can't change once names are revealed.
 7. Every entry is measured against the same requirements, and judged by the jury that was announced.
+8. Just the entries that passed are voted on and ranked, and the ranking follows from the ballots.
+9. The results show the ranking that was signed, and each entry's own author.
+10. While a round is open, nobody else can tell what a juror's ballot names.
 
 ## Other rules that a user would notice
 - Anyone may sign up. Nothing ties an account to a person, so one person could enter twice, or both
@@ -32,7 +37,7 @@
   any room, and is rounded up to a whole centimeter. Nothing checks that upper floors are supported.
 - A report gives just one overlap and one missing neighbor for each room.
 - A juror may replace their ballot until its round closes. Others see who has voted, and how many
-  votes each eliminated entry had, but never a ballot.
+  votes each eliminated entry had, but never a ballot itself.
 - If one entry passes, or none, there's no voting, but the jury still has to sign.
 - Signing twice counts once, and a signature is refused once the names are revealed.
 - The names of entries that didn't pass are revealed too. Plans are never published.

@@ -77,33 +77,56 @@ and then by fewer votes against. Entries that are level share a place, as in 1, 
 
 ## What's proved, and what's tested
 Proved, for every brief and plan:
-- A plan that passes has no overlapping rooms, and each of its rooms can be reached from an entrance
-  through its doors and stairs. That the entrance isn't in a closed courtyard is only tested, and so
-  is that a good plan passes.
+- A plan passes exactly when its rooms don't overlap, its doors and stairs are in place, each room can
+  be reached from outdoors by an entrance and then doors and stairs, each requirement has its count,
+  areas, neighbors and daylight, and no walk is too long. Daylight and walks are judged by the
+  figures in the report, and that those figures are right is only tested.
 - Each room's area, each requirement's and the total are exact, and no room is counted toward two
   requirements.
 
 Proved for every route and for the closing step, and also checked on every change as the server runs:
 - A competition's brief, jury and closing time never change, and it never closes early or goes back
-  a stage.
+  a stage. Nobody is on a jury twice.
 - Only its architect can change an entry, and nobody can after closing. The organizer and the jurors
   can't enter from their own accounts. A report never changes.
-- A ballot or a signature can only be added by the juror whose it is.
+- A ballot or a signature can only be added by the juror whose it is. During a round, nobody can
+  change another's ballot or who remains. A signature is never removed.
 - A ranking never changes once it's drawn up, and a competition reaches `revealed` only when more
   than half of its jurors have signed.
 
-Proved of single functions:
-- The one that lists authors refuses until `revealed`. The one that fetches your entry finds only
-  yours, and those that give out the others' plans and reports refuse everyone until measuring is
-  over, and after that all but the jurors and the organizer. That no reply gives a secret away by
-  other means is only tested, by comparing two runs that differ just in who entered.
-- A round leaves at least one entry, loses track of none, and eliminates only entries that had more
-  votes against them than each one that stays.
+Proved for those too, but not checked as the server runs, so not of data that was saved in another way:
+- A saved report is the measure of that entry's own plan against its own competition's brief, and
+  every entry has one before the jury begins.
+- The voting and the ranking have each entry that passed once, and no other. So no ranked plan has
+  overlapping or unreachable rooms.
+- Each round and the ranking follow from the ballots, as "How the jury decides" says. Only the last
+  juror's ballot closes a round, or the organizer once more than half have voted.
 
-Only tested: daylight and walking distances (against slow, plain versions), neighbors, room counts
-and area limits, that each entry gets its own plan's report and only those that pass are voted on,
-how many votes eliminate an entry, the order of the ranking, and recovery from crashes and a failing
-disk. The proofs trust the server library's store and sign-in.
+Proved of the functions that the routes call:
+- A juror's valid ballot for the open round is accepted, and counts as it was sent. A juror can sign a
+  ranking until the names are revealed, and the signature that makes a majority reveals them. An
+  entry that's accepted is saved as it was sent.
+- The results are refused until `revealed`. They then have the signed codes and places, every other
+  entry with no place, and each code's own author. Jurors are shown the ranking that they would sign.
+- You can fetch only your own entry. The others' plans and reports are refused to everyone until
+  measuring is over, and after that to all but the jurors and the organizer.
+- No GET's reply or refusal depends on who else drew a plan until the names are revealed, on whether
+  anyone else has entered or what they drew until closing, or on what another juror's ballot names
+  while its round is open. Who else drew a plan makes no difference to a withdrawal, the measuring, a
+  ballot, a round's close or a signature. src/secrecy.stet has these proofs.
+
+Only tested:
+- The figures for daylight and walking distances (against slow, plain versions), which faults a
+  report names, and the summaries that jurors compare.
+- That the replies to the other writes keep an author secret, and that no write's reply gives away a
+  sealed entry or a ballot. Each test compares two runs of the whole server that differ only in the
+  secret. Nothing checks how long a reply takes.
+- That each handler passes its request on to those functions, and sends what they return.
+- That a valid announcement, entry, withdrawal or close of a round is accepted, that the closing step
+  runs on time, and recovery from crashes and a failing disk.
+
+The proofs trust the server library's store and sign-in. They cover calls that return, so they don't
+rule out a panic.
 
 Whoever can read the data folder can read the entries and their authors, so don't let a juror run the
 server.

@@ -2,6 +2,7 @@
 // every change prove that it stays so. None of this runs.
 part of state
 
+// Each part has a line of its own in `State.rules`. A new one needs one too, or it's only assumed.
 spec fn State.is_valid(self) -> Bool {
   @has_whole_entries()
     and @has_true_reports()
