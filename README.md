@@ -119,8 +119,8 @@ Only tested:
 - The figures for daylight and walking distances (against slow, plain versions), which faults a
   report names, and the summaries that jurors compare.
 - That the replies to the other writes keep an author secret, and that no write's reply gives away a
-  sealed entry or a ballot. Each test compares two runs of the whole server that differ only in the
-  secret. Nothing checks how long a reply takes.
+  sealed entry or an open round's ballot. Each test compares two runs of the whole server that differ
+  only in the secret. Nothing checks how long a reply takes.
 - That each handler passes its request on to those functions, and sends what they return.
 - That a valid announcement, entry, withdrawal or close of a round is accepted, that the closing step
   runs on time, and recovery from crashes and a failing disk.
