@@ -68,6 +68,19 @@ test "a competition needs a closing time in the future, and a jury of members" w
   })
 }
 
+fn join(name: Str) -> Reply {
+  anonymous().post("/join", json.object().put("name", name).put("password", "a long one").finish())
+}
+
+test "a juror who signs up with an email address isn't left off the jury" with scenarios {
+  with_server(() => {
+    name = "jo@example.com"
+    if join(name).status() == 200 {
+      expect sign_up("town").post("/competitions", announcement([name])).status() == 201
+    }
+  })
+}
+
 test "an architect can try a plan" with scenarios {
   with_server(() => {
     trial = "{open_contest().path}/trial"
