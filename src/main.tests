@@ -81,6 +81,46 @@ test "a juror who signs up with an email address isn't left off the jury" with s
   })
 }
 
+// Between them, these make names that differ in case, accents or spacing, and addresses.
+table NamePart | text: Str {
+  lower        | "jo"
+  upper        | "JO"
+  accented     | "ö"
+  accent       | "o\u{308}"
+  space        | " "
+  wide_space   | "\u{3000}"
+  at           | "@"
+  domain       | "x.org"
+  slash        | "/"
+}
+
+type DrawnName = List<NamePart> where 1 <= it.size <= 3
+type DrawnNames = List<DrawnName> where it.size <= 5
+
+test "whoever can sign up can be named as a juror, and gets that seat" (drawn: DrawnNames)
+    with scenarios {
+  with_server(() => {
+    town = sign_up("town")
+    var names: List<Text> = ["town"], jurors = List<TestClient>()
+    for parts in drawn {
+      name = parts.map(part => part.text).join("")
+      joined = join(name)
+      if joined.status() == 200 {
+        names.push(name)
+        jurors.push(as_user("juror {jurors.size}").with_login(joined))
+      }
+    }
+
+    announced = town.post("/competitions", announcement(names))
+    expect announced.status() == 201
+    path = "/competitions/{announced.text_at("id")}"
+    expect town.get(path).json_at("jurors") == json.encode(names)
+    for juror in jurors {
+      expect juror.post("{path}/signatures", "").text_at("error") == "no_ranking"
+    }
+  })
+}
+
 test "an architect can try a plan" with scenarios {
   with_server(() => {
     trial = "{open_contest().path}/trial"
