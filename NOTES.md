@@ -26,6 +26,8 @@
 ## Other rules that a user would notice
 - Anyone may sign up. Nothing ties an account to a person, so one person could enter twice, or both
   judge and enter, from two accounts. The results show the account's name beside the stated author.
+- A new account's name can't have an @ after its first character, since nothing checks whose an
+  email address is. An account that already has such a name can enter and organize, but not judge.
 - Accounts and competitions can't be deleted, and an announcement can't be edited. To correct one,
   announce another.
 - Jurors aren't asked before they're named, and the organizer may be one of them.

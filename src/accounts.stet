@@ -1,5 +1,6 @@
 // Signing up, and logging in and out. An account can't be deleted, since it may be on the record of
 // a competition.
+import error
 import server/http { Anyone, NoLimit, Request, Response, SignedIn }
 import server/members
 import server/verbs { Verbs }
@@ -17,7 +18,14 @@ pub fn add_routes(edit router: http.Router<Text>) {
 
 // server/members limits the rate of these two itself.
 fn join(_: Anyone<NoLimit>, request: Request) -> Response {
-  members.sign_up_by_name(request, database)
+  members.sign_up_and_log_in(request, members.login_in(request, "name"), database, (_, member) => {
+    // Nothing here can confirm an address, so an organizer could never look this member up.
+    if member.unconfirmed {
+      fail error.bad_request("a name can't look like an email address", code: "bad_name")
+    }
+
+    member.to_member().to_response()
+  })
 }
 
 fn log_in(_: Anyone<NoLimit>, request: Request) -> Response {

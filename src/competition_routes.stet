@@ -46,7 +46,11 @@ fn find_jurors(tx: Tx, names: [Name]) -> List<Person> {
   var jurors = List<Person>()
   for at, name in names {
     field = "jurors[{at}]"
-    member = error.check_field(field, tx.members.by_name(name), "must be a member's name")
+    member = error.check_field(
+      field,
+      tx.members.by_name(name),
+      "must be a member's name, and not an email address",
+    )
     juror = Person { id: member.id, name: member.name }
     if jurors.any(listed => listed.id == juror.id) {
       fail error.with_field(error.bad_request("is listed twice"), field)

@@ -72,12 +72,13 @@ fn join(name: Str) -> Reply {
   anonymous().post("/join", json.object().put("name", name).put("password", "a long one").finish())
 }
 
-test "a juror who signs up with an email address isn't left off the jury" with scenarios {
+test "an email address is refused at sign-up, since it couldn't be named to a jury" with scenarios {
   with_server(() => {
-    name = "jo@example.com"
-    if join(name).status() == 200 {
-      expect sign_up("town").post("/competitions", announcement([name])).status() == 201
-    }
+    refusal = join("jo@example.com")
+    expect refusal.status() == 400 and refusal.text_at("error") == "bad_name"
+    login = `{"name":"jo@example.com","password":"a long one"}`
+    expect anonymous().post("/login", login).status() == 401
+    expect join("Jö Müller").text_at("name") == "Jö Müller"
   })
 }
 
