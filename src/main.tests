@@ -68,6 +68,15 @@ test "a competition needs a closing time in the future, and a jury of members" w
   })
 }
 
+test "a closing time that's in the year 10000 in UTC doesn't get into the list" with scenarios {
+  with_server(() => {
+    town = sign_up("town")
+    body = announcement(["town"]).replace("{closing}", "9999-12-31T23:59:59-05:00")
+    expect town.post("/competitions", body).status() == 400
+    expect town.get("/competitions").int_at("competitions.size") == 0
+  })
+}
+
 fn join(name: Str) -> Reply {
   anonymous().post("/join", json.object().put("name", name).put("password", "a long one").finish())
 }
