@@ -1,6 +1,7 @@
 // These tests run the real server on a simulated network, disk and clock.
 import json
 import tasks
+import time
 import server/access_test { Customer }
 import server/request_search
 import server/scenarios { Reply, TestClient, anonymous, as_user, day, kill, start, wait }
@@ -74,6 +75,22 @@ test "a closing time that's in the year 10000 in UTC doesn't get into the list" 
     body = announcement(["town"]).replace("{closing}", "9999-12-31T23:59:59-05:00")
     expect town.post("/competitions", body).status() == 400
     expect town.get("/competitions").int_at("competitions.size") == 0
+  })
+}
+
+test "any future time in RFC 3339 can be a closing time, and is shown that way" (closes_at: Moment)
+    with scenarios {
+  with_server(() => {
+    town = sign_up("town")
+    announced = town.post("/competitions", announcement(["town"], closes_at))
+    if announced.status() == 201 {
+      listed = town.get("/competitions").text_at("competitions.0.closes_at")
+      expect time.parse(listed) == closes_at
+      expect town.get("/competitions/{announced.text_at("id")}").text_at("closes_at") == listed
+    } else {
+      expect announced.text_at("field") == "closes_at"
+      expect closes_at <= Clock.now() or time.parse("{closes_at}") is none
+    }
   })
 }
 
