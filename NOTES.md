@@ -30,6 +30,7 @@
   email address is. An account that already has such a name can enter and organize, but not judge.
 - Accounts and competitions can't be deleted, and an announcement can't be edited. To correct one,
   announce another.
+- A closing time has to be in the future, and before the year 10000 in UTC.
 - Jurors aren't asked before they're named, and the organizer may be one of them.
 - Before closing, nobody is told how many entries there are, unless the competition is full.
 - A code is six random digits, and stays the same when an entry is replaced.

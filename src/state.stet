@@ -19,6 +19,9 @@ import ./voting { Ballot, Elimination, Place, Voting }
 
 const max_competitions_per_member = 1_000
 
+// From here on a time has no RFC 3339 form, and a client might not be able to read the list.
+const year_10000 = Moment.from_seconds(253_402_300_800)
+
 pub data CompetitionIndexes { organizer: store.Index<Text> }
 
 pub CompetitionIndexes is store.Indexes<Text, Competition> {
@@ -209,6 +212,10 @@ fn State.stage(self, id: Str) -> Stage { error.found(@stages.get(id)) }
 pub fn State.announce(edit self, edit tx: Tx, competition: Competition) -> Text {
   if competition.closes_at <= tx.now {
     fail error.with_field(error.bad_request("must be in the future"), "closes_at")
+  }
+
+  if competition.closes_at >= year_10000 {
+    fail error.with_field(error.bad_request("must be before the year 10000 in UTC"), "closes_at")
   }
 
   if @competitions.count_by(it => it.organizer, tx.user_id) >= max_competitions_per_member {
