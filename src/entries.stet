@@ -25,6 +25,7 @@ pub fn State.own_entry(self, caller: SignedIn<Text>, id: Str) -> OwnEntry {
   claim if succeeds { @envelopes.row((id, result.code))?.member.id == caller.id }
   claim if succeeds { @envelopes.row((id, result.code))?.author == result.author }
   claim if succeeds { @plans.row((id, result.code)) == result.plan }
+  claim if succeeds { @reports.row((id, result.code)) == result.report }
 
   code = error.found(@code_of(id, caller.id))
   envelope = @envelopes.get((id, code)) else panic("code_of has just found it")

@@ -22,6 +22,13 @@ pub fn State.exhibit(self, caller: SignedIn<Text>, id: Str, code: Code) -> Exhib
 pub fn State.comparison(self, caller: SignedIn<Text>, id: Str, paging: Paging) -> Comparison {
   claim if succeeds { @may_study(id, caller.id) }
 
+  // No report from another competition is among them.
+  claim if succeeds {
+    every it in result.reports {
+      @reports.row((id, it.code)) is some(saved) and it == Summary.of(it.code, saved)
+    }
+  }
+
   @check_may_study(id, caller.id)
   summarize(@reports, id, paging)
 }

@@ -300,6 +300,30 @@ test "only the jurors and the organizer get the reports, and only after closing"
   })
 }
 
+test "a jury gets no report from another competition, even with its cursor or its code"
+    with scenarios {
+  with_server(() => {
+    contests = List.filled_by(2, i => open_contest("c{i}"))
+    codes = List.filled_by(2, i => {
+      contests[i].enter_four("c{i}").map(it => contests[i].code_of(it)).sorted()
+    })
+
+    wait(day)
+    for (own, other) in [(0, 1), (1, 0)] {
+      (juror, list) = (contests[own].jurors[0], "{contests[own].path}/reports")
+      others_list = "{contests[other].path}/reports"
+      cursor = contests[other].town.get("{others_list}?limit=1").text_at("next")
+      for page in [juror.get(list), juror.get("{list}?from={cursor}")] {
+        shown = List.filled_by(page.int_at("reports.size"), i => page.int_at("reports.{i}.code"))
+        expect shown == codes[own]
+      }
+
+      expect juror.get("{list}/{codes[other][0]}").status() == 404
+      expect juror.get(others_list).status() == 403
+    }
+  })
+}
+
 // A contest whose four entries have been measured, with their architects and their codes.
 fn closed_contest() -> (Contest, List<TestClient>, List<Int>) {
   contest = open_contest()
