@@ -15,7 +15,8 @@
 1. A plan with overlapping rooms never passes the check.
 2. A plan with a room that can't be reached from an entrance never passes the check.
 3. Areas are exact, and no room is counted toward two requirements.
-4. Nobody else sees my plan before closing, and nobody can change it afterward.
+4. Nobody else sees my plan before closing. Afterward only the jurors and the organizer do, and
+   nobody can change it.
 5. Nobody learns who drew a plan until the jury has signed the ranking.
 6. The ranking can't change once names are revealed.
 7. Every entry is measured against the same requirements, and judged by the jury that was announced.

@@ -108,8 +108,9 @@ Proved of the functions that the routes call:
   entry that's accepted is saved as it was sent.
 - The results are refused until `revealed`. They then have the signed codes and places, every other
   entry with no place, and each code's own author. Jurors are shown the ranking that they would sign.
-- You can fetch only your own entry. The others' plans and reports are refused to everyone until
-  measuring is over, and after that to all but the jurors and the organizer.
+- You can fetch only your own entry, with its own report. A competition's plans and reports are
+  refused to everyone until measuring is over, and after that to all but its own jurors and organizer.
+  No GET tells anyone else what's in a plan, even once the names are revealed.
 - No GET's reply or refusal depends on who else drew a plan until the names are revealed, on whether
   anyone else has entered or what they drew until closing, or on what another juror's ballot names
   while its round is open. Who else drew a plan makes no difference to a withdrawal, the measuring, a
@@ -117,13 +118,14 @@ Proved of the functions that the routes call:
 
 Only tested:
 - The figures for daylight and walking distances (against slow, plain versions), which faults a
-  report names, and the summaries that jurors compare.
+  report names, the figures in the summaries that jurors compare, and that their list leaves none out.
 - That the replies to the other writes keep an author secret, and that no write's reply gives away a
   sealed entry or an open round's ballot. Each test compares two runs of the whole server that differ
   only in the secret. Nothing checks how long a reply takes.
-- That each handler passes its request on to those functions, and sends what they return.
-- That a valid announcement, entry, withdrawal or close of a round is accepted, that the closing step
-  runs on time, and recovery from crashes and a failing disk.
+- That each handler passes its request on to those functions, and sends what they return, and that
+  a jury is the members who were named.
+- That a valid announcement, entry, withdrawal or close of a round is accepted, that a withdrawn
+  entry is gone, that the closing step runs on time, and recovery from crashes and a failing disk.
 
 The proofs trust the server library's store and sign-in. They cover calls that return, so they don't
 rule out a panic.

@@ -80,6 +80,26 @@ pub fn sealed_entry_changes_no_reply(
   proof_only(identical(before, after))
 }
 
+// After closing too, a reply is the same with any plan in someone else's entry, unless it's for a
+// juror or the organizer once the entries are measured. So a plan is never published.
+pub fn private_plan_changes_no_reply(
+  edit state: State,
+  caller: SignedIn<Text>,
+  get: Get,
+  key: (Text, Code),
+  other: Plan,
+) -> ProofOnly<Bool> fails nothing {
+  claim result or (old state).may_study(key.0, caller.id)
+
+  envelope = state.envelopes.get(key) else return proof_only(true)
+  if envelope.member.id == caller.id { return proof_only(true) }
+
+  before = state.answer(caller, get)
+  state.plans.put(key, other)
+  after = state.answer(caller, get)
+  proof_only(identical(before, after))
+}
+
 // While a round is open, a reply is the same whichever entries another juror voted against.
 pub fn hidden_ballot_changes_no_reply(
   edit state: State,
