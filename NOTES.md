@@ -1,15 +1,30 @@
 # Notes
 
 ## Open questions about the spec
-- **May the jury rank a plan that misses a requirement?** The spec only says which plans never
-  pass. Here a plan passes only if it meets every requirement too, and only those that pass are
-  voted on and ranked. Jurors still see the others' reports. So that this surprises nobody, an
-  architect can try a plan against the requirements before closing.
+- **May the jury rank a plan that misses a requirement?** The spec only says which plans never pass.
+  Here a plan passes only if it meets every requirement too, and only those that pass are voted on
+  and ranked. Jurors still see the others' reports. So that this surprises nobody, an architect can
+  try a plan against the requirements before closing.
 - **How many jurors have to sign?** Here more than half, so that one who is absent can't hold up the
-  result. If a majority never votes or never signs, the names stay hidden for good.
-- **How does a round eliminate entries?** The spec gives no method. README.md has the one chosen.
-- **May a closed round's counts be shown?** Here they are, though they can give a ballot away: if all
-  voted against an entry, so did each juror. The spec doesn't ask for secret ballots.
+  result. If a majority never votes or never signs, the names stay hidden for good. No juror can be
+  replaced, and no password can be reset.
+- **How does a round eliminate entries?** The spec gives no method. README.md has the one chosen. It
+  lets one juror choose the winner: with 100 entries, if one of three jurors names 97 and the others
+  name one more each, all 99 go out in round 1 on one vote apiece. A limit on a ballot's length, or
+  eliminating only by a majority, would stop that.
+- **Should a round have a minimum length?** Here the organizer may close it as soon as a majority
+  has voted, and sees who has. So they can shut the same juror out of every round, even one whose
+  vote would break a tie for first place.
+- **May a closed round's counts be shown?** Here they are, though they can give a ballot away: if
+  all voted against an entry, so did each juror. The spec doesn't ask for secret ballots.
+- **Should a brief be able to set minimum widths?** Here it can't, and the jury has to notice what
+  can't be built. A classroom passes if it stands on a stairwell of 2 by 2 cm, and a roofed court
+  gives full daylight if the roof leaves a slit of 1 cm at the far edge of the clearance.
+- **May anyone enter and announce?** Here anyone may, and one address can make 600 accounts an hour.
+  So a stranger can take all of a competition's 1,000 places, and the organizer can't remove any.
+  One account's announcements can also take about 200 MB for good, and once memory is full,
+  everyone's entries are refused while their deadlines stand. Invitations or an operator's approval
+  would stop both.
 
 ## Rules that must always hold
 1. A plan with overlapping rooms never passes the check.
