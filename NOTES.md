@@ -5,9 +5,6 @@
   Here a plan passes only if it meets every requirement too, and only those that pass are voted on
   and ranked. Jurors still see the others' reports. So that this surprises nobody, an architect can
   try a plan against the requirements before closing.
-- **How many jurors have to sign?** Here more than half, so that one who is absent can't hold up the
-  result. If a majority never votes or never signs, the names stay hidden for good. No juror can be
-  replaced, and no password can be reset.
 - **How does a round eliminate entries?** The spec gives no method. README.md has the one chosen. It
   lets one juror choose the winner: with 100 entries, if one of three jurors names 97 and the others
   name one more each, all 99 go out in round 1 on one vote apiece. A limit on a ballot's length, or
@@ -15,16 +12,11 @@
 - **Should a round have a minimum length?** Here the organizer may close it as soon as a majority
   has voted, and sees who has. So they can shut the same juror out of every round, even one whose
   vote would break a tie for first place.
-- **May a closed round's counts be shown?** Here they are, though they can give a ballot away: if
-  all voted against an entry, so did each juror. The spec doesn't ask for secret ballots.
 - **Should a brief be able to set minimum widths?** Here it can't, and the jury has to notice what
   can't be built. A classroom passes if it stands on a stairwell of 2 by 2 cm, and a roofed court
   gives full daylight if the roof leaves a slit of 1 cm at the far edge of the clearance.
-- **May anyone enter and announce?** Here anyone may, and one address can make 600 accounts an hour.
-  So a stranger can take all of a competition's 1,000 places, and the organizer can't remove any.
-  One account's announcements can also take about 200 MB for good, and once memory is full,
-  everyone's entries are refused while their deadlines stand. Invitations or an operator's approval
-  would stop both.
+- **May anyone announce?** Here anyone may. One account's announcements can take about 200 MB for
+  good, and once memory is full, everyone's entries are refused while their deadlines stand.
 
 ## Rules that must always hold
 1. A plan with overlapping rooms never passes the check.
@@ -42,6 +34,9 @@
 ## Other rules that a user would notice
 - Anyone may sign up. Nothing ties an account to a person, so one person could enter twice, or both
   judge and enter, from two accounts. The results show the account's name beside the stated author.
+- Anyone may enter, and one address can make 600 accounts an hour. So a stranger can take all of a
+  competition's 1,000 places, and the organizer can't remove any.
+- No password can be reset, and no juror can be replaced.
 - A new account's name can't have an @ after its first character, since nothing checks whose an
   email address is. An account that already has such a name can enter and organize, but not judge.
 - Accounts and competitions can't be deleted, and an announcement can't be edited. To correct one,
@@ -56,7 +51,10 @@
   any room, and is rounded up to a whole centimeter. Nothing checks that upper floors are supported.
 - A report gives just one overlap and one missing neighbor for each room.
 - A juror may replace their ballot until its round closes. Others see who has voted, and how many
-  votes each eliminated entry had, but never a ballot itself.
+  votes each eliminated entry had, but never a ballot itself. A closed round's counts are shown even
+  where they give a ballot away: if all voted against an entry, so did each juror.
+- More than half of the jurors have to sign. If a majority never votes or never signs, the names stay
+  hidden for good.
 - If one entry passes, or none, there's no voting, but the jury still has to sign.
 - Signing twice counts once, and a signature is refused once the names are revealed.
 - The names of entries that didn't pass are revealed too. Plans are never published.
