@@ -4,7 +4,7 @@ import tasks
 import time
 import server/access_test { Customer }
 import server/request_search
-import server/scenarios { Reply, TestClient, anonymous, as_user, day, kill, start, wait }
+import server/scenarios { Reply, TestClient, anonymous, as_user, day, kill, start, wait, wait_for }
 import server/two_worlds
 import ./plan { Plan }
 import ./samples
@@ -392,6 +392,46 @@ test "the organizer can close a round without an absent juror, but not without a
     expect contest.vote(contest.jurors[2], 1, [codes[1]]).text_at("error") == "wrong_round"
     expect contest.progress().json_at("round.eliminated")
       == `[{"code":` + "{codes[0]}" + `,"round":1,"votes":2}]`
+  })
+}
+
+// A contest in round 1, with an entry that passed for each letter.
+data Jury { contest: Contest, letters: Text, codes: List<Int> }
+
+fn Contest.judge(self, letters: Str) -> Jury {
+  codes = letters.bytes.map(it => @enter(sign_up("architect{it}"), "Studio").int_at("code"))
+  wait(closing - Clock.now())
+  wait_for(1m, () => @stage() == "voting")
+  Jury { contest: self, letters, codes }
+}
+
+fn Jury.codes_of(self, letters: Str) -> List<Int> {
+  letters.bytes.map(it => @codes[@letters.find(it) else panic("no entry has that letter")])
+}
+
+fn Jury.vote(self, juror: Size, round: Int, against: Str) -> Reply {
+  @contest.vote(@contest.jurors[juror], round, @codes_of(against))
+}
+
+// The jurors vote in their order, and each word is a ballot.
+fn Jury.cast(self, round: Int, ballots: Str) {
+  for juror, against in ballots.words().list() {
+    expect @vote(juror, round, against).status() == 204
+  }
+}
+
+fn Jury.is_in_round(self, round: Int, remaining: Str) -> Bool {
+  shown = @contest.progress()
+  shown.text_at("stage") == "voting"
+    and shown.int_at("round.number") == round
+    and shown.json_at("round.remaining") == json.encode(@codes_of(remaining).sorted())
+}
+
+test "one juror's long ballot doesn't choose the winner" with scenarios {
+  with_server(() => {
+    jury = open_contest().judge("ABCDEFGHIJ")
+    jury.cast(1, "BCDEFGH I J")
+    expect jury.is_in_round(2, "ABCDEFGHIJ")
   })
 }
 
