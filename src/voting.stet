@@ -74,6 +74,15 @@ pub spec fn Voting.follows_from(self, last: Voting) -> Bool {
     and @dead_heats == if @remaining == last.remaining { last.dead_heats + 1 } else { 0 }
 }
 
+// `State.rules` has every count prove `follows_from`, so no route lets a minority put an entry out.
+pub proof fn only_a_majority_eliminates(last: Voting, next: Voting, code: Code) {
+  require next.follows_from(last), last.remaining.has(code), not next.remaining.has(code)
+  claim last.ballots.count(ballot => ballot.against.has(code)) > last.ballots.size / 2
+  prove next.remaining == last.remaining.filter(it => not last.goes_out(it)) by {
+    unfold next.follows_from(last)
+  }
+}
+
 // Eliminates the entries that most ballots name, or if there are none, those with the most votes.
 // But the entries with the fewest votes always stay, so a round never eliminates them all.
 pub fn Voting.close_round(edit self) {

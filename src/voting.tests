@@ -62,7 +62,7 @@ test "a ballot names some of the remaining entries, once each" {
 
 type JurySize = Int where 1 <= it <= 5
 
-test "however the jurors vote, they finish, and every entry is ranked once" (
+test "however the jurors vote, they finish, only a majority eliminates, and all are ranked once" (
   jurors: JurySize,
   seed: u32,
 ) {
@@ -77,7 +77,11 @@ test "however the jurors vote, they finish, and every entry is ranked once" (
       voting.cast(Ballot { juror_id: "{juror}", against })
     }
 
+    last = voting
     voting.close_round()
+    for gone in last.remaining.filter(code => not voting.remaining.has(code)) {
+      expect last.ballots.count(ballot => ballot.against.has(gone)) > jurors / 2
+    }
   }
 
   ranking = voting.ranking()
