@@ -5,10 +5,6 @@
   Here a plan passes only if it meets every requirement too, and only those that pass are voted on
   and ranked. Jurors still see the others' reports. So that this surprises nobody, an architect can
   try a plan against the requirements before closing.
-- **How does a round eliminate entries?** The spec gives no method. README.md has the one chosen. It
-  lets one juror choose the winner: with 100 entries, if one of three jurors names 97 and the others
-  name one more each, all 99 go out in round 1 on one vote apiece. A limit on a ballot's length, or
-  eliminating only by a majority, would stop that.
 - **Should a round have a minimum length?** Here the organizer may close it as soon as a majority
   has voted, and sees who has. So they can shut the same juror out of every round, even one whose
   vote would break a tie for first place.
@@ -30,6 +26,7 @@
 8. Just the entries that passed are voted on and ranked, and the ranking follows from the ballots.
 9. The results show the ranking that was signed, and each entry's own author.
 10. While a round is open, nobody else can tell what a juror's ballot names.
+11. No entry goes out unless more than half of its round's ballots name it.
 
 ## Other rules that a user would notice
 - Anyone may sign up. Nothing ties an account to a person, so one person could enter twice, or both

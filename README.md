@@ -70,10 +70,11 @@ rooms, doors and stairs by their positions in the plan, from 0. A plan passes if
 
 ## How the jury decides
 The entries that passed go into round 1. A round closes when the last juror votes, and eliminates the
-entries that more than half of its ballots name, or if there are none, those with the most votes. But
-those with the fewest votes always stay. Voting ends when one entry is left, or when two rounds in a
-row are dead heats, and then those left share first place. The others rank by how long they lasted,
-and then by fewer votes against. Entries that are level share a place, as in 1, 2, 2, 4.
+entries that more than half of its ballots name. But those with the fewest votes always stay.
+
+Voting ends when one entry is left, or after two rounds in a row in which nobody goes out, and then
+those left share first place. The others rank by how long they lasted, and then by fewer votes
+against. Entries that are level share a place, as in 1, 2, 2, 4.
 
 ## What's proved, and what's tested
 Proved, for every brief and plan:

@@ -16,7 +16,8 @@ pub data Voting {
   dead_heats: Int = 0,  // how many rounds in a row have eliminated nobody
 }
 
-// A dead heat gets one more round. After a second, the entries that are left share first place.
+// A dead heat is a round in which nobody goes out. It gets one more round, and after a second, the
+// entries that are left share first place.
 pub fn Voting.is_over(self) -> Bool { @remaining.size <= 1 or @dead_heats >= 2 }
 
 // A ballot names some of the remaining entries, once each, and spares at least one.
@@ -55,9 +56,8 @@ spec fn Voting.votes_against(self, code: Int) -> Int {
 
 spec fn Voting.goes_out(self, code: Int) -> Bool {
   votes = @votes_against(code)
-  has_most = @remaining.all(other => @votes_against(other) <= votes)
   has_fewest = @remaining.all(other => @votes_against(other) >= votes)
-  (2 * votes > @ballots.size or has_most) and not has_fewest
+  2 * votes > @ballots.size and not has_fewest
 }
 
 // Whether this is the round that comes of counting the ballots in `last`.
@@ -83,8 +83,8 @@ pub proof fn only_a_majority_eliminates(last: Voting, next: Voting, code: Code) 
   }
 }
 
-// Eliminates the entries that most ballots name, or if there are none, those with the most votes.
-// But the entries with the fewest votes always stay, so a round never eliminates them all.
+// Eliminates the entries that more than half of the ballots name. But the entries with the fewest
+// votes always stay, so a round never eliminates them all.
 pub fn Voting.close_round(edit self) {
   require not @remaining.is_empty()
 
@@ -116,7 +116,7 @@ pub fn Voting.close_round(edit self) {
   fewest = counts.map(count => count.votes).min() else panic("an entry remains")
   most = counts.map(count => count.votes).max() else panic("an entry remains")
   majority = @ballots.size / 2 + 1
-  enough = max(min(majority, most), fewest + 1)
+  enough = max(majority, fewest + 1)
 
   prove every count in counts { (count.votes >= enough) == @goes_out(count.code) }
   proof filters_agree(counts, @remaining, count => count.votes >= enough, code => @goes_out(code))
@@ -126,11 +126,11 @@ pub fn Voting.close_round(edit self) {
     count => count.votes < enough,
     code => not @goes_out(code),
   )
-  prove (most == fewest) == (counts.count(count => count.votes < enough) == counts.size)
+  prove (most < enough) == (counts.count(count => count.votes < enough) == counts.size)
 
   @eliminated += counts.filter(count => count.votes >= enough)
   @remaining = counts.filter(count => count.votes < enough).map(count => count.code)
-  @dead_heats = if most == fewest { @dead_heats + 1 } else { 0 }
+  @dead_heats = if most < enough { @dead_heats + 1 } else { 0 }
   @ballots.clear()
   @round += 1
 }

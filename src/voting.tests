@@ -20,11 +20,11 @@ fn places(voting: Voting) -> Text {
   voting.ranking().map(it => "{it.place}{Char(u8(it.code - 100_000))}").join(" ")
 }
 
-test "a round eliminates what a majority names, or else what has the most votes" {
+test "a round eliminates what a majority names, unless it has the fewest votes" {
   for (ballots, left) in [
     ("ab abc ad", "cde"),
-    ("a b c", "de"),
-    ("ab ac d e", "bcde"),  // Half isn't a majority, but it's the most here.
+    ("a b c", "abcde"),
+    ("ab ac d e", "abcde"),  // Half isn't a majority, even if it's the most.
     ("ab ab a c", "bcde"),
     ("abcd abce abde", "cde"),  // Every entry has a majority against it.
     ("ab cd e", "abcde"),
