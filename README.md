@@ -47,7 +47,7 @@ A competition's `stage` goes `open`, `measuring`, `voting`, `signing`, `revealed
 | `GET …/entry` | Its architect | The entry, with its report once it's measured |
 | `GET …/reports`, `GET …/reports/:code` | Jurors and organizer, after measuring | Summaries to compare, and one full report with its plan |
 | `GET …/jury` | The same | The open round, or the ranking and who has signed it |
-| `PUT …/rounds/:round/ballot` | A juror | Takes `against`, the codes to eliminate: at least one, and not all |
+| `PUT …/rounds/:round/ballot` | A juror | Takes `against`, the codes to eliminate: at least the round's `min_against`, and not all |
 | `POST …/rounds/:round/close` | The organizer | Closes a round in which more than half of the jurors have voted |
 | `POST …/signatures` | A juror | Signs the ranking. Once more than half have, the names are revealed |
 | `GET …/results` | Any member, once revealed | The ranking with its authors, and the entries that didn't pass |
@@ -71,6 +71,9 @@ rooms, doors and stairs by their positions in the plan, from 0. A plan passes if
 ## How the jury decides
 The entries that passed go into round 1. A round closes when the last juror votes, and eliminates the
 entries that more than half of its ballots name. But those with the fewest votes always stay.
+
+After a round in which nobody goes out, each ballot has to name at least half of the remaining
+entries, rounded up. The open round shows that as `min_against`, which in other rounds is 1.
 
 Voting ends when one entry is left, or after two rounds in a row in which nobody goes out, and then
 those left share first place. The others rank by how long they lasted, and then by fewer votes

@@ -49,6 +49,7 @@ fn summarize(
 pub data Round {
   number: Int,
   remaining: List<Code>,
+  min_against: Int,
   eliminated: List<Elimination>,
   voted: List<Text>,
   own_ballot: List<Code>?,
@@ -81,6 +82,7 @@ pub fn State.progress(self, caller: SignedIn<Text>, id: Str) -> Progress {
       round: Round {
         number: voting.round,
         remaining: voting.remaining,
+        min_against: voting.min_against(),
         eliminated: voting.eliminated,
         voted: competition.juror_names(voting.ballots.map(ballot => ballot.juror_id)),
         own_ballot: voting.ballots.first_where(ballot => ballot.juror_id == caller.id)?.against,
@@ -125,7 +127,9 @@ pub fn State.vote(edit self, tx: Tx, id: Str, round: Int, against: List<Code>) {
 
   var voting = @open_round(id, round)
   if not voting.accepts(against) {
-    reason = error.bad_request("must name some but not all of the remaining entries, once each")
+    reason = error.bad_request(
+      "must name at least min_against but not all of the remaining entries, once each"
+    )
     fail error.with_field(reason, "against")
   }
 

@@ -30,8 +30,12 @@ fn announcement(jurors: [Text], closes_at: Moment = closing) -> Text {
 // A competition that's open, with the people who run it. `path` is its address.
 data Contest { path: Text, town: TestClient, jurors: List<TestClient> }
 
-fn open_contest(prefix: Str = "", closes_at: Moment = closing) -> Contest {
-  names: List<Text> = ["{prefix}jo", "{prefix}kim", "{prefix}lee"]
+fn open_contest(
+  prefix: Str = "",
+  closes_at: Moment = closing,
+  jury: Str = "jo kim lee",
+) -> Contest {
+  names = jury.words().map(name => "{prefix}{name}")
   jurors = names.map(name => sign_up(name))
   town = sign_up("{prefix}town")
   id = town.post("/competitions", announcement(names, closes_at)).text_at("id")
@@ -427,11 +431,65 @@ fn Jury.is_in_round(self, round: Int, remaining: Str) -> Bool {
     and shown.json_at("round.remaining") == json.encode(@codes_of(remaining).sorted())
 }
 
-test "one juror's long ballot doesn't choose the winner" with scenarios {
+fn Jury.min_against(self) -> Int { @contest.progress().int_at("round.min_against") }
+
+// Each entry in one of the jury's lists, with one of its numbers, as in "A2 B3".
+fn Jury.listed(self, list: Str, field: Str) -> Text {
+  shown = @contest.progress()
+  List
+    .filled_by(shown.int_at("{list}.size"), i => {
+      at = @codes.find(shown.int_at("{list}.{i}.code")) else panic("the code isn't an entry's")
+      "{Char(@letters[at])}{shown.int_at("{list}.{i}.{field}")}"
+    })
+    .sorted()
+    .join(" ")
+}
+
+test "one juror's long ballot doesn't choose the winner, and the next round needs longer ones"
+    with scenarios {
   with_server(() => {
     jury = open_contest().judge("ABCDEFGHIJ")
+    expect jury.min_against() == 1
     jury.cast(1, "BCDEFGH I J")
-    expect jury.is_in_round(2, "ABCDEFGHIJ")
+    expect jury.is_in_round(2, "ABCDEFGHIJ") and jury.min_against() == 5
+
+    short = jury.vote(1, 2, "ABCI")
+    expect short.status() == 400 and short.text_at("field") == "against"
+    jury.cast(2, "BCDEFGH ABCIJ ABDIJ")
+    expect jury.listed("round.eliminated", "votes") == "A2 B3 C2 D2 I2 J2"
+    expect jury.is_in_round(3, "EFGH") and jury.min_against() == 1
+  })
+}
+
+test "a ballot that's too short leaves the juror's earlier one in place" with scenarios {
+  with_server(() => {
+    jury = open_contest().judge("ABC")
+    jury.cast(1, "A B C")
+    jury.cast(2, "AB")
+    expect jury.vote(0, 2, "C").text_at("field") == "against"
+    expect jury.contest.jurors[0].get("{jury.contest.path}/jury").json_at("round.own_ballot")
+      == json.encode(jury.codes_of("AB"))
+  })
+}
+
+test "the round after a dead heat decides, or else first place is shared" with scenarios {
+  (ballots, places) = each(("AB BC AC", "A1 B1 C1"), ("AB AB AC", "A3 B2 C1"))
+  with_server(() => {
+    jury = open_contest().judge("ABC")
+    jury.cast(1, "A B C")
+    expect jury.min_against() == 2
+    jury.cast(2, ballots)
+    expect jury.listed("ranking", "place") == places
+  })
+}
+
+test "the entries with the fewest votes stay, even if a majority names them" with scenarios {
+  with_server(() => {
+    jury = open_contest(jury: "jo kim lee max nia").judge("ABC")
+    jury.cast(1, "A A B B C")
+    expect jury.is_in_round(2, "ABC")
+    jury.cast(2, "AB AB BC BC AC")
+    expect jury.is_in_round(3, "AC") and jury.listed("round.eliminated", "votes") == "B4"
   })
 }
 

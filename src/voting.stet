@@ -20,9 +20,25 @@ pub data Voting {
 // entries that are left share first place.
 pub fn Voting.is_over(self) -> Bool { @remaining.size <= 1 or @dead_heats >= 2 }
 
-// A ballot names some of the remaining entries, once each, and spares at least one.
+// The fewest entries that a ballot may name. After a dead heat it's half, so that the jury gets on.
+pub fn Voting.min_against(self) -> Int {
+  // A juror is never asked for more than a ballot may name.
+  claim if not @is_over() { result < @remaining.size }
+
+  // It's the size of the shortest fair ballot.
+  claim if not @is_over() { @is_long_enough(result) and not @is_long_enough(result - 1) }
+
+  if @dead_heats > 0 { @remaining.size.ceil_div(2) } else { 1 }
+}
+
+spec fn Voting.is_long_enough(self, named: Int) -> Bool {
+  named > 0 and if @dead_heats > 0 { 2 * named >= @remaining.size }
+}
+
+// A ballot names enough of the remaining entries, once each, and spares at least one.
 pub spec fn Voting.is_fair(self, against: [Code]) -> Bool {
-  0 < against.size < @remaining.size
+  @is_long_enough(against.size)
+    and against.size < @remaining.size
     and every code in against { @remaining.has(code) }
     and every j in 0..against.size {
       every i in 0..j { against[i] != against[j] }
@@ -32,7 +48,7 @@ pub spec fn Voting.is_fair(self, against: [Code]) -> Bool {
 pub fn Voting.accepts(self, against: [Code]) -> Bool {
   claim result == @is_fair(against)
 
-  0 < against.size < @remaining.size
+  @min_against() <= against.size < @remaining.size
     and Set.of(against).size == against.size
     and against.all(code => @remaining.has(code))
 }

@@ -60,6 +60,14 @@ test "a ballot names some of the remaining entries, once each" {
   expect not voting.accepts(codes(each("", "abc", "aa", "d", "z")))
 }
 
+test "after a round in which nobody goes out, a ballot names at least half, rounded up" {
+  for (entries, shortest) in [("ab", "a"), ("abc", "ab"), ("abcd", "ab"), ("abcde", "abc")] {
+    voting = after_rounds(entries, ["a b"])
+    expect voting.min_against() == shortest.size and voting.accepts(codes(shortest))
+    expect not voting.accepts(codes(shortest[1..])) and not voting.accepts(codes(entries))
+  }
+}
+
 type JurySize = Int where 1 <= it <= 5
 
 test "however the jurors vote, they finish, only a majority eliminates, and all are ranked once" (
@@ -73,7 +81,8 @@ test "however the jurors vote, they finish, only a majority eliminates, and all 
     for juror in 0..jurors {
       var against = copy voting.remaining
       rng.shuffle(edit against)
-      against.truncate(1 + rng.below(against.size - 1))
+      against.truncate(voting.min_against() + rng.below(against.size - voting.min_against()))
+      expect voting.accepts(against)
       voting.cast(Ballot { juror_id: "{juror}", against })
     }
 
