@@ -39,7 +39,7 @@ A competition's `stage` goes `open`, `measuring`, `voting`, `signing`, `revealed
 
 | Route | Who | What |
 |-|-|-|
-| `POST /competitions` | Any member, who becomes its organizer | Announces `title`, `closes_at`, `jurors` (members' names) and `brief` |
+| `POST /competitions` | Any member, who becomes its organizer | Announces `title`, `closes_at`, `jurors` (members' names), `brief` and `round_seconds` (0 to 2,592,000, or 86,400 if it's left out) |
 | `GET /competitions`, `GET …` | Any member | The list, and one competition's terms and stage |
 | `POST …/trial` | Any member | Takes a plan, and returns the report that it would get. Saves nothing |
 | `PUT …/entry` | Any member but the organizer and jurors, until closing | Takes `author` and `plan`, in place of any earlier entry, and returns its `code` |
@@ -89,8 +89,8 @@ Proved, for every brief and plan:
   requirements.
 
 Proved for every route and for the closing step, and also checked on every change as the server runs:
-- A competition's brief, jury and closing time never change, and it never closes early or goes back
-  a stage. Nobody is on a jury twice.
+- A competition's brief, jury, closing time and `round_seconds` never change, and it never closes
+  early or goes back a stage. Nobody is on a jury twice.
 - Only its architect can change an entry, and nobody can after closing. The organizer and the jurors
   can't enter from their own accounts. A report never changes.
 - A ballot or a signature can only be added by the juror whose it is. During a round, nobody can

@@ -9,6 +9,8 @@ pub const max_jurors = 25
 // The number that an entry goes by while its author is hidden.
 pub type Code = Int where 100_000 <= it <= 999_999
 
+pub type RoundSeconds = Int where 0 <= it <= 2_592_000
+
 // A member's id, and the name that they log in with.
 pub data Person { id: Text, name: Text }
 
@@ -20,6 +22,10 @@ pub data Competition {
   closes_at: Moment,
   jurors: List<Person>,
   brief: Brief,
+
+  // How long each round lasts before the organizer may close it. The default is for competitions
+  // that were saved without it.
+  round_seconds: RoundSeconds = 0,
 }
 
 pub fn Competition.has_juror(self, member_id: Str) -> Bool {

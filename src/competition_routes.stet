@@ -5,7 +5,7 @@ import server/http { Created, Reply, Request, Response, SignedIn }
 import server/saved_state { Tx }
 import server/verbs { Verbs }
 import ./brief { Brief }
-import ./competition { Competition, Name, Person, max_jurors }
+import ./competition { Competition, Name, Person, RoundSeconds, max_jurors }
 import ./stage { Phase }
 import ./state { Results, State, acting_member, database }
 
@@ -21,7 +21,14 @@ pub fn add_routes(edit router: http.Router<Text>) {
 
 type JurorNames = List<Name> where 1 <= it.size <= max_jurors, "must list 1 to 25 members"
 
-data Announcement is Json { title: Name, closes_at: Moment, jurors: JurorNames, brief: Brief }
+data Announcement is Json {
+  title: Name,
+  closes_at: Moment,
+  jurors: JurorNames,
+  brief: Brief,
+  round_seconds: RoundSeconds = 86_400,
+}
+
 data Announced is Json { id: Text }
 
 fn announce(caller: SignedIn<Text>, request: Request, new: Announcement) -> Response {
@@ -32,6 +39,7 @@ fn announce(caller: SignedIn<Text>, request: Request, new: Announcement) -> Resp
       closes_at: new.closes_at,
       jurors: find_jurors(tx, new.jurors),
       brief: new.brief,
+      round_seconds: new.round_seconds,
     }
 
     Created(Announced { id: state.announce(edit tx, competition) }).respond()
@@ -96,6 +104,7 @@ pub data Terms is Json {
   closes_at: Moment,
   stage: Phase,
   jurors: List<Text>,
+  round_seconds: Int,
   brief: Brief,
 }
 
@@ -112,6 +121,7 @@ pub fn terms(state: State, id: Str) -> Terms {
     closes_at: competition.closes_at,
     stage: state.phase(id),
     jurors: competition.jurors.map(juror => juror.name),
+    round_seconds: competition.round_seconds,
     brief: competition.brief,
   }
 }

@@ -18,13 +18,17 @@ fn sign_up(name: Str) -> TestClient {
 // Scenes begin on the morning of 2027-03-01, and this is the following midnight.
 const closing = Moment.from_seconds(1_803_945_600)
 
-fn announcement(jurors: [Text], closes_at: Moment = closing) -> Text {
-  json.object()
+fn announcement(jurors: [Text], closes_at: Moment = closing, round_seconds: Int? = none) -> Text {
+  terms = json.object()
     .put("title", "New school")
     .put("closes_at", "{closes_at}")
     .put("jurors", copy jurors)
     .put("brief", samples.school_brief())
-    .finish()
+  if round_seconds is some(seconds) {
+    terms.put("round_seconds", seconds).finish()
+  } else {
+    terms.finish()
+  }
 }
 
 // A competition that's open, with the people who run it. `path` is its address.
@@ -69,6 +73,22 @@ test "a competition needs a closing time in the future, and a jury of members" w
     ] {
       refusal = town.post("/competitions", body)
       expect refusal.status() == 400 and refusal.text_at("field") == field
+    }
+  })
+}
+
+test "round_seconds is a whole number up to 30 days, and a day if it's left out" with scenarios {
+  with_server(() => {
+    town = sign_up("town")
+    for (given, shown) in [(none, 86_400), (some(0), 0), (some(2_592_000), 2_592_000)] {
+      id = town.post("/competitions", announcement(["town"], round_seconds: given)).text_at("id")
+      expect town.get("/competitions/{id}").int_at("round_seconds") == shown
+    }
+
+    for bad in ["-1", "2592001", "1.5", "null", `"5"`] {
+      body = announcement(["town"], round_seconds: 12_345).replace("12345", bad)
+      refusal = town.post("/competitions", body)
+      expect refusal.status() == 400 and refusal.text_at("field") == "round_seconds"
     }
   })
 }

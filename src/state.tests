@@ -41,6 +41,8 @@ test "a competition's terms never change" {
   rule = "a competition's terms never change"
   postponed = Competition { ..school(), closes_at: closing + 1h }
   expect broken_rule(announced(), "town", state => state.competitions.put("c", postponed)) == rule
+  slower = Competition { ..school(), round_seconds: 61 }
+  expect broken_rule(announced(), "town", state => state.competitions.put("c", slower)) == rule
   expect broken_rule(announced(), "town", state => state.competitions.remove("c")) == rule
 }
 
