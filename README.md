@@ -75,6 +75,9 @@ entries that more than half of its ballots name. But those with the fewest votes
 After a round in which nobody goes out, each ballot has to name at least half of the remaining
 entries, rounded up. The open round shows that as `min_against`, which in other rounds is 1.
 
+Round 1 opens when measuring ends, and each later round when the one before closes. The open round
+shows `closable_at`, which is its opening plus `round_seconds`.
+
 Voting ends when one entry is left, or after two rounds in a row in which nobody goes out, and then
 those left share first place. The others rank by how long they lasted, and then by fewer votes
 against. Entries that are level share a place, as in 1, 2, 2, 4.

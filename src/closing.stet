@@ -32,7 +32,8 @@ fn take_step(edit state: State, edit tx: Tx, id: Str) {
       state.measure_entry(id, code)
       state.stages.put(id, :measuring(due + 1ms))
     } else {
-      state.stages.put(id, Stage.after(Voting { remaining: state.passed_codes(id) }))
+      first = Voting { remaining: state.passed_codes(id), opened_at: tx.now }
+      state.stages.put(id, Stage.after(first))
     }
     else => panic("no step is due once the entries are measured")
   }

@@ -50,6 +50,7 @@ pub data Round {
   number: Int,
   remaining: List<Code>,
   min_against: Int,
+  closable_at: Moment,
   eliminated: List<Elimination>,
   voted: List<Text>,
   own_ballot: List<Code>?,
@@ -83,6 +84,7 @@ pub fn State.progress(self, caller: SignedIn<Text>, id: Str) -> Progress {
         number: voting.round,
         remaining: voting.remaining,
         min_against: voting.min_against(),
+        closable_at: voting.closable_at(competition),
         eliminated: voting.eliminated,
         voted: competition.juror_names(voting.ballots.map(ballot => ballot.juror_id)),
         own_ballot: voting.ballots.first_where(ballot => ballot.juror_id == caller.id)?.against,
@@ -134,7 +136,7 @@ pub fn State.vote(edit self, tx: Tx, id: Str, round: Int, against: List<Code>) {
   }
 
   voting.cast(Ballot { juror_id: tx.user_id, against })
-  if voting.ballots.size == competition.jurors.size { voting.close_round() }
+  if voting.ballots.size == competition.jurors.size { voting.close_round(tx.now) }
   @stages.put(id, Stage.after(voting))
 }
 
@@ -150,7 +152,7 @@ pub fn State.close_round(edit self, tx: Tx, id: Str, round: Int) {
     fail error.conflict("more than half of the jurors have to vote first", code: "no_quorum")
   }
 
-  voting.close_round()
+  voting.close_round(tx.now)
   @stages.put(id, Stage.after(voting))
 }
 

@@ -38,11 +38,12 @@ fn open_contest(
   prefix: Str = "",
   closes_at: Moment = closing,
   jury: Str = "jo kim lee",
+  round_seconds: Int? = none,
 ) -> Contest {
   names = jury.words().map(name => "{prefix}{name}")
   jurors = names.map(name => sign_up(name))
   town = sign_up("{prefix}town")
-  id = town.post("/competitions", announcement(names, closes_at)).text_at("id")
+  id = town.post("/competitions", announcement(names, closes_at, round_seconds)).text_at("id")
   Contest { path: "/competitions/{id}", town, jurors }
 }
 
@@ -510,6 +511,38 @@ test "the entries with the fewest votes stay, even if a majority names them" wit
     expect jury.is_in_round(2, "ABC")
     jury.cast(2, "AB AB BC BC AC")
     expect jury.is_in_round(3, "AC") and jury.listed("round.eliminated", "votes") == "B4"
+  })
+}
+
+fn Jury.closable_at(self) -> Moment {
+  time.parse(@contest.progress().text_at("round.closable_at")) else panic("it isn't a time")
+}
+
+test "a round's time runs from its opening, and neither a ballot nor a restart moves it"
+    with scenarios {
+  with_server(() => {
+    contest = open_contest(round_seconds: 600)
+    codes = contest.enter_four().map(it => contest.code_of(it))
+    jury = Jury { contest, letters: "ABCD", codes }
+
+    // The server is down at closing, so the measuring ends late.
+    kill()
+    wait(day)
+    started = Clock.now()
+    start([])
+    wait_for(1m, () => contest.stage() == "voting")
+    first = jury.closable_at()
+    expect (started + 600s).round_down(1ms) <= first <= Clock.now() + 600s
+
+    wait(1m)
+    jury.cast(1, "A B")
+    kill()
+    start([])
+    expect jury.closable_at() == first
+
+    sent = Clock.now()
+    expect jury.vote(2, 1, "C").status() == 204
+    expect (sent + 600s).round_down(1ms) <= jury.closable_at() <= Clock.now() + 600s
   })
 }
 

@@ -21,7 +21,8 @@ spec fn State.follows_procedure(self, before: State, member_id: Str) -> Bool {
 
 spec fn is_first_round(new: Stage) -> Bool {
   any first: Voting {
-    first == Voting { remaining: first.remaining } and new.comes_after(first)
+    first == Voting { remaining: first.remaining, opened_at: first.opened_at }
+      and new.comes_after(first)
   }
 }
 

@@ -130,6 +130,14 @@ pub State is saved_state.Stored {
       tx.keeps_rule("during a round, a juror changes just their one ballot", round_is_intact)
     proved require kept_round
 
+    opens_now = stages.all_changes(before.stages, (_, old_stage, new_stage) => {
+      some(:voting(new)) = new_stage else return true
+      (old_stage is some(:voting(was)) and was.round == new.round) or new.opened_at == tx.now
+    })
+
+    kept_opening = tx.keeps_rule("a round's time runs from when it opens", opens_now)
+    proved require kept_opening
+
     ranking_is_final = stages.all_changes(
       before.stages,
       (_, old_stage, new_stage) => match old_stage {

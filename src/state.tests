@@ -179,8 +179,20 @@ test "during a round, a juror changes just their one ballot" {
     (Voting { ..was, ballots: [jos, kims, kims] }, rule),
     (Voting { ..was, remaining: [111_111, 222_222] }, rule),
     (Voting { ..was, dead_heats: 1 }, rule),
+    (Voting { ..was, opened_at: closing }, rule),
   ] {
     expect rule_broken_by_move("jo", :voting(was), :voting(new)) == broken
+  }
+}
+
+test "a round's time runs from when it opens" {
+  (rule, now) = ("a round's time runs from when it opens", closing + 1h)
+  first = Voting { remaining: [111_111, 222_222], opened_at: closing }
+  (was, round) = each((Stage.measuring(closing), 1), (Stage.voting(first), 2))
+  cases: List<(Moment?, Str)> = [(now, ""), (closing, rule), (none, rule)]
+  for (opened_at, broken) in cases {
+    new: Stage = :voting(Voting { ..first, round, opened_at })
+    expect broken_rule(at_stage(was), "town", now, state => state.stages.put("c", new)) == broken
   }
 }
 

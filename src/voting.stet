@@ -1,7 +1,7 @@
 // The jury's voting rounds, and the ranking that comes of them.
 part proofs/voting
 
-import ./competition { Code }
+import ./competition { Code, Competition }
 
 // The entries that one juror wants to eliminate in this round.
 pub data Ballot { juror_id: Text, against: List<Code> }
@@ -13,7 +13,13 @@ pub data Voting {
   remaining: List<Code>,
   ballots: List<Ballot> = [],
   eliminated: List<Elimination> = [],
-  dead_heats: Int = 0,  // how many rounds in a row have eliminated nobody
+  dead_heats: Int = 0,        // how many rounds in a row have eliminated nobody
+  opened_at: Moment? = none,  // none for a round that was saved without it
+}
+
+// From this time on, the organizer may close the round without waiting for every juror.
+pub fn Voting.closable_at(self, competition: Competition) -> Moment {
+  (@opened_at else competition.closes_at) + Duration.from_seconds(competition.round_seconds)
 }
 
 // A dead heat is a round in which nobody goes out. It gets one more round, and after a second, the
@@ -101,11 +107,12 @@ pub proof fn only_a_majority_eliminates(last: Voting, next: Voting, code: Code) 
 
 // Eliminates the entries that more than half of the ballots name. But the entries with the fewest
 // votes always stay, so a round never eliminates them all.
-pub fn Voting.close_round(edit self) {
+pub fn Voting.close_round(edit self, now: Moment) {
   require not @remaining.is_empty()
 
   claim not @remaining.is_empty()
   claim @follows_from(old self)
+  claim @opened_at == now
 
   // No entry goes out unless it had more votes against it than each one that stays.
   claim every gone in old @remaining {
@@ -149,6 +156,7 @@ pub fn Voting.close_round(edit self) {
   @dead_heats = if most < enough { @dead_heats + 1 } else { 0 }
   @ballots.clear()
   @round += 1
+  @opened_at = now
 }
 
 // `eliminated_in` and `votes` are none for a winner.

@@ -10,7 +10,7 @@ fn after_rounds(entries: Str, rounds: [Str]) -> Voting {
       voting.cast(Ballot { juror_id: "{juror}", against: codes(against) })
     }
 
-    voting.close_round()
+    voting.close_round(Moment.epoch())
   }
 
   voting
@@ -50,7 +50,7 @@ test "only a juror's latest ballot counts" {
     voting.cast(Ballot { juror_id: "jo", against: codes(against) })
   }
 
-  voting.close_round()
+  voting.close_round(Moment.epoch())
   expect voting.remaining == codes("ac")
 }
 
@@ -87,7 +87,7 @@ test "however the jurors vote, they finish, only a majority eliminates, and all 
     }
 
     last = voting
-    voting.close_round()
+    voting.close_round(Moment.epoch())
     for gone in last.remaining.filter(code => not voting.remaining.has(code)) {
       expect last.ballots.count(ballot => ballot.against.has(gone)) > jurors / 2
     }
