@@ -546,6 +546,20 @@ test "a round's time runs from its opening, and neither a ballot nor a restart m
   })
 }
 
+fn Jury.close(self, round: Int) -> Reply {
+  @contest.town.post("{@contest.path}/rounds/{round}/close", "")
+}
+
+test "the organizer can't shut out the juror who would break a tie" with scenarios {
+  with_server(() => {
+    jury = open_contest().judge("AB")
+    jury.cast(1, "A B")
+    _ = jury.close(1)
+    expect jury.vote(2, 1, "B").status() == 204
+    expect jury.listed("ranking", "place") == "A1 B2"
+  })
+}
+
 fn Contest.sign(self, signer: TestClient) -> Reply { signer.post("{@path}/signatures", "") }
 
 fn Contest.eliminate(self, round: Int, against: [Int]) {
