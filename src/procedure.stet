@@ -3,7 +3,7 @@
 // counted without ever being saved.
 part of state
 
-spec fn State.follows_procedure(self, before: State, member_id: Str) -> Bool {
+spec fn State.follows_procedure(self, before: State, member_id: Str, now: Moment) -> Bool {
   every id: Text {
     if @stages.row(id) is some(new)
         and before.stages.row(id) is some(old_stage)
@@ -12,7 +12,7 @@ spec fn State.follows_procedure(self, before: State, member_id: Str) -> Bool {
         :open(_) | :measuring(_) => new is :open(_) | :measuring(_) or is_first_round(new)
         :voting(was) => before.competitions.row(id) is some(competition)
           and (is_vote(competition, member_id, was, new)
-            or is_close(competition, member_id, was, new))
+            or is_close(competition, member_id, now, was, new))
         :signing(_) | :revealed(_) => true  // Other rules keep the ranking as it is from here on.
       }
     }
@@ -43,11 +43,24 @@ spec fn is_cast(competition: Competition, ballot: Ballot, was: Voting, new: Stag
   }
 }
 
-// The organizer has the round counted, once more than half of the jurors have voted.
-spec fn is_close(competition: Competition, member_id: Str, was: Voting, new: Stage) -> Bool {
+// The organizer has the round counted, once more than half of the jurors have voted and the others
+// have had their time.
+spec fn is_close(
+  competition: Competition,
+  member_id: Str,
+  now: Moment,
+  was: Voting,
+  new: Stage,
+) -> Bool {
   member_id == competition.organizer.id
     and was.ballots.size > competition.jurors.size / 2
+    and has_had_its_time(competition, was, now)
     and is_count(was, new)
+}
+
+spec fn has_had_its_time(competition: Competition, voting: Voting, now: Moment) -> Bool {
+  opening = voting.opened_at else competition.closes_at
+  now >= opening + Duration.from_ms(1_000 * competition.round_seconds)
 }
 
 spec fn is_count(voted: Voting, new: Stage) -> Bool {

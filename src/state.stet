@@ -187,7 +187,7 @@ pub State is saved_state.Stored {
       proved require if before.is_valid() { after.has_true_reports() }
       proved require if before.is_valid() { after.has_every_report() }
       proved require if before.is_valid() { after.judges_those_that_passed() }
-      proved require after.follows_procedure(before, tx.user_id)
+      proved require after.follows_procedure(before, tx.user_id, tx.now)
     }
   }
 }
