@@ -5,9 +5,6 @@
   Here a plan passes only if it meets every requirement too, and only those that pass are voted on
   and ranked. Jurors still see the others' reports. So that this surprises nobody, an architect can
   try a plan against the requirements before closing.
-- **Should a round have a minimum length?** Here the organizer may close it as soon as a majority
-  has voted, and sees who has. So they can shut the same juror out of every round, even one whose
-  vote would break a tie for first place.
 - **Should a brief be able to set minimum widths?** Here it can't, and the jury has to notice what
   can't be built. A classroom passes if it stands on a stairwell of 2 by 2 cm, and a roofed court
   gives full daylight if the roof leaves a slit of 1 cm at the far edge of the clearance.
@@ -27,6 +24,7 @@
 9. The results show the ranking that was signed, and each entry's own author.
 10. While a round is open, nobody else can tell what a juror's ballot names.
 11. No entry goes out unless more than half of its round's ballots name it.
+12. Before its `closable_at`, a round closes only when every juror has voted.
 
 ## Other rules that a user would notice
 - Anyone may sign up. Nothing ties an account to a person, so one person could enter twice, or both

@@ -48,7 +48,7 @@ A competition's `stage` goes `open`, `measuring`, `voting`, `signing`, `revealed
 | `GET …/reports`, `GET …/reports/:code` | Jurors and organizer, after measuring | Summaries to compare, and one full report with its plan |
 | `GET …/jury` | The same | The open round, or the ranking and who has signed it |
 | `PUT …/rounds/:round/ballot` | A juror | Takes `against`, the codes to eliminate: at least the round's `min_against`, and not all |
-| `POST …/rounds/:round/close` | The organizer | Closes a round in which more than half of the jurors have voted |
+| `POST …/rounds/:round/close` | The organizer | Closes a round in which more than half of the jurors have voted, from its `closable_at` on |
 | `POST …/signatures` | A juror | Signs the ranking. Once more than half have, the names are revealed |
 | `GET …/results` | Any member, once revealed | The ranking with its authors, and the entries that didn't pass |
 
@@ -76,7 +76,9 @@ After a round in which nobody goes out, each ballot has to name at least half of
 entries, rounded up. The open round shows that as `min_against`, which in other rounds is 1.
 
 Round 1 opens when measuring ends, and each later round when the one before closes. The open round
-shows `closable_at`, which is its opening plus `round_seconds`.
+shows `closable_at`, which is its opening plus `round_seconds`. From then on, the organizer may close
+it if more than half of the jurors have voted. Until then, such a close gets 409 `too_early`. Time
+alone never closes a round.
 
 Voting ends when one entry is left, or after two rounds in a row in which nobody goes out, and then
 those left share first place. The others rank by how long they lasted, and then by fewer votes

@@ -74,6 +74,16 @@ pub fn State.progress(self, caller: SignedIn<Text>, id: Str) -> Progress {
     result.ranking == verdict.ranking
   }
 
+  // A round's limits are shown as they're enforced.
+  claim if succeeds and @stages.row(id) is some(:voting(voting)) {
+    result.round is some(shown)
+      and shown.min_against == voting.min_against()
+      and @competitions.row(id) is some(terms)
+      and every now: Moment {
+        has_had_its_time(terms, voting, now) == (now >= shown.closable_at)
+      }
+  }
+
   @check_may_study(id, caller.id)
   (competition, stage) = (@competition(id), @stage(id))
   match stage {
@@ -142,6 +152,15 @@ pub fn State.vote(edit self, tx: Tx, id: Str, round: Int, against: List<Code>) {
 
 // This is for when a juror is absent.
 pub fn State.close_round(edit self, tx: Tx, id: Str, round: Int) {
+  // Once a round has its quorum and has had its time, an absent juror can't hold it up.
+  claim succeeds
+    == ((old @competitions).row(id) is some(terms)
+      and terms.organizer.id == tx.user_id
+      and (old @stages).row(id) is some(:voting(was))
+      and was.round == round
+      and was.ballots.size > terms.jurors.size / 2
+      and has_had_its_time(terms, was, tx.now))
+
   competition = @competition(id)
   if competition.organizer.id != tx.user_id {
     fail error.forbidden("only the organizer may close a round", code: "not_organizer")
@@ -150,6 +169,10 @@ pub fn State.close_round(edit self, tx: Tx, id: Str, round: Int) {
   var voting = @open_round(id, round)
   if not competition.is_majority(voting.ballots.size) {
     fail error.conflict("more than half of the jurors have to vote first", code: "no_quorum")
+  }
+
+  if tx.now < voting.closable_at(competition) {
+    fail error.conflict("the other jurors have until closable_at to vote", code: "too_early")
   }
 
   voting.close_round(tx.now)

@@ -350,8 +350,8 @@ test "a jury gets no report from another competition, even with its cursor or it
 }
 
 // A contest whose four entries have been measured, with their architects and their codes.
-fn closed_contest() -> (Contest, List<TestClient>, List<Int>) {
-  contest = open_contest()
+fn closed_contest(round_seconds: Int? = none) -> (Contest, List<TestClient>, List<Int>) {
+  contest = open_contest(round_seconds: round_seconds)
   architects = contest.enter_four()
   wait(day)
   codes = architects.map(it => contest.code_of(it))
@@ -403,7 +403,7 @@ test "a ballot has to be a juror's, for the open round, and against entries that
 test "the organizer can close a round without an absent juror, but not without a majority"
     with scenarios {
   with_server(() => {
-    (contest, _, codes) = closed_contest()
+    (contest, _, codes) = closed_contest(round_seconds: 0)
     close = "{contest.path}/rounds/1/close"
     for _ in 0..2 {
       expect contest.vote(contest.jurors[0], 1, [codes[0]]).status() == 204
@@ -554,9 +554,55 @@ test "the organizer can't shut out the juror who would break a tie" with scenari
   with_server(() => {
     jury = open_contest().judge("AB")
     jury.cast(1, "A B")
-    _ = jury.close(1)
+    expect jury.close(1).text_at("error") == "too_early"
     expect jury.vote(2, 1, "B").status() == 204
     expect jury.listed("ranking", "place") == "A1 B2"
+  })
+}
+
+test "each round can be closed from its own closable_at on, and time alone closes none"
+    with scenarios {
+  with_server(() => {
+    jury = open_contest(round_seconds: 5).judge("AB")
+    closable_at = jury.closable_at()
+    jury.cast(1, "A")
+    expect jury.close(1).text_at("error") == "no_quorum"
+    expect jury.vote(1, 1, "B").status() == 204
+    expect jury.close(2).text_at("error") == "wrong_round"
+    expect jury.contest.jurors[0].post("{jury.contest.path}/rounds/1/close", "").status() == 403
+    early = jury.close(1)
+    expect early.status() == 409 and early.text_at("error") == "too_early"
+
+    kill()
+    start([])
+    expect jury.closable_at() == closable_at and jury.close(1).text_at("error") == "too_early"
+    wait(closable_at - Clock.now() + each(0s, 1h))
+    expect jury.is_in_round(1, "AB")
+    sent = Clock.now()
+    expect jury.close(1).status() == 204
+    expect (sent + 5s).round_down(1ms) <= jury.closable_at() <= Clock.now() + 5s
+
+    jury.cast(2, "A B")
+    expect jury.close(2).text_at("error") == "too_early"
+    expect jury.vote(2, 2, "B").status() == 204
+    expect jury.listed("ranking", "place") == "A1 B2"
+  })
+}
+
+test "if the last ballot and a close come together, just one of them closes the round"
+    with scenarios {
+  is_closable = each(false, true)
+  with_server(() => {
+    jury = open_contest(round_seconds: 60).judge("AB")
+    jury.cast(1, "A B")
+    if is_closable { wait(1m) }
+    (ballot, close) =
+      simulate(only: [], () => tasks.all(() => jury.vote(2, 1, "B"), () => jury.close(1)))
+    if ballot.status() == 204 {
+      expect close.status() == 409 and jury.listed("ranking", "place") == "A1 B2"
+    } else {
+      expect is_closable and close.status() == 204 and jury.is_in_round(2, "AB")
+    }
   })
 }
 
@@ -632,7 +678,7 @@ test "with one entry that passes, or none, the jury has only to sign" with scena
 test "one signature short of a majority, nobody can tell who drew a plan" with scenarios {
   set_time_limit(5m)
   two_worlds.run(with_server, worlds => {
-    contest = open_contest()
+    contest = open_contest(round_seconds: 0)
     (ann, bo, cy) = (sign_up("ann"), sign_up("bo"), sign_up("cy"))
     rival = contest.enter(cy, "Studio cy").int_at("code")
     _ = worlds.secretly_either(
@@ -686,7 +732,7 @@ test "while a round is open, nobody else can tell how Jo voted" with scenarios {
 // Takes one competition from its announcement to its results, and leaves a second one open. The
 // search's replays don't get as far as a ballot, so state.tests has generated steps for the jury.
 fn set_up_customer(name: Str) -> Customer {
-  contest = open_contest(prefix: name, closes_at: Clock.now() + 1m)
+  contest = open_contest(prefix: name, closes_at: Clock.now() + 1m, round_seconds: 0)
   architects = contest.enter_four(prefix: name)
   wait(2m)
   codes = architects.map(it => contest.code_of(it))
