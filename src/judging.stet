@@ -146,7 +146,7 @@ pub fn State.vote(edit self, tx: Tx, id: Str, round: Int, against: List<Code>) {
   }
 
   voting.cast(Ballot { juror_id: tx.user_id, against })
-  if voting.ballots.size == competition.jurors.size { voting.close_round(tx.now) }
+  if competition.jurors.all(juror => voting.has_ballot_of(juror.id)) { voting.close_round(tx.now) }
   @stages.put(id, Stage.after(voting))
 }
 

@@ -34,10 +34,10 @@ spec fn is_vote(competition: Competition, member_id: Str, was: Voting, new: Stag
   }
 }
 
-// The ballot is added to the round, and if it was the last to come, the round is counted.
+// The ballot is added to the round, and if every juror has now voted, the round is counted.
 spec fn is_cast(competition: Competition, ballot: Ballot, was: Voting, new: Stage) -> Bool {
   any voted: Voting {
-    is_last = voted.ballots.size == competition.jurors.size
+    is_last = competition.jurors.all(juror => voted.ballots.any(it => it.juror_id == juror.id))
     voted.adds_ballot(was, ballot)
       and if is_last { is_count(voted, new) } else { new.comes_after(voted) }
   }

@@ -72,6 +72,10 @@ pub fn Voting.cast(edit self, ballot: Ballot) {
   @ballots.push(ballot)
 }
 
+pub fn Voting.has_ballot_of(self, juror_id: Str) -> Bool {
+  @ballots.any(ballot => ballot.juror_id == juror_id)
+}
+
 spec fn Voting.votes_against(self, code: Int) -> Int {
   @ballots.count(ballot => ballot.against.has(code))
 }
