@@ -119,6 +119,16 @@ test "any future time in RFC 3339 can be a closing time, and is shown that way" 
   })
 }
 
+test "a stranger can't announce on a server that lists its organizers" with scenarios {
+  with_server(() => {
+    (town, stranger) = (sign_up("town"), sign_up("stranger"))
+    start(["ORGANIZERS=town"])
+    refusal = stranger.post("/competitions", announcement(["town"]))
+    expect refusal.status() == 403 and refusal.text_at("error") == "may_not_announce"
+    expect town.get("/competitions").int_at("competitions.size") == 0
+  })
+}
+
 fn join(name: Str) -> Reply {
   anonymous().post("/join", json.object().put("name", name).put("password", "a long one").finish())
 }
