@@ -13,6 +13,7 @@ import ./accounts
 import ./competition_routes
 import ./entry_routes
 import ./jury_routes
+import ./organizers
 import ./state { database }
 
 fn add_routes(edit router: http.Router<Text>) {
@@ -35,11 +36,12 @@ fn main() {
   system.private_file_modes()  // so that this machine's other users can't read the sealed entries
   host = settings.host("HOST") else "127.0.0.1"
   port = settings.port("PORT") else 8080
+  may_announce = organizers.from_environment()
   http_config = http.Config { max_body: 65_536 }
 
   // Check the settings first, since opening the data may upgrade it, and that can't be undone.
   http_config.validate(host)
-  with saved_state.Store = database.open() {
+  with settings.Given = settings.give(may_announce), saved_state.Store = database.open() {
     cores.each(config.core_count(port), _ => {
       http.serve(
         host,

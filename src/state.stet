@@ -3,6 +3,7 @@ part closing, consistency, entries, judging, procedure, results, secrecy
 
 import error
 import json { Json }
+import settings
 import server/http { SignedIn }
 import server/jobs
 import server/saved_state { Tx }
@@ -11,6 +12,7 @@ import ./brief { Brief }
 import ./competition { Code, Competition, Name, Person }
 import ./competition_routes { Paging }
 import ./layout { can_be_reached }
+import ./organizers { Organizers }
 import ./plan { Plan, are_apart }
 import ./report { Report }
 import ./stage { Phase, Stage, Verdict }
@@ -55,6 +57,15 @@ pub State is saved_state.Stored {
     terms_are_fixed = competitions.all_old_rows(before.competitions, _ => false)
     kept_terms = tx.keeps_rule("a competition's terms never change", terms_are_fixed)
     proved require kept_terms
+
+    only_organizers = competitions.all_changes(before.competitions, (_, _, _) => {
+      :only(names) = settings.Given<Organizers>.get() else return true
+      names.any(name => tx.members.any_by_name(name)?.id == tx.user_id)
+    })
+
+    kept_organizers =
+      tx.keeps_rule("where organizers are listed, nobody else announces", only_organizers)
+    proved require kept_organizers
 
     jurors_differ = competitions.all_changes(before.competitions, (_, _, new) => {
       competition = new else return true

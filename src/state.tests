@@ -29,11 +29,12 @@ fn broken_rule(
   before: State,
   user_id: Str,
   now: Moment = Moment.epoch(),
+  organizers: Organizers = :anyone,
   make_edit: fn(edit State),
 ) -> Text {
   var after = copy before, tx = saved_state.fake_tx(user_id, now)
   make_edit(edit after)
-  saved_state.run_rules(before, after, edit tx)
+  with settings.Given = settings.give(organizers) { saved_state.run_rules(before, after, edit tx) }
   if tx.broken_rule is some(broken) { "{broken.text()}" } else { "" }
 }
 
@@ -44,6 +45,22 @@ test "a competition's terms never change" {
   slower = Competition { ..school(), round_seconds: 61 }
   expect broken_rule(announced(), "town", state => state.competitions.put("c", slower)) == rule
   expect broken_rule(announced(), "town", state => state.competitions.remove("c")) == rule
+}
+
+test "where organizers are listed, nobody else announces" {
+  rule = "where organizers are listed, nobody else announces"
+  for (organizers, broken) in [
+    (Organizers.anyone, ""),
+    (Organizers.only([]), rule),
+    (Organizers.only(["town"]), rule),
+  ] {
+    expect broken_rule(
+      State {},
+      "ann",
+      organizers: organizers,
+      state => state.competitions.put("c", school()),
+    ) == broken
+  }
 }
 
 // Otherwise one signature could count twice.
@@ -248,7 +265,7 @@ fn act(edit state: State, tx: Tx, action: Action) {
 // In each turn, some of the members try the same thing.
 test "whatever anyone tries after closing, no rule breaks, and revealed results stay the same" (
   turns: List<(Action, List<Member>)>,
-) {
+) with settings.Given = settings.give(Organizers.only([])) {
   var state = at_stage(:voting(Voting { remaining: [111_111, 222_222, 333_333] }))
   for (action, members) in turns
       + [(:vote(true), Member.all), (:vote(true), Member.all), (:sign, Member.all)]
