@@ -8,8 +8,6 @@
 - **Should a brief be able to set minimum widths?** Here it can't, and the jury has to notice what
   can't be built. A classroom passes if it stands on a stairwell of 2 by 2 cm, and a roofed court
   gives full daylight if the roof leaves a slit of 1 cm at the far edge of the clearance.
-- **May anyone announce?** Here anyone may. One account's announcements can take about 200 MB for
-  good, and once memory is full, everyone's entries are refused while their deadlines stand.
 
 ## Rules that must always hold
 1. A plan with overlapping rooms never passes the check.
@@ -25,6 +23,7 @@
 10. While a round is open, nobody else can tell what a juror's ballot names.
 11. No entry goes out unless more than half of its round's ballots name it.
 12. Before its `closable_at`, a round closes only when every juror has voted.
+13. Where `ORGANIZERS` is set, nobody else announces.
 
 ## Other rules that a user would notice
 - Anyone may sign up. Nothing ties an account to a person, so one person could enter twice, or both
@@ -36,6 +35,8 @@
   email address is. An account that already has such a name can enter and organize, but not judge.
 - Accounts and competitions can't be deleted, and an announcement can't be edited. To correct one,
   announce another.
+- An announcement whose body can't be read gets 400, whoever sends it. Otherwise `may_not_announce`
+  comes before its other refusals.
 - A closing time has to be in the future, and before the year 10000 in UTC.
 - Jurors aren't asked before they're named, and the organizer may be one of them.
 - Before closing, nobody is told how many entries there are, unless the competition is full.

@@ -8,6 +8,16 @@ requirements, and keeps their authors hidden until the jury has signed its ranki
     stet build
     tmp/main    # serves http://127.0.0.1:8080, and saves in data/. HOST, PORT and DATA change those.
 
+Anyone may announce a competition, so a stranger can fill the server's memory, and entries are then
+refused. To prevent that, list the members who may, with commas between their names:
+
+    ORGANIZERS="town, county" tmp/main
+
+Others then get 403 `may_not_announce`, and if it's set with no name in it, everyone does. Names match
+as they do at login, and one that has a comma can't be listed. **List only accounts that already
+exist,** since anyone could sign up under a listed name that's still free. It affects nothing but new
+announcements, so strangers can still sign up and enter.
+
 This runs a whole competition in about ten seconds, with the brief and the plan in example/:
 
 ```sh
@@ -39,7 +49,7 @@ A competition's `stage` goes `open`, `measuring`, `voting`, `signing`, `revealed
 
 | Route | Who | What |
 |-|-|-|
-| `POST /competitions` | Any member, who becomes its organizer | Announces `title`, `closes_at`, `jurors` (members' names), `brief` and `round_seconds` (0 to 2,592,000, or 86,400 if it's left out) |
+| `POST /competitions` | Any member, or just those in `ORGANIZERS`. They become its organizer | Announces `title`, `closes_at`, `jurors` (members' names), `brief` and `round_seconds` (0 to 2,592,000, or 86,400 if it's left out) |
 | `GET /competitions`, `GET …` | Any member | The list, and one competition's terms and stage |
 | `POST …/trial` | Any member | Takes a plan, and returns the report that it would get. Saves nothing |
 | `PUT …/entry` | Any member but the organizer and jurors, until closing | Takes `author` and `plan`, in place of any earlier entry, and returns its `code` |

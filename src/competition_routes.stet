@@ -1,4 +1,4 @@
-// Announcing a competition, and reading its terms and its results, which every member may do.
+// Announcing a competition, and reading its terms and its results, which any member may see.
 import error
 import json { Json }
 import server/http { Created, Reply, Request, Response, SignedIn }
@@ -6,6 +6,7 @@ import server/saved_state { Tx }
 import server/verbs { Verbs }
 import ./brief { Brief }
 import ./competition { Competition, Name, Person, RoundSeconds, max_jurors }
+import ./organizers
 import ./stage { Phase }
 import ./state { Results, State, acting_member, database }
 
@@ -33,6 +34,7 @@ data Announced is Json { id: Text }
 
 fn announce(caller: SignedIn<Text>, request: Request, new: Announcement) -> Response {
   database.write(request, caller, (state, tx) => {
+    organizers.check_may_announce(tx)
     competition = Competition {
       organizer: acting_member(tx),
       title: new.title,

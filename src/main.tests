@@ -129,6 +129,28 @@ test "a stranger can't announce on a server that lists its organizers" with scen
   })
 }
 
+// A scene takes "ORGANIZERS=" to unset the variable, so test/run.stet tries the empty value.
+test "ORGANIZERS names members as login does, and if it has no name, nobody announces"
+    with scenarios {
+  with_server(() => {
+    names = ["Town", "county", "Jö Müller", "ann"]
+    clients = names.map(name => as_user(name).with_login(join(name)))
+    for (listed, allowed) in [
+      ("town, county", "Town,county"),
+      (" COUNTY ,,\u{a0}TOWN\t,", "Town,county"),
+      ("JO\u{308} MÜLLER", "Jö Müller"),
+      ("town county,tow,anne,Jö,*", ""),
+      (" , ", ""),
+    ] {
+      start(["ORGANIZERS={listed}"])
+      for i, client in clients {
+        expect client.post("/competitions", announcement(["ann"])).status()
+          == if allowed.split(',').has(names[i]) { 201 } else { 403 }
+      }
+    }
+  })
+}
+
 fn join(name: Str) -> Reply {
   anonymous().post("/join", json.object().put("name", name).put("password", "a long one").finish())
 }
@@ -596,6 +618,38 @@ test "each round can be closed from its own closable_at on, and time alone close
     expect jury.close(2).text_at("error") == "too_early"
     expect jury.vote(2, 2, "B").status() == 204
     expect jury.listed("ranking", "place") == "A1 B2"
+  })
+}
+
+test "a member who may no longer announce can still enter, and run their own competition"
+    with scenarios {
+  with_server(() => {
+    (ann, town, county) = (sign_up("ann"), sign_up("town"), sign_up("county"))
+    jurors = ["jo", "kim", "lee"].map(name => sign_up(name))
+    body = announcement(["jo", "kim", "lee"], round_seconds: 0)
+    first_try = ann.with_header("idempotency-key", "first")
+    id = first_try.post("/competitions", body).text_at("id")
+    anns = Contest { path: "/competitions/{id}", town: ann, jurors }
+
+    start(["ORGANIZERS=town, county"])
+    towns = Contest {
+      path: "/competitions/{town.post("/competitions", body).text_at("id")}",
+      town,
+      jurors,
+    }
+
+    expect county.post("/competitions", body).status() == 201
+    for refused in [body, announcement(["nobody"])] {
+      expect ann.post("/competitions", refused).text_at("error") == "may_not_announce"
+    }
+
+    expect first_try.post("/competitions", body).text_at("id") == id  // A repeat isn't a new one.
+    expect ann.get("/competitions").int_at("competitions.size") == 3
+
+    expect towns.enter(ann, "Ann & Co").status() == 200
+    jury = anns.judge("AB")
+    jury.cast(1, "A A")
+    expect jury.close(1).status() == 204
   })
 }
 

@@ -10,9 +10,15 @@ import /src/brief { Brief, Requirement }
 import /src/plan { Door, Plan, Room, Stair }
 
 // Starts the server, and waits until it says that it's ready.
-fn start() -> exec.Child {
+fn start(variables: List<exec.EnvVar> = []) -> exec.Child {
   program = settings.program("PROGRAM") else panic("PROGRAM isn't set")
-  options = exec.Start { output: :pipe, error: :inherit, overrides: exec.any_environment() }
+  options = exec.Start {
+    output: :pipe,
+    error: :inherit,
+    settings: variables,
+    overrides: exec.any_environment(),
+  }
+
   :started(server) = exec.start(program, options) else panic("the server didn't start")
   if Exec.stream(server, :output)?.next() is none { panic("the server didn't start") }
   server
@@ -111,7 +117,8 @@ fn main() {
     .put("closes_at", "{closes_at}")
     .put("jurors", List<Text>.filled(1, "town"))
     .put("brief", largest_brief())
-  id = call(town, "POST", "/competitions", announcement.finish()).at("id").text()
+    .finish()
+  id = call(town, "POST", "/competitions", announcement).at("id").text()
   codes = List.filled_by(plans.size, i => {
     entry = json.object().put("author", "Studio {i}").put("plan", plans[i]).finish()
     call(architects[i], "PUT", "/competitions/{id}/entry", entry).at("code").int()
@@ -119,7 +126,14 @@ fn main() {
 
   // The entries are really on the disk.
   _ = exec.stop(server, :kill, 0s)
-  server = start()
+  server = start([exec.EnvVar { name: "ORGANIZERS", value: "" }])
+
+  // With that set but empty, nobody may announce, and the rest of the competition goes on as usual.
+  again = town.send("/competitions", web.Request { method: "POST", body: :json(announcement) })
+  if not (again is :response(refusal) and refusal.status == 403) {
+    panic("an announcement wasn't refused")
+  }
+
   trials = plans.map(
     plan => call(town, "POST", "/competitions/{id}/trial", json.encode(plan)).root().json()
   )
