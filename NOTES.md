@@ -51,6 +51,9 @@
   where they give a ballot away: if all voted against an entry, so did each juror.
 - More than half of the jurors have to sign. If a majority never votes or never signs, the names stay
   hidden for good.
+- A competition that was saved before there was a `round_seconds` has 0. Its closed rounds, ranking
+  and ballots stand, even if they'd break rule 11 or `min_against` today. A round that was open then is
+  counted by today's rule, and shows the competition's `closes_at` as `closable_at`.
 - If one entry passes, or none, there's no voting, but the jury still has to sign.
 - Signing twice counts once, and a signature is refused once the names are revealed.
 - The names of entries that didn't pass are revealed too. Plans are never published.

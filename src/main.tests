@@ -817,3 +817,80 @@ test "no sequence of requests breaks a rule" (seed: request_search.Seed) with sc
   set_time_limit(5m)
   request_search.run(with_server, seed, set_up_customer)
 }
+
+// The program wrote this data folder before it had `round_seconds`, or needed a majority to
+// eliminate.
+const old_data = embed "../test/old_data/"
+const old_closing = Moment.from_seconds(1_799_501_362)
+
+// A scene can't check a real password hash, so these use the sessions that were saved.
+fn old_member(name: Str, token: Str) -> TestClient {
+  as_user(name).with_header("authorization", "Bearer {token}")
+}
+
+fn old_jury(id: Str, codes: List<Int>) -> Jury {
+  town = old_member("town", "s_f4f6bc723df0d109a2caa54eb7953316")
+  jurors = [
+    old_member("jo", "s_d8e6113099c9d1e1112ae9fd33e13305"),
+    old_member("kim", "s_78fe22efbaade47b988d78b24f2a733a"),
+    old_member("lee", "s_7c987779f84de2cc26d309e1947e0fbc"),
+  ]
+  Jury { contest: Contest { path: "/competitions/{id}", town, jurors }, letters: "ABCDE", codes }
+}
+
+fn with_old_data(scene: fn()) {
+  scenarios.run(main, autostart: false, () => {
+    for (name, contents) in old_data { scenarios.write_file("data/{name}", contents) }
+    scenarios.move_clock(old_closing + 1h - Clock.now())
+    start([])
+    scene()
+  })
+}
+
+// Jo has named A, and Kim has named B.
+test "a saved round can be closed at once, and is counted by today's rule" with scenarios {
+  with_old_data(() => {
+    jury = old_jury("0664a30f3e35b085dcf4dfe6df770be8", [857_836, 501_154, 465_720])
+    terms = jury.contest.town.get(jury.contest.path)
+    expect terms.int_at("round_seconds") == 0
+    expect jury.contest.progress().json_at("round.voted") == `["jo","kim"]`
+    expect jury.closable_at() == old_closing
+      and time.parse(terms.text_at("closes_at")) == old_closing
+
+    expect jury.close(1).status() == 204
+    expect jury.is_in_round(2, "ABC") and jury.min_against() == 2
+    expect old_closing + 1h <= jury.closable_at() <= Clock.now()
+  })
+}
+
+// D and E went out on one vote each, round 2 was a dead heat, and Jo has named just A in round 3.
+test "saved eliminations stand, and so does a saved ballot that would now be too short"
+    with scenarios {
+  with_old_data(() => {
+    jury =
+      old_jury("0664a30f3e58d803edda886921ad61a8", [236_710, 768_699, 592_184, 683_144, 339_472])
+    expect jury.is_in_round(3, "ABC") and jury.min_against() == 2
+    expect jury.vote(1, 3, "A").text_at("field") == "against"
+    expect jury.vote(1, 3, "AB").status() == 204 and jury.vote(2, 3, "BC").status() == 204
+    expect jury.listed("ranking", "place") == "A2 B2 C1 D4 E4"
+  })
+}
+
+// B and C went out on one vote each, and Jo has signed.
+test "a saved ranking stands" with scenarios {
+  with_old_data(() => {
+    jury = old_jury("0664a30f3e83d012f58d27b1d8f1cfc2", [667_877, 264_067, 296_953])
+    expect jury.listed("ranking", "place") == "A1 B2 C2"
+    expect jury.contest.sign(jury.contest.jurors[1]).status() == 204
+    expect jury.contest.town.get("{jury.contest.path}/results").text_at("ranking.0.author")
+      == "Studio A"
+  })
+}
+
+test "an old account whose name is an email address can be in ORGANIZERS" with scenarios {
+  with_old_data(() => {
+    start(["ORGANIZERS=Pat@Example.com"])
+    pat = old_member("pat", "s_401e056488363b8236b7cb2b91ec9ccb")
+    expect pat.post("/competitions", announcement(["jo"])).status() == 201
+  })
+}
