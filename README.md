@@ -106,10 +106,13 @@ Proved, for every brief and plan:
 Proved for every route and for the closing step, and also checked on every change as the server runs:
 - A competition's brief, jury, closing time and `round_seconds` never change, and it never closes
   early or goes back a stage. Nobody is on a jury twice.
+- If the server was started with a list of organizers, nobody else announces. Reading that list from
+  `ORGANIZERS`, and that its names match as they do at login, is only tested.
 - Only its architect can change an entry, and nobody can after closing. The organizer and the jurors
   can't enter from their own accounts. A report never changes.
 - A ballot or a signature can only be added by the juror whose it is. During a round, nobody can
   change another's ballot or who remains. A signature is never removed.
+- A round's opening is the time of the change that opened it, and it never moves.
 - A ranking never changes once it's drawn up, and a competition reaches `revealed` only when more
   than half of its jurors have signed.
 
@@ -118,13 +121,17 @@ Proved for those too, but not checked as the server runs, so not of data that wa
   every entry has one before the jury begins.
 - The voting and the ranking have each entry that passed once, and no other. So no ranked plan has
   overlapping or unreachable rooms.
-- Each round and the ranking follow from the ballots, as "How the jury decides" says. Only the last
-  juror's ballot closes a round, or the organizer once more than half have voted.
+- Each round and the ranking follow from the ballots, as "How the jury decides" says. No entry goes
+  out unless more than half of its round's ballots name it, and no ballot is added that's too short.
+- A round closes only when every juror has a ballot in it, or by the organizer from its `closable_at`
+  on, once more than half have voted.
 
 Proved of the functions that the routes call:
 - A juror's valid ballot for the open round is accepted, and counts as it was sent. A juror can sign a
   ranking until the names are revealed, and the signature that makes a majority reveals them. An
   entry that's accepted is saved as it was sent.
+- The `min_against` and `closable_at` that are shown are the ones that are enforced. From `closable_at`
+  on, the organizer's close of a round in which more than half have voted is accepted.
 - The results are refused until `revealed`. They then have the signed codes and places, every other
   entry with no place, and each code's own author. Jurors are shown the ranking that they would sign.
 - You can fetch only your own entry, with its own report. A competition's plans and reports are
@@ -143,8 +150,9 @@ Only tested:
   only in the secret. Nothing checks how long a reply takes.
 - That each handler passes its request on to those functions, and sends what they return, and that
   a jury is the members who were named.
-- That a valid announcement, entry, withdrawal or close of a round is accepted, that a withdrawn
-  entry is gone, that the closing step runs on time, and recovery from crashes and a failing disk.
+- That a valid announcement, entry or withdrawal is accepted, that `round_seconds` is saved as it was
+  announced, that a withdrawn entry is gone, that the closing step runs on time, that an earlier
+  version's data opens, and recovery from crashes and a failing disk.
 
 The proofs trust the server library's store and sign-in. They cover calls that return, so they don't
 rule out a panic.
