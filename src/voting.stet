@@ -104,9 +104,6 @@ pub spec fn Voting.follows_from(self, last: Voting) -> Bool {
 pub proof fn only_a_majority_eliminates(last: Voting, next: Voting, code: Code) {
   require next.follows_from(last), last.remaining.has(code), not next.remaining.has(code)
   claim last.ballots.count(ballot => ballot.against.has(code)) > last.ballots.size / 2
-  prove next.remaining == last.remaining.filter(it => not last.goes_out(it)) by {
-    unfold next.follows_from(last)
-  }
 }
 
 // Eliminates the entries that more than half of the ballots name. But the entries with the fewest
