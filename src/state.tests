@@ -246,15 +246,17 @@ test "names are revealed only once a majority has signed" {
 }
 
 type Member = town | jo | kim | lee | ann
-type Action = vote(Bool) | close_round | sign | withdraw | enter
+type Action = vote(Bool) | short_vote | close_round | sign | withdraw | enter
 
 fn act(edit state: State, tx: Tx, action: Action) {
   current = if state.stage("c") is :voting(open) { open } else { Voting { remaining: [111_111] } }
   match action {
     :vote(is_against_first) => {
-      code = current.remaining[if is_against_first { 0 } else { current.remaining.size - 1 }]
-      state.vote(tx, "c", current.round, [code])
+      codes = if is_against_first { current.remaining } else { current.remaining.reversed() }
+      state.vote(tx, "c", current.round, copy codes[..current.min_against()])
     }
+    :short_vote =>
+      state.vote(tx, "c", current.round, copy current.remaining[..current.min_against() - 1])
     :close_round => state.close_round(tx, "c", current.round)
     :sign => state.sign(tx, "c")
     :withdraw => state.withdraw(tx, "c")
