@@ -1,13 +1,9 @@
 # Notes
 
 ## Open questions about the spec
-- **May the jury rank a plan that misses a requirement?** The spec only says which plans never pass.
-  Here a plan passes only if it meets every requirement too, and only those that pass are voted on
-  and ranked. Jurors still see the others' reports. So that this surprises nobody, an architect can
-  try a plan against the requirements before closing.
-- **Should a brief be able to set minimum widths?** Here it can't, and the jury has to notice what
-  can't be built. A classroom passes if it stands on a stairwell of 2 by 2 cm, and a roofed court
-  gives full daylight if the roof leaves a slit of 1 cm at the far edge of the clearance.
+- **Should the stage hide what the jury admitted?** Only the jurors and the organizer are told, but
+  every member sees the stage. An architect who knows the other entries can work it out: with one that
+  passed and one candidate, `voting` means admitted and `signing` means not. Here the stage stays public.
 
 ## Rules that must always hold
 1. A plan with overlapping rooms never passes the check.
@@ -18,12 +14,19 @@
 5. Nobody learns who drew a plan until the jury has signed the ranking.
 6. The ranking can't change once names are revealed.
 7. Every entry is measured against the same requirements, and judged by the jury that was announced.
-8. Just the entries that passed are voted on and ranked, and the ranking follows from the ballots.
+8. Just the entries that passed or were admitted go into the rounds and the ranking, and the ranking
+   follows from the ballots.
 9. The results show the ranking that was signed, and each entry's own author.
 10. While a round is open, nobody else can tell what a juror's ballot names.
 11. No entry goes out unless more than half of its round's ballots name it.
-12. Before its `closable_at`, a round closes only when every juror has voted.
+12. Before its `closable_at`, a round or the admission vote closes only when every juror has voted.
 13. Where `ORGANIZERS` is set, nobody else announces.
+14. An entry that didn't pass goes into a round or the ranking only if it's admissible, and more than
+    half of the jurors admitted it.
+15. No plan with overlapping or unreachable rooms is ever ranked, whatever the brief and the jury say.
+16. Admission gives away no author, and while it's open, nobody else can tell what a juror's ballot names.
+17. An admission is final, and never alters a report.
+18. Until the names are revealed, only the jurors and the organizer are told who was admitted.
 
 ## Other rules that a user would notice
 - Anyone may sign up. Nothing ties an account to a person, so one person could enter twice, or both
@@ -45,16 +48,27 @@
   plan with faults is accepted, and fails at closing.
 - Walls have no thickness, and doors, stairs and gaps need no particular width. A walk may go through
   any room, and is rounded up to a whole centimeter. Nothing checks that upper floors are supported.
-- A report gives just one overlap and one missing neighbor for each room.
+- The jury may rank a plan that misses a requirement, but only one that the brief made `waivable`, and
+  only by admitting it.
+- A brief sets no minimum widths, since the jury can vote out what can't be built. So a classroom
+  passes if it stands on a stairwell of 2 by 2 cm, and a roofed court gives full daylight if the roof
+  leaves a slit of 1 cm at the far edge of the clearance.
+- A report gives just one overlap for each room. It gives one missing neighbor for each kind that a
+  room lacks, even if `next_to` lists that kind twice.
 - A juror may replace their ballot until its round closes. Others see who has voted, and how many
   votes each eliminated entry had, but never a ballot itself. A closed round's counts are shown even
-  where they give a ballot away: if all voted against an entry, so did each juror.
+  where they give a ballot away: if all voted against an entry, so did each juror. The same
+  goes for the admission vote and its candidates' votes.
+- A ballot with a number that isn't six digits gets 400, whoever sends it and whenever.
 - More than half of the jurors have to sign. If a majority never votes or never signs, the names stay
   hidden for good.
 - A competition that was saved before there was a `round_seconds` has 0. Its closed rounds, ranking
   and ballots stand, even if they'd break rule 11 or `min_against` today. A round that was open then is
   counted by today's rule, and shows the competition's `closes_at` as `closable_at`.
-- If one entry passes, or none, there's no voting, but the jury still has to sign.
+- A competition that was saved before there was a `waivable` has nothing waivable. Its saved reports
+  show `admissible` false, and keep their faults, with no `limit` or `actual` and at most one missing
+  neighbor for each room.
+- If one entry passes or is admitted, or none, there are no rounds, but the jury still has to sign.
 - Signing twice counts once, and a signature is refused once the names are revealed.
 - The names of entries that didn't pass are revealed too. Plans are never published.
 - Sizes: a plan has up to 1,000 rooms, 2,000 doors and 200 stairs, on floors -20 to 200, and no
