@@ -838,14 +838,16 @@ fn old_jury(id: Str, codes: List<Int>) -> Jury {
   Jury { contest: Contest { path: "/competitions/{id}", town, jurors }, letters: "ABCDE", codes }
 }
 
-fn with_old_data(scene: fn()) {
+fn with_saved_data(files: [(Str, [u8])], now: Moment, scene: fn()) {
   scenarios.run(main, autostart: false, () => {
-    for (name, contents) in old_data { scenarios.write_file("data/{name}", contents) }
-    scenarios.move_clock(old_closing + 1h - Clock.now())
+    for (name, contents) in files { scenarios.write_file("data/{name}", contents) }
+    scenarios.move_clock(now - Clock.now())
     start([])
     scene()
   })
 }
+
+fn with_old_data(scene: fn()) { with_saved_data(old_data, old_closing + 1h, scene) }
 
 // Jo has named A, and Kim has named B.
 test "a saved round can be closed at once, and is counted by today's rule" with scenarios {
@@ -892,5 +894,44 @@ test "an old account whose name is an email address can be in ORGANIZERS" with s
     start(["ORGANIZERS=Pat@Example.com"])
     pat = old_member("pat", "s_401e056488363b8236b7cb2b91ec9ccb")
     expect pat.post("/competitions", announcement(["jo"])).status() == 201
+  })
+}
+
+// The program wrote this one before a brief had `waivable`, or a fault had `limit` and `actual`.
+const data_before_waivers = embed "../test/data_before_waivers/"
+
+fn with_data_before_waivers(scene: fn()) {
+  with_saved_data(data_before_waivers, Moment.from_seconds(1_799_504_126) + 1h, scene)
+}
+
+fn contest_before_waivers(id: Str) -> Contest {
+  town = old_member("town", "s_70b6393a91eff1480e1e03b3a9b4d1c3")
+  jurors = [
+    old_member("jo", "s_173dbce4aaf4bd9d7e59c098b568d3b3"),
+    old_member("kim", "s_c95ac991092ea5ab55f33fba35f345a0"),
+    old_member("lee", "s_9647f02c1869abd3c7a4e7255793b472"),
+  ]
+  Contest { path: "/competitions/{id}", town, jurors }
+}
+
+fn Contest.exhibit(self, code: Int) -> Reply { @town.get("{@path}/reports/{code}") }
+
+// The kitchen lacks two kinds of neighbor, and only the first was reported.
+test "a saved report keeps its faults" with scenarios {
+  with_data_before_waivers(() => {
+    saved = contest_before_waivers("0664a3b4029d48158703907b72425f2e").exhibit(518_125)
+    expect List.filled_by(
+      saved.int_at("report.faults.size"),
+      i => saved.json_at("report.faults.{i}"),
+    )
+      == [
+        `{"kind":"too_far_from_exit","room":4}`,
+        `{"kind":"too_far_from_exit","room":5}`,
+        `{"kind":"too_few_rooms","requirement":"classroom"}`,
+        `{"kind":"too_large","room":1}`,
+        `{"kind":"too_dark","room":1}`,
+        `{"kind":"too_small","room":2}`,
+        `{"kind":"missing_neighbor","room":2,"neighbor":"classroom"}`,
+      ]
   })
 }

@@ -10,8 +10,12 @@ pub data AtRoom { room: Size }
 pub data AtDoor { door: Size }
 pub data AtStair { stair: Size }
 pub data RoomPair { room: Size, other_room: Size }
-pub data AtRequirement { requirement: Text }
 pub data MissingNeighbor { room: Size, neighbor: Text }
+
+// `limit` is the brief's figure, and `actual` the plan's. They're none only in a report that was
+// saved without them.
+pub data RoomMiss { room: Size, limit: Int? = none, actual: Int? = none }
+pub data CountMiss { requirement: Text, limit: Int? = none, actual: Int? = none }
 
 // A reason that a plan doesn't pass.
 pub type Fault =
@@ -19,11 +23,11 @@ pub type Fault =
   | misplaced_door(AtDoor)
   | misplaced_stair(AtStair)
   | unreachable(AtRoom)
-  | too_far_from_exit(AtRoom)
-  | too_few_rooms(AtRequirement)
-  | too_small(AtRoom)
-  | too_large(AtRoom)
-  | too_dark(AtRoom)
+  | too_far_from_exit(RoomMiss)
+  | too_few_rooms(CountMiss)
+  | too_small(RoomMiss)
+  | too_large(RoomMiss)
+  | too_dark(RoomMiss)
   | missing_neighbor(MissingNeighbor)
 
 pub Fault is Json { tag = :member("kind") }
@@ -59,9 +63,13 @@ spec fn suits(wanted: Requirement, room: Room, daylight: Int, rooms: [Room]) -> 
   wanted.min_area <= area
     and (wanted.max_area is not some(most) or area <= most)
     and (wanted.min_daylight is not some(least) or daylight >= least)
-    and every name in wanted.next_to {
-      any other in rooms { is_labeled(other, name) and share_wall(room, other) }
-    }
+    and has_neighbors(wanted, room, rooms)
+}
+
+spec fn has_neighbors(wanted: Requirement, room: Room, rooms: [Room]) -> Bool {
+  every name in wanted.next_to {
+    any other in rooms { is_labeled(other, name) and share_wall(room, other) }
+  }
 }
 
 // `lit` has the length of each room's daylight walls.
@@ -185,7 +193,7 @@ fn walk_faults(walks: [Int?], max_walk: Int) -> List<Fault> {
   var faults = List<Fault>()
   for room, walk in walks {
     if walk is some(distance) and distance > max_walk {
-      faults.push(:too_far_from_exit(AtRoom { room }))
+      faults.push(:too_far_from_exit(RoomMiss { room, limit: max_walk, actual: distance }))
     }
   }
 
@@ -212,28 +220,47 @@ fn requirement_faults(wanted: Requirement, rooms: [Room], lit: [Int]) -> List<Fa
   claim result.is_empty() == is_met(wanted, rooms, lit)
 
   var faults = List<Fault>()
-  if rooms.count(room => room.is_for(wanted.name)) < wanted.count {
-    faults.push(:too_few_rooms(AtRequirement { requirement: wanted.name }))
+  count = rooms.count(room => room.is_for(wanted.name))
+  if count < wanted.count {
+    faults.push(:too_few_rooms(CountMiss {
+      requirement: wanted.name,
+      limit: wanted.count,
+      actual: count,
+    }))
   }
 
   for at, room in rooms {
     if not room.is_for(wanted.name) { continue }
-    if room.area() < wanted.min_area { faults.push(:too_small(AtRoom { room: at })) }
+    if room.area() < wanted.min_area {
+      faults.push(:too_small(RoomMiss { room: at, limit: wanted.min_area, actual: room.area() }))
+    }
+
     if wanted.max_area is some(most) and room.area() > most {
-      faults.push(:too_large(AtRoom { room: at }))
+      faults.push(:too_large(RoomMiss { room: at, limit: most, actual: room.area() }))
     }
 
     if wanted.min_daylight is some(least) and lit[at] < least {
-      faults.push(:too_dark(AtRoom { room: at }))
+      faults.push(:too_dark(RoomMiss { room: at, limit: least, actual: lit[at] }))
     }
 
-    missing = wanted.next_to.first_where(
-      name => not rooms.any(other => room.adjoins(other) and other.is_for(name))
-    )
-    if missing is some(neighbor) {
+    for neighbor in missing_neighbors(wanted, room, rooms) {
       faults.push(:missing_neighbor(MissingNeighbor { room: at, neighbor }))
     }
   }
 
   faults
+}
+
+// Each kind is listed once, even if `next_to` repeats it.
+fn missing_neighbors(wanted: Requirement, room: Room, rooms: [Room]) -> List<Text> {
+  claim result.is_empty() == has_neighbors(wanted, room, rooms)
+
+  var missing = List<Text>()
+  for name in wanted.next_to {
+    if not rooms.any(other => room.adjoins(other) and other.is_for(name)) {
+      missing.push_unique(name)
+    }
+  }
+
+  missing
 }

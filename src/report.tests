@@ -49,7 +49,8 @@ test "each requirement is reported with its own rooms" {
   var plan = samples.school_plan()
   plan.rooms[5].requirement = none
   report = measure(school_brief(), plan)
-  expect report.faults == [:too_few_rooms(AtRequirement { requirement: "classroom" })]
+  expect report.faults
+    == [:too_few_rooms(CountMiss { requirement: "classroom", limit: 2, actual: 1 })]
   expect report.requirements == [
     Tally { name: "classroom", is_met: false, rooms: [4], area: 560_000 },
     Tally { name: "hall", is_met: true, rooms: [1], area: 700_000 },
@@ -60,8 +61,8 @@ test "each requirement is reported with its own rooms" {
 test "an area may equal a limit, but not pass it by a square centimeter" {
   for (min_area, max_area, faults) in [
     (700_000, 700_000, List<Fault>()),
-    (700_001, 800_000, [:too_small(AtRoom { room: 1 })]),
-    (600_000, 699_999, [:too_large(AtRoom { room: 1 })]),
+    (700_001, 800_000, [:too_small(RoomMiss { room: 1, limit: 700_001, actual: 700_000 })]),
+    (600_000, 699_999, [:too_large(RoomMiss { room: 1, limit: 699_999, actual: 700_000 })]),
   ] {
     brief = Brief { ..school_brief(), rooms: [Requirement { name: "hall", min_area, max_area }] }
     expect measure(brief, samples.school_plan()).faults == faults
@@ -82,13 +83,27 @@ test "a neighbor has to share a stretch of wall, on the same floor" {
   }
 }
 
+test "a room has one fault for each kind of neighbor that it lacks, however often that's listed" {
+  var brief = school_brief()
+  brief.rooms[2] = Requirement {
+    ..brief.rooms[2],
+    next_to: ["classroom", "hall", "kitchen", "classroom"],
+  }
+
+  expect measure(brief, samples.school_plan()).faults == [
+    :missing_neighbor(MissingNeighbor { room: 2, neighbor: "classroom" }),
+    :missing_neighbor(MissingNeighbor { room: 2, neighbor: "kitchen" }),
+  ]
+}
+
 test "a room isn't its own neighbor" {
   paired = Requirement { name: "hall", min_area: 1, next_to: ["hall"] }
   expect not measure(Brief { ..school_brief(), rooms: [paired] }, samples.school_plan()).passed
 }
 
 test "a room needs as much daylight wall as its requirement says" {
-  for (min_daylight, faults) in [(1_700, List<Fault>()), (1_701, [:too_dark(AtRoom { room: 1 })])] {
+  dark: List<Fault> = [:too_dark(RoomMiss { room: 1, limit: 1_701, actual: 1_700 })]
+  for (min_daylight, faults) in [(1_700, List<Fault>()), (1_701, dark)] {
     hall = Requirement { name: "hall", min_area: 1, min_daylight }
     report = measure(Brief { ..school_brief(), rooms: [hall] }, samples.school_plan())
     expect report.rooms[1].daylight == 1_700 and report.faults == faults
@@ -99,6 +114,8 @@ test "a walk may be as long as the limit, and no longer" {
   expect measure(Brief { ..school_brief(), max_walk: 3_200 }, samples.school_plan()).passed
   report = measure(Brief { ..school_brief(), max_walk: 3_199 }, samples.school_plan())
   expect report.longest_walk == 3_200
-  expect report.faults
-    == [:too_far_from_exit(AtRoom { room: 4 }), :too_far_from_exit(AtRoom { room: 5 })]
+  expect report.faults == [
+    :too_far_from_exit(RoomMiss { room: 4, limit: 3_199, actual: 3_200 }),
+    :too_far_from_exit(RoomMiss { room: 5, limit: 3_199, actual: 3_200 }),
+  ]
 }

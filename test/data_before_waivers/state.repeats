@@ -1,0 +1,1 @@
+Ž‰#€Hô%¼…ßÿMRŠÃqu—g	BÃäXíŽ74KGP
