@@ -19,6 +19,7 @@ pub data Requirement {
   max_area: Area? = none,
   min_daylight: Length? = none,  // the length of its walls that face open air
   next_to: Neighbors = [],       // It shares a wall with a room of each of these kinds.
+  waivable: Bool = false,        // The jury may admit a plan that misses it.
 } where min_area <= (max_area else min_area), "must not have a max_area below its min_area"
 
 // A room names the requirement that it's for, so two with one name would both count it.

@@ -6,6 +6,7 @@ import server/access_test { Customer }
 import server/request_search
 import server/scenarios { Reply, TestClient, anonymous, as_user, day, kill, start, wait, wait_for }
 import server/two_worlds
+import ./brief { Brief }
 import ./plan { Plan }
 import ./samples
 
@@ -18,12 +19,17 @@ fn sign_up(name: Str) -> TestClient {
 // Scenes begin on the morning of 2027-03-01, and this is the following midnight.
 const closing = Moment.from_seconds(1_803_945_600)
 
-fn announcement(jurors: [Text], closes_at: Moment = closing, round_seconds: Int? = none) -> Text {
+fn announcement(
+  jurors: [Text],
+  closes_at: Moment = closing,
+  round_seconds: Int? = none,
+  brief: Brief = samples.school_brief(),
+) -> Text {
   terms = json.object()
     .put("title", "New school")
     .put("closes_at", "{closes_at}")
     .put("jurors", copy jurors)
-    .put("brief", samples.school_brief())
+    .put("brief", brief)
   if round_seconds is some(seconds) {
     terms.put("round_seconds", seconds).finish()
   } else {
@@ -39,11 +45,13 @@ fn open_contest(
   closes_at: Moment = closing,
   jury: Str = "jo kim lee",
   round_seconds: Int? = none,
+  brief: Brief = samples.school_brief(),
 ) -> Contest {
   names = jury.words().map(name => "{prefix}{name}")
   jurors = names.map(name => sign_up(name))
   town = sign_up("{prefix}town")
-  id = town.post("/competitions", announcement(names, closes_at, round_seconds)).text_at("id")
+  id = town.post("/competitions", announcement(names, closes_at, round_seconds, brief))
+    .text_at("id")
   Contest { path: "/competitions/{id}", town, jurors }
 }
 
@@ -221,6 +229,33 @@ test "an architect can try a plan" with scenarios {
 
     signed = json.encode(samples.school_plan()).replace("kitchen", "by Ann")
     expect ann.post(trial, signed).text_at("field") == "rooms[2].requirement"
+  })
+}
+
+test "the terms show what's waivable, and a trial shows what the jury would have to waive"
+    with scenarios {
+  with_server(() => {
+    contest = open_contest(brief: samples.waiving_brief())
+    ann = sign_up("ann")
+    terms = ann.get(contest.path)
+    expect [0, 1, 2].map(i => terms.json_at("brief.rooms.{i}.waivable"))
+      == ["true", "true", "false"]
+
+    for (letter, passed, admissible, faults) in [
+      ("P", true, false, "[]"),
+      ("N", false, true, `[{"kind":"too_small","room":5,"limit":560000,"actual":559300}]`),
+      (
+        "M",
+        false,
+        true,
+        `[{"kind":"too_few_rooms","requirement":"classroom","limit":2,"actual":1}]`,
+      ),
+      ("K", false, false, `[{"kind":"too_small","room":2,"limit":200000,"actual":180000}]`),
+    ] {
+      report = ann.post("{contest.path}/trial", json.encode(samples.lettered_plan(letter[0])))
+      expect report.json_at("passed") == "{passed}" and report.json_at("faults") == faults
+      expect report.json_at("admissible") == "{admissible}"
+    }
   })
 }
 

@@ -41,6 +41,8 @@ pub data Tally { name: Text, is_met: Bool, rooms: List<Size>, area: Int }
 // `requirements` is in the brief's order, and `rooms` in the plan's.
 pub data Report {
   passed: Bool,
+  // It didn't pass, but all of its faults are ones that the jury may waive.
+  admissible: Bool = false,
   faults: List<Fault>,
   total_area: Int,
   longest_walk: Int?,  // This is none if any room has no way out.
@@ -86,8 +88,8 @@ spec fn is_accessible(plan: Plan) -> Bool {
 }
 
 pub fn measure(brief: Brief, plan: Plan) -> Report {
-  claim if result.passed { are_apart(plan.rooms) }
-  claim if result.passed {
+  claim if result.passed or result.admissible { are_apart(plan.rooms) }
+  claim if result.passed or result.admissible {
     every at in 0..plan.rooms.size { can_be_reached(plan, at) }
   }
 
@@ -97,6 +99,14 @@ pub fn measure(brief: Brief, plan: Plan) -> Report {
     == (are_apart(plan.rooms)
       and is_accessible(plan)
       and result.requirements.all(it => it.is_met)
+      and result.rooms.all(room => (room.walk else 0) <= brief.max_walk))
+
+  // It's admissible if it misses some waivable requirements, and nothing else is wrong with it.
+  claim result.admissible
+    == (not result.passed
+      and are_apart(plan.rooms)
+      and is_accessible(plan)
+      and (every at, wanted in brief.rooms { wanted.waivable or result.requirements[at].is_met })
       and result.rooms.all(room => (room.walk else 0) <= brief.max_walk))
 
   claim every at, wanted in brief.rooms {
@@ -125,10 +135,9 @@ pub fn measure(brief: Brief, plan: Plan) -> Report {
   lit = daylight.wall_lengths(plan.rooms, brief.daylight_clearance)
   walks = walking.longest_walks(plan.rooms, layout, brief.stair_length)
   shortfalls = brief.rooms.map(wanted => requirement_faults(wanted, plan.rooms, lit))
-  faults = overlap_faults(plan.rooms)
-    + access_faults(plan, layout)
-    + walk_faults(walks, brief.max_walk)
-    + shortfalls.flat_map(it => it)
+  never_waived =
+    overlap_faults(plan.rooms) + access_faults(plan, layout) + walk_faults(walks, brief.max_walk)
+  faults = never_waived + shortfalls.flat_map(it => it)
   prove shortfalls.flat_map(it => it).is_empty() == shortfalls.all(it => it.is_empty())
   prove every at, wanted in brief.rooms {
     shortfalls[at].is_empty() == is_met(wanted, plan.rooms, lit)
@@ -143,6 +152,9 @@ pub fn measure(brief: Brief, plan: Plan) -> Report {
   prove rooms.map(room => room.daylight) == lit
   Report {
     passed: faults.is_empty(),
+    admissible: not faults.is_empty()
+      and never_waived.is_empty()
+      and are_waivable(shortfalls, brief),
     faults,
     total_area: plan.rooms.sum(room => room.area()),
     longest_walk: if walks.has(none) { none } else { walks.filter_map(walk => walk).max() },
@@ -152,6 +164,15 @@ pub fn measure(brief: Brief, plan: Plan) -> Report {
     ),
     rooms,
   }
+}
+
+// `shortfalls` has each requirement's faults, in the brief's order.
+fn are_waivable(shortfalls: [List<Fault>], brief: Brief) -> Bool {
+  for at, wanted in brief.rooms {
+    if not wanted.waivable and not shortfalls[at].is_empty() { return false }
+  }
+
+  true
 }
 
 // Each room is reported with just the first that it overlaps, since there could be half a million

@@ -1,4 +1,4 @@
-import ./samples { room, school_brief }
+import ./samples { lettered_plan, room, school_brief, waiving_brief }
 
 test "rooms may touch, or lie above one another, but not overlap" {
   first = room(0, 0, 500, 400)
@@ -118,4 +118,87 @@ test "a walk may be as long as the limit, and no longer" {
     :too_far_from_exit(RoomMiss { room: 4, limit: 3_199, actual: 3_200 }),
     :too_far_from_exit(RoomMiss { room: 5, limit: 3_199, actual: 3_200 }),
   ]
+}
+
+const all_three = "classroom hall kitchen"
+
+test "a missing neighbor belongs to the room that lacks it, and not to the neighbor" {
+  no_hall: Fault = :too_few_rooms(CountMiss { requirement: "hall", limit: 1, actual: 0 })
+  lonely: Fault = :missing_neighbor(MissingNeighbor { room: 2, neighbor: "hall" })
+  strict = measure(waiving_brief(), lettered_plan('H'))
+  expect strict.faults == [no_hall, lonely] and not strict.admissible
+
+  var brief = waiving_brief(all_three)
+  brief.rooms[2] = Requirement { ..brief.rooms[2], next_to: ["hall", "classroom"] }
+  lenient = measure(brief, lettered_plan('H'))
+  expect lenient.admissible
+    and lenient.faults
+      == [no_hall, lonely, :missing_neighbor(MissingNeighbor { room: 2, neighbor: "classroom" })]
+}
+
+test "no brief waives an unreachable room, an overlap or a long walk" {
+  brief = waiving_brief(all_three)
+  narrow: Fault = :too_small(RoomMiss { room: 5, limit: 560_000, actual: 559_300 })
+  var shut = lettered_plan('N'), wide = lettered_plan('N')
+  _ = shut.doors.pop()
+  wide.rooms[4].width = 801
+  far = [4, 5].map(at => Fault.too_far_from_exit(RoomMiss {
+    room: at,
+    limit: 3_199,
+    actual: 3_200,
+  }))
+
+  cases: List<(Report, List<Fault>)> = [
+    (measure(brief, shut), [:unreachable(AtRoom { room: 5 })]),
+    (measure(brief, wide), [:overlap(RoomPair { room: 5, other_room: 4 })]),
+    (measure(Brief { ..brief, max_walk: 3_199 }, lettered_plan('N')), far),
+  ]
+  for (report, faults) in cases {
+    expect report.faults == faults + [narrow] and not report.admissible
+  }
+}
+
+// Each of these gives the school one kind of fault, or more.
+type Flaw = small | missing | no_hall | large | dark | overlap | door | stair | shut | far
+type Flaws = List<Flaw> where it.size <= 3
+
+fn add_flaw(edit brief: Brief, edit plan: Plan, flaw: Flaw) {
+  match flaw {
+    :small => plan.rooms[2] = lettered_plan('K').rooms[2]
+    :missing => plan.rooms[5].requirement = none
+    :no_hall => plan.rooms[1].requirement = none
+    :large => plan.rooms[1] = Room { ..plan.rooms[1], y: -200, depth: 900 }
+    :dark => brief.rooms[0] = Requirement { ..brief.rooms[0], min_daylight: 5_000 }
+    :overlap => plan.rooms[4].width = 801
+    :door => plan.doors.push(samples.door(5, 5))
+    :stair => plan.stairs.push(plan.Stair { floor: 1, x: 5, y: 5 })
+    :shut => plan.doors[3] = plan.doors[4]
+    :far => brief = Brief { ..brief, max_walk: 3_199 }
+  }
+}
+
+// The requirement that a fault belongs to, if any.
+fn owner(fault: Fault, plan: Plan) -> Text? {
+  match fault {
+    :too_few_rooms(it) => it.requirement
+    :too_small(it) | :too_large(it) | :too_dark(it) => plan.rooms[it.room].requirement
+    :missing_neighbor(it) => plan.rooms[it.room].requirement
+    else => none
+  }
+}
+
+test "a plan is admissible if it fails, and each fault belongs to a waivable requirement" (
+  flaws: Flaws,
+) {
+  waived = each("", "classroom", "hall", "kitchen", "classroom hall", "hall kitchen", all_three)
+  var brief = waiving_brief(waived), plan = samples.school_plan()
+  for flaw in flaws { add_flaw(edit brief, edit plan, flaw) }
+  report = measure(brief, plan)
+  expect report.admissible
+    == (not report.passed
+      and report.faults.all(fault => owner(fault, plan) is some(name) and waived.words().has(name)))
+
+  // Nothing else in the report depends on what's waivable.
+  strict = Brief { ..brief, rooms: brief.rooms.map(it => Requirement { ..it, waivable: false }) }
+  expect measure(strict, plan) == Report { ..report, admissible: false }
 }

@@ -14,6 +14,13 @@ pub fn school_brief() -> Brief {
   }
 }
 
+// The same, with these requirements waivable.
+pub fn waiving_brief(names: Str = "classroom hall") -> Brief {
+  brief = school_brief()
+  rooms = brief.rooms.map(it => Requirement { ..it, waivable: names.words().has(it.name) })
+  Brief { ..brief, rooms }
+}
+
 pub fn room(
   x: Int,
   y: Int,
@@ -55,6 +62,22 @@ pub fn school_plan() -> Plan {
 pub fn overlapping_plan() -> Plan {
   var plan = school_plan()
   plan.rooms[2].x -= 1
+  plan
+}
+
+// P is the school. N has a narrow classroom, M is missing one, K has a small kitchen, and H has no
+// hall.
+pub fn lettered_plan(letter: u8) -> Plan {
+  var plan = school_plan()
+  match letter {
+    'P' => {}
+    'N' => plan.rooms[5].width = 799
+    'M' => plan.rooms[5].requirement = none
+    'K' => plan.rooms[2] = room(1_000, 400, 600, 300, requirement: "kitchen")
+    'H' => plan.rooms[1].requirement = none
+    else => panic("no plan has that letter")
+  }
+
   plan
 }
 

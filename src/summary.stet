@@ -7,6 +7,7 @@ import ./report { Report }
 pub data Summary {
   code: Code,
   passed: Bool,
+  admissible: Bool,
   fault_count: Int,
   total_area: Int,
   longest_walk: Int?,
@@ -21,6 +22,7 @@ pub fn Summary.of(code: Code, report: Report) -> Summary {
   Summary {
     code,
     passed: report.passed,
+    admissible: report.admissible,
     fault_count: report.faults.size,
     total_area: report.total_area,
     longest_walk: report.longest_walk,
