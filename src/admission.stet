@@ -1,4 +1,5 @@
 // The jury's vote on which admissible entries go into round 1.
+import json { Json }
 import ./competition { Code, Competition }
 
 // The entries that one juror wants to let in.
@@ -12,6 +13,12 @@ pub data Admission {
 }
 
 pub data Decision { code: Code, votes: Int, admitted: Bool }
+pub Decision is Json
+
+// From this time on, the organizer may close the vote without waiting for every juror.
+pub fn Admission.closable_at(self, competition: Competition) -> Moment {
+  @opened_at + Duration.from_seconds(competition.round_seconds)
+}
 
 // A ballot names only candidates, once each. It may name none of them, or all.
 pub spec fn Admission.is_fair(self, admit: [Code]) -> Bool {

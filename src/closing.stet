@@ -10,11 +10,15 @@ pub StageIndexes is store.Indexes<Text, Stage> {
   }
 }
 
-pub data ReportIndexes { passed_in: store.Index<Text> }
+pub data ReportIndexes { passed_in: store.Index<Text>, candidate_in: store.Index<Text> }
 
 pub ReportIndexes is store.Indexes<(Text, Code), Report> {
   fn add_keys(edit self, key: (Text, Code), report: Report) {
-    if report.passed { @passed_in.add(key.0) }
+    if report.passed {
+      @passed_in.add(key.0)
+    } else if report.admissible {
+      @candidate_in.add(key.0)
+    }
   }
 }
 
@@ -32,11 +36,17 @@ fn take_step(edit state: State, edit tx: Tx, id: Str) {
       state.measure_entry(id, code)
       state.stages.put(id, :measuring(due + 1ms))
     } else {
-      first = Voting { remaining: state.passed_codes(id), opened_at: tx.now }
-      state.stages.put(id, Stage.after(first))
+      state.stages.put(id, state.first_vote(id, tx.now))
     }
     else => panic("no step is due once the entries are measured")
   }
+}
+
+// The jury begins with round 1, unless there are entries that it could admit.
+fn State.first_vote(self, id: Str, now: Moment) -> Stage {
+  candidates = @candidate_codes(id)
+  if not candidates.is_empty() { return :admission(Admission { candidates, opened_at: now }) }
+  Stage.after(Voting { remaining: @passed_codes(id), opened_at: now })
 }
 
 // Entries are measured in the order of their codes.
@@ -62,6 +72,10 @@ fn State.passed_codes(self, id: Str) -> List<Code> {
   }
 
   keys.map(((_, code)) => code)
+}
+
+fn State.candidate_codes(self, id: Str) -> List<Code> {
+  @reports.all_with_key(it => it.candidate_in, id).keys().map(((_, code)) => code)
 }
 
 fn State.measure_entry(edit self, id: Str, code: Code) {

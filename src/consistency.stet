@@ -55,7 +55,7 @@ spec fn State.judges_those_that_passed(self) -> Bool {
       some(:voting(voting)) => voting.times_entered(key.1) == times
       some(:signing(verdict) | :revealed(verdict)) =>
         verdict.ranking.count(it => it.code == key.1) == times
-      none | some(:open(_) | :measuring(_)) => true
+      none | some(:open(_) | :measuring(_) | :admission(_)) => true
     }
   }
 }

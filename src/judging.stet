@@ -58,6 +58,8 @@ pub data Round {
 
 pub data Progress {
   stage: Phase,
+  admission: OpenAdmission? = none,
+  admissions: List<Decision>? = none,
   round: Round? = none,
   ranking: List<Place>? = none,
   signed_by: List<Text>? = none,
@@ -65,7 +67,7 @@ pub data Progress {
 
 pub Progress is Json
 
-// The open round or the verdict. No other juror's ballot leaves this module.
+// The open vote or the verdict. No other juror's ballot leaves this module.
 pub fn State.progress(self, caller: SignedIn<Text>, id: Str) -> Progress {
   claim if succeeds { @may_study(id, caller.id) }
 
@@ -88,8 +90,13 @@ pub fn State.progress(self, caller: SignedIn<Text>, id: Str) -> Progress {
   (competition, stage) = (@competition(id), @stage(id))
   match stage {
     :open(_) | :measuring(_) => panic("there's no deliberation until the entries are measured")
+    :admission(vote) => Progress {
+      stage: stage.phase(),
+      admission: OpenAdmission.of(vote, competition, caller.id),
+    }
     :voting(voting) => Progress {
       stage: stage.phase(),
+      admissions: @decisions(id),
       round: Round {
         number: voting.round,
         remaining: voting.remaining,
@@ -102,6 +109,7 @@ pub fn State.progress(self, caller: SignedIn<Text>, id: Str) -> Progress {
     }
     :signing(verdict) | :revealed(verdict) => Progress {
       stage: stage.phase(),
+      admissions: @decisions(id),
       ranking: verdict.ranking,
       signed_by: competition.juror_names(verdict.signed_by),
     }
@@ -208,7 +216,7 @@ pub fn State.sign(edit self, tx: Tx, id: Str) {
   var verdict = match @stage(id) {
     :signing(unsigned) => unsigned
     :revealed(_) => fail error.conflict("the names are already revealed", code: "revealed")
-    :open(_) | :measuring(_) | :voting(_) =>
+    :open(_) | :measuring(_) | :admission(_) | :voting(_) =>
       fail error.conflict("there's no ranking yet", code: "no_ranking")
   }
 

@@ -11,6 +11,7 @@ pub fn add_routes(edit router: http.Router<Text>) {
   router.read("GET /competitions/:id/reports", compare)
   router.read("GET /competitions/:id/reports/:code", study)
   router.read("GET /competitions/:id/jury", show_progress)
+  router.write("PUT /competitions/:id/admission/ballot", vote_on_admission)
   router.write("PUT /competitions/:id/rounds/:round/ballot", vote)
   router.write("POST /competitions/:id/rounds/:round/close", close_round)
   router.write("POST /competitions/:id/signatures", sign)
@@ -26,6 +27,24 @@ fn study(caller: SignedIn<Text>, request: Request, id: Str, code: Code) -> Exhib
 
 fn show_progress(caller: SignedIn<Text>, request: Request, id: Str) -> Progress {
   database.read(request, state => state.progress(caller, id))
+}
+
+// As a List<Code>, a number that can't be a code would be refused with a field such as `admit[0]`.
+type SentCodes = List<Int>
+  where it.all(number => Code.of(number) is not none), "must list only codes"
+
+data SentAdmission is Json { admit: SentCodes }
+
+fn vote_on_admission(
+  caller: SignedIn<Text>,
+  request: Request,
+  id: Str,
+  ballot: SentAdmission,
+) -> Response {
+  database.write(request, caller, (state, tx) => {
+    state.vote_on_admission(tx, id, ballot.admit.map(number => Code(number)))
+    http.empty(204)
+  })
 }
 
 data SentBallot is Json { against: List<Code> }

@@ -773,6 +773,135 @@ test "with one entry that passes, or none, the jury has only to sign" with scena
   })
 }
 
+// Enters these plans from samples.tests, and waits until they're measured. The entries are then
+// known by `letters`, or else by their plans' own.
+fn Contest.measure(self, plans: Str, letters: Str? = none) -> Jury {
+  codes = List.filled_by(plans.size, i => {
+    @enter(sign_up("architect{i}"), "Studio {i}", samples.lettered_plan(plans[i])).int_at("code")
+  })
+
+  wait(closing - Clock.now())
+  wait_for(1m, () => @stage() is not "open" | "measuring")
+  Jury { contest: self, letters: letters else plans, codes }
+}
+
+fn waiving_contest(jury: Str = "jo kim lee", round_seconds: Int? = none) -> Contest {
+  open_contest(jury: jury, round_seconds: round_seconds, brief: samples.waiving_brief())
+}
+
+fn Contest.admit(self, voter: TestClient, admit: [Int]) -> Reply {
+  voter.put("{@path}/admission/ballot", json.object().put("admit", copy admit).finish())
+}
+
+// A ballot of "-" admits none.
+fn Jury.admit(self, juror: Size, letters: Str) -> Reply {
+  @contest.admit(@contest.jurors[juror], @codes_of(letters.trim_chars("-")))
+}
+
+fn Jury.cast_admissions(self, ballots: Str) {
+  for juror, letters in ballots.words().list() { expect @admit(juror, letters).status() == 204 }
+}
+
+fn Jury.seen_by(self, juror: Size) -> Reply { @contest.jurors[juror].get("{@contest.path}/jury") }
+
+// Whether `admissions` has just these letters, with their votes and whether they were admitted.
+fn Jury.has_decided(self, expected: [(Str, Int, Bool)]) -> Bool {
+  decisions = expected.map(((letter, votes, admitted)) => {
+    json.object()
+      .put("code", @codes_of(letter)[0])
+      .put("votes", votes)
+      .put("admitted", admitted)
+      .finish()
+  })
+
+  @contest.progress().json_at("admissions") == "[{decisions.sorted().join(",")}]"
+}
+
+fn is_refusal(reply: Reply, status: Int, code: Str) -> Bool {
+  reply.status() == status and reply.text_at("error") == code
+}
+
+test "the jury admits one of two near misses, which joins round 1" with scenarios {
+  with_server(() => {
+    jury = waiving_contest().measure("PNMK")
+    contest = jury.contest
+    expect contest.stage() == "admission" and not contest.progress().contains("admissions")
+    expect contest.progress().json_at("admission.candidates")
+      == json.encode(jury.codes_of("NM").sorted())
+    expect is_refusal(jury.vote(0, 1, "P"), 409, "wrong_round")
+    expect is_refusal(contest.sign(contest.jurors[0]), 409, "no_ranking")
+    expect is_refusal(contest.admit(contest.town, jury.codes_of("N")), 403, "not_on_jury")
+
+    summaries = contest.jurors[0].get("{contest.path}/reports")
+    for i, code in jury.codes.sorted() {
+      admissible = "{jury.codes_of("NM").has(code)}"
+      expect summaries.json_at("reports.{i}.admissible") == admissible
+      expect contest.exhibit(code).json_at("report.admissible") == admissible
+    }
+
+    expect jury.admit(0, "NM").status() == 204
+    for refusal in ["K", "P", "NN"].map(it => jury.admit(0, it))
+        + [contest.admit(contest.jurors[0], [7])] {
+      expect refusal.status() == 400 and refusal.text_at("field") == "admit"
+    }
+
+    expect jury.seen_by(0).json_at("admission.own_ballot") == json.encode(jury.codes_of("NM"))
+    expect jury.seen_by(1).json_at("admission.voted") == `["jo"]`
+    expect not jury.seen_by(1).contains("ballot")
+
+    expect jury.admit(1, "N").status() == 204 and jury.admit(2, "-").status() == 204
+    expect jury.has_decided([("N", 2, true), ("M", 1, false)])
+    expect jury.is_in_round(1, "PN") and not contest.progress().contains("candidates")
+    expect is_refusal(jury.admit(2, "M"), 409, "no_admission")
+  })
+}
+
+test "an admission ballot can be replaced, and is refused in the same order as a round's"
+    with scenarios {
+  with_server(() => {
+    contest = waiving_contest()
+    (jo, stranger) = (contest.jurors[0], sign_up("stranger"))
+    expect is_refusal(contest.admit(stranger, [100_000]), 403, "not_on_jury")
+    expect is_refusal(contest.admit(jo, [100_000, 100_000]), 409, "no_admission")
+    expect Contest { ..contest, path: "/competitions/unknown" }.admit(jo, []).status() == 404
+    expect stranger.put("{contest.path}/admission/ballot", "\{}").text_at("field") == "admit"
+
+    jury = contest.measure("PNM")
+    expect jury.admit(0, "NM").status() == 204 and jury.admit(0, "-").status() == 204
+    expect jury.seen_by(0).json_at("admission.own_ballot") == "[]"
+    jury.cast_admissions("M NM -")
+    expect jury.has_decided([("N", 1, false), ("M", 2, true)])
+  })
+}
+
+test "admitting nobody isn't a dead heat" with scenarios {
+  with_server(() => {
+    jury = waiving_contest().measure("PPPN", letters: "ABCN")
+    jury.cast_admissions("- - -")
+    expect jury.is_in_round(1, "ABC") and jury.min_against() == 1
+    jury.cast(1, "A B C")
+    expect jury.is_in_round(2, "ABC") and jury.has_decided([("N", 0, false)])
+  })
+}
+
+test "with no admissible entry, round 1 follows measuring at once" with scenarios {
+  with_server(() => {
+    jury = waiving_contest().measure("PPK", letters: "ABK")
+    expect jury.is_in_round(1, "AB") and jury.has_decided([])
+    expect is_refusal(jury.admit(0, "-"), 409, "no_admission")
+  })
+}
+
+test "if no entry passed and the jury admits one or none, signing follows at once" with scenarios {
+  (ballots, places) = each(("N M -", ""), ("N NM -", "N1"))
+  with_server(() => {
+    jury = waiving_contest().measure("NM")
+    jury.cast_admissions(ballots)
+    expect jury.contest.stage() == "signing" and jury.listed("ranking", "place") == places
+    expect jury.contest.progress().int_at("admissions.size") == 2
+  })
+}
+
 // The same plan is entered by Ann in one world and by Bo in the other.
 test "one signature short of a majority, nobody can tell who drew a plan" with scenarios {
   set_time_limit(5m)

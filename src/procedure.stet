@@ -9,7 +9,9 @@ spec fn State.follows_procedure(self, before: State, member_id: Str, now: Moment
         and before.stages.row(id) is some(old_stage)
         and new != old_stage {
       match old_stage {
-        :open(_) | :measuring(_) => new is :open(_) | :measuring(_) or is_first_round(new)
+        :open(_) | :measuring(_) =>
+          new is :open(_) | :measuring(_) | :admission(_) or is_first_round(new)
+        :admission(_) => new is :admission(_) or is_first_round(new)
         :voting(was) => before.competitions.row(id) is some(competition)
           and (is_vote(competition, member_id, was, new)
             or is_close(competition, member_id, now, was, new))

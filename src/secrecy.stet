@@ -174,9 +174,11 @@ pub fn hidden_author_affects_no_change(
 // Whether every table but the envelopes has the same rows in both states.
 spec fn State.has_rows_of(self, other: State) -> Bool {
   // A new table won't compile until it's listed here.
-  State { competitions, stages, envelopes: _, plans, reports } = other
+  State { competitions, stages, admissions, envelopes: _, plans, reports } = other
   (every id: Text {
-    @competitions.row(id) == competitions.row(id) and @stages.row(id) == stages.row(id)
+    @competitions.row(id) == competitions.row(id)
+      and @stages.row(id) == stages.row(id)
+      and @admissions.row(id) == admissions.row(id)
   })
     and every key: (Text, Code) {
       @plans.row(key) == plans.row(key) and @reports.row(key) == reports.row(key)

@@ -1,4 +1,5 @@
 // How far a competition has got. It only moves forward.
+import ./admission { Admission }
 import ./voting { Place, Voting }
 
 // `signed_by` has jurors' ids.
@@ -8,6 +9,7 @@ pub data Verdict { ranking: List<Place>, signed_by: List<Text> = [] }
 pub type Stage =
   | open(Moment)
   | measuring(Moment)
+  | admission(Admission)
   | voting(Voting)
   | signing(Verdict)
   | revealed(Verdict)
@@ -15,15 +17,17 @@ pub type Stage =
 pub table Phase | order: Int {
   open          | 0
   measuring     | 1
-  voting        | 2
-  signing       | 3
-  revealed      | 4
+  admission     | 2
+  voting        | 3
+  signing       | 4
+  revealed      | 5
 }
 
 pub fn Stage.phase(self) -> Phase {
   match self {
     :open(_) => :open
     :measuring(_) => :measuring
+    :admission(_) => :admission
     :voting(_) => :voting
     :signing(_) => :signing
     :revealed(_) => :revealed

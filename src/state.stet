@@ -1,5 +1,5 @@
 // The stored data, and the rules that every change to it has to follow.
-part closing, consistency, entries, judging, procedure, results, secrecy
+part admitting, closing, consistency, entries, judging, procedure, results, secrecy
 
 import error
 import json { Json }
@@ -8,6 +8,7 @@ import server/http { SignedIn }
 import server/jobs
 import server/saved_state { Tx }
 import server/store
+import ./admission { Admission, AdmissionBallot, Decision }
 import ./brief { Brief }
 import ./competition { Code, Competition, Name, Person }
 import ./competition_routes { Paging }
@@ -37,6 +38,9 @@ pub type State {
     store.Table(),
   stages: store.Table<Text, Stage, store.InMemory, StageIndexes> = store.Table(),
 
+  // A competition has a row here once its admission vote has closed.
+  admissions: store.Table<Text, List<Decision>> = store.Table(),
+
   // These are by competition and code.
   envelopes: store.Table<(Text, Code), Envelope, store.InMemory, EnvelopeIndexes> = store.Table(),
   plans: store.Table<(Text, Code), Plan> = store.Table(),
@@ -52,7 +56,7 @@ pub State is saved_state.Stored {
 
   fn rules(before: State, after: State, edit tx: Tx) {
     // A new table won't compile until it's listed here.
-    State { competitions, stages, envelopes, plans, reports } = after
+    State { competitions, stages, admissions: _, envelopes, plans, reports } = after
 
     terms_are_fixed = competitions.all_old_rows(before.competitions, _ => false)
     kept_terms = tx.keeps_rule("a competition's terms never change", terms_are_fixed)
