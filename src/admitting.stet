@@ -38,6 +38,18 @@ pub fn State.vote_on_admission(edit self, tx: Tx, id: Str, admit: List<Code>) {
   }
 }
 
+// This is for when a juror is absent.
+pub fn State.close_admission(edit self, tx: Tx, id: Str) {
+  competition = @competition(id)
+  if competition.organizer.id != tx.user_id {
+    fail error.forbidden("only the organizer may close the admission vote", code: "not_organizer")
+  }
+
+  vote = @open_admission(id)
+  check_closable(competition, vote.ballots.size, vote.closable_at(competition), tx.now)
+  @end_admission(id, vote.decide(competition), tx.now)
+}
+
 fn State.open_admission(self, id: Str) -> Admission {
   if @stage(id) is :admission(vote) { return vote }
   fail error.conflict("no admission vote is open", code: "no_admission")

@@ -175,16 +175,19 @@ pub fn State.close_round(edit self, tx: Tx, id: Str, round: Int) {
   }
 
   var voting = @open_round(id, round)
-  if not competition.is_majority(voting.ballots.size) {
+  check_closable(competition, voting.ballots.size, voting.closable_at(competition), tx.now)
+  voting.close_round(tx.now)
+  @stages.put(id, Stage.after(voting))
+}
+
+fn check_closable(competition: Competition, ballot_count: Int, closable_at: Moment, now: Moment) {
+  if not competition.is_majority(ballot_count) {
     fail error.conflict("more than half of the jurors have to vote first", code: "no_quorum")
   }
 
-  if tx.now < voting.closable_at(competition) {
+  if now < closable_at {
     fail error.conflict("the other jurors have until closable_at to vote", code: "too_early")
   }
-
-  voting.close_round(tx.now)
-  @stages.put(id, Stage.after(voting))
 }
 
 // A request names its round, so that one that's late or repeated doesn't count in the next.

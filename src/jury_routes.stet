@@ -12,6 +12,7 @@ pub fn add_routes(edit router: http.Router<Text>) {
   router.read("GET /competitions/:id/reports/:code", study)
   router.read("GET /competitions/:id/jury", show_progress)
   router.write("PUT /competitions/:id/admission/ballot", vote_on_admission)
+  router.write("POST /competitions/:id/admission/close", close_admission)
   router.write("PUT /competitions/:id/rounds/:round/ballot", vote)
   router.write("POST /competitions/:id/rounds/:round/close", close_round)
   router.write("POST /competitions/:id/signatures", sign)
@@ -43,6 +44,13 @@ fn vote_on_admission(
 ) -> Response {
   database.write(request, caller, (state, tx) => {
     state.vote_on_admission(tx, id, ballot.admit.map(number => Code(number)))
+    http.empty(204)
+  })
+}
+
+fn close_admission(caller: SignedIn<Text>, request: Request, id: Str) -> Response {
+  database.write(request, caller, (state, tx) => {
+    state.close_admission(tx, id)
     http.empty(204)
   })
 }

@@ -581,8 +581,8 @@ test "the entries with the fewest votes stay, even if a majority names them" wit
   })
 }
 
-fn Jury.closable_at(self) -> Moment {
-  time.parse(@contest.progress().text_at("round.closable_at")) else panic("it isn't a time")
+fn Jury.closable_at(self, vote: Str = "round") -> Moment {
+  time.parse(@contest.progress().text_at("{vote}.closable_at")) else panic("it isn't a time")
 }
 
 test "a round's time runs from its opening, and neither a ballot nor a restart moves it"
@@ -899,6 +899,89 @@ test "if no entry passed and the jury admits one or none, signing follows at onc
     jury.cast_admissions(ballots)
     expect jury.contest.stage() == "signing" and jury.listed("ranking", "place") == places
     expect jury.contest.progress().int_at("admissions.size") == 2
+  })
+}
+
+fn Contest.close_admission(self, closer: TestClient) -> Reply {
+  closer.post("{@path}/admission/close", "")
+}
+
+test "the organizer closes the admission vote as a round, and absent jurors admit nobody"
+    with scenarios {
+  third_ballot = each("-", "N")
+  with_server(() => {
+    contest = waiving_contest(jury: "jo kim lee max nia", round_seconds: 5)
+    (town, jo) = (contest.town, contest.jurors[0])
+    expect is_refusal(contest.close_admission(jo), 403, "not_organizer")
+    expect is_refusal(contest.close_admission(town), 409, "no_admission")
+
+    jury = contest.measure("PN")
+    closable_at = jury.closable_at("admission")
+    expect closing + 5s <= closable_at <= Clock.now() + 5s
+    jury.cast_admissions("N N")
+    expect is_refusal(contest.close_admission(town), 409, "no_quorum")
+    expect jury.admit(2, third_ballot).status() == 204
+    expect is_refusal(contest.close_admission(jo), 403, "not_organizer")
+    expect is_refusal(contest.close_admission(town), 409, "too_early")
+
+    seen = [0, 1, 2].map(juror => jury.seen_by(juror).body)
+    kill()
+    start([])
+    expect [0, 1, 2].map(juror => jury.seen_by(juror).body) == seen
+    expect jury.closable_at("admission") == closable_at
+    expect is_refusal(contest.close_admission(town), 409, "too_early")
+
+    // A wait drops any part of a millisecond, and would end too soon.
+    wait(closable_at - Clock.now().round_down(1ms) + each(0s, 1h))
+    sent = Clock.now()
+    expect contest.close_admission(town).status() == 204
+    expect is_refusal(contest.close_admission(town), 409, "no_admission")
+    if third_ballot == "N" {
+      expect jury.has_decided([("N", 3, true)]) and jury.is_in_round(1, "PN")
+      expect (sent + 5s).round_down(1ms) <= jury.closable_at() <= Clock.now() + 5s
+    } else {
+      expect jury.has_decided([("N", 2, false)]) and contest.stage() == "signing"
+      expect jury.listed("ranking", "place") == "P1"
+    }
+  })
+}
+
+test "if the last admission ballot and a close come together, just one of them closes the vote"
+    with scenarios {
+  with_server(() => {
+    jury = waiving_contest(round_seconds: 0).measure("PN")
+    jury.cast_admissions("N -")
+    (ballot, close) = simulate(
+      only: [],
+      () => tasks.all(
+        () => jury.admit(2, "N"),
+        () => jury.contest.close_admission(jury.contest.town),
+      ),
+    )
+    if ballot.status() == 204 {
+      expect is_refusal(close, 409, "no_admission") and jury.has_decided([("N", 2, true)])
+    } else {
+      expect is_refusal(ballot, 409, "no_admission") and close.status() == 204
+      expect jury.has_decided([("N", 1, false)])
+    }
+  })
+}
+
+test "whatever fails while the jurors admit, the vote keeps their ballots or is decided whole"
+    with scenarios {
+  with_server(() => {
+    jury = waiving_contest().measure("PN")
+    replies = simulate(() => tasks.map_index(3, i => jury.admit(i, "N")))
+    if jury.contest.stage() == "admission" {
+      expect jury.contest.progress().int_at("admission.voted.size") < 3
+      for i, reply in replies {
+        if reply.end is :status(204) {
+          expect jury.seen_by(i).int_at("admission.own_ballot.0") == jury.codes[1]
+        }
+      }
+    } else {
+      expect jury.has_decided([("N", 3, true)]) and jury.is_in_round(1, "PN")
+    }
   })
 }
 
