@@ -74,3 +74,7 @@ pub fn Admission.decide(self, competition: Competition) -> List<Decision> {
     Decision { code, votes, admitted: competition.is_majority(votes) }
   })
 }
+
+pub fn admitted_codes(decisions: [Decision]) -> List<Code> {
+  decisions.filter(it => it.admitted).map(it => it.code)
+}

@@ -56,7 +56,7 @@ fn State.open_admission(self, id: Str) -> Admission {
 }
 
 fn State.end_admission(edit self, id: Str, decisions: List<Decision>, now: Moment) {
-  admitted = decisions.filter(it => it.admitted).map(it => it.code)
+  admitted = admitted_codes(decisions)
   first = Voting { remaining: (@passed_codes(id) + admitted).sorted(), opened_at: now }
   @admissions.put(id, decisions)
   @stages.put(id, Stage.after(first))

@@ -856,6 +856,30 @@ test "the jury admits one of two near misses, which joins round 1" with scenario
   })
 }
 
+test "an admitted entry can win, and the results say that it was admitted" with scenarios {
+  with_server(() => {
+    jury = waiving_contest().measure("PNMK")
+    contest = jury.contest
+    measured = contest.exhibit(jury.codes[1])
+    jury.cast_admissions("NM N -")
+    jury.cast(1, "P P P")
+    for juror in contest.jurors[..2] { expect contest.sign(juror).status() == 204 }
+    expect jury.has_decided([("N", 2, true), ("M", 1, false)])
+
+    results = sign_up("stranger").get("{contest.path}/results")
+    expect results.int_at("ranking.size") == 2 and results.int_at("not_passed.size") == 2
+    expect [0, 1].map(i => results.int_at("ranking.{i}.place")) == [1, 2]
+    rows = ["ranking.0", "ranking.1", "not_passed.0", "not_passed.1"]
+    expect rows.map(row => results.int_at("{row}.code"))
+      == jury.codes_of("NP") + jury.codes_of("MK").sorted()
+    expect rows.map(row => results.json_at("{row}.admitted")) == ["true", "false", "false", "false"]
+
+    expect contest.exhibit(jury.codes[1]).body == measured.body
+    expect measured.json_at("report.passed") == "false"
+      and measured.int_at("report.faults.size") == 1
+  })
+}
+
 test "an admission ballot can be replaced, and is refused in the same order as a round's"
     with scenarios {
   with_server(() => {

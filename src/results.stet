@@ -2,8 +2,8 @@
 // way to an author's name.
 part of state
 
-// An entry that didn't pass the check has no place.
-pub data Outcome { place: Int?, code: Code, author: Text, member: Text }
+// An entry has no place if it didn't pass the check, and the jury didn't admit it.
+pub data Outcome { place: Int?, code: Code, author: Text, member: Text, admitted: Bool }
 pub data Results { signed_by: List<Text>, ranking: List<Outcome>, not_passed: List<Outcome> }
 pub Results is Json
 
@@ -40,15 +40,22 @@ pub fn State.results(self, id: Str) -> Results {
   :revealed(verdict) =
     @stage(id) else fail error.conflict("the ranking hasn't been signed", code: "sealed")
   ranked = Set.of(verdict.ranking.map(it => it.code))
+  admitted = admitted_codes(@decisions(id))
   others = codes_in(@reports, id).filter(code => not ranked.has(code))
   Results {
     signed_by: @competition(id).juror_names(verdict.signed_by),
-    ranking: verdict.ranking.map(it => @outcome(id, it.code, it.place)),
-    not_passed: others.map(code => @outcome(id, code, none)),
+    ranking: verdict.ranking.map(it => @outcome(id, it.code, it.place, admitted)),
+    not_passed: others.map(code => @outcome(id, code, none, admitted)),
   }
 }
 
-fn State.outcome(self, id: Str, code: Code, place: Int?) -> Outcome {
+fn State.outcome(self, id: Str, code: Code, place: Int?, admitted: [Code]) -> Outcome {
   envelope = @envelopes.get((id, code)) else panic("every entry has an envelope")
-  Outcome { place, code, author: envelope.author, member: envelope.member.name }
+  Outcome {
+    place,
+    code,
+    author: envelope.author,
+    member: envelope.member.name,
+    admitted: admitted.has(code),
+  }
 }

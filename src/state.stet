@@ -8,7 +8,7 @@ import server/http { SignedIn }
 import server/jobs
 import server/saved_state { Tx }
 import server/store
-import ./admission { Admission, AdmissionBallot, Decision }
+import ./admission { Admission, AdmissionBallot, Decision, admitted_codes }
 import ./brief { Brief }
 import ./competition { Code, Competition, Name, Person }
 import ./competition_routes { Paging }
