@@ -1206,3 +1206,37 @@ test "a saved report keeps its faults" with scenarios {
       ]
   })
 }
+
+// A and B are the school, N has a narrow classroom, and Jo has named A in round 1.
+test "a saved competition goes on as before, with nothing waivable" with scenarios {
+  with_data_before_waivers(() => {
+    contest = contest_before_waivers("0664a3b4028da86e19695a89c5070e97")
+    jury = Jury { contest, letters: "ABN", codes: [157_201, 479_987, 888_041] }
+    expect jury.is_in_round(1, "AB") and jury.has_decided([])
+    expect jury.seen_by(0).json_at("round.own_ballot") == json.encode(jury.codes_of("A"))
+    expect contest.progress().text_at("round.closable_at") == "2027-01-10T14:15:26.015Z"
+
+    terms = contest.town.get(contest.path)
+    expect [0, 1, 2].all(i => terms.json_at("brief.rooms.{i}.waivable") == "false")
+    expect contest.exhibit(jury.codes[2]).json_at("report.admissible") == "false"
+    expect is_refusal(jury.admit(0, "N"), 409, "no_admission")
+
+    expect jury.vote(1, 1, "A").status() == 204 and jury.vote(2, 1, "B").status() == 204
+    for juror in contest.jurors[..2] { expect contest.sign(juror).status() == 204 }
+    results = contest.town.get("{contest.path}/results")
+    expect results.int_at("ranking.0.code") == jury.codes[1]
+    expect ["ranking.0", "not_passed.0"].all(row => results.json_at("{row}.admitted") == "false")
+  })
+}
+
+// It has the same three entries.
+test "a competition that was saved before closing has no admission vote" with scenarios {
+  with_data_before_waivers(() => {
+    contest = contest_before_waivers("0664a3b402a5185bd2b0db8f793db368")
+    jury = Jury { contest, letters: "ABN", codes: [501_725, 662_342, 149_313] }
+    expect contest.stage() == "open"
+    wait(2h)
+    expect jury.is_in_round(1, "AB") and jury.has_decided([])
+    expect contest.exhibit(jury.codes[2]).int_at("report.faults.0.actual") == 559_300
+  })
+}
