@@ -56,7 +56,7 @@ pub State is saved_state.Stored {
 
   fn rules(before: State, after: State, edit tx: Tx) {
     // A new table won't compile until it's listed here.
-    State { competitions, stages, admissions: _, envelopes, plans, reports } = after
+    State { competitions, stages, admissions, envelopes, plans, reports } = after
 
     terms_are_fixed = competitions.all_old_rows(before.competitions, _ => false)
     kept_terms = tx.keeps_rule("a competition's terms never change", terms_are_fixed)
@@ -120,6 +120,49 @@ pub State is saved_state.Stored {
 
     kept_reports = tx.keeps_rule("a report is made at closing, and never changes", made_at_closing)
     proved require kept_reports
+
+    only_own_admissions = stages.all_changes(before.stages, (id, old_stage, new_stage) => {
+      some(:admission(new)) = new_stage else return true
+      new.ballots.all(ballot => {
+        was_cast = old_stage is some(:admission(was)) and was.ballots.has(ballot)
+        was_cast or (ballot.juror_id == tx.user_id and before.is_juror(id, tx.user_id))
+      })
+    })
+
+    kept_admitters =
+      tx.keeps_rule("only a juror admits, and only for themselves", only_own_admissions)
+    proved require kept_admitters
+
+    admission_is_intact = stages.all_changes(before.stages, (_, old_stage, new_stage) => {
+      (some(:admission(was)), some(:admission(new))) = (old_stage, new_stage) else return true
+      others = new.ballots.filter(ballot => ballot.juror_id != tx.user_id)
+      others == was.ballots.filter(ballot => ballot.juror_id != tx.user_id)
+        and new.ballots.size <= others.size + 1
+        and Admission { ..new, ballots: was.ballots } == was
+    })
+
+    kept_admission =
+      tx.keeps_rule("during admission, a juror changes just their one ballot", admission_is_intact)
+    proved require kept_admission
+
+    admission_opens_now = stages.all_changes(before.stages, (_, old_stage, new_stage) => {
+      some(:admission(new)) = new_stage else return true
+      old_stage is some(:admission(_)) or new.opened_at == tx.now
+    })
+
+    kept_admission_opening =
+      tx.keeps_rule("the admission vote's time runs from when it opens", admission_opens_now)
+    proved require kept_admission_opening
+
+    decided_once = admissions.all_changes(before.admissions, (id, old_decisions, _) => {
+      old_decisions is none
+        and before.stages.get(id) is some(:admission(_))
+        and stages.get(id) is some(:voting(_) | :signing(_))
+    })
+
+    kept_decisions =
+      tx.keeps_rule("admission is decided as its vote closes, and is final", decided_once)
+    proved require kept_decisions
 
     only_own_ballots = stages.all_changes(before.stages, (id, old_stage, new_stage) => {
       some(:voting(new)) = new_stage else return true

@@ -202,10 +202,72 @@ test "during a round, a juror changes just their one ballot" {
   }
 }
 
+fn two_candidates(ballots: List<AdmissionBallot> = []) -> Admission {
+  Admission { candidates: [111_111, 222_222], opened_at: closing, ballots }
+}
+
+test "only a juror admits, and only for themselves" {
+  rule = "only a juror admits, and only for themselves"
+  for (user, voter, broken) in [("jo", "jo", ""), ("jo", "kim", rule), ("town", "town", rule)] {
+    voted = two_candidates([AdmissionBallot { juror_id: voter, admit: [] }])
+    expect rule_broken_by_move(user, :admission(two_candidates()), :admission(voted)) == broken
+  }
+}
+
+test "during admission, a juror changes just their one ballot" {
+  rule = "during admission, a juror changes just their one ballot"
+  jos = AdmissionBallot { juror_id: "jo", admit: [111_111] }
+  (kims, replaced) =
+    (AdmissionBallot { ..jos, juror_id: "kim" }, AdmissionBallot { ..jos, admit: [] })
+  was = two_candidates([jos, kims])
+  for (new, broken) in [
+    (two_candidates([kims, replaced]), ""),
+    (two_candidates([replaced]), rule),
+    (two_candidates([jos, kims, replaced]), rule),
+    (Admission { ..was, candidates: [111_111] }, rule),
+    (Admission { ..was, opened_at: closing - 1s }, rule),
+  ] {
+    expect rule_broken_by_move("jo", :admission(was), :admission(new)) == broken
+  }
+}
+
+test "the admission vote's time runs from when it opens" {
+  rule = "the admission vote's time runs from when it opens"
+  for (now, broken) in [(closing, ""), (closing + 1h, rule)] {
+    expect broken_rule(
+      at_stage(:measuring(closing)),
+      "",
+      now,
+      state => state.stages.put("c", :admission(two_candidates())),
+    ) == broken
+  }
+}
+
+test "admission is decided as its vote closes, and is final" {
+  rule = "admission is decided as its vote closes, and is final"
+  decisions = two_candidates().decide(school())
+  var state = at_stage(:admission(two_candidates()))
+  expect broken_rule(state, "town", it => it.end_admission("c", decisions, Moment.epoch())) == ""
+  expect broken_rule(state, "town", it => it.admissions.put("c", decisions)) == rule
+  expect broken_rule(
+    at_stage(:measuring(closing)),
+    "",
+    it => it.end_admission("c", decisions, Moment.epoch()),
+  ) == rule
+
+  state.end_admission("c", decisions, closing)
+  expect broken_rule(state, "town", it => it.admissions.put("c", [])) == rule
+  expect broken_rule(state, "town", it => it.admissions.remove("c")) == rule
+}
+
 test "a round's time runs from when it opens" {
   (rule, now) = ("a round's time runs from when it opens", closing + 1h)
   first = Voting { remaining: [111_111, 222_222], opened_at: closing }
-  (was, round) = each((Stage.measuring(closing), 1), (Stage.voting(first), 2))
+  (was, round) = each(
+    (Stage.measuring(closing), 1),
+    (Stage.admission(two_candidates()), 1),
+    (Stage.voting(first), 2),
+  )
   cases: List<(Moment?, Str)> = [(now, ""), (closing, rule), (none, rule)]
   for (opened_at, broken) in cases {
     new: Stage = :voting(Voting { ..first, round, opened_at })
@@ -286,4 +348,57 @@ test "whatever anyone tries after closing, no rule breaks, and revealed results 
   }
 
   expect state.phase("c") == :revealed
+}
+
+// The entries have the plans P, N, M, K and an overlapping one, and have just been measured.
+fn awaiting_admission() -> State {
+  var state = State {}, tx = saved_state.fake_tx("", closing)
+  state.competitions.insert("c", Competition { ..school(), brief: samples.waiving_brief() })
+  state.stages.insert("c", :open(closing))
+  for i, plan in "PNMK".bytes.map(it => samples.lettered_plan(it)) + [samples.overlapping_plan()] {
+    put_entry(edit state, ("c", 100_000 + i), "architect {i}")
+    state.plans.put(("c", 100_000 + i), plan)
+  }
+
+  while not state.stage("c").is_measured() { take_step(edit state, edit tx, "c") }
+  state
+}
+
+type Entrant = Int where 0 <= it <= 4
+type Named = List<Entrant> where it.size <= 2
+type AdmissionStep = admit(Named) | close
+
+test "whatever anyone tries during admission, just the near misses that a majority names get in" (
+  steps: List<(Member, AdmissionStep)>,
+) with settings.Given = settings.give(Organizers.only([])) {
+  var state = awaiting_admission(), latest = Map<Text, List<Int>>()
+  last_steps: List<(Member, AdmissionStep)> = [
+    (:jo, :admit([1])),
+    (:kim, :admit([1, 2])),
+    (:town, :close),
+  ]
+  for (member, step) in steps + last_steps {
+    var after = copy state, tx = saved_state.fake_tx(member.name, closing)
+    match step {
+      :admit(named) => after.vote_on_admission(tx, "c", named.map(it => Code(100_000 + it)))
+      :close => after.close_admission(tx, "c")
+    } catch e {
+      expect 400 <= e.status < 500
+      continue
+    }
+
+    saved_state.run_rules(state, after, edit tx)
+    expect tx.broken_rule is none
+    if step is :admit(named) { latest[member.name] = named.map(it => Int(it)) }
+    state = after
+  }
+
+  judged = match state.stage("c") {
+    :voting(first) => first.remaining
+    :signing(verdict) => verdict.ranking.map(it => it.code)
+    else => panic("the last steps close the vote")
+  }
+
+  admitted = [1, 2].filter(entrant => latest.count((_, named) => named.has(entrant)) >= 2)
+  expect judged == [Code(100_000)] + admitted.map(it => Code(100_000 + it))
 }
