@@ -66,6 +66,9 @@ spec fn Admission.is_named_by(self, juror_id: Str, code: Code) -> Bool {
 // Unlike in a round, the majority is of the whole jury, so a juror who didn't vote counts as a no.
 pub fn Admission.decide(self, competition: Competition) -> List<Decision> {
   claim @is_decided_as(competition, result)
+  claim every code: Code {
+    result.count(it => it.code == code) == @candidates.count(it => it == code)
+  }
 
   @candidates.map(code => {
     votes = competition.jurors.count(
@@ -76,5 +79,13 @@ pub fn Admission.decide(self, competition: Competition) -> List<Decision> {
 }
 
 pub fn admitted_codes(decisions: [Decision]) -> List<Code> {
+  claim every code: Code {
+    result.count(it => it == code) <= decisions.count(it => it.code == code)
+  }
+
+  claim every code: Code {
+    result.has(code) == decisions.any(it => it.code == code and it.admitted)
+  }
+
   decisions.filter(it => it.admitted).map(it => it.code)
 }

@@ -20,6 +20,24 @@ fn OpenAdmission.of(vote: Admission, competition: Competition, member_id: Str) -
 
 // The last juror's ballot closes the vote.
 pub fn State.vote_on_admission(edit self, tx: Tx, id: Str, admit: List<Code>) {
+  // A juror's fair ballot is always accepted while the vote is open, and counts as it was sent.
+  claim succeeds
+    == ((old self).is_juror(id, tx.user_id)
+      and (old @stages).row(id) is some(:admission(was))
+      and was.is_fair(admit))
+  claim if succeeds {
+    @competitions.row(id) is some(terms)
+      and (old @stages).row(id) is some(:admission(was))
+      and @stages.row(id) is some(new)
+      and is_admission_cast(
+        terms,
+        AdmissionBallot { juror_id: tx.user_id, admit },
+        was,
+        new,
+        @admissions.row(id),
+      )
+  }
+
   competition = @competition(id)
   if not competition.has_juror(tx.user_id) {
     fail error.forbidden("only a juror may vote", code: "not_on_jury")
@@ -40,6 +58,14 @@ pub fn State.vote_on_admission(edit self, tx: Tx, id: Str, admit: List<Code>) {
 
 // This is for when a juror is absent.
 pub fn State.close_admission(edit self, tx: Tx, id: Str) {
+  // Once the vote has its quorum and has had its time, an absent juror can't hold it up.
+  claim succeeds
+    == ((old @competitions).row(id) is some(terms)
+      and terms.organizer.id == tx.user_id
+      and (old @stages).row(id) is some(:admission(was))
+      and was.ballots.size > terms.jurors.size / 2
+      and has_admission_had_its_time(terms, was, tx.now))
+
   competition = @competition(id)
   if competition.organizer.id != tx.user_id {
     fail error.forbidden("only the organizer may close the admission vote", code: "not_organizer")
@@ -56,9 +82,24 @@ fn State.open_admission(self, id: Str) -> Admission {
 }
 
 fn State.end_admission(edit self, id: Str, decisions: List<Decision>, now: Moment) {
+  // If each admissible entry has one decision, round 1 has just those that passed or were admitted.
+  claim if (old self).judges_those_let_in() and every code: Code {
+    decisions.count(it => it.code == code)
+      == if (old self).is_admissible((id, code)) { 1 } else { 0 }
+  } {
+    @judges_those_let_in()
+  }
+
   admitted = admitted_codes(decisions)
   first = Voting { remaining: (@passed_codes(id) + admitted).sorted(), opened_at: now }
-  @admissions.put(id, decisions)
+  prove every code: Code {
+    if decisions.count(it => it.code == code) == if @is_admissible((id, code)) { 1 } else { 0 } {
+      is_in = @has_passed((id, code)) or decisions.any(it => it.code == code and it.admitted)
+      first.times_entered(code) == if is_in { 1 } else { 0 }
+    }
+  }
+
+  @admissions.insert(id, decisions)
   @stages.put(id, Stage.after(first))
 }
 

@@ -75,7 +75,13 @@ fn State.passed_codes(self, id: Str) -> List<Code> {
 }
 
 fn State.candidate_codes(self, id: Str) -> List<Code> {
-  @reports.all_with_key(it => it.candidate_in, id).keys().map(((_, code)) => code)
+  claim every code: Code {
+    result.count(it => it == code) == if @is_admissible((id, code)) { 1 } else { 0 }
+  }
+
+  keys = @reports.all_with_key(it => it.candidate_in, id).keys()
+  prove every key in keys { key.0 == id and @is_admissible(key) }
+  keys.map(((_, code)) => code)
 }
 
 fn State.measure_entry(edit self, id: Str, code: Code) {

@@ -7,7 +7,9 @@ spec fn State.is_valid(self) -> Bool {
   @has_whole_entries()
     and @has_true_reports()
     and @has_every_report()
-    and @judges_those_that_passed()
+    and @votes_on_the_admissible()
+    and @admits_by_majority()
+    and @judges_those_let_in()
 }
 
 pub proof fn new_state_is_valid() { claim State {}.is_valid() }
@@ -47,16 +49,75 @@ spec fn State.has_every_report(self) -> Bool {
   }
 }
 
-// The voting, and then the ranking, has each entry that passed once, and no other.
-spec fn State.judges_those_that_passed(self) -> Bool {
+spec fn State.has_passed(self, key: (Text, Code)) -> Bool {
+  @reports.row(key) is some(saved) and saved.passed
+}
+
+spec fn State.is_admissible(self, key: (Text, Code)) -> Bool {
+  @reports.row(key) is some(saved) and saved.admissible and not saved.passed
+}
+
+spec fn State.is_admitted(self, key: (Text, Code)) -> Bool {
+  @admissions.row(key.0) is some(decisions)
+    and decisions.any(it => it.code == key.1 and it.admitted)
+}
+
+// The admission vote, and then its decisions, has each admissible entry once, and no other. So the
+// vote is never skipped.
+spec fn State.votes_on_the_admissible(self) -> Bool {
   every key: (Text, Code) {
-    times = if @reports.row(key) is some(saved) and saved.passed { 1 } else { 0 }
+    times = if @is_admissible(key) { 1 } else { 0 }
+    decided = @admissions.row(key.0)
+    match @stages.row(key.0) {
+      none | some(:open(_) | :measuring(_)) => decided is none
+      some(:admission(vote)) =>
+        decided is none and vote.candidates.count(it => it == key.1) == times
+      some(:voting(_) | :signing(_) | :revealed(_)) => if decided is some(decisions) {
+        decisions.count(it => it.code == key.1) == times
+      } else {
+        times == 0
+      }
+    }
+  }
+}
+
+spec fn State.admits_by_majority(self) -> Bool {
+  every id: Text {
+    if @admissions.row(id) is some(decisions) {
+      @competitions.row(id) is some(terms)
+        and every it in decisions { it.admitted == (it.votes > terms.jurors.size / 2) }
+    }
+  }
+}
+
+// The voting, and then the ranking, has each entry that passed or was admitted once, and no other.
+spec fn State.judges_those_let_in(self) -> Bool {
+  every key: (Text, Code) {
+    times = if @has_passed(key) or @is_admitted(key) { 1 } else { 0 }
     match @stages.row(key.0) {
       some(:voting(voting)) => voting.times_entered(key.1) == times
       some(:signing(verdict) | :revealed(verdict)) =>
         verdict.ranking.count(it => it.code == key.1) == times
       none | some(:open(_) | :measuring(_) | :admission(_)) => true
     }
+  }
+}
+
+// An entry that didn't pass is in a round or the ranking only if it's admissible, and had the votes
+// of more than half of the jurors. procedure.stet ties those votes to their ballots.
+pub proof fn only_a_majority_admits(state: State, id: Text, code: Code) {
+  require state.is_valid()
+  require match state.stages.row(id) {
+    some(:voting(voting)) => voting.times_entered(code) > 0
+    some(:signing(verdict) | :revealed(verdict)) => verdict.ranking.any(it => it.code == code)
+    else => false
+  }
+
+  claim state.reports.row((id, code)) is some(saved) and (saved.passed or saved.admissible)
+  claim if not state.has_passed((id, code)) {
+    state.competitions.row(id) is some(terms)
+      and state.admissions.row(id) is some(decisions)
+      and decisions.any(it => it.code == code and 2 * it.votes > terms.jurors.size)
   }
 }
 

@@ -76,6 +76,21 @@ pub fn State.progress(self, caller: SignedIn<Text>, id: Str) -> Progress {
     result.ranking == verdict.ranking
   }
 
+  // The admission vote's limits are shown as they're enforced, and then its decisions as they
+  // stand.
+  claim if succeeds and @stages.row(id) is some(:admission(vote)) {
+    result.admission is some(shown)
+      and shown.candidates == vote.candidates
+      and @competitions.row(id) is some(terms)
+      and every now: Moment {
+        has_admission_had_its_time(terms, vote, now) == (now >= shown.closable_at)
+      }
+  }
+
+  claim if succeeds and @stages.row(id) is not some(:admission(_)) {
+    result.admissions is some(shown) and shown == (@admissions.row(id) else [])
+  }
+
   // A round's limits are shown as they're enforced.
   claim if succeeds and @stages.row(id) is some(:voting(voting)) {
     result.round is some(shown)

@@ -1,6 +1,6 @@
-// The only ways in which the voting may begin, go on and end in a ranking. `State.rules` has every
-// change prove that it takes one of them. None of this runs, since the last ballot of a round is
-// counted without ever being saved.
+// The only ways in which the jury's votes may begin, go on and end in a ranking. `State.rules` has
+// every change prove that it takes one of them. None of this runs, since the last ballot of a vote
+// is counted without ever being saved.
 part of state
 
 spec fn State.follows_procedure(self, before: State, member_id: Str, now: Moment) -> Bool {
@@ -10,8 +10,10 @@ spec fn State.follows_procedure(self, before: State, member_id: Str, now: Moment
         and new != old_stage {
       match old_stage {
         :open(_) | :measuring(_) =>
-          new is :open(_) | :measuring(_) | :admission(_) or is_first_round(new)
-        :admission(_) => new is :admission(_) or is_first_round(new)
+          new is :open(_) | :measuring(_) or is_new_admission(new) or is_first_round(new)
+        :admission(was) => before.competitions.row(id) is some(competition)
+          and (is_admission_vote(competition, member_id, was, new, @admissions.row(id))
+            or is_admission_close(competition, member_id, now, was, new, @admissions.row(id)))
         :voting(was) => before.competitions.row(id) is some(competition)
           and (is_vote(competition, member_id, was, new)
             or is_close(competition, member_id, now, was, new))
@@ -19,6 +21,71 @@ spec fn State.follows_procedure(self, before: State, member_id: Str, now: Moment
       }
     }
   }
+}
+
+spec fn is_new_admission(new: Stage) -> Bool {
+  new is :admission(vote) and vote.ballots.is_empty() and not vote.candidates.is_empty()
+}
+
+spec fn is_admission_vote(
+  competition: Competition,
+  member_id: Str,
+  was: Admission,
+  new: Stage,
+  decided: List<Decision>?,
+) -> Bool {
+  competition.jurors.any(juror => juror.id == member_id) and any ballot: AdmissionBallot {
+    ballot.juror_id == member_id
+      and was.is_fair(ballot.admit)
+      and is_admission_cast(competition, ballot, was, new, decided)
+  }
+}
+
+// The ballot is added, and if every juror has now voted, the vote is decided.
+spec fn is_admission_cast(
+  competition: Competition,
+  ballot: AdmissionBallot,
+  was: Admission,
+  new: Stage,
+  decided: List<Decision>?,
+) -> Bool {
+  any voted: Admission {
+    is_last = competition.jurors.all(juror => voted.ballots.any(it => it.juror_id == juror.id))
+    voted.adds_ballot(was, ballot)
+      and if is_last {
+        is_decision(competition, voted, new, decided)
+      } else {
+        new == :admission(voted)
+      }
+  }
+}
+
+spec fn is_admission_close(
+  competition: Competition,
+  member_id: Str,
+  now: Moment,
+  was: Admission,
+  new: Stage,
+  decided: List<Decision>?,
+) -> Bool {
+  member_id == competition.organizer.id
+    and was.ballots.size > competition.jurors.size / 2
+    and has_admission_had_its_time(competition, was, now)
+    and is_decision(competition, was, new, decided)
+}
+
+spec fn has_admission_had_its_time(competition: Competition, vote: Admission, now: Moment) -> Bool {
+  now >= vote.opened_at + Duration.from_ms(1_000 * competition.round_seconds)
+}
+
+// What follows is a fresh round 1, so the vote can't count as a dead heat.
+spec fn is_decision(
+  competition: Competition,
+  voted: Admission,
+  new: Stage,
+  decided: List<Decision>?,
+) -> Bool {
+  decided is some(decisions) and voted.is_decided_as(competition, decisions) and is_first_round(new)
 }
 
 spec fn is_first_round(new: Stage) -> Bool {

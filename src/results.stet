@@ -37,6 +37,15 @@ pub fn State.results(self, id: Str) -> Results {
   claim if succeeds { result.ranking.all(it => @is_credited(id, it)) }
   claim if succeeds { result.not_passed.all(it => @is_credited(id, it)) }
 
+  // An entry is shown as admitted just if the jury let it in.
+  claim if succeeds {
+    result.ranking.all(it => it.admitted == @is_admitted((id, it.code)))
+  }
+
+  claim if succeeds {
+    result.not_passed.all(it => it.admitted == @is_admitted((id, it.code)))
+  }
+
   :revealed(verdict) =
     @stage(id) else fail error.conflict("the ranking hasn't been signed", code: "sealed")
   ranked = Set.of(verdict.ranking.map(it => it.code))

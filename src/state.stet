@@ -244,7 +244,9 @@ pub State is saved_state.Stored {
       proved require if before.is_valid() { after.has_whole_entries() }
       proved require if before.is_valid() { after.has_true_reports() }
       proved require if before.is_valid() { after.has_every_report() }
-      proved require if before.is_valid() { after.judges_those_that_passed() }
+      proved require if before.is_valid() { after.votes_on_the_admissible() }
+      proved require if before.is_valid() { after.admits_by_majority() }
+      proved require if before.is_valid() { after.judges_those_let_in() }
       proved require after.follows_procedure(before, tx.user_id, tx.now)
     }
   }
