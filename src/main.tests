@@ -307,6 +307,8 @@ test "before closing, nobody else can tell that Ann has entered" with scenarios 
     outsiders = [contest.town, contest.jurors[0], bo, anonymous()]
     _ = worlds.secretly(owner: ann, outsiders, () => contest.enter(ann, "Ann & Co"))
     for outsider in outsiders {
+      _ = contest.admit(outsider, [100_000])
+      _ = contest.close_admission(outsider)
       _ = contest.vote(outsider, 1, [100_000])
       _ = outsider.post("{contest.path}/rounds/1/close", "")
       _ = contest.sign(outsider)
@@ -1026,6 +1028,8 @@ test "one signature short of a majority, nobody can tell who drew a plan" with s
     wait(day)
     for outsider in [contest.town, contest.jurors[0], cy] {
       expect outsider.delete("{contest.path}/entry").status() == 409
+      _ = contest.admit(outsider, [rival])
+      _ = contest.close_admission(outsider)
     }
 
     expect contest.vote(contest.jurors[0], 1, [rival]).status() == 204
@@ -1033,6 +1037,16 @@ test "one signature short of a majority, nobody can tell who drew a plan" with s
     expect contest.town.post("{contest.path}/rounds/1/close", "").status() == 204
     expect contest.sign(contest.jurors[0]).status() == 204
   })
+}
+
+// Has a member try each write that the jury or an architect could make after closing.
+fn Contest.try_writes(self, member: TestClient, code: Int) {
+  _ = @admit(member, [code])
+  _ = @close_admission(member)
+  _ = @vote(member, 1, [code])
+  _ = member.post("{@path}/rounds/1/close", "")
+  _ = member.delete("{@path}/entry")
+  _ = @sign(member)
 }
 
 fn vote_in_secret(edit worlds: two_worlds.Worlds) {
@@ -1046,13 +1060,7 @@ fn vote_in_secret(edit worlds: two_worlds.Worlds) {
     () => contest.vote(jo, 1, [codes[1], codes[2]]),
   )
 
-  for outsider in outsiders {
-    _ = contest.vote(outsider, 1, [codes[3]])
-    _ = outsider.post("{contest.path}/rounds/1/close", "")
-    _ = outsider.delete("{contest.path}/entry")
-    _ = contest.sign(outsider)
-  }
-
+  for outsider in outsiders { contest.try_writes(outsider, codes[3]) }
   expect contest.vote(kim, 1, [codes[0]]).status() == 204
 }
 
@@ -1062,6 +1070,72 @@ test "while a round is open, nobody else can tell how Jo voted" with scenarios {
   two_worlds.run(with_server, vote_in_secret, except: [
     "POST /competitions/:id/rounds/:round/close",
   ])
+}
+
+// The same near miss is entered by Ann in one world and by Bo in the other.
+test "nobody can tell from its admission who drew a plan" with scenarios {
+  set_time_limit(5m)
+  two_worlds.run(with_server, worlds => {
+    contest = waiving_contest(round_seconds: 0)
+    (ann, bo, cy) = (sign_up("ann"), sign_up("bo"), sign_up("cy"))
+    expect contest.enter(cy, "Studio cy").status() == 200
+    outsiders = [contest.town, contest.jurors[0], cy]
+    _ = worlds.secretly_either(
+      owner: ann,
+      outsiders,
+      () => contest.enter(ann, "Studio ann", samples.lettered_plan('N')),
+      () => contest.enter(bo, "Studio bo", samples.lettered_plan('N')),
+    )
+
+    wait(day)
+    candidate = contest.progress().int_at("admission.candidates.0")
+    for outsider in outsiders { contest.try_writes(outsider, candidate) }
+    expect contest.admit(contest.jurors[1], [candidate]).status() == 204
+    expect contest.close_admission(contest.town).status() == 204
+    expect contest.stage() == "voting"
+  })
+}
+
+// Kim's ballot makes a quorum, but it's too early for a close, which is meant to show the count.
+test "while admission is open, nobody else can tell what Jo admits" with scenarios {
+  set_time_limit(5m)
+  two_worlds.run(with_server, worlds => {
+    contest = waiving_contest(round_seconds: 2_592_000)
+    ann = sign_up("ann")
+    expect contest.enter(ann, "Studio ann", samples.lettered_plan('N')).status() == 200
+    jury = contest.measure("PM")
+    anns = contest.code_of(ann)
+    outsiders = [contest.jurors[1], contest.town, ann]
+    _ = worlds.secretly_either(
+      owner: contest.jurors[0],
+      outsiders,
+      () => jury.admit(0, "-"),
+      () => contest.admit(contest.jurors[0], [anns, jury.codes[1]]),
+    )
+
+    for outsider in outsiders { contest.try_writes(outsider, anns) }
+    expect contest.progress().json_at("admission.voted") == `["jo","kim"]`
+  })
+}
+
+test "until the results, an architect can't tell that her entry was admitted" with scenarios {
+  set_time_limit(5m)
+  two_worlds.run(with_server, worlds => {
+    contest = waiving_contest()
+    ann = sign_up("ann")
+    code = contest.enter(ann, "Studio ann", samples.lettered_plan('N')).int_at("code")
+    jury = contest.measure("PP")
+    expect jury.admit(0, "-").status() == 204
+      and contest.admit(contest.jurors[1], [code]).status() == 204
+    _ = worlds.secretly_either(
+      owner: contest.jurors[2],
+      outsiders: [ann],
+      () => contest.admit(contest.jurors[2], [code]),
+      () => jury.admit(2, "-"),
+    )
+
+    contest.try_writes(ann, code)
+  })
 }
 
 // Takes one competition from its announcement to its results, and leaves a second one open. The

@@ -126,10 +126,60 @@ pub fn hidden_ballot_changes_no_reply(
   proof_only(identical(before, after))
 }
 
+// While the admission vote is open, a reply is the same whichever entries another juror admits.
+pub fn hidden_admission_ballot_changes_no_reply(
+  edit state: State,
+  caller: SignedIn<Text>,
+  get: Get,
+  id: Text,
+  at: Size,
+  admit: List<Code>,
+) -> ProofOnly<Bool> fails nothing {
+  claim result
+
+  some(:admission(real)) = state.stages.get(id) else return proof_only(true)
+  if at >= real.ballots.size or real.ballots[at].juror_id == caller.id { return proof_only(true) }
+
+  before = state.answer(caller, get)
+  var other = copy real
+  other.ballots[at].admit = admit
+  prove other.ballots.map(it => it.juror_id) == real.ballots.map(it => it.juror_id)
+  prove other.ballots.first_where(it => it.juror_id == caller.id)
+    == real.ballots.first_where(it => it.juror_id == caller.id)
+  state.stages.put(id, :admission(other))
+  after = state.answer(caller, get)
+  prove identical(before, after) by { cases get }
+  proof_only(identical(before, after))
+}
+
+// Until the names are revealed, a reply is the same whichever entries were admitted, and so are in
+// the round or the ranking, unless it's for a juror or the organizer. The stage's name is public.
+pub fn hidden_decision_changes_no_reply(
+  edit state: State,
+  caller: SignedIn<Text>,
+  get: Get,
+  id: Text,
+  decisions: List<Decision>,
+  other: Stage,
+) -> ProofOnly<Bool> fails nothing {
+  claim result or (old state).may_study(id, caller.id)
+
+  real = state.stages.get(id) else return proof_only(true)
+  if real is :revealed(_) or other.phase() != real.phase() { return proof_only(true) }
+
+  before = state.answer(caller, get)
+  state.admissions.put(id, decisions)
+  state.stages.put(id, other)
+  after = state.answer(caller, get)
+  proof_only(identical(before, after))
+}
+
 // Every change but an announcement or an entry, whose ids and codes are random.
 pub type Change =
   | withdraw(Text)
   | closing_step(Text)
+  | vote_on_admission(Text, List<Code>)
+  | close_admission(Text)
   | vote(Text, Int, List<Code>)
   | close_round(Text, Int)
   | sign(Text)
@@ -139,6 +189,8 @@ fn attempt(take state: State, edit tx: Tx, change: Change) -> (error.Error?, Sta
   match change {
     :withdraw(id) => state.withdraw(tx, id)
     :closing_step(id) => take_step(edit state, edit tx, id)
+    :vote_on_admission(id, admit) => state.vote_on_admission(tx, id, admit)
+    :close_admission(id) => state.close_admission(tx, id)
     :vote(id, round, against) => state.vote(tx, id, round, against)
     :close_round(id, round) => state.close_round(tx, id, round)
     :sign(id) => state.sign(tx, id)
