@@ -56,6 +56,20 @@ fn largest_brief() -> Brief {
   Brief { rooms, max_walk: 1_000_000, stair_length: 800, daylight_clearance: 1_000_000 }
 }
 
+// Each room of that row is then too small and too dark, and lacks ten kinds of neighbor.
+fn strictest_brief() -> Brief {
+  brief = largest_brief()
+  rooms = List.filled_by(200, i => Requirement {
+    ..brief.rooms[i],
+    min_area: 1_000_000,
+    min_daylight: 1_000_000,
+    next_to: List.filled_by(10, j => kind(i + 2 + j)).map(it => it),
+    waivable: true,
+  })
+
+  Brief { ..brief, rooms }
+}
+
 // 1,000 rooms in a staggered row, so that the site has as many cells as it can. This one passes.
 fn long_row() -> Plan {
   rooms = List.filled_by(1_000, i => Room {
@@ -104,6 +118,35 @@ fn heap_of_rooms() -> Plan {
   }
 }
 
+fn announcement_of(brief: Brief, closes_at: Moment) -> Text {
+  json.object()
+    .put("title", "School")
+    .put("closes_at", "{closes_at}")
+    .put("jurors", List<Text>.filled(1, "town"))
+    .put("brief", brief)
+    .finish()
+}
+
+fn wait_for_stage(client: web.Client, id: Str, stage: Str, deadline: Moment) {
+  while get(client, "/competitions/{id}").at("stage").text() != stage {
+    if Clock.now() > deadline { panic("the entries weren't measured") }
+    _ = tasks.sleep(200ms)
+  }
+}
+
+// The competition's one entry has as many faults as the jury could be asked to waive.
+fn admit_longest_report(town: web.Client, id: Str, code: Int) {
+  faults = get(town, "/competitions/{id}/reports/{code}").at("report").at("faults").items().count()
+  if faults != 12_000 { panic("a fault is missing") }
+
+  ballot = json.object().put("admit", List.filled(1, code)).finish()
+  _ = call(town, "PUT", "/competitions/{id}/admission/ballot", ballot)
+  _ = call(town, "POST", "/competitions/{id}/signatures")
+  if not get(town, "/competitions/{id}/results").at("ranking").item(0).at("admitted").bool() {
+    panic("the entry wasn't admitted")
+  }
+}
+
 fn main() {
   url = settings.url("URL") else panic("URL isn't set")
   var server = start()
@@ -112,17 +155,18 @@ fn main() {
   architects = List.filled_by(plans.size, i => join(url, "architect{i}"))
 
   closes_at = Clock.now() + 15s
-  announcement = json.object()
-    .put("title", "School")
-    .put("closes_at", "{closes_at}")
-    .put("jurors", List<Text>.filled(1, "town"))
-    .put("brief", largest_brief())
-    .finish()
+  announcement = announcement_of(largest_brief(), closes_at)
   id = call(town, "POST", "/competitions", announcement).at("id").text()
   codes = List.filled_by(plans.size, i => {
     entry = json.object().put("author", "Studio {i}").put("plan", plans[i]).finish()
     call(architects[i], "PUT", "/competitions/{id}/entry", entry).at("code").int()
   })
+
+  strict_id = call(town, "POST", "/competitions", announcement_of(strictest_brief(), closes_at))
+    .at("id")
+    .text()
+  miss = json.object().put("author", "Studio 0").put("plan", long_row()).finish()
+  miss_code = call(architects[0], "PUT", "/competitions/{strict_id}/entry", miss).at("code").int()
 
   // The entries are really on the disk.
   _ = exec.stop(server, :kill, 0s)
@@ -137,11 +181,7 @@ fn main() {
   trials = plans.map(
     plan => call(town, "POST", "/competitions/{id}/trial", json.encode(plan)).root().json()
   )
-  while get(town, "/competitions/{id}").at("stage").text() != "voting" {
-    if Clock.now() > closes_at + 60s { panic("the entries weren't measured") }
-    _ = tasks.sleep(200ms)
-  }
-
+  wait_for_stage(town, id, "voting", closes_at + 60s)
   for i, code in codes {
     report = get(town, "/competitions/{id}/reports/{code}").at("report").json()
     if report != trials[i] { panic("a report differs from its trial") }
@@ -154,6 +194,9 @@ fn main() {
   if results.at("ranking").item(0).at("author").text() != "Studio 1" {
     panic("the wrong entry won")
   }
+
+  wait_for_stage(town, strict_id, "admission", closes_at + 60s)
+  admit_longest_report(town, strict_id, miss_code)
 
   if exec.stop(server, :term, 10s) is not :exited(0) { panic("the server didn't stop cleanly") }
 }
