@@ -44,8 +44,8 @@ as $bo GET $c/results
 other routes need. `POST /logout` ends it. A refusal has an `error` code, a `message`, and for bad
 input a `field`. The two lists take `?limit=` (up to 100), and `?from=` with the last page's `next`.
 
-A competition's `stage` goes `open`, `measuring`, `voting`, `signing`, `revealed`. Below, `…` is
-`/competitions/:id`.
+A competition's `stage` goes `open`, `measuring`, `admission` (if any entry is admissible), `voting`,
+`signing`, `revealed`. Below, `…` is `/competitions/:id`.
 
 | Route | Who | What |
 |-|-|-|
@@ -56,11 +56,13 @@ A competition's `stage` goes `open`, `measuring`, `voting`, `signing`, `revealed
 | `DELETE …/entry` | Its architect, until closing | Withdraws it |
 | `GET …/entry` | Its architect | The entry, with its report once it's measured |
 | `GET …/reports`, `GET …/reports/:code` | Jurors and organizer, after measuring | Summaries to compare, and one full report with its plan |
-| `GET …/jury` | The same | The open round, or the ranking and who has signed it |
+| `GET …/jury` | The same | The open `admission` vote. Later its `admissions`, with the open round, or the ranking and who has signed it |
+| `PUT …/admission/ballot` | A juror | Takes `admit`, the candidates to let in: none, some or all |
+| `POST …/admission/close` | The organizer | Closes the admission vote, on the same terms as a round |
 | `PUT …/rounds/:round/ballot` | A juror | Takes `against`, the codes to eliminate: at least the round's `min_against`, and not all |
 | `POST …/rounds/:round/close` | The organizer | Closes a round in which more than half of the jurors have voted, from its `closable_at` on |
 | `POST …/signatures` | A juror | Signs the ranking. Once more than half have, the names are revealed |
-| `GET …/results` | Any member, once revealed | The ranking with its authors, and the entries that didn't pass |
+| `GET …/results` | Any member, once revealed | The ranking with its authors, and in `not_passed` the entries with no place. Each says whether it was `admitted` |
 
 ## How a plan is measured
 Lengths are whole centimeters and areas are square centimeters, so 56 m² is 560000. A report names
@@ -78,17 +80,32 @@ rooms, doors and stairs by their positions in the plan, from 0. A plan passes if
 | A stretch of wall shared with a **neighbor** of each kind in `next_to` | `missing_neighbor` |
 | `min_daylight` of **daylight** wall: wall with `daylight_clearance` of open space in front, whose far edge no higher room covers. A basement has none | `too_dark` |
 
+`too_few_rooms`, `too_small`, `too_large`, `too_dark` and `too_far_from_exit` give `limit`, the brief's
+figure, and `actual`, the plan's. A room has a `missing_neighbor` for each kind that it lacks. So with
+the largest brief, a report can take 1.4 MB, and a competition of 1,000 such entries 1.5 GB of memory.
+
+A requirement may be `waivable`, which is false if it's left out. A plan is `admissible` if it didn't
+pass, and each of its faults belongs to a waivable requirement. `too_few_rooms` belongs to the one that
+it names, and `too_small`, `too_large`, `too_dark` and `missing_neighbor` to the one that their room
+names. No other fault can be waived.
+
 ## How the jury decides
-The entries that passed go into round 1. A round closes when the last juror votes, and eliminates the
-entries that more than half of its ballots name. But those with the fewest votes always stay.
+If any entry is admissible, the jury first votes on admitting those `candidates`. An entry is admitted
+if more than half of the whole jury name it, counting jurors who didn't vote. That's final, and doesn't
+alter its report. The vote opens when measuring ends, and closes as a round does. But it isn't a round,
+so admitting nobody doesn't raise `min_against` or help to end the voting.
+
+The entries that passed and those admitted go into round 1, on equal terms. A round closes when the
+last juror votes, and eliminates the entries that more than half of its ballots name. But those with
+the fewest votes always stay.
 
 After a round in which nobody goes out, each ballot has to name at least half of the remaining
 entries, rounded up. The open round shows that as `min_against`, which in other rounds is 1.
 
-Round 1 opens when measuring ends, and each later round when the one before closes. The open round
-shows `closable_at`, which is its opening plus `round_seconds`. From then on, the organizer may close
-it if more than half of the jurors have voted. Until then, such a close gets 409 `too_early`. Time
-alone never closes a round.
+Round 1 opens when the admission vote closes, or if there's none, when measuring ends. Each later round
+opens when the one before closes. The open round shows `closable_at`, which is its opening plus
+`round_seconds`. From then on, the organizer may close it if more than half of the jurors have voted.
+Until then, such a close gets 409 `too_early`. Time alone never closes a round.
 
 Voting ends when one entry is left, or after two rounds in a row in which nobody goes out, and then
 those left share first place. The others rank by how long they lasted, and then by fewer votes
@@ -100,6 +117,7 @@ Proved, for every brief and plan:
   be reached from outdoors by an entrance and then doors and stairs, each requirement has its count,
   areas, neighbors and daylight, and no walk is too long. Daylight and walks are judged by the
   figures in the report, and that those figures are right is only tested.
+- A plan is admissible exactly when it doesn't pass, and all of that holds but for waivable requirements.
 - Each room's area, each requirement's and the total are exact, and no room is counted toward two
   requirements.
 
@@ -110,44 +128,54 @@ Proved for every route and for the closing step, and also checked on every chang
   `ORGANIZERS`, and that its names match as they do at login, is only tested.
 - Only its architect can change an entry, and nobody can after closing. The organizer and the jurors
   can't enter from their own accounts. A report never changes.
-- A ballot or a signature can only be added by the juror whose it is. During a round, nobody can
-  change another's ballot or who remains. A signature is never removed.
-- A round's opening is the time of the change that opened it, and it never moves.
+- A ballot or a signature can only be added by the juror whose it is. During a round or the
+  admission vote, nobody can change another's ballot or which entries are in it. A signature is never
+  removed.
+- The opening of a round or of the admission vote is the time of the change that opened it, and it
+  never moves.
+- Who was admitted is saved only as the vote closes, and never changes.
 - A ranking never changes once it's drawn up, and a competition reaches `revealed` only when more
   than half of its jurors have signed.
 
 Proved for those too, but not checked as the server runs, so not of data that was saved in another way:
 - A saved report is the measure of that entry's own plan against its own competition's brief, and
   every entry has one before the jury begins.
-- The voting and the ranking have each entry that passed once, and no other. So no ranked plan has
-  overlapping or unreachable rooms.
+- There's an admission vote just if some entry is admissible, and it has each of those once, and no
+  other. An entry is admitted exactly when more than half of the whole jury have a ballot that names it.
+- The rounds and the ranking have each entry that passed or was admitted once, and no other. So no
+  ranked plan has overlapping or unreachable rooms. Round 1 starts afresh, however the admission went.
 - Each round and the ranking follow from the ballots, as "How the jury decides" says. No entry goes
   out unless more than half of its round's ballots name it, and no ballot is added that's too short.
-- A round closes only when every juror has a ballot in it, or by the organizer from its `closable_at`
-  on, once more than half have voted.
+- A round or the admission vote closes only when every juror has a ballot in it, or by the organizer
+  from its `closable_at` on, once more than half have voted.
 
 Proved of the functions that the routes call:
-- A juror's valid ballot for the open round is accepted, and counts as it was sent. A juror can sign a
-  ranking until the names are revealed, and the signature that makes a majority reveals them. An
-  entry that's accepted is saved as it was sent.
-- The `min_against` and `closable_at` that are shown are the ones that are enforced. From `closable_at`
-  on, the organizer's close of a round in which more than half have voted is accepted.
+- A juror's valid ballot for the open round or admission vote is accepted, and counts as it was sent. A
+  juror can sign a ranking until the names are revealed, and the signature that makes a majority
+  reveals them. An entry that's accepted is saved as it was sent.
+- The `candidates`, `min_against` and `closable_at` that are shown are the ones that are enforced. From
+  `closable_at` on, the organizer's close of a vote in which more than half have voted is accepted.
 - The results are refused until `revealed`. They then have the signed codes and places, every other
-  entry with no place, and each code's own author. Jurors are shown the ranking that they would sign.
+  entry with no place, each code's own author, and whether it was admitted. Jurors are shown the
+  admissions that were decided, and the ranking that they would sign.
 - You can fetch only your own entry, with its own report. A competition's plans and reports are
   refused to everyone until measuring is over, and after that to all but its own jurors and organizer.
   No GET tells anyone else what's in a plan, even once the names are revealed.
 - No GET's reply or refusal depends on who else drew a plan until the names are revealed, on whether
   anyone else has entered or what they drew until closing, or on what another juror's ballot names
-  while its round is open. Who else drew a plan makes no difference to a withdrawal, the measuring, a
-  ballot, a round's close or a signature. src/secrecy.stet has these proofs.
+  while its round or the admission vote is open. Who else drew a plan makes no difference to a
+  withdrawal, the measuring, either kind of ballot or close, or a signature.
+- Until the names are revealed, no GET tells anyone but the jurors and the organizer who was admitted,
+  beyond what they can guess from the `stage`. src/secrecy.stet has the proofs about secrets.
 
 Only tested:
 - The figures for daylight and walking distances (against slow, plain versions), which faults a
-  report names, the figures in the summaries that jurors compare, and that their list leaves none out.
+  report names and their `limit` and `actual`, the figures and `admissible` in the summaries that
+  jurors compare, and that their list leaves none out.
+- That `candidates` and `admissions` are in the order of their codes, and which refusal a request gets.
 - That the replies to the other writes keep an author secret, and that no write's reply gives away a
-  sealed entry or an open round's ballot. Each test compares two runs of the whole server that differ
-  only in the secret. Nothing checks how long a reply takes.
+  sealed entry, an open vote's ballot or who was admitted. Each test compares two runs of the whole
+  server that differ only in the secret. Nothing checks how long a reply takes.
 - That each handler passes its request on to those functions, and sends what they return, and that
   a jury is the members who were named.
 - That a valid announcement, entry or withdrawal is accepted, that `round_seconds` is saved as it was
