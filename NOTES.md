@@ -1,9 +1,12 @@
 # Notes
 
 ## Open questions about the spec
-- **Should the stage hide what the jury admitted?** Only the jurors and the organizer are told, but
-  every member sees the stage. An architect who knows the other entries can work it out: with one that
-  passed and one candidate, `voting` means admitted and `signing` means not. Here the stage stays public.
+- **May two requirements share a name?** The ticket for `also_called` doesn't say. A room with that name
+  would be for both, against rule 3. So such a brief is refused, whether the name is the other
+  requirement's own or one of its other names.
+- **Should jurors see the labels that an architect sent?** They do, as that ticket asks. But if just one
+  office is known to say `gym`, a juror can guess who drew a plan that has it. Anyone may use any name in
+  the brief, so it's only a guess. Showing jurors just the requirements' own names would prevent it.
 
 ## Rules that must always hold
 1. A plan with overlapping rooms never passes the check.
@@ -27,6 +30,10 @@
 16. Admission gives away no author, and while it's open, nobody else can tell what a juror's ballot names.
 17. An admission is final, and never alters a report.
 18. Until the names are revealed, only the jurors and the organizer are told who was admitted.
+19. Every member sees the stage, even where someone could guess an admission from it.
+20. A plan gets the same report whichever of a requirement's names its rooms use.
+21. With a brief that has no `also_called`, every plan gets the report that it got before there were
+    other names.
 
 ## Other rules that a user would notice
 - Anyone may sign up. Nothing ties an account to a person, so one person could enter twice, or both
@@ -44,8 +51,9 @@
 - Jurors aren't asked before they're named, and the organizer may be one of them.
 - Before closing, nobody is told how many entries there are, unless the competition is full.
 - A code is six random digits, and stays the same when an entry is replaced.
-- A plan has no free text, and is refused if a room names a requirement that isn't in the brief. A
-  plan with faults is accepted, and fails at closing.
+- A plan has no free text, and is refused if a room has a name that's nowhere in the brief. A plan with
+  faults is accepted, and fails at closing.
+- A brief in which two requirements share any name gets 400, with `field` `brief.rooms`.
 - Walls have no thickness, and doors, stairs and gaps need no particular width. A walk may go through
   any room, and is rounded up to a whole centimeter. Nothing checks that upper floors are supported.
 - The jury may rank a plan that misses a requirement, but only one that the brief made `waivable`, and
@@ -68,12 +76,13 @@
 - A competition that was saved before there was a `waivable` has nothing waivable. Its saved reports
   show `admissible` false, and keep their faults, with no `limit` or `actual` and at most one missing
   neighbor for each room.
+- A competition that was saved before there was an `also_called` has no other names.
 - If one entry passes or is admitted, or none, there are no rounds, but the jury still has to sign.
 - Signing twice counts once, and a signature is refused once the names are revealed.
 - The names of entries that didn't pass are revealed too. Plans are never published.
 - Sizes: a plan has up to 1,000 rooms, 2,000 doors and 200 stairs, on floors -20 to 200, and no
-  coordinate or length is over 10 km. A brief has up to 200 requirements, each with a name of up to
-  64 bytes and 10 neighbors. A title or an author has up to 200 characters, and a request with a
-  brief or a plan up to 1 MiB.
+  coordinate or length is over 10 km. A brief has up to 200 requirements, each with up to 10 other names
+  and 10 neighbors, and a name has up to 64 bytes. A title or an author has up to 200 characters, and a
+  request with a brief or a plan up to 1 MiB.
 - Quotas: a competition has up to 25 jurors and 1,000 entries. A member may announce 1,000
   competitions and enter 1,000.
