@@ -127,6 +127,62 @@ test "any future time in RFC 3339 can be a closing time, and is shown that way" 
   })
 }
 
+test "the terms show each requirement's other names" with scenarios {
+  with_server(() => {
+    contest = open_contest(brief: samples.brief_with_other_names())
+    terms = sign_up("ann").get(contest.path)
+    expect [0, 1, 2].map(i => terms.json_at("brief.rooms.{i}.also_called"))
+      == [`["studio","salle de classe"]`, `["gym"]`, "[]"]
+  })
+}
+
+// Announces the brief that has other names, with one piece of its JSON replaced.
+fn announce_changed(town: TestClient, piece: Str, replacement: Str) -> Reply {
+  body = announcement(["town"], brief: samples.brief_with_other_names())
+  town.post("/competitions", body.replace(piece, replacement))
+}
+
+test "a requirement has up to 10 other names, which may repeat, but not be another's"
+    with scenarios {
+  with_server(() => {
+    town = sign_up("town")
+    eleven = List.filled_by(11, i => "hall {i}")
+    good: List<List<Text>> = [
+      copy eleven[..10],
+      ["é".repeat(32)],
+      ["gym", "gym", "hall"],
+      ["Studio"],
+    ]
+    for names in good {
+      id = announce_changed(town, `["gym"]`, json.encode(names)).text_at("id")
+      expect town.get("/competitions/{id}").json_at("brief.rooms.1.also_called")
+        == json.encode(names)
+    }
+
+    bad: List<(List<Text>, Text)> = [
+      (eleven, "brief.rooms[1].also_called"),
+      ([""], "brief.rooms[1].also_called[0]"),
+      ([" "], "brief.rooms[1].also_called[0]"),
+      (["x".repeat(65)], "brief.rooms[1].also_called[0]"),
+      (["gym", "é".repeat(33)], "brief.rooms[1].also_called[1]"),
+      (["gym", "classroom"], "brief.rooms"),
+      (["gym", "kitchen"], "brief.rooms"),
+      (["gym", "salle de classe"], "brief.rooms"),
+    ]
+    for (names, field) in bad {
+      refusal = announce_changed(town, `["gym"]`, json.encode(names))
+      expect refusal.status() == 400 and refusal.text_at("field") == field
+    }
+  })
+}
+
+test "next_to takes only a requirement's own name" with scenarios {
+  with_server(() => {
+    refusal = announce_changed(sign_up("town"), `"next_to":["hall"]`, `"next_to":["gym"]`)
+    expect refusal.status() == 400 and refusal.text_at("field") == "brief"
+  })
+}
+
 test "a stranger can't announce on a server that lists its organizers" with scenarios {
   with_server(() => {
     (town, stranger) = (sign_up("town"), sign_up("stranger"))

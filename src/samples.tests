@@ -21,6 +21,14 @@ pub fn waiving_brief(names: Str = "classroom hall") -> Brief {
   Brief { ..brief, rooms }
 }
 
+// The same, with other names for the classroom, which is waivable, and for the hall.
+pub fn brief_with_other_names() -> Brief {
+  var brief = waiving_brief("classroom")
+  brief.rooms[0] = Requirement { ..brief.rooms[0], also_called: ["studio", "salle de classe"] }
+  brief.rooms[1] = Requirement { ..brief.rooms[1], also_called: ["gym"] }
+  brief
+}
+
 pub fn room(
   x: Int,
   y: Int,
