@@ -3,7 +3,7 @@ import error
 import json { Json }
 import server/http { Request, Response, SignedIn }
 import server/verbs { Verbs }
-import ./brief { Brief }
+import ./brief { Brief, own_names }
 import ./competition { Code, Name }
 import ./plan { Plan }
 import ./report { Report }
@@ -53,8 +53,9 @@ fn withdraw(caller: SignedIn<Text>, request: Request, id: Str) -> Response {
 
 // Besides catching a slip, this keeps an architect from signing a plan in a room's label.
 fn check_names(brief: Brief, plan: Plan, path: Str) {
+  known = own_names(brief.rooms)
   for at, room in plan.rooms {
-    if room.requirement is some(name) and not brief.rooms.any(wanted => wanted.name == name) {
+    if room.requirement is some(name) and not known.has(name) {
       fail error.with_field(
         error.bad_request("isn't in the brief"),
         "{path}rooms[{at}].requirement",

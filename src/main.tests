@@ -6,7 +6,7 @@ import server/access_test { Customer }
 import server/request_search
 import server/scenarios { Reply, TestClient, anonymous, as_user, day, kill, start, wait, wait_for }
 import server/two_worlds
-import ./brief { Brief }
+import ./brief { Brief, Requirement }
 import ./plan { Plan }
 import ./samples
 
@@ -322,6 +322,62 @@ fn Contest.enter(
   plan: Plan = samples.school_plan(),
 ) -> Reply {
   architect.put("{@path}/entry", json.object().put("author", author).put("plan", plan).finish())
+}
+
+fn Contest.trial(self, plan: Plan) -> Reply { @town.post("{@path}/trial", json.encode(plan)) }
+
+test "a trial gives the same report whichever names the rooms use" with scenarios {
+  with_server(() => {
+    var brief = samples.brief_with_other_names(), plan = samples.lettered_plan('Q')
+    if each(false, true) {
+      brief.rooms[1] = Requirement { ..brief.rooms[1], also_called: ["gym", "gym", "hall"] }
+    }
+
+    contest = open_contest(brief: brief)
+    report = contest.trial(plan)
+    expect report.json_at("passed") == "true"
+    expect report.body == contest.trial(samples.school_plan()).body
+    expect [0, 1, 2].map(i => report.json_at("requirements.{i}")) == [
+      `{"name":"classroom","is_met":true,"rooms":[4,5],"area":1120000}`,
+      `{"name":"hall","is_met":true,"rooms":[1],"area":700000}`,
+      `{"name":"kitchen","is_met":true,"rooms":[2],"area":420000}`,
+    ]
+
+    plan.rooms[4].requirement = "salle de classe"
+    expect contest.trial(plan).body == report.body
+  })
+}
+
+test "faults use a requirement's own name, and are waived as its own" with scenarios {
+  with_server(() => {
+    contest = open_contest(brief: samples.brief_with_other_names())
+    var plans = List.filled(3, samples.lettered_plan('Q'))
+    plans[0].rooms[5].width = 799
+    plans[1].rooms[4].requirement = none
+    plans[2].rooms[1].requirement = none
+    reports = plans.map(plan => contest.trial(plan))
+    expect reports.map(it => it.json_at("admissible")) == ["true", "true", "false"]
+    expect reports.map(it => it.json_at("faults")) == [
+      `[{"kind":"too_small","room":5,"limit":560000,"actual":559300}]`,
+      `[{"kind":"too_few_rooms","requirement":"classroom","limit":2,"actual":1}]`,
+      `[{"kind":"too_few_rooms","requirement":"hall","limit":1,"actual":0},`
+        + `{"kind":"missing_neighbor","room":2,"neighbor":"hall"}]`,
+    ]
+  })
+}
+
+test "a room's name has to be in its own competition's brief, exactly" with scenarios {
+  with_server(() => {
+    (named, plain) = (open_contest(brief: samples.brief_with_other_names()), open_contest("plain"))
+    ann = sign_up("ann")
+    for (contest, label) in [(named, "Gym"), (named, "gym "), (plain, "gym")] {
+      var plan = samples.lettered_plan('Q')
+      plan.rooms[1].requirement = label
+      (trial, entry) = (contest.trial(plan), contest.enter(ann, "Ann", plan))
+      expect trial.status() == 400 and trial.text_at("field") == "rooms[1].requirement"
+      expect entry.status() == 400 and entry.text_at("field") == "plan.rooms[1].requirement"
+    }
+  })
 }
 
 test "an entry can be replaced or withdrawn until closing" with scenarios {
@@ -828,6 +884,27 @@ test "with one entry that passes, or none, the jury has only to sign" with scena
     wait(day)
     for juror in contest.jurors[..2] { expect contest.sign(juror).status() == 204 }
     expect contest.town.get("{contest.path}/results").int_at("ranking.size") == entry_count
+  })
+}
+
+test "an entry keeps its architect's labels, and is judged under the brief's" with scenarios {
+  with_server(() => {
+    contest = open_contest(brief: samples.brief_with_other_names())
+    (ann, bo, sent) = (sign_up("ann"), sign_up("bo"), samples.lettered_plan('Q'))
+    codes = [contest.enter(ann, "Ann"), contest.enter(bo, "Bo", sent)].map(it => it.int_at("code"))
+    kill()
+    start([])
+    wait(day)
+    expect Jury { contest, letters: "PQ", codes }.is_in_round(1, "PQ")
+
+    juror = contest.jurors[0]
+    list = juror.get("{contest.path}/reports")
+    summaries = [0, 1].map(i => list.json_at("reports.{i}").replace("{codes.sorted()[i]}", ""))
+    expect summaries[0] == summaries[1]
+    for shown in [bo.get("{contest.path}/entry"), juror.get("{contest.path}/reports/{codes[1]}")] {
+      expect shown.json_at("plan") == json.encode(sent)
+      expect not ["gym", "studio"].any(word => shown.json_at("report").contains(word))
+    }
   })
 }
 

@@ -3,7 +3,7 @@
 // Rooms are known by their position in the list. A plan has no text of the architect's own, so it
 // can be shown to jurors without giving away a name.
 import json { Json }
-import ./brief { Length, RequirementName, max_rooms }
+import ./brief { Brief, Length, RequirementName, max_rooms, own_names }
 
 pub type Coordinate = Int where -1_000_000 <= it <= 1_000_000
 
@@ -117,3 +117,19 @@ pub fn Room.adjoins(self, other: Room) -> Bool {
 }
 
 pub fn Room.is_for(self, name: Str) -> Bool { @requirement is some(own) and own == name }
+
+// ## Other names
+
+// The same drawing, in which each room gives its requirement's own name.
+pub fn Plan.with_own_names(self, brief: Brief) -> Plan {
+  own = own_names(brief.rooms)
+  rooms = @rooms.map(room => {
+    if room.requirement is some(label) and own.get(label) is some(name) {
+      Room { ..room, requirement: name }
+    } else {
+      room
+    }
+  })
+
+  Plan { ..self, rooms }
+}

@@ -131,20 +131,22 @@ pub fn measure(brief: Brief, plan: Plan) -> Report {
     }
   }
 
-  layout = Layout.of(plan)
-  lit = daylight.wall_lengths(plan.rooms, brief.daylight_clearance)
-  walks = walking.longest_walks(plan.rooms, layout, brief.stair_length)
-  shortfalls = brief.rooms.map(wanted => requirement_faults(wanted, plan.rooms, lit))
+  // Only `named` is used from here on, so the report can't depend on which names the rooms gave.
+  named = plan.with_own_names(brief)
+  layout = Layout.of(named)
+  lit = daylight.wall_lengths(named.rooms, brief.daylight_clearance)
+  walks = walking.longest_walks(named.rooms, layout, brief.stair_length)
+  shortfalls = brief.rooms.map(wanted => requirement_faults(wanted, named.rooms, lit))
   never_waived =
-    overlap_faults(plan.rooms) + access_faults(plan, layout) + walk_faults(walks, brief.max_walk)
+    overlap_faults(named.rooms) + access_faults(named, layout) + walk_faults(walks, brief.max_walk)
   faults = never_waived + shortfalls.flat_map(it => it)
   prove shortfalls.flat_map(it => it).is_empty() == shortfalls.all(it => it.is_empty())
   prove every at, wanted in brief.rooms {
-    shortfalls[at].is_empty() == is_met(wanted, plan.rooms, lit)
+    shortfalls[at].is_empty() == is_met(wanted, named.rooms, lit)
   }
 
-  rooms = List.filled_by(plan.rooms.size, at => RoomMeasures {
-    area: plan.rooms[at].area(),
+  rooms = List.filled_by(named.rooms.size, at => RoomMeasures {
+    area: named.rooms[at].area(),
     daylight: lit[at],
     walk: walks[at],
   })
@@ -156,11 +158,11 @@ pub fn measure(brief: Brief, plan: Plan) -> Report {
       and never_waived.is_empty()
       and are_waivable(shortfalls, brief),
     faults,
-    total_area: plan.rooms.sum(room => room.area()),
+    total_area: named.rooms.sum(room => room.area()),
     longest_walk: if walks.has(none) { none } else { walks.filter_map(walk => walk).max() },
     requirements: List.filled_by(
       brief.rooms.size,
-      at => tally(brief.rooms[at].name, plan.rooms, shortfalls[at].is_empty()),
+      at => tally(brief.rooms[at].name, named.rooms, shortfalls[at].is_empty()),
     ),
     rooms,
   }

@@ -202,3 +202,23 @@ test "a plan is admissible if it fails, and each fault belongs to a waivable req
   strict = Brief { ..brief, rooms: brief.rooms.map(it => Requirement { ..it, waivable: false }) }
   expect measure(strict, plan) == Report { ..report, admissible: false }
 }
+
+// Each room takes the name that its pick points to, among those of its own requirement.
+test "a flawed plan gets the same report by any names as it does in a brief with no other names" (
+  flaws: Flaws,
+  picks: [u8; 6],
+) {
+  var plain = waiving_brief(each("", "classroom", all_three)), plan = samples.school_plan()
+  for flaw in flaws { add_flaw(edit plain, edit plan, flaw) }
+
+  var brief = copy plain, renamed = copy plan
+  for at, wanted in plain.rooms {
+    names: brief.OtherNames = ["{wanted.name} 2", wanted.name, "room {at}", "room {at}"]
+    brief.rooms[at] = Requirement { ..wanted, also_called: names }
+    for i, drawn in plan.rooms {
+      if drawn.is_for(wanted.name) { renamed.rooms[i].requirement = names[picks[i] % 4] }
+    }
+  }
+
+  expect measure(brief, renamed) == measure(plain, plan)
+}

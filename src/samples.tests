@@ -74,7 +74,7 @@ pub fn overlapping_plan() -> Plan {
 }
 
 // P is the school. N has a narrow classroom, M is missing one, K has a small kitchen, and H has no
-// hall.
+// hall. Q calls its hall a gym, and one classroom a studio.
 pub fn lettered_plan(letter: u8) -> Plan {
   var plan = school_plan()
   match letter {
@@ -83,6 +83,10 @@ pub fn lettered_plan(letter: u8) -> Plan {
     'M' => plan.rooms[5].requirement = none
     'K' => plan.rooms[2] = room(1_000, 400, 600, 300, requirement: "kitchen")
     'H' => plan.rooms[1].requirement = none
+    'Q' => {
+      plan.rooms[1].requirement = "gym"
+      plan.rooms[5].requirement = "studio"
+    }
     else => panic("no plan has that letter")
   }
 
