@@ -1447,3 +1447,46 @@ test "a competition that was saved before closing has no admission vote" with sc
     expect contest.exhibit(jury.codes[2]).int_at("report.faults.0.actual") == 559_300
   })
 }
+
+// The program wrote this one before a brief had `also_called`. The town is its own jury.
+const data_before_other_names = embed "../test/data_before_other_names/"
+
+fn with_data_before_other_names(scene: fn()) {
+  with_saved_data(data_before_other_names, Moment.from_seconds(1_799_507_500) + 1h, scene)
+}
+
+fn contest_before_other_names(id: Str) -> Contest {
+  town = old_member("town", "s_3ad4b2363788ed9190360f664726b047")
+  Contest { path: "/competitions/{id}", town, jurors: [town] }
+}
+
+// Ann has entered the school.
+test "a saved competition has no other names" with scenarios {
+  with_data_before_other_names(() => {
+    contest = contest_before_other_names("0664a47d584d283ba9cf9fb2c6d83179")
+    ann = old_member("ann", "s_cb1e5e458db468acd7e5dc83f4ebd329")
+    terms = ann.get(contest.path)
+    expect terms.text_at("stage") == "open"
+    expect [0, 1, 2].all(i => terms.json_at("brief.rooms.{i}.also_called") == "[]")
+
+    refusal = contest.enter(ann, "Ann & Co", samples.lettered_plan('Q'))
+    expect refusal.status() == 400 and refusal.text_at("field") == "plan.rooms[1].requirement"
+    wait(2h)
+    expect ann.get("{contest.path}/entry").json_at("report.passed") == "true"
+  })
+}
+
+// The earlier program made the reports on both entries.
+test "a saved admission vote goes on, and a plan's report is as it was" with scenarios {
+  with_data_before_other_names(() => {
+    contest = contest_before_other_names("0664a47d5854f803438a44bb611b3942")
+    jury = Jury { contest, letters: "PN", codes: [589_720, 287_073] }
+    for at, letter in jury.letters.bytes {
+      expect contest.exhibit(jury.codes[at]).json_at("report")
+        == contest.trial(samples.lettered_plan(letter)).body
+    }
+
+    jury.cast_admissions("N")
+    expect jury.is_in_round(1, "PN")
+  })
+}

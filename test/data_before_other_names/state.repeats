@@ -1,0 +1,1 @@
+Zâ<3xüŸ;ì¦oyŒõŠF,[7Ž$±Y@–åÃ©µ~tÝ
