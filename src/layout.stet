@@ -1,8 +1,8 @@
 // Works out which rooms a plan's doors and stairs lead between.
 part proofs/layout
 
-import ./outdoors { Outdoors, is_outdoors }
-import ./plan { Door, Plan, Room, Stair, are_apart }
+import ./outdoors { Outdoors, is_outdoors, outdoors_ignores_labels }
+import ./plan { Door, Plan, Room, Stair, are_apart, is_same_drawing }
 
 // A door or a stair between two rooms, which can be walked either way.
 pub data Passage { x: Int, y: Int, from: Size, to: Size, is_stair: Bool }

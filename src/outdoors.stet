@@ -2,7 +2,7 @@
 // courtyard is no way in or out.
 part proofs/outdoors
 
-import ./plan { Door, Room }
+import ./plan { Door, Room, have_same_shapes }
 
 // ## What it means to be outdoors, in terms of the drawing alone
 // A square is the square centimeter to the north-east of (x, y).

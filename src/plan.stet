@@ -3,7 +3,7 @@
 // Rooms are known by their position in the list. A plan has no text of the architect's own, so it
 // can be shown to jurors without giving away a name.
 import json { Json }
-import ./brief { Brief, Length, RequirementName, max_rooms, own_names }
+import ./brief { Brief, Length, Requirement, RequirementName, max_rooms, own_names }
 
 pub type Coordinate = Int where -1_000_000 <= it <= 1_000_000
 
@@ -120,8 +120,42 @@ pub fn Room.is_for(self, name: Str) -> Bool { @requirement is some(own) and own 
 
 // ## Other names
 
+// Whether the room gives one of the requirement's names.
+pub spec fn Room.is_meant_as(self, wanted: Requirement) -> Bool {
+  @requirement is some(label) and wanted.goes_by(label)
+}
+
+pub spec fn have_same_shapes(a: [Room], b: [Room]) -> Bool {
+  a.size == b.size and every at in 0..a.size {
+    a[at].floor == b[at].floor
+      and a[at].x == b[at].x
+      and a[at].y == b[at].y
+      and a[at].width == b[at].width
+      and a[at].depth == b[at].depth
+  }
+}
+
+// Whether the plans differ in nothing but their rooms' labels.
+pub spec fn is_same_drawing(a: Plan, b: Plan) -> Bool {
+  have_same_shapes(a.rooms, b.rooms) and a.doors == b.doors and a.stairs == b.stairs
+}
+
 // The same drawing, in which each room gives its requirement's own name.
 pub fn Plan.with_own_names(self, brief: Brief) -> Plan {
+  claim is_same_drawing(result, self)
+  claim every at, room in @rooms {
+    every wanted in brief.rooms {
+      result.rooms[at].is_for(wanted.name) == room.is_meant_as(wanted)
+    }
+  }
+
+  claim every at, room in @rooms {
+    brief.rooms.any(wanted => room.is_meant_as(wanted)) or result.rooms[at] == room
+  }
+
+  // So without other names, `measure` works on just the plan that it was given.
+  claim if brief.rooms.all(wanted => wanted.also_called.is_empty()) { result == self }
+
   own = own_names(brief.rooms)
   rooms = @rooms.map(room => {
     if room.requirement is some(label) and own.get(label) is some(name) {

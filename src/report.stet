@@ -2,8 +2,8 @@
 import json { Json }
 import ./brief { Brief, Requirement }
 import ./daylight
-import ./layout { Layout, are_openings_placed, can_be_reached }
-import ./plan { Plan, Room, are_apart, share_wall }
+import ./layout { Layout, access_ignores_labels, are_openings_placed, can_be_reached }
+import ./plan { Plan, Room, are_apart, is_same_drawing, share_wall }
 import ./walking
 
 pub data AtRoom { room: Size }
@@ -54,9 +54,10 @@ pub Report is Json
 
 spec fn is_labeled(room: Room, name: Str) -> Bool { room.requirement is some(own) and own == name }
 
-// Whether the tally has just the rooms that are for this requirement, once each, and their area.
+// Whether the tally has this name, just the rooms that give it, once each, and their area.
 spec fn Tally.is_exact(self, rooms: [Room], name: Str) -> Bool {
-  @rooms == range_list(0, rooms.size).filter(at => is_labeled(rooms[at], name))
+  @name == name
+    and @rooms == range_list(0, rooms.size).filter(at => is_labeled(rooms[at], name))
     and @area == rooms.sum(room => if is_labeled(room, name) { room.width * room.depth } else { 0 })
 }
 
@@ -87,39 +88,50 @@ spec fn is_accessible(plan: Plan) -> Bool {
   are_openings_placed(plan) and every at in 0..plan.rooms.size { can_be_reached(plan, at) }
 }
 
+// A plan passes if nothing is wrong with it, and only then. It's admissible if it misses some
+// waivable requirements, and nothing else is wrong with it. Daylight and walks are judged by the
+// report's own figures, which are only tested.
+spec fn Report.has_true_verdict(self, brief: Brief, plan: Plan) -> Bool {
+  is_sound = are_apart(plan.rooms)
+    and is_accessible(plan)
+    and @rooms.all(room => (room.walk else 0) <= brief.max_walk)
+  @requirements.size == brief.rooms.size
+    and @passed == (is_sound and @requirements.all(it => it.is_met))
+    and @admissible
+      == (not @passed
+        and is_sound
+        and every at, wanted in brief.rooms { wanted.waivable or @requirements[at].is_met })
+}
+
+spec fn Report.has_exact_areas(self, rooms: [Room]) -> Bool {
+  @total_area == rooms.sum(room => room.width * room.depth)
+    and @rooms.size == rooms.size
+    and every at, room in rooms { @rooms[at].area == room.width * room.depth }
+}
+
 pub fn measure(brief: Brief, plan: Plan) -> Report {
   claim if result.passed or result.admissible { are_apart(plan.rooms) }
   claim if result.passed or result.admissible {
     every at in 0..plan.rooms.size { can_be_reached(plan, at) }
   }
 
-  // A plan passes if nothing is wrong with it, and only then. Daylight and walks are judged by the
-  // report's own figures, which are only tested.
-  claim result.passed
-    == (are_apart(plan.rooms)
-      and is_accessible(plan)
-      and result.requirements.all(it => it.is_met)
-      and result.rooms.all(room => (room.walk else 0) <= brief.max_walk))
-
-  // It's admissible if it misses some waivable requirements, and nothing else is wrong with it.
-  claim result.admissible
-    == (not result.passed
-      and are_apart(plan.rooms)
-      and is_accessible(plan)
-      and (every at, wanted in brief.rooms { wanted.waivable or result.requirements[at].is_met })
-      and result.rooms.all(room => (room.walk else 0) <= brief.max_walk))
-
+  claim result.has_true_verdict(brief, plan)
+  claim result.has_exact_areas(plan.rooms)
   claim every at, wanted in brief.rooms {
     result.requirements[at].is_met
-      == is_met(wanted, plan.rooms, result.rooms.map(room => room.daylight))
+      == is_met(wanted, plan.with_own_names(brief).rooms, result.rooms.map(room => room.daylight))
   }
 
-  claim result.total_area == plan.rooms.sum(room => room.width * room.depth)
-  claim result.rooms.size == plan.rooms.size
-  claim every at, room in plan.rooms { result.rooms[at].area == room.width * room.depth }
-  claim result.requirements.size == brief.rooms.size
+  // A tally is under its requirement's own name, and has the rooms that give any of its names.
   claim every at, wanted in brief.rooms {
-    result.requirements[at].is_exact(plan.rooms, wanted.name)
+    result.requirements[at].name == wanted.name
+      and result.requirements[at].rooms
+        == range_list(0, plan.rooms.size).filter(i => plan.rooms[i].is_meant_as(wanted))
+      and result.requirements[at].area == plan.rooms.sum(room => if room.is_meant_as(wanted) {
+        room.width * room.depth
+      } else {
+        0
+      })
   }
 
   // No room is counted toward two requirements.
@@ -131,22 +143,66 @@ pub fn measure(brief: Brief, plan: Plan) -> Report {
     }
   }
 
-  // Only `named` is used from here on, so the report can't depend on which names the rooms gave.
+  claim result == measure_by_own_names(brief, plan.with_own_names(brief))
+
   named = plan.with_own_names(brief)
-  layout = Layout.of(named)
-  lit = daylight.wall_lengths(named.rooms, brief.daylight_clearance)
-  walks = walking.longest_walks(named.rooms, layout, brief.stair_length)
-  shortfalls = brief.rooms.map(wanted => requirement_faults(wanted, named.rooms, lit))
+  proof access_ignores_labels(named, plan)
+  prove are_apart(named.rooms) == are_apart(plan.rooms)
+  prove every wanted in brief.rooms {
+    range_list(0, named.rooms.size).filter(i => is_labeled(named.rooms[i], wanted.name))
+      == range_list(0, plan.rooms.size).filter(i => plan.rooms[i].is_meant_as(wanted))
+  }
+
+  prove every wanted in brief.rooms {
+    named.rooms.sum(room => if is_labeled(room, wanted.name) { room.width * room.depth } else { 0 })
+      == plan.rooms.sum(room => if room.is_meant_as(wanted) { room.width * room.depth } else { 0 })
+  }
+
+  measure_by_own_names(brief, named)
+}
+
+// A plan gets the same report whichever of a requirement's names its rooms use.
+pub proof fn names_make_no_difference(brief: Brief, a: Plan, b: Plan) {
+  require is_same_drawing(a, b)
+  require every at in 0..a.rooms.size {
+    a.rooms[at].requirement == b.rooms[at].requirement
+      or brief.rooms.any(it => a.rooms[at].is_meant_as(it) and b.rooms[at].is_meant_as(it))
+  }
+
+  claim if measure(brief, a) returns one {
+    if measure(brief, b) returns other { one == other }
+  }
+
+  prove a.with_own_names(brief) == b.with_own_names(brief)
+}
+
+// This and the functions below know nothing of other names.
+fn measure_by_own_names(brief: Brief, plan: Plan) -> Report {
+  claim result.has_true_verdict(brief, plan)
+  claim result.has_exact_areas(plan.rooms)
+  claim every at, wanted in brief.rooms {
+    result.requirements[at].is_met
+      == is_met(wanted, plan.rooms, result.rooms.map(room => room.daylight))
+  }
+
+  claim every at, wanted in brief.rooms {
+    result.requirements[at].is_exact(plan.rooms, wanted.name)
+  }
+
+  layout = Layout.of(plan)
+  lit = daylight.wall_lengths(plan.rooms, brief.daylight_clearance)
+  walks = walking.longest_walks(plan.rooms, layout, brief.stair_length)
+  shortfalls = brief.rooms.map(wanted => requirement_faults(wanted, plan.rooms, lit))
   never_waived =
-    overlap_faults(named.rooms) + access_faults(named, layout) + walk_faults(walks, brief.max_walk)
+    overlap_faults(plan.rooms) + access_faults(plan, layout) + walk_faults(walks, brief.max_walk)
   faults = never_waived + shortfalls.flat_map(it => it)
   prove shortfalls.flat_map(it => it).is_empty() == shortfalls.all(it => it.is_empty())
   prove every at, wanted in brief.rooms {
-    shortfalls[at].is_empty() == is_met(wanted, named.rooms, lit)
+    shortfalls[at].is_empty() == is_met(wanted, plan.rooms, lit)
   }
 
-  rooms = List.filled_by(named.rooms.size, at => RoomMeasures {
-    area: named.rooms[at].area(),
+  rooms = List.filled_by(plan.rooms.size, at => RoomMeasures {
+    area: plan.rooms[at].area(),
     daylight: lit[at],
     walk: walks[at],
   })
@@ -158,11 +214,11 @@ pub fn measure(brief: Brief, plan: Plan) -> Report {
       and never_waived.is_empty()
       and are_waivable(shortfalls, brief),
     faults,
-    total_area: named.rooms.sum(room => room.area()),
+    total_area: plan.rooms.sum(room => room.area()),
     longest_walk: if walks.has(none) { none } else { walks.filter_map(walk => walk).max() },
     requirements: List.filled_by(
       brief.rooms.size,
-      at => tally(brief.rooms[at].name, named.rooms, shortfalls[at].is_empty()),
+      at => tally(brief.rooms[at].name, plan.rooms, shortfalls[at].is_empty()),
     ),
     rooms,
   }

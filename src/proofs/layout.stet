@@ -65,3 +65,58 @@ proof fn no_two_overlap(rooms: [Room]) {
     }
   }
 }
+
+// ## Labels make no difference
+
+proof fn outer_door_ignores_labels(a: Plan, b: Plan, door: Door) {
+  require is_same_drawing(a, b)
+  claim leads_outside(door, a.rooms) == leads_outside(door, b.rooms)
+
+  outdoors_ignores_labels(a.rooms, b.rooms, door.x, door.y)
+  outdoors_ignores_labels(a.rooms, b.rooms, door.x - 1, door.y - 1)
+}
+
+proof fn route_ignores_labels(a: Plan, b: Plan, at: Int, steps: Int) {
+  require is_same_drawing(a, b)
+  claim has_route(a, at, steps) == has_route(b, at, steps)
+  decreases steps
+
+  if steps <= 0 {
+    prove every door in a.doors {
+      leads_outside(door, a.rooms) == leads_outside(door, b.rooms)
+    } by {
+      outer_door_ignores_labels(a, b, door)
+    }
+  } else {
+    prove every previous in 0..a.rooms.size {
+      has_route(a, previous, steps - 1) == has_route(b, previous, steps - 1)
+        and are_joined(a, previous, at) == are_joined(b, previous, at)
+    } by {
+      route_ignores_labels(a, b, previous, steps - 1)
+    }
+  }
+}
+
+pub proof fn access_ignores_labels(a: Plan, b: Plan) {
+  require is_same_drawing(a, b)
+  claim are_openings_placed(a) == are_openings_placed(b)
+  claim every at in 0..a.rooms.size { can_be_reached(a, at) == can_be_reached(b, at) }
+
+  prove every door in a.doors {
+    is_door_placed(door, a.rooms) == is_door_placed(door, b.rooms)
+  } by {
+    outer_door_ignores_labels(a, b, door)
+    prove a.rooms.count(room => is_within(door, room))
+      == b.rooms.count(room => is_within(door, room))
+  }
+
+  prove every stair in a.stairs {
+    is_stair_placed(stair, a.rooms) == is_stair_placed(stair, b.rooms)
+  }
+
+  prove every at in 0..a.rooms.size {
+    every steps: Int { has_route(a, at, steps) == has_route(b, at, steps) }
+  } by {
+    route_ignores_labels(a, b, at, steps)
+  }
+}

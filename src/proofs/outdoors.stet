@@ -208,3 +208,33 @@ proof fn flood_finds_the_outdoors(map: Outdoors, rooms: [Room]) {
     floods_every_approach(map, rooms, x, y, moves.count)
   }
 }
+
+// ## Labels make no difference
+
+proof fn approach_ignores_labels(a: [Room], b: [Room], x: Int, y: Int, moves: Int) {
+  require have_same_shapes(a, b)
+  claim has_approach(a, x, y, moves) == has_approach(b, x, y, moves)
+  decreases moves
+
+  if moves > 0 {
+    prove every from_x: Int {
+      every from_y: Int {
+        has_approach(a, from_x, from_y, moves - 1) == has_approach(b, from_x, from_y, moves - 1)
+          and is_clear(a, from_x, from_y, x, y) == is_clear(b, from_x, from_y, x, y)
+      }
+    } by {
+      approach_ignores_labels(a, b, from_x, from_y, moves - 1)
+    }
+  }
+}
+
+pub proof fn outdoors_ignores_labels(a: [Room], b: [Room], x: Int, y: Int) {
+  require have_same_shapes(a, b)
+  claim is_outdoors(a, x, y) == is_outdoors(b, x, y)
+
+  prove every moves: Moves {
+    has_approach(a, x, y, moves.count) == has_approach(b, x, y, moves.count)
+  } by {
+    approach_ignores_labels(a, b, x, y, moves.count)
+  }
+}
