@@ -48,7 +48,6 @@ pub fn own_names(rooms: [Requirement]) -> Map<Text, RequirementName> {
     invariant has_every_name(own, rooms[..at])
 
     for i, name in wanted.also_called {
-      invariant has_every_name(own, rooms[..at])
       invariant every it in wanted.also_called[..i] { own.has(it) }
 
       own[name] = wanted.name

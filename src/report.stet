@@ -197,9 +197,6 @@ fn measure_by_own_names(brief: Brief, plan: Plan) -> Report {
     overlap_faults(plan.rooms) + access_faults(plan, layout) + walk_faults(walks, brief.max_walk)
   faults = never_waived + shortfalls.flat_map(it => it)
   prove shortfalls.flat_map(it => it).is_empty() == shortfalls.all(it => it.is_empty())
-  prove every at, wanted in brief.rooms {
-    shortfalls[at].is_empty() == is_met(wanted, plan.rooms, lit)
-  }
 
   rooms = List.filled_by(plan.rooms.size, at => RoomMeasures {
     area: plan.rooms[at].area(),

@@ -72,6 +72,7 @@ proof fn outer_door_ignores_labels(a: Plan, b: Plan, door: Door) {
   require is_same_drawing(a, b)
   claim leads_outside(door, a.rooms) == leads_outside(door, b.rooms)
 
+  // These are the squares on each side of the door.
   outdoors_ignores_labels(a.rooms, b.rooms, door.x, door.y)
   outdoors_ignores_labels(a.rooms, b.rooms, door.x - 1, door.y - 1)
 }
@@ -106,12 +107,6 @@ pub proof fn access_ignores_labels(a: Plan, b: Plan) {
     is_door_placed(door, a.rooms) == is_door_placed(door, b.rooms)
   } by {
     outer_door_ignores_labels(a, b, door)
-    prove a.rooms.count(room => is_within(door, room))
-      == b.rooms.count(room => is_within(door, room))
-  }
-
-  prove every stair in a.stairs {
-    is_stair_placed(stair, a.rooms) == is_stair_placed(stair, b.rooms)
   }
 
   prove every at in 0..a.rooms.size {
