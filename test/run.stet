@@ -40,6 +40,10 @@ fn join(url: Url, name: Str) -> web.Client {
 
 fn kind(number: Int) -> Text { "kind {number % 200}".pad_end(64, '.') }
 
+fn other_name(number: Int, which: Int) -> Text {
+  "kind {number % 200}, name {which}".pad_start(64, '.')
+}
+
 // In a row of rooms whose kinds go in order, each has the neighbor that it needs.
 fn largest_brief() -> Brief {
   rooms = List.filled_by(200, i => {
@@ -50,6 +54,7 @@ fn largest_brief() -> Brief {
       min_area: 1,
       min_daylight: 1,
       next_to: next_to.map(it => it),
+      also_called: List.filled_by(10, j => other_name(i, j)).map(it => it),
     }
   })
 
@@ -83,6 +88,13 @@ fn long_row() -> Plan {
 
   inner = List.filled_by(999, i => Door { floor: 0, x: (999 - i) * 100, y: 2_000 })
   Plan { rooms, doors: inner + [Door { floor: 0, x: 0, y: 2_000, kind: :entrance }] }
+}
+
+fn long_row_by_other_names() -> Plan {
+  row = long_row()
+  rooms =
+    List.filled_by(1_000, i => Room { ..row.rooms[i], requirement: other_name(i, 5 + i / 200) })
+  Plan { ..row, rooms }
 }
 
 // One hall that has every door and stair, each on lines of its own, beside scattered rooms.
@@ -151,7 +163,7 @@ fn main() {
   url = settings.url("URL") else panic("URL isn't set")
   var server = start()
   town = join(url, "town")
-  plans = [long_row(), long_row(), many_doors(), heap_of_rooms()]
+  plans = [long_row(), long_row_by_other_names(), many_doors(), heap_of_rooms()]
   architects = List.filled_by(plans.size, i => join(url, "architect{i}"))
 
   closes_at = Clock.now() + 15s
@@ -165,7 +177,7 @@ fn main() {
   strict_id = call(town, "POST", "/competitions", announcement_of(strictest_brief(), closes_at))
     .at("id")
     .text()
-  miss = json.object().put("author", "Studio 0").put("plan", long_row()).finish()
+  miss = json.object().put("author", "Studio 0").put("plan", plans[1]).finish()
   miss_code = call(architects[0], "PUT", "/competitions/{strict_id}/entry", miss).at("code").int()
 
   // The entries are really on the disk.
@@ -181,6 +193,7 @@ fn main() {
   trials = plans.map(
     plan => call(town, "POST", "/competitions/{id}/trial", json.encode(plan)).root().json()
   )
+  if trials[0] != trials[1] { panic("other names changed a report") }
   wait_for_stage(town, id, "voting", closes_at + 60s)
   for i, code in codes {
     report = get(town, "/competitions/{id}/reports/{code}").at("report").json()
