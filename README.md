@@ -84,6 +84,11 @@ rooms, doors and stairs by their positions in the plan, from 0. A plan passes if
 figure, and `actual`, the plan's. A room has a `missing_neighbor` for each kind that it lacks. So with
 the largest brief, a report can take 1.4 MB, and a competition of 1,000 such entries 1.5 GB of memory.
 
+A requirement may have `also_called`, a list of up to 10 other names, as in `"also_called": ["gym"]` for
+a `hall`. A room that gives one of those, exactly, is for that requirement. No two requirements may
+share a name. `next_to`, reports and summaries use only a requirement's own name, but a plan is kept and
+shown with the labels that its architect sent, so a juror may recognize an office's word for a room.
+
 A requirement may be `waivable`, which is false if it's left out. A plan is `admissible` if it didn't
 pass, and each of its faults belongs to a waivable requirement. `too_few_rooms` belongs to the one that
 it names, and `too_small`, `too_large`, `too_dark` and `missing_neighbor` to the one that their room
@@ -119,7 +124,10 @@ Proved, for every brief and plan:
   figures in the report, and that those figures are right is only tested.
 - A plan is admissible exactly when it doesn't pass, and all of that holds but for waivable requirements.
 - Each room's area, each requirement's and the total are exact, and no room is counted toward two
-  requirements.
+  requirements. A requirement's rooms are just those that give its own name or one of its others.
+- A plan gets the same report whichever of a requirement's names its rooms use.
+- With a brief that has no `also_called`, the plan that's measured is just the one that was sent. That
+  its report is the one that earlier versions gave is only tested.
 
 Proved for every route and for the closing step, and also checked on every change as the server runs:
 - A competition's brief, jury, closing time and `round_seconds` never change, and it never closes
@@ -172,15 +180,17 @@ Only tested:
 - The figures for daylight and walking distances (against slow, plain versions), which faults a
   report names and their `limit` and `actual`, the figures and `admissible` in the summaries that
   jurors compare, and that their list leaves none out.
+- That a room's name is refused just if it's nowhere in the brief, and that faults and summaries use
+  requirements' own names.
 - That `candidates` and `admissions` are in the order of their codes, and which refusal a request gets.
 - That the replies to the other writes keep an author secret, and that no write's reply gives away a
   sealed entry, an open vote's ballot or who was admitted. Each test compares two runs of the whole
   server that differ only in the secret. Nothing checks how long a reply takes.
 - That each handler passes its request on to those functions, and sends what they return, and that
   a jury is the members who were named.
-- That a valid announcement, entry or withdrawal is accepted, that `round_seconds` is saved as it was
-  announced, that a withdrawn entry is gone, that the closing step runs on time, that an earlier
-  version's data opens, and recovery from crashes and a failing disk.
+- That a valid announcement, entry or withdrawal is accepted, that `round_seconds` and `also_called`
+  are saved as they were announced, that a withdrawn entry is gone, that the closing step runs on time,
+  that an earlier version's data opens, and recovery from crashes and a failing disk.
 
 The proofs trust the server library's store and sign-in. They cover calls that return, so they don't
 rule out a panic.
