@@ -126,10 +126,11 @@ Proved, for every brief and plan:
 - Each room's area, each requirement's and the total are exact, and no room is counted toward two
   requirements. A requirement's rooms are just those that give its own name or one of its others.
 - A plan gets the same report whichever of a requirement's names its rooms use.
-- With a brief that has no `also_called`, the plan that's measured is just the one that was sent. That
-  its report is the one that earlier versions gave is only tested.
+- With a brief that has no `also_called`, no room is relabeled before it's measured. That the report is
+  then the one that earlier versions gave is only tested.
 
-Proved for every route and for the closing step, and also checked on every change as the server runs:
+Proved for every route and for the closing step (which closes entries and measures them), and also
+checked on every change as the server runs:
 - A competition's brief, jury, closing time and `round_seconds` never change, and it never closes
   early or goes back a stage. Nobody is on a jury twice.
 - If the server was started with a list of organizers, nobody else announces. Reading that list from
@@ -145,7 +146,9 @@ Proved for every route and for the closing step, and also checked on every chang
 - A ranking never changes once it's drawn up, and a competition reaches `revealed` only when more
   than half of its jurors have signed.
 
-Proved for those too, but not checked as the server runs, so not of data that was saved in another way:
+Proved for every route and for the closing step, but not checked as the server runs. The first three
+assume that all of the saved data already follows them. A report that was saved before there was a
+`waivable` may not, and then they aren't proved for any competition on that server, even a new one:
 - A saved report is the measure of that entry's own plan against its own competition's brief, and
   every entry has one before the jury begins.
 - There's an admission vote just if some entry is admissible, and it has each of those once, and no
@@ -166,15 +169,22 @@ Proved of the functions that the routes call:
 - The results are refused until `revealed`. They then have the signed codes and places, every other
   entry with no place, each code's own author, and whether it was admitted. Jurors are shown the
   admissions that were decided, and the ranking that they would sign.
-- You can fetch only your own entry, with its own report. A competition's plans and reports are
-  refused to everyone until measuring is over, and after that to all but its own jurors and organizer.
-  No GET tells anyone else what's in a plan, even once the names are revealed.
-- No GET's reply or refusal depends on who else drew a plan until the names are revealed, on whether
-  anyone else has entered or what they drew until closing, or on what another juror's ballot names
-  while its round or the admission vote is open. Who else drew a plan makes no difference to a
-  withdrawal, the measuring, either kind of ballot or close, or a signature.
-- Until the names are revealed, no GET tells anyone but the jurors and the organizer who was admitted,
-  beyond what they can guess from the `stage`. src/secrecy.stet has the proofs about secrets.
+- `GET …/entry` gives you only your own entry and its report. `GET …/reports` and `GET …/reports/:code`
+  are refused to everyone until measuring is over, and after that to all but that competition's jurors
+  and organizer.
+- Whose name is on someone else's entry makes no difference to a withdrawal, the measuring, a ballot,
+  the closing of a vote, or a signature.
+
+Proved of the function behind each GET, in src/secrecy.stet. Neither a reply nor a refusal tells you:
+- Whether anyone else has entered, until closing.
+- Whose name is on someone else's entry, until the names are revealed. A plan's labels or style may
+  still hint at its author, and it isn't proved that a code gives no hint.
+- Someone else's plan, even once the names are revealed, unless you're a juror or the organizer and
+  measuring is over. This doesn't cover its report, which has its rooms' areas and its faults. The
+  routes for reports are guarded as above, but it isn't proved that no other GET shows part of one.
+- What another juror's ballot names, while its round or the admission vote is open.
+- Who was admitted, until the names are revealed, unless you're a juror or the organizer. You may still
+  guess it from the `stage`.
 
 Only tested:
 - The figures for daylight and walking distances (against slow, plain versions), which faults a
@@ -182,18 +192,22 @@ Only tested:
   jurors compare, and that their list leaves none out.
 - That a room's name is refused just if it's nowhere in the brief, and that faults and summaries use
   requirements' own names.
-- That `candidates` and `admissions` are in the order of their codes, and which refusal a request gets.
-- That the replies to the other writes keep an author secret, and that no write's reply gives away a
-  sealed entry, an open vote's ballot or who was admitted. Each test compares two runs of the whole
-  server that differ only in the secret. Nothing checks how long a reply takes.
+- That architects, jurors and the organizer do get the entries, reports and votes that they may see,
+  and which refusal any other request gets.
+- The `remaining`, `eliminated`, `voted`, `own_ballot` and `signed_by` that are shown, and that
+  `candidates` and `admissions` are in the order of their codes.
+- That no write's reply gives away an author, a sealed entry, an open vote's ballot or who was
+  admitted. Each test compares two runs of the whole server that differ only in the secret. Nothing
+  checks how long a reply takes.
 - That each handler passes its request on to those functions, and sends what they return, and that
   a jury is the members who were named.
-- That a valid announcement, entry or withdrawal is accepted, that `round_seconds` and `also_called`
-  are saved as they were announced, that a withdrawn entry is gone, that the closing step runs on time,
-  that an earlier version's data opens, and recovery from crashes and a failing disk.
+- That a valid announcement, entry or withdrawal is accepted, that the brief and the other terms are
+  saved as they were announced, that a withdrawn entry is gone, that the closing step runs on time and
+  finishes, that an earlier version's data opens, and recovery from crashes and a failing disk.
 
 The proofs trust the server library's store and sign-in. They cover calls that return, so they don't
-rule out a panic.
+rule out a panic. They also assume that there's room to save: once memory is full, even a valid ballot
+gets 507, and measuring stops.
 
 Whoever can read the data folder can read the entries and their authors, so don't let a juror run the
 server.
