@@ -43,3 +43,48 @@ README.md or NOTES.md names each of these gaps. I tried them, and each could hur
   daylight, with a clearance of 300.
 - **A unanimous count gives away every ballot,** as when 3 of 3 jurors voted against an entry.
 - **A free name in `ORGANIZERS` can be taken.** I signed up as the listed `county`, and announced.
+
+## 2027-01-09, at 1bf12b0
+This review looked where the one above didn't. I found a second way into its bug, which is still open, and
+no wrong report, wrong ranking, revealed author or lost data. On the built server I tried:
+- 600 plans of up to 354 rooms, each turned, mirrored, reordered, moved to the limits of the coordinates
+  and made 5,000 times as large. Their verdicts, areas, daylight and walks agreed.
+- 1,000 admissible entries with the largest reports, through to the results, with 25 jurors and ballots of
+  up to 1,000 codes. That took 1.5 GB, as README.md says. Also both quotas, and 1,000 closings at once.
+- Entering while 600 competitions were measuring costly plans, and during 1,000 costly trials at once.
+  No entry was refused, or waited over 0.6 s. One whose last byte came after closing was refused.
+- Upgrades from builds of four earlier versions, stopped or killed with competitions open, measuring,
+  voting, signing and revealed. Each went on to its results. Going back kept the data, or didn't start.
+- A data folder that was removed, moved or replaced while in use, flipped bits, and files that couldn't
+  grow. Files that were overwritten in place while in use were reported as damaged only at the next start.
+- Odd JSON, headers, paths and members' names, and odd values of `ORGANIZERS`, none of which let a stranger announce.
+
+### Bug: a stranger can fill the memory with tiny entries too, and withdrawing them doesn't free it
+**Input.** Start the server with `STET_MEMORY=1G ORGANIZERS=town`. The town announces two competitions with
+example/brief.json. A stranger makes 572 accounts from one address, and keeps replacing their entries in
+the first with this one, under a new `idempotency-key` header each time:
+
+    {"author": "x", "plan": {"rooms": [{"floor": 0, "x": 0, "y": 0, "width": 1, "depth": 1}]}}
+
+Send it from 32 accounts at once until each gets 507, and then from the other 540 until they do. Then go on
+for a minute, one request at a time, from the last 200 in turn. That's about 3 million requests in six
+minutes. Without that last minute, the service recovered by itself.
+
+**Right answer.** Architects can still enter, for the same reasons as in the review above. Here the stranger
+never has more than 572 entries of one room, so a limit on entries or their size wouldn't stop it.
+
+**What it did.** The server grew to 765 MB, and example/plan.json got 507 from each new architect in the
+second competition, whose deadline stands. It was the same 30 s after the stranger had stopped and had
+withdrawn every entry. A juror could still replace a ballot. After a restart, entries were accepted again,
+but the server still used 746 MB.
+
+### For the owner to decide
+README.md or NOTES.md names or hints at each of these gaps, and the review above doesn't list them.
+- **An architect can choose their code,** by withdrawing and entering again until it suits them. One that
+  ends in 1234 took 2 s, and 100048 took 6 s. So a code can carry an office's house number. And the lowest
+  comes first in the jurors' list, and in the results among entries that share a place.
+- **A stolen password works for good,** since no route changes one. A second login read an architect's
+  sealed entry and withdrew it, after the architect had logged out.
+- **A stranger can count the sealed entries.** I filled a competition from 1,000 accounts, and 993 got in,
+  so there were 7. Then I withdrew them all.
+- **A withdrawn entry stays in the data folder** for a time. Its author's name was still there after a clean stop.
