@@ -1,0 +1,42 @@
+// Starting the built server and calling it, for the scripts in test/.
+import exec
+import json
+import settings
+import tasks
+import web
+
+// Starts the server, and waits until it says that it's ready.
+pub fn start(variables: List<exec.EnvVar> = []) -> exec.Child {
+  program = settings.program("PROGRAM") else panic("PROGRAM isn't set")
+  options = exec.Start {
+    output: :pipe,
+    error: :inherit,
+    settings: variables,
+    overrides: exec.any_environment(),
+  }
+
+  :started(server) = exec.start(program, options) else panic("the server didn't start")
+  if Exec.stream(server, :output)?.next() is none { panic("the server didn't start") }
+  server
+}
+
+pub fn call(client: web.Client, method: Str, path: Url, body: Str = "\{}") -> json.Doc {
+  reply = client.request(path, web.Request { method, body: :json(body) })
+  json.parse(if reply.body.is_empty() { "\{}".bytes } else { reply.body[..] })
+}
+
+pub fn get(client: web.Client, path: Url) -> json.Doc { json.parse(client.get(path).body) }
+
+pub fn join(url: Url, name: Str) -> web.Client {
+  guest = web.Client { site: web.site(url) }
+  login = json.object().put("name", name).put("password", "a long password").finish()
+  token = call(guest, "POST", "/join", login).at("token").text()
+  web.Client { site: web.site(url), auth: web.bearer_from_secret(token, url) }
+}
+
+pub fn wait_for_stage(client: web.Client, id: Str, stage: Str, deadline: Moment) {
+  while get(client, "/competitions/{id}").at("stage").text() != stage {
+    if Clock.now() > deadline { panic("the entries weren't measured") }
+    _ = tasks.sleep(200ms)
+  }
+}
