@@ -6,11 +6,11 @@ import tasks
 import web
 
 // Starts the server, and waits until it says that it's ready.
-pub fn start(variables: List<exec.EnvVar> = []) -> exec.Child {
+pub fn start(variables: List<exec.EnvVar> = [], log: exec.Stdio = :inherit) -> exec.Child {
   program = settings.program("PROGRAM") else panic("PROGRAM isn't set")
   options = exec.Start {
     output: :pipe,
-    error: :inherit,
+    error: log,
     settings: variables,
     overrides: exec.any_environment(),
   }
@@ -23,6 +23,11 @@ pub fn start(variables: List<exec.EnvVar> = []) -> exec.Child {
 pub fn call(client: web.Client, method: Str, path: Url, body: Str = "\{}") -> json.Doc {
   reply = client.request(path, web.Request { method, body: :json(body) })
   json.parse(if reply.body.is_empty() { "\{}".bytes } else { reply.body[..] })
+}
+
+// For a request that may be refused. A lost one has no status.
+pub fn status_of(client: web.Client, method: Str, path: Url, body: Str) -> u16? {
+  client.send(path, web.Request { method, body: :json(body) }).status()
 }
 
 pub fn get(client: web.Client, path: Url) -> json.Doc { json.parse(client.get(path).body) }

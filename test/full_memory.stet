@@ -1,0 +1,142 @@
+// Fills the built server's memory, which a scene can't, and takes sitting juries to their results.
+import exec
+import json
+import settings
+import system { Setting }
+import tasks
+import web
+import ./support/server { call, get, join, start, status_of, wait_for_stage }
+import /src/brief { Brief, Requirement }
+import /src/plan { Door, Plan, Room, Stair }
+
+const example_brief: [u8] = embed "../example/brief.json"
+const example_plan: [u8] = embed "../example/plan.json"
+
+data People { town: web.Client, jurors: List<web.Client>, architects: List<web.Client> }
+
+// The log is left out, since it has thousands of refusals.
+fn start_with(memory: Setting) -> exec.Child {
+  start([exec.EnvVar { name: "STET_MEMORY", value: memory }], log: :discard)
+}
+
+// The example brief, with every requirement waivable.
+fn waiving_brief() -> Brief {
+  brief = json.decode<Brief>(example_brief)
+  Brief { ..brief, rooms: brief.rooms.map(it => Requirement { ..it, waivable: true }) }
+}
+
+fn People.announce(self, closes_at: Moment, juror_count: Int = 3) -> Text {
+  terms = json.object()
+    .put("title", "School")
+    .put("closes_at", "{closes_at}")
+    .put("jurors", List.filled_by(juror_count, i => "juror{i}"))
+    .put("brief", waiving_brief())
+    .put("round_seconds", 0)
+  call(@town, "POST", "/competitions", terms.finish()).at("id").text()
+}
+
+fn entry_of(author: Str, plan: Plan) -> Text {
+  json.object().put("author", author).put("plan", plan).finish()
+}
+
+// A competition whose jury will begin at the stage `first`.
+data Jury { id: Text, first: Text, juror_count: Int, codes: List<Int> }
+
+fn People.seat(self, closes_at: Moment, first: Str, juror_count: Int, entry_count: Int) -> Jury {
+  id = @announce(closes_at, juror_count)
+  var plan = json.decode<Plan>(example_plan)
+  if first == "admission" { plan.rooms[5].width = 799 }
+  codes = tasks.map_index(entry_count, 8, i => {
+    call(@architects[i], "PUT", "/competitions/{id}/entry", entry_of("Studio {i}", plan))
+      .at("code")
+      .int()
+  })
+
+  Jury { id, first, juror_count, codes }
+}
+
+// A bare majority admits every entry, eliminates all but Studio 0's, and signs.
+fn People.decide(self, jury: Jury) {
+  (id, majority) = (jury.id, @jurors[..jury.juror_count / 2 + 1])
+  if jury.first == "admission" {
+    ballot = json.object().put("admit", jury.codes).finish()
+    for juror in majority {
+      _ = call(juror, "PUT", "/competitions/{id}/admission/ballot", ballot)
+    }
+
+    _ = call(@town, "POST", "/competitions/{id}/admission/close")
+  }
+
+  if jury.first != "signing" {
+    ballot = json.object().put("against", copy jury.codes[1..]).finish()
+    for juror in majority {
+      _ = call(juror, "PUT", "/competitions/{id}/rounds/1/ballot", ballot)
+    }
+
+    _ = call(@town, "POST", "/competitions/{id}/rounds/1/close")
+  }
+
+  for juror in majority { _ = call(juror, "POST", "/competitions/{id}/signatures") }
+}
+
+fn People.check_results(self, jury: Jury) {
+  results = get(@town, "/competitions/{jury.id}/results")
+  if results.at("ranking").items().count() != jury.codes.size { panic("an entry has no place") }
+  for outcome in results.at("ranking").items() {
+    i = jury.codes.find(outcome.at("code").int()) else panic("a code isn't an entry's")
+    is_right = outcome.at("author").text() == "Studio {i}"
+      and outcome.at("place").int() == (if i == 0 { 1 } else { 2 })
+      and outcome.at("admitted").bool() == (jury.first == "admission")
+    if not is_right { panic("the results aren't the jury's") }
+  }
+}
+
+// It has as many rooms, doors and stairs as a plan may, and a fault in each.
+fn bulky_entry() -> Text {
+  room = Room { floor: -1, x: 0, y: 0, width: 1, depth: 1, requirement: "classroom" }
+  entry_of("x", Plan {
+    rooms: List.filled(1_000, room),
+    doors: List.filled(2_000, Door { floor: 0, x: 0, y: 0 }),
+    stairs: List.filled(200, Stair { floor: 0, x: 0, y: 0 }),
+  })
+}
+
+// Has every architect enter one competition after another, until an entry is refused for memory.
+fn People.fill_with_entries(self, closes_at: Moment) {
+  entry = bulky_entry()
+  loop {
+    id = @announce(closes_at)
+    for architect in @architects {
+      if status_of(architect, "PUT", "/competitions/{id}/entry", entry) == 507 { return }
+    }
+  }
+}
+
+fn main() {
+  url = settings.url("URL") else panic("URL isn't set")
+  var server = start_with(memory: "128M")
+  people = People {
+    town: join(url, "town"),
+    jurors: List.filled_by(3, i => join(url, "juror{i}")),
+    architects: tasks.map_index(300, 4, i => join(url, "architect{i}")),
+  }
+
+  closes_at = Clock.now() + 3s
+  juries = [("admission", 3), ("voting", 3), ("signing", 1)].map(
+    ((first, entry_count)) => people.seat(closes_at, first, 3, entry_count)
+  )
+  for jury in juries {
+    wait_for_stage(people.town, jury.id, jury.first, closes_at + 60s)
+  }
+
+  people.fill_with_entries(Clock.now() + 1h)
+  for jury in juries {
+    people.decide(jury)
+    people.check_results(jury)
+  }
+
+  _ = exec.stop(server, :kill, 0s)
+  server = start_with(memory: "128M")
+  for jury in juries { people.check_results(jury) }
+  if exec.stop(server, :term, 10s) is not :exited(0) { panic("the server didn't stop cleanly") }
+}
