@@ -25,14 +25,20 @@ fn waiving_brief() -> Brief {
   Brief { ..brief, rooms: brief.rooms.map(it => Requirement { ..it, waivable: true }) }
 }
 
-fn People.announce(self, closes_at: Moment, juror_count: Int = 3) -> Text {
-  terms = json.object()
+fn terms_of(brief: Brief, closes_at: Moment, juror_count: Int) -> Text {
+  json.object()
     .put("title", "School")
     .put("closes_at", "{closes_at}")
     .put("jurors", List.filled_by(juror_count, i => "juror{i}"))
-    .put("brief", waiving_brief())
+    .put("brief", brief)
     .put("round_seconds", 0)
-  call(@town, "POST", "/competitions", terms.finish()).at("id").text()
+    .finish()
+}
+
+fn People.announce(self, closes_at: Moment, juror_count: Int = 3) -> Text {
+  call(@town, "POST", "/competitions", terms_of(waiving_brief(), closes_at, juror_count))
+    .at("id")
+    .text()
 }
 
 fn entry_of(author: Str, plan: Plan) -> Text {
@@ -101,42 +107,80 @@ fn bulky_entry() -> Text {
   })
 }
 
-// Has every architect enter one competition after another, until an entry is refused for memory.
-fn People.fill_with_entries(self, closes_at: Moment) {
+// Every architect enters at once, in one competition after another, until memory is refused. Each
+// closes soon, so that its reports want memory too. Returns the competitions that have entries.
+fn People.fill_with_entries(self) -> List<Text> {
   entry = bulky_entry()
+  var entered = List<Text>()
   loop {
+    closes_at = Clock.now() + 4s
     id = @announce(closes_at)
-    for architect in @architects {
-      if status_of(architect, "PUT", "/competitions/{id}/entry", entry) == 507 { return }
+    statuses = tasks.map(@architects, it => status_of(it, "PUT", "/competitions/{id}/entry", entry))
+    if statuses.has(200) { entered.push(id) }
+    if statuses.has(507) {
+      _ = tasks.sleep(closes_at - Clock.now() + 2s)  // Measuring now takes all that it can get.
+      return entered
     }
   }
 }
 
+fn People.fill_with_announcements(self) {
+  rooms = List.filled_by(200, i => Requirement {
+    name: "kind {i}",
+    min_area: 1,
+    also_called: List.filled_by(10, j => "kind {i}, name {j}".pad_end(64, '.')).map(it => it),
+  })
+
+  // The small ones take what room the large ones leave.
+  for brief in [Brief { ..waiving_brief(), rooms }, waiving_brief()] {
+    terms = terms_of(brief, Clock.now() + 1h, juror_count: 1)
+    while @architects.all(it => status_of(it, "POST", "/competitions", terms) != 507) {}
+  }
+}
+
+// One small jury for each stage, and one of the largest size, whose ballots are long.
+fn People.seat_juries(self, closes_at: Moment) -> List<Jury> {
+  [("admission", 3, 3), ("voting", 3, 3), ("signing", 3, 1), ("admission", 25, 300)].map(
+    ((first, juror_count, entry_count)) => @seat(closes_at, first, juror_count, entry_count)
+  )
+}
+
 fn main() {
   url = settings.url("URL") else panic("URL isn't set")
-  var server = start_with(memory: "128M")
+  var server = start_with(memory: "64M")
   people = People {
     town: join(url, "town"),
-    jurors: List.filled_by(3, i => join(url, "juror{i}")),
+    jurors: List.filled_by(25, i => join(url, "juror{i}")),
     architects: tasks.map_index(300, 4, i => join(url, "architect{i}")),
   }
 
-  closes_at = Clock.now() + 3s
-  juries = [("admission", 3), ("voting", 3), ("signing", 1)].map(
-    ((first, entry_count)) => people.seat(closes_at, first, 3, entry_count)
-  )
+  closes_at = Clock.now() + 8s
+  (earlier, later) = (people.seat_juries(closes_at), people.seat_juries(closes_at))
+  juries = earlier + later
   for jury in juries {
     wait_for_stage(people.town, jury.id, jury.first, closes_at + 60s)
   }
 
-  people.fill_with_entries(Clock.now() + 1h)
-  for jury in juries {
-    people.decide(jury)
-    people.check_results(jury)
-  }
+  people.fill_with_announcements()
+  for jury in earlier { people.decide(jury) }
 
   _ = exec.stop(server, :kill, 0s)
-  server = start_with(memory: "128M")
+  server = start_with(memory: "192M")
+  entered = people.fill_with_entries()
+  if entered.all(id => get(people.town, "/competitions/{id}").at("stage").text() != "measuring") {
+    panic("there was room to measure every entry")
+  }
+
+  for jury in later { people.decide(jury) }
   for jury in juries { people.check_results(jury) }
+
+  // With more memory, the measuring finishes. None of those entries passes.
+  _ = exec.stop(server, :kill, 0s)
+  server = start_with(memory: "1G")
+  for jury in juries { people.check_results(jury) }
+  for id in entered {
+    wait_for_stage(people.town, id, "signing", Clock.now() + 120s)
+  }
+
   if exec.stop(server, :term, 10s) is not :exited(0) { panic("the server didn't stop cleanly") }
 }
