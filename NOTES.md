@@ -34,8 +34,11 @@
 20. A plan gets the same report whichever of a requirement's names its rooms use.
 21. With a brief that has no `also_called`, every plan gets the report that it got before there were
     other names.
+22. Entries that fill the memory never keep a sitting jury from reaching its results.
 
 ## Other rules that a user would notice
+- Once about 70% of the memory is in use, announcements and entries get 507, and measuring waits. That
+  includes an entry that would only replace another. Any other refusal is given first.
 - Anyone may sign up. Nothing ties an account to a person, so one person could enter twice, or both
   judge and enter, from two accounts. The results show the account's name beside the stated author.
 - Anyone may enter, and one address can make 600 accounts an hour. So a stranger can take all of a

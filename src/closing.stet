@@ -2,11 +2,12 @@
 // time, so other writers never wait for more than one plan, and a restart loses nothing.
 part of state
 
-pub data StageIndexes { next_step: store.Due }
+pub data StageIndexes { closing: store.Due, measuring: store.Index<Moment> }
 
 pub StageIndexes is store.Indexes<Text, Stage> {
   fn add_keys(edit self, _id: Text, stage: Stage) {
-    if stage is :open(due) | :measuring(due) { @next_step.add(due) }
+    if stage is :open(due) { @closing.add(due) }
+    if stage is :measuring(due) { @measuring.add(due) }
   }
 }
 
@@ -23,7 +24,40 @@ pub ReportIndexes is store.Indexes<(Text, Code), Report> {
 }
 
 pub fn close_when_due() {
-  jobs.when_due(database, state => state.stages.times(it => it.next_step), take_step)
+  jobs.when_due(database, state => state.stages.times(it => it.closing), take_step)
+}
+
+// The closed competitions take a step each in turn. `jobs.when_due` can't do this, since it has no
+// way to look at the memory before a step.
+pub fn measure_closed() {
+  while not tasks.is_canceled() {
+    news = database.watch(state => not state.being_measured().is_empty())
+    if not news.key.wait_until(() => news.is_due()) { return }
+
+    ids = database.state().being_measured()
+    var failures = 0
+    for id in ids {
+      // One that fails or panics holds up no other.
+      tasks.isolated(count_frozen: false, () => take_step_if_room(id)) catch e {
+        if failures == 0 {
+          Log.line("measuring is held up, and will be tried again: {e}")
+        }
+
+        failures += 1
+      }
+    }
+
+    if failures > 0 and failures == ids.size { _ = tasks.sleep(10s) }
+  }
+}
+
+fn State.being_measured(self) -> List<Text> { @stages.all_by(it => it.measuring).keys() }
+
+fn take_step_if_room(id: Str) {
+  memory.with_room(room => database.change(rules.no_caller(), (state, tx) => {
+    if state.next_unmeasured(id) is not none { room.check() }
+    take_step(edit state, edit tx, id)
+  }))
 }
 
 fn take_step(edit state: State, edit tx: Tx, id: Str) {

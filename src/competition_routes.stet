@@ -6,6 +6,7 @@ import server/saved_state { Tx }
 import server/verbs { Verbs }
 import ./brief { Brief }
 import ./competition { Competition, Name, Person, RoundSeconds, max_jurors }
+import ./memory
 import ./organizers
 import ./stage { Phase }
 import ./state { Results, State, acting_member, database }
@@ -33,7 +34,7 @@ data Announcement is Json {
 data Announced is Json { id: Text }
 
 fn announce(caller: SignedIn<Text>, request: Request, new: Announcement) -> Response {
-  database.write(request, caller, (state, tx) => {
+  memory.with_room(room => database.write(request, caller, (state, tx) => {
     organizers.check_may_announce(tx)
     competition = Competition {
       organizer: acting_member(tx),
@@ -44,8 +45,10 @@ fn announce(caller: SignedIn<Text>, request: Request, new: Announcement) -> Resp
       round_seconds: new.round_seconds,
     }
 
-    Created(Announced { id: state.announce(edit tx, competition) }).respond()
-  })
+    id = state.announce(edit tx, competition)
+    room.check()
+    Created(Announced { id }).respond()
+  }))
 }
 
 fn find_jurors(tx: Tx, names: [Name]) -> List<Person> {

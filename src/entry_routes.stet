@@ -5,6 +5,7 @@ import server/http { Request, Response, SignedIn }
 import server/verbs { Verbs }
 import ./brief { Brief, own_names }
 import ./competition { Code, Name }
+import ./memory
 import ./plan { Plan }
 import ./report { Report }
 import ./state { OwnEntry, database }
@@ -34,10 +35,12 @@ data Submission is Json { author: Name, plan: Plan }
 data Receipt is Json { code: Code }
 
 fn submit(caller: SignedIn<Text>, request: Request, id: Str, entry: Submission) -> Response {
-  database.write(request, caller, (state, tx) => {
+  memory.with_room(room => database.write(request, caller, (state, tx) => {
     check_names(state.competition(id).brief, entry.plan, path: "plan.")
-    http.json_of(200, Receipt { code: state.submit(tx, id, entry.author, entry.plan) })
-  })
+    code = state.submit(tx, id, entry.author, entry.plan)
+    room.check()  // This comes last, so that any other refusal is given first.
+    http.json_of(200, Receipt { code })
+  }))
 }
 
 fn show(caller: SignedIn<Text>, request: Request, id: Str) -> OwnEntry {

@@ -1,10 +1,11 @@
 // What the jurors and the organizer do after closing.
 import json { Json }
 import server/http { Request, Response, SignedIn }
+import server/saved_state
 import server/verbs { Verbs }
 import ./competition { Code }
 import ./competition_routes { Paging }
-import ./state { Exhibit, Progress, database }
+import ./state { Exhibit, Progress, State, database }
 import ./summary { Comparison }
 
 pub fn add_routes(edit router: http.Router<Text>) {
@@ -30,6 +31,16 @@ fn show_progress(caller: SignedIn<Text>, request: Request, id: Str) -> Progress 
   database.read(request, state => state.progress(caller, id))
 }
 
+// memory.stet keeps room for these changes. If accounts and their sessions have used that up, the
+// store still has a little for those that are short.
+fn deliberate(request: Request, caller: SignedIn<Text>, act: saved_state.Edit<State>) -> Response {
+  database.write(request, caller, (state, tx) => {
+    tx.allow_when_full()
+    act(edit state, edit tx)
+    http.empty(204)
+  })
+}
+
 // As a List<Code>, a number that can't be a code would be refused with a field such as `admit[0]`.
 type SentCodes = List<Int>
   where it.all(number => Code.of(number) is not none), "must list only codes"
@@ -42,17 +53,15 @@ fn vote_on_admission(
   id: Str,
   ballot: SentAdmission,
 ) -> Response {
-  database.write(request, caller, (state, tx) => {
-    state.vote_on_admission(tx, id, ballot.admit.map(number => Code(number)))
-    http.empty(204)
-  })
+  deliberate(
+    request,
+    caller,
+    (state, tx) => state.vote_on_admission(tx, id, ballot.admit.map(number => Code(number))),
+  )
 }
 
 fn close_admission(caller: SignedIn<Text>, request: Request, id: Str) -> Response {
-  database.write(request, caller, (state, tx) => {
-    state.close_admission(tx, id)
-    http.empty(204)
-  })
+  deliberate(request, caller, (state, tx) => state.close_admission(tx, id))
 }
 
 data SentBallot is Json { against: List<Code> }
@@ -64,22 +73,13 @@ fn vote(
   round: Int,
   ballot: SentBallot,
 ) -> Response {
-  database.write(request, caller, (state, tx) => {
-    state.vote(tx, id, round, ballot.against)
-    http.empty(204)
-  })
+  deliberate(request, caller, (state, tx) => state.vote(tx, id, round, ballot.against))
 }
 
 fn close_round(caller: SignedIn<Text>, request: Request, id: Str, round: Int) -> Response {
-  database.write(request, caller, (state, tx) => {
-    state.close_round(tx, id, round)
-    http.empty(204)
-  })
+  deliberate(request, caller, (state, tx) => state.close_round(tx, id, round))
 }
 
 fn sign(caller: SignedIn<Text>, request: Request, id: Str) -> Response {
-  database.write(request, caller, (state, tx) => {
-    state.sign(tx, id)
-    http.empty(204)
-  })
+  deliberate(request, caller, (state, tx) => state.sign(tx, id))
 }

@@ -2,6 +2,7 @@
 // README.md says what stops each of those things.
 
 import cores
+import semaphore
 import settings
 import system
 import server/auth
@@ -13,6 +14,7 @@ import ./accounts
 import ./competition_routes
 import ./entry_routes
 import ./jury_routes
+import ./memory
 import ./organizers
 import ./state { database }
 
@@ -25,6 +27,7 @@ fn add_routes(edit router: http.Router<Text>) {
   entry_routes.add_routes(edit router)
   jury_routes.add_routes(edit router)
   router.background(() => state.close_when_due())
+  router.background(() => state.measure_closed())
   router.health("/healthz", () => true)
 }
 
@@ -41,7 +44,9 @@ fn main() {
 
   // Check the settings first, since opening the data may upgrade it, and that can't be undone.
   http_config.validate(host)
-  with settings.Given = settings.give(may_announce), saved_state.Store = database.open() {
+  with settings.Given = settings.give(may_announce),
+      memory.Growth = semaphore.Semaphore.new(memory.max_at_once),
+      saved_state.Store = database.open() {
     cores.each(config.core_count(port), _ => {
       http.serve(
         host,

@@ -1,10 +1,13 @@
 // These tests run the real server on a simulated network, disk and clock.
 import json
+import runtime
 import tasks
 import time
 import server/access_test { Customer }
 import server/request_search
-import server/scenarios { Reply, TestClient, anonymous, as_user, day, kill, start, wait, wait_for }
+import server/scenarios {
+  Reply, TestClient, anonymous, as_user, becomes_true, day, kill, start, wait, wait_for,
+}
 import server/two_worlds
 import ./brief { Brief, Requirement }
 import ./plan { Plan }
@@ -472,6 +475,29 @@ test "an entry that's sent at the moment of closing is either refused or measure
         expect reply.text_at("error") == "closed" and entry.status() == 404
       }
     }
+  })
+}
+
+// A scene's shortage is past the room that's kept for juries, so test/full_memory.stet tries them.
+test "when memory is short, nothing is added, and measuring waits until there's room"
+    with scenarios {
+  with_server(() => {
+    contest = open_contest()
+    (ann, bo) = (sign_up("ann"), sign_up("bo"))
+    expect contest.enter(ann, "Ann").status() == 200 and contest.enter(bo, "Bo").status() == 200
+
+    runtime.simulate_memory_shortage(true)
+    expect is_refusal(contest.enter(ann, "Nan"), 507, "memory")
+    expect is_refusal(contest.town.post("/competitions", announcement(["jo"])), 507, "memory")
+    expect is_refusal(contest.enter(contest.town, "Town"), 403, "not_eligible")
+    expect bo.delete("{contest.path}/entry").status() == 204
+
+    wait(closing - Clock.now() + 1m)
+    expect not ann.get("{contest.path}/entry").contains("report")
+    runtime.simulate_memory_shortage(false)
+    expect becomes_true(2m, () => contest.stage() == "signing")
+    entry = ann.get("{contest.path}/entry")
+    expect entry.text_at("author") == "Ann" and entry.json_at("report.passed") == "true"
   })
 }
 

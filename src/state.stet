@@ -4,8 +4,10 @@ part admitting, closing, consistency, entries, judging, procedure, results, secr
 import error
 import json { Json }
 import settings
+import tasks
 import server/http { SignedIn }
 import server/jobs
+import server/rules
 import server/saved_state { Tx }
 import server/store
 import ./admission { Admission, AdmissionBallot, Decision, admitted_codes }
@@ -13,6 +15,7 @@ import ./brief { Brief }
 import ./competition { Code, Competition, Name, Person }
 import ./competition_routes { Paging }
 import ./layout { can_be_reached }
+import ./memory
 import ./organizers { Organizers }
 import ./plan { Plan, are_apart }
 import ./report { Report }
