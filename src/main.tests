@@ -828,6 +828,84 @@ test "a member who may no longer announce can still enter, and run their own com
   })
 }
 
+// test/run.stet tries the empty value.
+test "where ENTRANTS is set, that's the first thing that anyone else's entry is refused for"
+    with scenarios {
+  with_server(() => {
+    contest = open_contest(jury: "jo")
+    (ann, bo, cy) = (sign_up("ann"), sign_up("bo"), sign_up("cy"))
+    start(["ENTRANTS= Ann ,, bo, jo"])
+    expect contest.enter(ann, "Ann").status() == 200 and contest.enter(bo, "Bo").status() == 200
+    expect is_refusal(contest.enter(contest.jurors[0], "Jo"), 403, "not_eligible")
+
+    unknown = Contest { ..contest, path: "/competitions/unknown" }
+    for refusal in [
+      contest.enter(cy, "Cy"),
+      contest.enter(cy, "Cy", samples.lettered_plan('Q')),
+      unknown.enter(cy, "Cy"),
+      contest.enter(contest.town, "Town"),
+    ] {
+      expect is_refusal(refusal, 403, "may_not_enter")
+    }
+
+    expect cy.put("{contest.path}/entry", `{"author":"Cy"}`).status() == 400
+    expect cy.post("{contest.path}/trial", json.encode(samples.school_plan())).status() == 200
+
+    runtime.simulate_memory_shortage(true)
+    expect is_refusal(contest.enter(cy, "Cy"), 403, "may_not_enter")
+    runtime.simulate_memory_shortage(false)
+
+    start(["ENTRANTS=,"])
+    expect is_refusal(contest.enter(ann, "Ann"), 403, "may_not_enter")
+
+    wait(day)
+    expect is_refusal(contest.enter(cy, "Cy"), 403, "may_not_enter")
+  })
+}
+
+test "an unlisted architect's earlier entry is judged, and can be withdrawn but not replaced"
+    with scenarios {
+  with_server(() => {
+    contest = open_contest()
+    (ann, cy, dee, entry) = (sign_up("ann"), sign_up("cy"), sign_up("dee"), "{contest.path}/entry")
+    codes = [ann, cy, dee].map(it => contest.enter(it, "Studio").int_at("code"))
+    sent = cy.get(entry).body
+
+    start(["ENTRANTS=ann"])
+    expect is_refusal(contest.enter(cy, "Other", samples.overlapping_plan()), 403, "may_not_enter")
+    expect cy.get(entry).body == sent
+    expect dee.delete(entry).status() == 204
+    expect is_refusal(contest.enter(dee, "Studio"), 403, "may_not_enter")
+
+    wait(day)
+    expect Jury { contest, letters: "ACD", codes }.is_in_round(1, "AC")
+  })
+}
+
+test "with ENTRANTS, strangers can neither take a competition's places nor count its entries"
+    with scenarios {
+  set_time_limit(5m)
+  with_server(() => {
+    contest = open_contest()
+    (ann, bo) = (sign_up("ann"), sign_up("bo"))
+    strangers = List.filled_by(1_000, i => {
+      if i == 500 { wait(1h) }  // One address may make only 600 accounts at once.
+      sign_up("stranger{i}")
+    })
+
+    start(["ENTRANTS=ann, bo"])
+    refusal = contest.enter(strangers[0], "x")
+    expect is_refusal(refusal, 403, "may_not_enter")
+    expect contest.enter(ann, "Ann").status() == 200
+    for stranger in strangers {
+      reply = contest.enter(stranger, "x")
+      expect reply.status() == 403 and reply.body == refusal.body
+    }
+
+    expect contest.enter(bo, "Bo").status() == 200
+  })
+}
+
 test "if the last ballot and a close come together, just one of them closes the round"
     with scenarios {
   is_closable = each(false, true)

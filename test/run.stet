@@ -5,7 +5,7 @@ import exec
 import json
 import settings
 import web
-import ./support/server { call, get, join, start, wait_for_stage }
+import ./support/server { call, get, join, start, status_of, wait_for_stage }
 import /src/brief { Brief, Requirement }
 import /src/plan { Door, Plan, Room, Stair }
 
@@ -146,12 +146,18 @@ fn main() {
 
   // The entries are really on the disk.
   _ = exec.stop(server, :kill, 0s)
-  server = start([exec.EnvVar { name: "ORGANIZERS", value: "" }])
+  server = start([
+    exec.EnvVar { name: "ORGANIZERS", value: "" },
+    exec.EnvVar { name: "ENTRANTS", value: "" },
+  ])
 
-  // With that set but empty, nobody may announce, and the rest of the competition goes on as usual.
-  again = town.send("/competitions", web.Request { method: "POST", body: :json(announcement) })
-  if not (again is :response(refusal) and refusal.status == 403) {
+  // With those set but empty, nobody may announce or enter, and the rest goes on as usual.
+  if status_of(town, "POST", "/competitions", announcement) != 403 {
     panic("an announcement wasn't refused")
+  }
+
+  if status_of(architects[0], "PUT", "/competitions/{strict_id}/entry", miss) != 403 {
+    panic("an entry wasn't refused")
   }
 
   trials = plans.map(
