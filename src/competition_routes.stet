@@ -7,7 +7,7 @@ import server/verbs { Verbs }
 import ./brief { Brief }
 import ./competition { Competition, Name, Person, RoundSeconds, max_jurors }
 import ./memory
-import ./organizers
+import ./rosters
 import ./stage { Phase }
 import ./state { Results, State, acting_member, database }
 
@@ -35,7 +35,7 @@ data Announced is Json { id: Text }
 
 fn announce(caller: SignedIn<Text>, request: Request, new: Announcement) -> Response {
   memory.with_room(room => database.write(request, caller, (state, tx) => {
-    organizers.check_may_announce(tx)
+    rosters.check_may_announce(tx)
     competition = Competition {
       organizer: acting_member(tx),
       title: new.title,

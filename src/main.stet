@@ -15,7 +15,7 @@ import ./competition_routes
 import ./entry_routes
 import ./jury_routes
 import ./memory
-import ./organizers
+import ./rosters
 import ./state { database }
 
 fn add_routes(edit router: http.Router<Text>) {
@@ -39,12 +39,12 @@ fn main() {
   system.private_file_modes()  // so that this machine's other users can't read the sealed entries
   host = settings.host("HOST") else "127.0.0.1"
   port = settings.port("PORT") else 8080
-  may_announce = organizers.from_environment()
+  listed = rosters.from_environment()
   http_config = http.Config { max_body: 65_536 }
 
   // Check the settings first, since opening the data may upgrade it, and that can't be undone.
   http_config.validate(host)
-  with settings.Given = settings.give(may_announce),
+  with settings.Given = settings.give(listed),
       memory.Growth = semaphore.Semaphore.new(memory.max_at_once),
       saved_state.Store = database.open() {
     cores.each(config.core_count(port), _ => {

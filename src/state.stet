@@ -16,9 +16,9 @@ import ./competition { Code, Competition, Name, Person }
 import ./competition_routes { Paging }
 import ./layout { can_be_reached }
 import ./memory
-import ./organizers { Organizers }
 import ./plan { Plan, are_apart }
 import ./report { Report }
+import ./rosters { Rosters }
 import ./stage { Phase, Stage, Verdict }
 import ./summary { Comparison, Summary }
 import ./voting { Ballot, Elimination, Place, Voting }
@@ -66,7 +66,7 @@ pub State is saved_state.Stored {
     proved require kept_terms
 
     only_organizers = competitions.all_changes(before.competitions, (_, _, _) => {
-      :only(names) = settings.Given<Organizers>.get() else return true
+      :only(names) = settings.Given<Rosters>.get().organizers else return true
       names.any(name => tx.members.any_by_name(name)?.id == tx.user_id)
     })
 
@@ -90,6 +90,18 @@ pub State is saved_state.Stored {
 
     kept_own_entries = tx.keeps_rule("only its author can change an entry", only_own_entries)
     proved require kept_own_entries
+
+    is_entrant = match settings.Given<Rosters>.get().entrants {
+      :anyone => true
+      :only(names) => names.any(name => tx.members.any_by_name(name)?.id == tx.user_id)
+    }
+
+    only_entrants = envelopes.all_changes(
+      before.envelopes,
+      (_, _, new) => new is none or is_entrant,
+    ) and plans.all_changes(before.plans, (_, _, new) => new is none or is_entrant)
+    kept_entrants = tx.keeps_rule("where entrants are listed, nobody else enters", only_entrants)
+    proved require kept_entrants
 
     in_time = envelopes.all_changes(before.envelopes, ((id, _), _, _) => before.is_open(id, tx.now))
       and plans.all_changes(before.plans, ((id, _), _, _) => before.is_open(id, tx.now))

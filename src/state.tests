@@ -1,5 +1,6 @@
 // These tests break each rule that `State.rules` runs. The routes never do, so nothing else
 // would notice if a rule were weakened or removed.
+import ./rosters { Roster }
 import ./samples
 
 const closing = Moment.epoch() + 24h
@@ -29,12 +30,12 @@ fn broken_rule(
   before: State,
   user_id: Str,
   now: Moment = Moment.epoch(),
-  organizers: Organizers = :anyone,
+  listed: Rosters = Rosters {},
   make_edit: fn(edit State),
 ) -> Text {
   var after = copy before, tx = saved_state.fake_tx(user_id, now)
   make_edit(edit after)
-  with settings.Given = settings.give(organizers) { saved_state.run_rules(before, after, edit tx) }
+  with settings.Given = settings.give(listed) { saved_state.run_rules(before, after, edit tx) }
   if tx.broken_rule is some(broken) { "{broken.text()}" } else { "" }
 }
 
@@ -50,14 +51,14 @@ test "a competition's terms never change" {
 test "where organizers are listed, nobody else announces" {
   rule = "where organizers are listed, nobody else announces"
   for (organizers, broken) in [
-    (Organizers.anyone, ""),
-    (Organizers.only([]), rule),
-    (Organizers.only(["town"]), rule),
+    (Roster.anyone, ""),
+    (Roster.only([]), rule),
+    (Roster.only(["town"]), rule),
   ] {
     expect broken_rule(
       State {},
       "ann",
-      organizers: organizers,
+      listed: Rosters { organizers },
       state => state.competitions.put("c", school()),
     ) == broken
   }
@@ -101,6 +102,22 @@ test "only its author can change an entry" {
   expect broken_rule(entered(), "bo", redraw) == rule
   expect broken_rule(entered(), "bo", state => put_entry(edit state, anns_key, "bo")) == rule
   expect broken_rule(announced(), "bo", state => put_entry(edit state, anns_key, "ann")) == rule
+}
+
+test "where entrants are listed, nobody else enters, but anyone may withdraw" {
+  rule = "where entrants are listed, nobody else enters"
+  (entrants, broken) =
+    each((Roster.anyone, ""), (Roster.only([]), rule), (Roster.only(["bo"]), rule))
+  listed = Rosters { entrants }
+  renamed = Envelope { member: person("ann"), author: "Ann & Co" }
+  expect broken_rule(announced(), "ann", listed: listed, it => put_entry(edit it, anns_key, "ann"))
+    == broken
+  expect broken_rule(entered(), "ann", listed: listed, redraw) == broken
+  expect broken_rule(entered(), "ann", listed: listed, it => it.envelopes.put(anns_key, renamed))
+    == broken
+
+  tx = saved_state.fake_tx("ann", Moment.epoch())
+  expect broken_rule(entered(), "ann", listed: listed, it => it.withdraw(tx, "c")) == ""
 }
 
 test "no entry changes after closing" {
@@ -329,7 +346,7 @@ fn act(edit state: State, tx: Tx, action: Action) {
 // In each turn, some of the members try the same thing.
 test "whatever anyone tries after closing, no rule breaks, and revealed results stay the same" (
   turns: List<(Action, List<Member>)>,
-) with settings.Given = settings.give(Organizers.only([])) {
+) with settings.Given = settings.give(Rosters { organizers: :only([]) }) {
   var state = at_stage(:voting(Voting { remaining: [111_111, 222_222, 333_333] }))
   for (action, members) in turns
       + [(:vote(true), Member.all), (:vote(true), Member.all), (:sign, Member.all)]
@@ -370,7 +387,7 @@ type AdmissionStep = admit(Named) | close
 
 test "whatever anyone tries during admission, just the near misses that a majority names get in" (
   steps: List<(Member, AdmissionStep)>,
-) with settings.Given = settings.give(Organizers.only([])) {
+) with settings.Given = settings.give(Rosters { organizers: :only([]) }) {
   var state = awaiting_admission(), latest = Map<Text, List<Int>>()
   last_steps: List<(Member, AdmissionStep)> = [
     (:jo, :admit([1])),
