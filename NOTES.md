@@ -35,21 +35,21 @@
 21. With a brief that has no `also_called`, every plan gets the report that it got before there were
     other names.
 22. Entries that fill the memory never keep a sitting jury from reaching its results.
+23. Where `ENTRANTS` is set, nobody else makes or replaces an entry.
 
 ## Other rules that a user would notice
 - Once about 70% of the memory is in use, announcements and entries get 507, and measuring waits. That
   includes an entry that would only replace another. Any other refusal is given first.
 - Anyone may sign up. Nothing ties an account to a person, so one person could enter twice, or both
   judge and enter, from two accounts. The results show the account's name beside the stated author.
-- Anyone may enter, and one address can make 600 accounts an hour. So a stranger can take all of a
-  competition's 1,000 places, and the organizer can't remove any.
+- One address can make 600 accounts an hour, and the organizer can't remove an entry.
 - No password can be reset, and no juror can be replaced.
 - A new account's name can't have an @ after its first character, since nothing checks whose an
   email address is. An account that already has such a name can enter and organize, but not judge.
 - Accounts and competitions can't be deleted, and an announcement can't be edited. To correct one,
   announce another.
 - An announcement whose body can't be read gets 400, whoever sends it. Otherwise `may_not_announce`
-  comes before its other refusals.
+  comes before its other refusals. The same goes for an entry and `may_not_enter`.
 - A closing time has to be in the future, and before the year 10000 in UTC.
 - Jurors aren't asked before they're named, and the organizer may be one of them.
 - Before closing, nobody is told how many entries there are, unless the competition is full.

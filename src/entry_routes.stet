@@ -8,6 +8,7 @@ import ./competition { Code, Name }
 import ./memory
 import ./plan { Plan }
 import ./report { Report }
+import ./rosters
 import ./state { OwnEntry, database }
 
 pub fn add_routes(edit router: http.Router<Text>) {
@@ -36,6 +37,7 @@ data Receipt is Json { code: Code }
 
 fn submit(caller: SignedIn<Text>, request: Request, id: Str, entry: Submission) -> Response {
   memory.with_room(room => database.write(request, caller, (state, tx) => {
+    rosters.check_may_enter(tx)
     check_names(state.competition(id).brief, entry.plan, path: "plan.")
     code = state.submit(tx, id, entry.author, entry.plan)
     room.check()  // This comes last, so that any other refusal is given first.

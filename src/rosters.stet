@@ -33,3 +33,9 @@ pub fn check_may_announce(tx: Tx) {
     fail error.forbidden("only this server's organizers may announce", code: "may_not_announce")
   }
 }
+
+pub fn check_may_enter(tx: Tx) {
+  if not settings.Given<Rosters>.get().entrants.has_caller(tx) {
+    fail error.forbidden("only this server's entrants may enter", code: "may_not_enter")
+  }
+}
