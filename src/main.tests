@@ -401,6 +401,26 @@ test "an entry can be replaced or withdrawn until closing" with scenarios {
   })
 }
 
+fn under_key(client: TestClient, key: Str) -> TestClient {
+  client.with_header("idempotency-key", key)
+}
+
+test "an entry or a withdrawal is carried out each time, but a repeated announcement only once"
+    with scenarios {
+  with_server(() => {
+    contest = open_contest()
+    (ann, entry) = (under_key(sign_up("ann"), "k"), "{contest.path}/entry")
+    (first, second) = (contest.enter(ann, "A"), contest.enter(ann, "B"))
+    expect second.status() == 200 and second.int_at("code") == first.int_at("code")
+    expect ann.get(entry).text_at("author") == "B"
+    expect ann.delete(entry).status() == 204 and ann.delete(entry).status() == 404
+
+    ids = [0, 1].map(_ => ann.post("/competitions", announcement(["jo"])).text_at("id"))
+    expect ids[0] == ids[1] and ann.get("/competitions").int_at("competitions.size") == 2
+    expect contest.enter(ann, "C").status() == 200
+  })
+}
+
 test "an insider's entry is refused, and so is one with a name on the plan" with scenarios {
   with_server(() => {
     contest = open_contest()
