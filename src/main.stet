@@ -18,6 +18,13 @@ import ./memory
 import ./rosters
 import ./state { database }
 
+// Only announcements and requests about accounts keep an idempotency key, since each takes memory.
+claim never uses saved_state.Database.write except [
+  competition_routes.announce,
+  accounts.add_routes,
+  state.write_each_time,
+]
+
 fn add_routes(edit router: http.Router<Text>) {
   // A new read can't be left out of the proofs in secrecy.stet by mistake.
   claim before http.Router.adds(_, route, _) { route.writes or state.is_known_read(route.text) }

@@ -1268,6 +1268,39 @@ test "whatever fails while the jurors admit, the vote keeps their ballots or is 
   })
 }
 
+// Each kind of write is carried out at least once, and all of a member's have the same header.
+test "from entering to signing, no request heeds or keeps an idempotency key" with scenarios {
+  key = each("k", "", "a b,é", "k".repeat(2_000))
+  with_server(() => {
+    plain = waiving_contest(round_seconds: 0)
+    jurors = plain.jurors.map(it => under_key(it, key))
+    contest = Contest { ..plain, town: under_key(plain.town, key), jurors }
+    ann = under_key(sign_up("ann"), key)
+    for _ in 0..2 {
+      expect contest.trial(samples.school_plan()).status() == 200
+      expect contest.enter(ann, "Ann").status() == 200
+      expect ann.delete("{contest.path}/entry").status() == 204
+    }
+
+    jury = contest.measure("PN")
+    jury.cast_admissions("- -")
+    jury.cast_admissions("N N")
+    expect [0, 1].map(_ => contest.close_admission(contest.town).status()) == [204, 409]
+    jury.cast(1, "N N")
+    jury.cast(1, "P P")
+    expect [0, 1].map(_ => jury.close(1).status()) == [204, 409]
+    expect [0, 1, 1].map(i => contest.sign(jurors[i]).status()) == [204, 204, 409]
+    expect jury.listed("ranking", "place") == "N1 P2"
+
+    expect scenarios.stored_rows("kit_keys_used").is_empty()
+    expect under_key(plain.town, "k")
+        .post("/competitions", announcement(["jo"], closing + day))
+        .status()
+      == 201
+    expect scenarios.stored_rows("kit_keys_used").size == 1
+  })
+}
+
 // The same plan is entered by Ann in one world and by Bo in the other.
 test "one signature short of a majority, nobody can tell who drew a plan" with scenarios {
   set_time_limit(5m)

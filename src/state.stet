@@ -5,7 +5,7 @@ import error
 import json { Json }
 import settings
 import tasks
-import server/http { SignedIn }
+import server/http { Request, Response, SignedIn }
 import server/jobs
 import server/rules
 import server/saved_state { Tx }
@@ -277,6 +277,16 @@ fn State.is_open(self, id: Str, now: Moment) -> Bool {
 fn State.is_juror(self, id: Str, member_id: Str) -> Bool {
   @competitions.get(id) is some(competition)
     and competition.jurors.any(juror => juror.id == member_id)
+}
+
+// Makes a route's change as if the request had no idempotency key. The store would keep each key in
+// memory for a day, even for a change that adds nothing.
+pub fn write_each_time(
+  request: Request,
+  caller: SignedIn<Text>,
+  change: saved_state.Edit<State, Response>,
+) -> Response {
+  database.write(request, rules.caller(caller).ignore_idempotency_key(), change)
 }
 
 // The member that a route's change is made for.
