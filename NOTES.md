@@ -36,6 +36,8 @@
     other names.
 22. Entries that fill the memory never keep a sitting jury from reaching its results.
 23. Where `ENTRANTS` is set, nobody else makes or replaces an entry.
+24. Only announcements and requests about accounts heed an `idempotency-key`. Any other request is
+    carried out or refused each time, and repeating it takes no more memory.
 
 ## Other rules that a user would notice
 - Once about 70% of the memory is in use, announcements and entries get 507, and measuring waits. That

@@ -9,7 +9,7 @@ import ./memory
 import ./plan { Plan }
 import ./report { Report }
 import ./rosters
-import ./state { OwnEntry, database }
+import ./state { OwnEntry, database, write_each_time }
 
 pub fn add_routes(edit router: http.Router<Text>) {
   router.with(http.Options { max_body: 1 << 20 }, group => {
@@ -36,7 +36,7 @@ data Submission is Json { author: Name, plan: Plan }
 data Receipt is Json { code: Code }
 
 fn submit(caller: SignedIn<Text>, request: Request, id: Str, entry: Submission) -> Response {
-  memory.with_room(room => database.write(request, caller, (state, tx) => {
+  memory.with_room(room => write_each_time(request, caller, (state, tx) => {
     rosters.check_may_enter(tx)
     check_names(state.competition(id).brief, entry.plan, path: "plan.")
     code = state.submit(tx, id, entry.author, entry.plan)
@@ -50,7 +50,7 @@ fn show(caller: SignedIn<Text>, request: Request, id: Str) -> OwnEntry {
 }
 
 fn withdraw(caller: SignedIn<Text>, request: Request, id: Str) -> Response {
-  database.write(request, caller, (state, tx) => {
+  write_each_time(request, caller, (state, tx) => {
     state.withdraw(tx, id)
     http.empty(204)
   })

@@ -5,7 +5,7 @@ import server/saved_state
 import server/verbs { Verbs }
 import ./competition { Code }
 import ./competition_routes { Paging }
-import ./state { Exhibit, Progress, State, database }
+import ./state { Exhibit, Progress, State, database, write_each_time }
 import ./summary { Comparison }
 
 pub fn add_routes(edit router: http.Router<Text>) {
@@ -34,7 +34,7 @@ fn show_progress(caller: SignedIn<Text>, request: Request, id: Str) -> Progress 
 // memory.stet keeps room for these changes. If accounts and their sessions have used that up, the
 // store still has a little for those that are short.
 fn deliberate(request: Request, caller: SignedIn<Text>, act: saved_state.Edit<State>) -> Response {
-  database.write(request, caller, (state, tx) => {
+  write_each_time(request, caller, (state, tx) => {
     tx.allow_when_full()
     act(edit state, edit tx)
     http.empty(204)
