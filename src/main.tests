@@ -1428,6 +1428,133 @@ test "until the results, an architect can't tell that her entry was admitted" wi
   })
 }
 
+fn log_in(name: Str, password: Str) -> Reply {
+  anonymous().post("/login", json.object().put("name", name).put("password", password).finish())
+}
+
+fn change_password(member: TestClient, old_password: Str, new_password: Str) -> Reply {
+  body = json.object().put("old_password", old_password).put("new_password", new_password)
+  member.post("/password", body.finish())
+}
+
+fn is_signed_in(client: TestClient) -> Bool {
+  status = client.get("/competitions").status()
+  expect status is 200 | 401
+  status == 200
+}
+
+test "a new password ends the old one and every earlier token, and the entry stays" with scenarios {
+  with_server(() => {
+    contest = open_contest()
+    first = sign_up("ann")
+    second = as_user("thief").with_login(log_in("ann", "ann password"))
+    code = contest.enter(first, "Ann").int_at("code")
+
+    changed = change_password(first, "ann password", "a better one")
+    expect changed.status() == 200 and changed.text_at("name") == "ann"
+    third = as_user("ann").with_login(changed)
+    for _ in 0..2 {
+      expect not is_signed_in(first) and not is_signed_in(second)
+      expect second.delete("{contest.path}/entry").status() == 401
+      expect log_in("ann", "ann password").status() == 401
+      expect contest.code_of(third) == code
+      expect contest.code_of(as_user("ann").with_login(log_in("ann", "a better one"))) == code
+      scenarios.power_loss()
+      start([])
+    }
+  })
+}
+
+test "a juror who changes their password keeps their ballot, and can replace it" with scenarios {
+  with_server(() => {
+    jury = open_contest().judge("ABC")
+    jury.cast(1, "A")
+    jo = as_user("jo")
+      .with_login(change_password(jury.contest.jurors[0], "jo password", "a better one"))
+    path = "{jury.contest.path}/jury"
+    expect jo.get(path).json_at("round.own_ballot") == json.encode(jury.codes_of("A"))
+    expect jury.vote(0, 1, "C").status() == 401
+    expect jury.contest.vote(jo, 1, jury.codes_of("B")).status() == 204
+    expect jo.get(path).json_at("round.own_ballot") == json.encode(jury.codes_of("B"))
+    expect jo.get(path).json_at("round.voted") == `["jo"]`
+  })
+}
+
+test "a change of password that's refused changes nothing" with scenarios {
+  with_server(() => {
+    ann = sign_up("ann")
+    other = as_user("ann").with_login(log_in("ann", "ann password"))
+    expect is_refusal(change_password(ann, "a wrong guess", "a better one"), 403, "bad_password")
+    expect change_password(anonymous(), "ann password", "a better one").status() == 401
+    expect ann.post("/password", `{"new_password":"a better one"}`).status() == 400
+    for weak in ["short", "", "password", "x".repeat(4_097)] {
+      body = json.object().put("name", "bo").put("password", weak).finish()
+      expect anonymous().post("/join", body).status() == 400
+      expect change_password(ann, "ann password", weak).status() == 400
+    }
+
+    expect is_signed_in(ann) and is_signed_in(other)
+    expect log_in("ann", "ann password").status() == 200
+    expect log_in("ann", "a better one").status() == 401
+  })
+}
+
+test "guesses at the old password are slowed" with scenarios {
+  with_server(() => {
+    thief = sign_up("ann")
+    began = Clock.now()
+    for i in 0..10 {
+      expect is_refusal(change_password(thief, "guess {i}", "a better one"), 403, "bad_password")
+      expect (Clock.now() - began > 1s) == (i >= 5)
+    }
+  })
+}
+
+test "repeating an earlier sign-up or login doesn't get past a new password" with scenarios {
+  with_server(() => {
+    body = `{"name":"ann","password":"ann password"}`
+    (joining, logging_in) = (under_key(anonymous(), "join"), under_key(anonymous(), "login"))
+    ann = under_key(as_user("ann").with_login(joining.post("/join", body)), "change")
+    expect logging_in.post("/login", body).status() == 200
+    expect change_password(ann, "ann password", "a better one").status() == 200
+
+    expect joining.post("/join", body).status() == 409
+    expect logging_in.post("/login", body).status() == 401
+    expect change_password(ann, "ann password", "a better one").status() == 401
+  })
+}
+
+test "a thief who logs in as the password changes is left with nothing" with scenarios {
+  with_server(() => {
+    ann = sign_up("ann")
+    (changed, stolen) = simulate(
+      only: [],
+      () => tasks.all(
+        () => change_password(ann, "ann password", "a better one"),
+        () => log_in("ann", "ann password"),
+      ),
+    )
+    expect is_signed_in(as_user("ann").with_login(changed))
+    expect stolen.status() == 401 or not is_signed_in(as_user("thief").with_login(stolen))
+  })
+}
+
+test "of two changes of password at once, just one is made" with scenarios {
+  with_server(() => {
+    clients = [sign_up("ann"), as_user("thief").with_login(log_in("ann", "ann password"))]
+    replies = simulate(only: [], () => tasks.map_index(2, i => {
+      change_password(clients[i], "ann password", "password number {i}")
+    }))
+
+    expect replies.count(it => it.status() == 200) == 1
+    for i, reply in replies {
+      expect not is_signed_in(clients[i])
+      expect log_in("ann", "password number {i}").status()
+        == if reply.status() == 200 { 200 } else { 401 }
+    }
+  })
+}
+
 // Takes one competition from its announcement to its results, and leaves a second one open. The
 // search's replays don't get as far as a ballot, so state.tests has generated steps for the jury.
 fn set_up_customer(name: Str) -> Customer {
