@@ -38,6 +38,7 @@
 23. Where `ENTRANTS` is set, nobody else makes or replaces an entry.
 24. Only announcements and requests about accounts heed an `idempotency-key`. Any other request is
     carried out or refused each time, and repeating it takes no more memory.
+25. Once I've changed my password, neither the old one nor an earlier token works.
 
 ## Other rules that a user would notice
 - Once about 70% of the memory is in use, announcements and entries get 507, and measuring waits. That
@@ -45,7 +46,8 @@
 - Anyone may sign up. Nothing ties an account to a person, so one person could enter twice, or both
   judge and enter, from two accounts. The results show the account's name beside the stated author.
 - One address can make 600 accounts an hour, and the organizer can't remove an entry.
-- No password can be reset, and no juror can be replaced.
+- No juror can be replaced.
+- A new password may be the same as the old one. It then goes on working, and only the tokens end.
 - A new account's name can't have an @ after its first character, since nothing checks whose an
   email address is. An account that already has such a name can enter and organize, but not judge.
 - Accounts and competitions can't be deleted, and an announcement can't be edited. To correct one,
