@@ -218,6 +218,45 @@ test "ORGANIZERS names members as login does, and if it has no name, nobody anno
   })
 }
 
+// Starts the stopped server with these variables, and returns why it exited with 2. If it serves
+// instead, it's stopped again.
+fn refusal_to_start(variables: Str) -> Text? {
+  server = scenarios.start_command(variables)
+  if server.wait_for_exit(10s) is some(code) {
+    expect code == 2 and not server.stdout().contains("listening")
+    return server.stderr()
+  }
+
+  server.signal(:term)
+  expect server.wait_for_exit(1m) == 0
+  none
+}
+
+test "the server doesn't start while a listed name has no account" with scenarios {
+  with_server(() => {
+    contest = open_contest()
+    ann = sign_up("ann")
+    code = contest.enter(ann, "Ann").int_at("code")
+    kill()
+    for (variables, message) in [
+      ("ORGANIZERS='town, county'", "ORGANIZERS: no account has the name county"),
+      ("ENTRANTS='ann, anne'", "ENTRANTS: no account has the name anne"),
+      (
+        "ORGANIZERS=town ENTRANTS='ann, Jö Müller'",
+        `ENTRANTS: no account has the name "Jö Müller"`,
+      ),
+      ("ORGANIZERS='town ann'", `ORGANIZERS: no account has the name "town ann"`),
+      ("ORGANIZERS=tow", "ORGANIZERS: no account has the name tow"),
+      ("ENTRANTS='*'", `ENTRANTS: no account has the name "*"`),
+    ] {
+      expect refusal_to_start(variables) is some(said) and said.contains(message)
+    }
+
+    start(["ORGANIZERS=Town", "ENTRANTS=ann"])
+    expect contest.code_of(ann) == code and contest.stage() == "open"
+  })
+}
+
 fn join(name: Str) -> Reply {
   anonymous().post("/join", json.object().put("name", name).put("password", "a long one").finish())
 }
