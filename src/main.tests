@@ -3,6 +3,7 @@ import json
 import runtime
 import tasks
 import time
+import unicode
 import server/access_test { Customer }
 import server/request_search
 import server/scenarios {
@@ -287,13 +288,15 @@ table NamePart | text: Str {
 type DrawnName = List<NamePart> where 1 <= it.size <= 3
 type DrawnNames = List<DrawnName> where it.size <= 5
 
+fn spelled(name: DrawnName) -> Text { name.map(part => part.text).join("") }
+
 test "whoever can sign up can be named as a juror, and gets that seat" (drawn: DrawnNames)
     with scenarios {
   with_server(() => {
     town = sign_up("town")
     var names: List<Text> = ["town"], jurors = List<TestClient>()
     for parts in drawn {
-      name = parts.map(part => part.text).join("")
+      name = spelled(parts)
       joined = join(name)
       if joined.status() == 200 {
         names.push(name)
@@ -307,6 +310,34 @@ test "whoever can sign up can be named as a juror, and gets that seat" (drawn: D
     expect town.get(path).json_at("jurors") == json.encode(names)
     for juror in jurors {
       expect juror.post("{path}/signatures", "").text_at("error") == "no_ranking"
+    }
+  })
+}
+
+test "whatever is listed, the server starts just if each name logs in, and no newcomer is on it" (
+  earlier: DrawnNames,
+  drawn: DrawnNames,
+) with scenarios {
+  with_server(() => {
+    contest = open_contest(jury: "kim")
+    for parts in earlier { _ = join(spelled(parts)) }
+    names = drawn.map(parts => spelled(parts))
+    are_taken = names.map(name => unicode.trim(name)).all(name => {
+      name.is_empty() or log_in(name, "a long one").status() == 200
+    })
+
+    kill()
+    listed = names.join(",")
+    for setting in ["ORGANIZERS", "ENTRANTS"] {
+      expect (refusal_to_start("{setting}='{listed},'") is none) == are_taken
+    }
+
+    if not are_taken { return }
+    start(["ORGANIZERS={listed},", "ENTRANTS={listed},"])
+    for joined in (names + ["newcomer"]).map(name => join(name)).filter(it => it.status() == 200) {
+      newcomer = as_user("newcomer").with_login(joined)
+      expect newcomer.post("/competitions", announcement(["kim"])).status() == 403
+      expect contest.enter(newcomer, "Newcomer").status() == 403
     }
   })
 }
