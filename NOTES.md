@@ -39,6 +39,7 @@
 24. Only announcements and requests about accounts heed an `idempotency-key`. Any other request is
     carried out or refused each time, and repeating it takes no more memory.
 25. Once I've changed my password, neither the old one nor an earlier token works.
+26. The server doesn't start while a name in `ORGANIZERS` or `ENTRANTS` has no account.
 
 ## Other rules that a user would notice
 - Once about 70% of the memory is in use, announcements and entries get 507, and measuring waits. That

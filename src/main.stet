@@ -46,24 +46,26 @@ fn main() {
   system.private_file_modes()  // so that this machine's other users can't read the sealed entries
   host = settings.host("HOST") else "127.0.0.1"
   port = settings.port("PORT") else 8080
-  listed = rosters.from_environment()
   http_config = http.Config { max_body: 65_536 }
 
-  // Check the settings first, since opening the data may upgrade it, and that can't be undone.
+  // Check the settings first, since opening the data may upgrade it, and that can't be undone. Only
+  // the rosters have to wait, for the accounts that they name.
   http_config.validate(host)
-  with settings.Given = settings.give(listed),
-      memory.Growth = semaphore.Semaphore.new(memory.max_at_once),
-      saved_state.Store = database.open() {
-    cores.each(config.core_count(port), _ => {
-      http.serve(
-        host,
-        port,
-        http_config,
-        sign_in,
-        http.coded_errors,
-        add_routes,
-        store: database.upkeep(),
-      )
-    })
+  with saved_state.Store = database.open() {
+    listed = rosters.from_environment(database.members())
+    with settings.Given = settings.give(listed),
+        memory.Growth = semaphore.Semaphore.new(memory.max_at_once) {
+      cores.each(config.core_count(port), _ => {
+        http.serve(
+          host,
+          port,
+          http_config,
+          sign_in,
+          http.coded_errors,
+          add_routes,
+          store: database.upkeep(),
+        )
+      })
+    }
   }
 }

@@ -207,7 +207,6 @@ test "ORGANIZERS names members as login does, and if it has no name, nobody anno
       ("town, county", "Town,county"),
       (" COUNTY ,,\u{a0}TOWN\t,", "Town,county"),
       ("JO\u{308} MÜLLER", "Jö Müller"),
-      ("town county,tow,anne,Jö,*", ""),
       (" , ", ""),
     ] {
       start(["ORGANIZERS={listed}"])

@@ -4,38 +4,50 @@ import error
 import settings
 import system
 import unicode
+import server/members { Members }
 import server/saved_state { Tx }
 
-// `only` has members' names, as the operator typed them.
-pub type Roster = anyone | only(List<Text>)
+// `only` has members' ids, so that nobody can get onto a roster by signing up later.
+pub type Roster = anyone | only(Set<Text>)
 
 pub data Rosters { organizers: Roster = :anyone, entrants: Roster = :anyone }
 
-pub fn from_environment() -> Rosters {
-  Rosters { organizers: roster_in("ORGANIZERS"), entrants: roster_in("ENTRANTS") }
+pub fn from_environment(accounts: Members) -> Rosters {
+  Rosters {
+    organizers: roster_in("ORGANIZERS", accounts),
+    entrants: roster_in("ENTRANTS", accounts),
+  }
 }
 
 // This doesn't use `settings.list`, which takes an empty value for unset, and so would let anyone
-// in.
-fn roster_in(setting: Literal) -> Roster {
+// in. Names are looked up as at login, which also finds an old account whose name has an @.
+fn roster_in(setting: Literal, accounts: Members) -> Roster {
   listed = Env.get(setting) else return :anyone
-  :only(listed.split(',').map(name => Text(unicode.trim(name))))
+  var ids = Set<Text>()
+  for item in listed.split(',') {
+    name = unicode.trim(item)
+    if name.is_empty() { continue }
+    member = accounts.any_by_name(name)
+      else fail settings.invalid(setting, "no account has the name {name}")
+    ids.add(member.id)
+  }
+
+  :only(ids)
 }
 
-// Names are looked up as at login, which also finds an old account whose name has an @.
-fn Roster.has_caller(self, tx: Tx) -> Bool {
-  :only(names) = self else return true
-  names.any(name => tx.members.any_by_name(name)?.id == tx.user_id)
+fn Roster.has(self, member_id: Str) -> Bool {
+  :only(ids) = self else return true
+  ids.has(member_id)
 }
 
 pub fn check_may_announce(tx: Tx) {
-  if not settings.Given<Rosters>.get().organizers.has_caller(tx) {
+  if not settings.Given<Rosters>.get().organizers.has(tx.user_id) {
     fail error.forbidden("only this server's organizers may announce", code: "may_not_announce")
   }
 }
 
 pub fn check_may_enter(tx: Tx) {
-  if not settings.Given<Rosters>.get().entrants.has_caller(tx) {
+  if not settings.Given<Rosters>.get().entrants.has(tx.user_id) {
     fail error.forbidden("only this server's entrants may enter", code: "may_not_enter")
   }
 }

@@ -66,8 +66,8 @@ pub State is saved_state.Stored {
     proved require kept_terms
 
     only_organizers = competitions.all_changes(before.competitions, (_, _, _) => {
-      :only(names) = settings.Given<Rosters>.get().organizers else return true
-      names.any(name => tx.members.any_by_name(name)?.id == tx.user_id)
+      :only(ids) = settings.Given<Rosters>.get().organizers else return true
+      ids.has(tx.user_id)
     })
 
     kept_organizers =
@@ -93,7 +93,7 @@ pub State is saved_state.Stored {
 
     is_entrant = match settings.Given<Rosters>.get().entrants {
       :anyone => true
-      :only(names) => names.any(name => tx.members.any_by_name(name)?.id == tx.user_id)
+      :only(ids) => ids.has(tx.user_id)
     }
 
     only_entrants = envelopes.all_changes(

@@ -48,12 +48,15 @@ test "a competition's terms never change" {
   expect broken_rule(announced(), "town", state => state.competitions.remove("c")) == rule
 }
 
+fn only(member_id: Text) -> Roster { :only(Set.of([member_id])) }
+
 test "where organizers are listed, nobody else announces" {
   rule = "where organizers are listed, nobody else announces"
   for (organizers, broken) in [
     (Roster.anyone, ""),
-    (Roster.only([]), rule),
-    (Roster.only(["town"]), rule),
+    (Roster.only(Set()), rule),
+    (only("town"), rule),
+    (only("ann"), ""),
   ] {
     expect broken_rule(
       State {},
@@ -107,7 +110,7 @@ test "only its author can change an entry" {
 test "where entrants are listed, nobody else enters, but anyone may withdraw" {
   rule = "where entrants are listed, nobody else enters"
   (entrants, broken) =
-    each((Roster.anyone, ""), (Roster.only([]), rule), (Roster.only(["bo"]), rule))
+    each((Roster.anyone, ""), (Roster.only(Set()), rule), (only("bo"), rule), (only("ann"), ""))
   listed = Rosters { entrants }
   renamed = Envelope { member: person("ann"), author: "Ann & Co" }
   expect broken_rule(announced(), "ann", listed: listed, it => put_entry(edit it, anns_key, "ann"))
@@ -346,7 +349,7 @@ fn act(edit state: State, tx: Tx, action: Action) {
 // In each turn, some of the members try the same thing.
 test "whatever anyone tries after closing, no rule breaks, and revealed results stay the same" (
   turns: List<(Action, List<Member>)>,
-) with settings.Given = settings.give(Rosters { organizers: :only([]) }) {
+) with settings.Given = settings.give(Rosters { organizers: :only(Set()) }) {
   var state = at_stage(:voting(Voting { remaining: [111_111, 222_222, 333_333] }))
   for (action, members) in turns
       + [(:vote(true), Member.all), (:vote(true), Member.all), (:sign, Member.all)]
@@ -387,7 +390,7 @@ type AdmissionStep = admit(Named) | close
 
 test "whatever anyone tries during admission, just the near misses that a majority names get in" (
   steps: List<(Member, AdmissionStep)>,
-) with settings.Given = settings.give(Rosters { organizers: :only([]) }) {
+) with settings.Given = settings.give(Rosters { organizers: :only(Set()) }) {
   var state = awaiting_admission(), latest = Map<Text, List<Int>>()
   last_steps: List<(Member, AdmissionStep)> = [
     (:jo, :admit([1])),
