@@ -7,8 +7,9 @@ import tasks
 import server/config
 
 // A change can't look at the memory itself, so what it's told is out of date by whatever others
-// save meanwhile. Letting only a few go at once bounds that.
-pub const max_at_once = 16
+// save meanwhile. Letting only so many go at once bounds that. The room that's left for them is
+// also enough to hash the password of a juror who logs in.
+pub const max_at_once = 32
 const max_row_bytes = 256 << 10  // about what the largest plan or brief takes
 
 pub locked port Growth = semaphore.Semaphore

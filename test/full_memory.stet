@@ -5,7 +5,7 @@ import settings
 import system { Setting }
 import tasks
 import web
-import ./support/server { call, get, join, start, status_of, wait_for_stage }
+import ./support/server { call, get, join, log_in, start, status_of, wait_for_stage }
 import /src/brief { Brief, Requirement }
 import /src/plan { Door, Plan, Room, Stair }
 
@@ -162,6 +162,7 @@ fn main() {
   }
 
   people.fill_with_announcements()
+  _ = log_in(url, "juror0")
   for jury in earlier { people.decide(jury) }
 
   _ = exec.stop(server, :kill, 0s)

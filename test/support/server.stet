@@ -32,10 +32,14 @@ pub fn status_of(client: web.Client, method: Str, path: Url, body: Str) -> u16? 
 
 pub fn get(client: web.Client, path: Url) -> json.Doc { json.parse(client.get(path).body) }
 
-pub fn join(url: Url, name: Str) -> web.Client {
+pub fn join(url: Url, name: Str) -> web.Client { sign_in(url, "/join", name) }
+
+pub fn log_in(url: Url, name: Str) -> web.Client { sign_in(url, "/login", name) }
+
+fn sign_in(url: Url, path: Url, name: Str) -> web.Client {
   guest = web.Client { site: web.site(url) }
   login = json.object().put("name", name).put("password", "a long password").finish()
-  token = call(guest, "POST", "/join", login).at("token").text()
+  token = call(guest, "POST", path, login).at("token").text()
   web.Client { site: web.site(url), auth: web.bearer_from_secret(token, url) }
 }
 
