@@ -107,21 +107,24 @@ fn bulky_entry() -> Text {
   })
 }
 
-// Every architect enters at once, in one competition after another, until memory is refused. Each
-// closes soon, so that its reports want memory too. Returns the competitions that have entries.
+// Every architect enters at once, in one competition after another. Those then close, so that their
+// reports want memory too. Returns their ids, once an entry in another is refused for memory.
 fn People.fill_with_entries(self) -> List<Text> {
-  entry = bulky_entry()
-  var entered = List<Text>()
-  loop {
-    closes_at = Clock.now() + 4s
-    id = @announce(closes_at)
-    statuses = tasks.map(@architects, it => status_of(it, "PUT", "/competitions/{id}/entry", entry))
-    if statuses.has(200) { entered.push(id) }
-    if statuses.has(507) {
-      _ = tasks.sleep(closes_at - Clock.now() + 2s)  // Measuring now takes all that it can get.
-      return entered
-    }
+  (entry, closes_at) = (bulky_entry(), Clock.now() + 8s)
+  (ids, other) = (List.filled_by(4, _ => @announce(closes_at)), @announce(closes_at + 1h))
+
+  // The server may be too busy for some of them the first time.
+  for id in ids + ids {
+    _ = tasks.map(@architects, it => status_of(it, "PUT", "/competitions/{id}/entry", entry))
   }
+
+  _ = tasks.sleep(closes_at + 2s - Clock.now())
+  while status_of(@architects[0], "PUT", "/competitions/{other}/entry", entry) != 507 {
+    if Clock.now() > closes_at + 60s { panic("the memory didn't fill") }
+    _ = tasks.sleep(200ms)
+  }
+
+  ids
 }
 
 fn People.fill_with_announcements(self) {
