@@ -1,12 +1,10 @@
 # Notes
 
 ## Open questions about the spec
-- **May two requirements share a name?** The ticket for `also_called` doesn't say. A room with that name
-  would be for both, against rule 3. So such a brief is refused, whether the name is the other
-  requirement's own or one of its other names.
-- **Should jurors see the labels that an architect sent?** They do, as that ticket asks. But if just one
-  office is known to say `gym`, a juror can guess who drew a plan that has it. Anyone may use any name in
-  the brief, so it's only a guess. Showing jurors just the requirements' own names would prevent it.
+- **Should the operator be able to close sign-up?** Even with both lists set, a stranger's accounts,
+  sessions, and logins under new idempotency keys take memory. In the end they can keep entries out, and
+  then use the room that's kept for juries. The ticket for `ENTRANTS` leaves sign-up open and keeps those
+  keys, so nothing stops that.
 
 ## Rules that must always hold
 1. A plan with overlapping rooms never passes the check.
@@ -40,14 +38,17 @@
     carried out or refused each time, and repeating it takes no more memory.
 25. Once I've changed my password, neither the old one nor an earlier token works.
 26. The server doesn't start while a name in `ORGANIZERS` or `ENTRANTS` has no account.
+27. No two requirements share a name, whether it's their own or one of their other names.
+28. Jurors see the labels that an architect sent, even where one could hint at the office.
 
 ## Other rules that a user would notice
-- Once about 70% of the memory is in use, announcements and entries get 507, and measuring waits. That
-  includes an entry that would only replace another. Any other refusal is given first.
+- When memory is full, even an entry that would only replace another gets 507. Any other refusal is
+  given first, and an entry can still be withdrawn.
 - Anyone may sign up. Nothing ties an account to a person, so one person could enter twice, or both
-  judge and enter, from two accounts. The results show the account's name beside the stated author.
+  judge and enter, from two accounts, unless `ENTRANTS` leaves one out. An `author` can be anyone's name.
+  The results show the account's name beside it, but names can look alike, as with a Cyrillic `о` in `jo`.
 - One address can make 600 accounts an hour, and the organizer can't remove an entry.
-- No juror can be replaced.
+- No juror can be replaced, even one who has forgotten their password.
 - A new password may be the same as the old one. It then goes on working, and only the tokens end.
 - A new account's name can't have an @ after its first character, since nothing checks whose an
   email address is. An account that already has such a name can enter and organize, but not judge.
@@ -58,7 +59,9 @@
 - A closing time has to be in the future, and before the year 10000 in UTC.
 - Jurors aren't asked before they're named, and the organizer may be one of them.
 - Before closing, nobody is told how many entries there are, unless the competition is full.
-- A code is six random digits, and stays the same when an entry is replaced.
+- A code is six random digits, and stays the same when an entry is replaced. Withdrawing and entering
+  again draws a new one, so an architect can go on until it suits them. They could get their office's
+  house number, or a low code, which is listed first.
 - A plan has no free text, and is refused if a room has a name that's nowhere in the brief. A plan with
   faults is accepted, and fails at closing.
 - A brief in which two requirements share any name gets 400, with `field` `brief.rooms`.
@@ -68,7 +71,7 @@
   only by admitting it.
 - A brief sets no minimum widths, since the jury can vote out what can't be built. So a classroom
   passes if it stands on a stairwell of 2 by 2 cm, and a roofed court gives full daylight if the roof
-  leaves a slit of 1 cm at the far edge of the clearance.
+  leaves a slit of 1 cm at the far edge of the clearance. An entrance may open on a gap of 1 cm.
 - A report gives just one overlap for each room. It gives one missing neighbor for each kind that a
   room lacks, even if `next_to` lists that kind twice.
 - A juror may replace their ballot until its round closes. Others see who has voted, and how many

@@ -8,16 +8,6 @@ requirements, and keeps their authors hidden until the jury has signed its ranki
     stet build
     tmp/main    # serves http://127.0.0.1:8080, and saves in data/. HOST, PORT and DATA change those.
 
-Anyone may announce a competition, so a stranger can fill the server's memory, and entries are then
-refused. To prevent that, list the members who may, with commas between their names:
-
-    ORGANIZERS="town, county" tmp/main
-
-Others then get 403 `may_not_announce`, and if it's set with no name in it, everyone does. Names match
-as they do at login, and one that has a comma can't be listed. **List only accounts that already
-exist,** since anyone could sign up under a listed name that's still free. It affects nothing but new
-announcements, so strangers can still sign up and enter.
-
 This runs a whole competition in about ten seconds, with the brief and the plan in example/:
 
 ```sh
@@ -39,10 +29,47 @@ as $jo POST $c/signatures
 as $bo GET $c/results
 ```
 
+## Keeping strangers out
+Anyone may sign up, and by default any member may announce and enter. To list those who may, set
+`ORGANIZERS` and `ENTRANTS`, with commas between the names. Each name needs an account first. So start
+with both lists empty, which lets nobody announce or enter, and have everyone sign up:
+
+    ORGANIZERS= ENTRANTS= tmp/main
+    curl 127.0.0.1:8080/join --json '{"name": "town", "password": "a long password"}'    # and so on
+
+Ask each of them which name they got, since a stranger may have taken it first. Then restart:
+
+    ORGANIZERS="town, county" ENTRANTS="ann, bo" tmp/main
+
+Others then get 403 `may_not_announce` or `may_not_enter`. Names match as they do at login, blank items
+are skipped, and a name that has a comma can't be listed. If a name has no account, the server exits
+with 2, and gives the setting and the name. A competition or an entry that was made earlier stays, and
+goes on as usual. An unlisted architect can read or withdraw theirs, but not replace it.
+
+| | A stranger can still |
+|-|-|
+| Without `ENTRANTS` | Take all 1,000 places of a competition, from as many accounts. That shuts out the next architect, and tells the stranger how many had entered. They can also fill the memory with entries |
+| Without `ORGANIZERS` | Fill the memory with announcements |
+| With both | Sign up, read the terms and the results, and keep the server busy with trials. Their accounts and sessions take memory too, and so do the idempotency keys of their logins and logouts, for a day. That's far slower, but can fill it in the end |
+
+**When memory is full,** which is at about 70% of `STET_MEMORY` or else of the machine's, announcements
+and entries get 507, and a competition that closes sticks at `measuring`. Stuck measuring finishes after
+a restart with more memory, as in `STET_MEMORY=4G tmp/main`. The next 5% is kept for juries that are
+already sitting, so they can still vote, have their votes closed, and sign. If accounts use that up too,
+or an earlier version has filled it, a ballot may get 507 until that restart.
+
 ## Routes
 `POST /join` and `POST /login` take a `name` and a `password`, and return a bearer `token`, which the
 other routes need. `POST /logout` ends it. A refusal has an `error` code, a `message`, and for bad
 input a `field`. The two lists take `?limit=` (up to 100), and `?from=` with the last page's `next`.
+
+`POST /password` takes a signed-in member's `old_password` and `new_password`, and returns a new `token`.
+The old password and all of their earlier tokens stop working. A wrong `old_password` gets 403
+`bad_password`, and guesses are slowed. There's no reset, so a forgotten password loses the account, and
+**a thief who changes the password first keeps it.**
+
+An announcement that's sent again under the same `idempotency-key` header is made only once. Requests
+about accounts heed that header too, and every other request ignores it.
 
 A competition's `stage` goes `open`, `measuring`, `admission` (if any entry is admissible), `voting`,
 `signing`, `revealed`. Below, `…` is `/competitions/:id`.
@@ -52,7 +79,7 @@ A competition's `stage` goes `open`, `measuring`, `admission` (if any entry is a
 | `POST /competitions` | Any member, or just those in `ORGANIZERS`. They become its organizer | Announces `title`, `closes_at`, `jurors` (members' names), `brief` and `round_seconds` (0 to 2,592,000, or 86,400 if it's left out) |
 | `GET /competitions`, `GET …` | Any member | The list, and one competition's terms and stage |
 | `POST …/trial` | Any member | Takes a plan, and returns the report that it would get. Saves nothing |
-| `PUT …/entry` | Any member but the organizer and jurors, until closing | Takes `author` and `plan`, in place of any earlier entry, and returns its `code` |
+| `PUT …/entry` | Any member, or just those in `ENTRANTS`, until closing. Never the organizer or a juror | Takes `author` and `plan`, in place of any earlier entry, and returns its `code` |
 | `DELETE …/entry` | Its architect, until closing | Withdraws it |
 | `GET …/entry` | Its architect | The entry, with its report once it's measured |
 | `GET …/reports`, `GET …/reports/:code` | Jurors and organizer, after measuring | Summaries to compare, and one full report with its plan |
@@ -133,8 +160,9 @@ Proved for every route and for the closing step (which closes entries and measur
 checked on every change as the server runs:
 - A competition's brief, jury, closing time and `round_seconds` never change, and it never closes
   early or goes back a stage. Nobody is on a jury twice.
-- If the server was started with a list of organizers, nobody else announces. Reading that list from
-  `ORGANIZERS`, and that its names match as they do at login, is only tested.
+- If the server was started with a list of organizers, nobody else announces. With a list of entrants,
+  nobody else makes or replaces an entry. Reading those lists from `ORGANIZERS` and `ENTRANTS`, that their
+  names match as they do at login, and that a name with no account stops the start, is only tested.
 - Only its architect can change an entry, and nobody can after closing. The organizer and the jurors
   can't enter from their own accounts. A report never changes.
 - A ballot or a signature can only be added by the juror whose it is. During a round or the
@@ -198,7 +226,14 @@ Only tested:
   `candidates` and `admissions` are in the order of their codes.
 - That no write's reply gives away an author, a sealed entry, an open vote's ballot or who was
   admitted. Each test compares two runs of the whole server that differ only in the secret. Nothing
-  checks how long a reply takes.
+  checks how long a reply takes, or what a 507 says of others' entries, and those tests leave out
+  `POST /password`.
+- That a new password ends the old one and every earlier token, and that a refused one changes nothing.
+- That sitting juries reach their results once entries, reports or announcements have filled the
+  memory. That's tried on the built server, with up to 25 jurors and 300 entries.
+- That other requests ignore an idempotency key, and take no more memory when they're repeated. The
+  compiler checks only that every `database.write` but an announcement's or an account's goes through
+  the one function that drops the key.
 - That each handler passes its request on to those functions, and sends what they return, and that
   a jury is the members who were named.
 - That a valid announcement, entry or withdrawal is accepted, that the brief and the other terms are
@@ -206,8 +241,7 @@ Only tested:
   finishes, that an earlier version's data opens, and recovery from crashes and a failing disk.
 
 The proofs trust the server library's store and sign-in. They cover calls that return, so they don't
-rule out a panic. They also assume that there's room to save: once memory is full, even a valid ballot
-gets 507, and measuring stops.
+rule out a panic. They also assume that there's room to save, in memory and on the disk.
 
 Whoever can read the data folder can read the entries and their authors, so don't let a juror run the
-server.
+server. An entry that was withdrawn or replaced can stay in that folder for a day.
