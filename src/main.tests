@@ -16,9 +16,23 @@ import ./samples
 
 fn with_server(scene: fn()) { scenarios.run(main, scene) }
 
-fn sign_up(name: Str) -> TestClient {
-  as_user(name).with_login(anonymous().post("/join", "name={name}&password={name}+password", :form))
+// Every account begins with this one.
+const first_password = "a long one"
+
+fn credentials(name: Str, password: Str = first_password) -> Text {
+  json.object().put("name", name).put("password", password).finish()
 }
+
+fn join(name: Str, password: Str = first_password) -> Reply {
+  anonymous().post("/join", credentials(name, password))
+}
+
+fn log_in(name: Str, password: Str = first_password) -> Reply {
+  anonymous().post("/login", credentials(name, password))
+}
+
+// A new member, who is signed in.
+fn sign_up(name: Str) -> TestClient { as_user(name).with_login(join(name)) }
 
 // Scenes begin on the morning of 2027-03-01, and this is the following midnight.
 const closing = Moment.from_seconds(1_803_945_600)
@@ -202,7 +216,7 @@ test "ORGANIZERS names members as login does, and if it has no name, nobody anno
     with scenarios {
   with_server(() => {
     names = ["Town", "county", "Jö Müller", "ann"]
-    clients = names.map(name => as_user(name).with_login(join(name)))
+    clients = names.map(name => sign_up(name))
     for (listed, allowed) in [
       ("town, county", "Town,county"),
       (" COUNTY ,,\u{a0}TOWN\t,", "Town,county"),
@@ -257,16 +271,21 @@ test "the server doesn't start while a listed name has no account" with scenario
   })
 }
 
-fn join(name: Str) -> Reply {
-  anonymous().post("/join", json.object().put("name", name).put("password", "a long one").finish())
+test "a member can sign up with a form too, and nobody else's password lets them in"
+    with scenarios {
+  with_server(() => {
+    _ = sign_up("bo")
+    joined = anonymous().post("/join", "name=ann&password=ann+password", :form)
+    expect is_signed_in(as_user("ann").with_login(joined))
+    expect log_in("ann", "ann password").status() == 200 and log_in("ann").status() == 401
+  })
 }
 
 test "an email address is refused at sign-up, since it couldn't be named to a jury" with scenarios {
   with_server(() => {
     refusal = join("jo@example.com")
     expect refusal.status() == 400 and refusal.text_at("error") == "bad_name"
-    login = `{"name":"jo@example.com","password":"a long one"}`
-    expect anonymous().post("/login", login).status() == 401
+    expect log_in("jo@example.com").status() == 401
     expect join("Jö Müller").text_at("name") == "Jö Müller"
   })
 }
@@ -321,9 +340,9 @@ test "whatever is listed, the server starts just if each name logs in, and no ne
     contest = open_contest(jury: "kim")
     for parts in earlier { _ = join(spelled(parts)) }
     names = drawn.map(parts => spelled(parts))
-    are_taken = names.map(name => unicode.trim(name)).all(name => {
-      name.is_empty() or log_in(name, "a long one").status() == 200
-    })
+    are_taken = names
+      .map(name => unicode.trim(name))
+      .all(name => { name.is_empty() or log_in(name).status() == 200 })
 
     kill()
     listed = names.join(",")
@@ -1497,10 +1516,6 @@ test "until the results, an architect can't tell that her entry was admitted" wi
   })
 }
 
-fn log_in(name: Str, password: Str) -> Reply {
-  anonymous().post("/login", json.object().put("name", name).put("password", password).finish())
-}
-
 fn change_password(member: TestClient, old_password: Str, new_password: Str) -> Reply {
   body = json.object().put("old_password", old_password).put("new_password", new_password)
   member.post("/password", body.finish())
@@ -1516,16 +1531,16 @@ test "a new password ends the old one and every earlier token, and the entry sta
   with_server(() => {
     contest = open_contest()
     first = sign_up("ann")
-    second = as_user("thief").with_login(log_in("ann", "ann password"))
+    second = as_user("thief").with_login(log_in("ann"))
     code = contest.enter(first, "Ann").int_at("code")
 
-    changed = change_password(first, "ann password", "a better one")
+    changed = change_password(first, first_password, "a better one")
     expect changed.status() == 200 and changed.text_at("name") == "ann"
     third = as_user("ann").with_login(changed)
     for _ in 0..2 {
       expect not is_signed_in(first) and not is_signed_in(second)
       expect second.delete("{contest.path}/entry").status() == 401
-      expect log_in("ann", "ann password").status() == 401
+      expect log_in("ann").status() == 401
       expect contest.code_of(third) == code
       expect contest.code_of(as_user("ann").with_login(log_in("ann", "a better one"))) == code
       scenarios.power_loss()
@@ -1539,7 +1554,7 @@ test "a juror who changes their password keeps their ballot, and can replace it"
     jury = open_contest().judge("ABC")
     jury.cast(1, "A")
     jo = as_user("jo")
-      .with_login(change_password(jury.contest.jurors[0], "jo password", "a better one"))
+      .with_login(change_password(jury.contest.jurors[0], first_password, "a better one"))
     path = "{jury.contest.path}/jury"
     expect jo.get(path).json_at("round.own_ballot") == json.encode(jury.codes_of("A"))
     expect jury.vote(0, 1, "C").status() == 401
@@ -1552,18 +1567,17 @@ test "a juror who changes their password keeps their ballot, and can replace it"
 test "a change of password that's refused changes nothing" with scenarios {
   with_server(() => {
     ann = sign_up("ann")
-    other = as_user("ann").with_login(log_in("ann", "ann password"))
+    other = as_user("ann").with_login(log_in("ann"))
     expect is_refusal(change_password(ann, "a wrong guess", "a better one"), 403, "bad_password")
-    expect change_password(anonymous(), "ann password", "a better one").status() == 401
+    expect change_password(anonymous(), first_password, "a better one").status() == 401
     expect ann.post("/password", `{"new_password":"a better one"}`).status() == 400
     for weak in ["short", "", "password", "x".repeat(4_097)] {
-      body = json.object().put("name", "bo").put("password", weak).finish()
-      expect anonymous().post("/join", body).status() == 400
-      expect change_password(ann, "ann password", weak).status() == 400
+      expect join("bo", weak).status() == 400
+      expect change_password(ann, first_password, weak).status() == 400
     }
 
     expect is_signed_in(ann) and is_signed_in(other)
-    expect log_in("ann", "ann password").status() == 200
+    expect log_in("ann").status() == 200
     expect log_in("ann", "a better one").status() == 401
   })
 }
@@ -1581,15 +1595,15 @@ test "guesses at the old password are slowed" with scenarios {
 
 test "repeating an earlier sign-up or login doesn't get past a new password" with scenarios {
   with_server(() => {
-    body = `{"name":"ann","password":"ann password"}`
+    body = credentials("ann")
     (joining, logging_in) = (under_key(anonymous(), "join"), under_key(anonymous(), "login"))
     ann = under_key(as_user("ann").with_login(joining.post("/join", body)), "change")
     expect logging_in.post("/login", body).status() == 200
-    expect change_password(ann, "ann password", "a better one").status() == 200
+    expect change_password(ann, first_password, "a better one").status() == 200
 
     expect joining.post("/join", body).status() == 409
     expect logging_in.post("/login", body).status() == 401
-    expect change_password(ann, "ann password", "a better one").status() == 401
+    expect change_password(ann, first_password, "a better one").status() == 401
   })
 }
 
@@ -1599,8 +1613,8 @@ test "a thief who logs in as the password changes is left with nothing" with sce
     (changed, stolen) = simulate(
       only: [],
       () => tasks.all(
-        () => change_password(ann, "ann password", "a better one"),
-        () => log_in("ann", "ann password"),
+        () => change_password(ann, first_password, "a better one"),
+        () => log_in("ann"),
       ),
     )
     expect is_signed_in(as_user("ann").with_login(changed))
@@ -1610,9 +1624,9 @@ test "a thief who logs in as the password changes is left with nothing" with sce
 
 test "of two changes of password at once, just one is made" with scenarios {
   with_server(() => {
-    clients = [sign_up("ann"), as_user("thief").with_login(log_in("ann", "ann password"))]
+    clients = [sign_up("ann"), as_user("thief").with_login(log_in("ann"))]
     replies = simulate(only: [], () => tasks.map_index(2, i => {
-      change_password(clients[i], "ann password", "password number {i}")
+      change_password(clients[i], first_password, "password number {i}")
     }))
 
     expect replies.count(it => it.status() == 200) == 1
