@@ -539,22 +539,12 @@ test "before closing, nobody else can tell that Ann has entered" with scenarios 
   })
 }
 
-// Enters three plans that pass and then one that doesn't, and returns their architects.
-fn Contest.enter_four(self, prefix: Str = "") -> List<TestClient> {
-  ["ann", "bo", "cy", "di"].map(name => {
-    architect = sign_up("{prefix}{name}")
-    plan = if name == "di" { samples.overlapping_plan() } else { samples.school_plan() }
-    expect @enter(architect, "Studio {prefix}{name}", plan).status() == 200
-    architect
-  })
-}
-
 fn Contest.stage(self) -> Text { @town.get(@path).text_at("stage") }
 
 test "whatever fails at closing, every entry is measured" with scenarios {
   with_server(() => {
     contest = open_contest()
-    architects = contest.enter_four()
+    architects = contest.enter_plans("ABCO").architects
     expect not architects[0].get("{contest.path}/entry").contains("report")
 
     wait(closing - Clock.now() - 1s)
@@ -616,14 +606,14 @@ fn Contest.code_of(self, architect: TestClient) -> Int {
 test "only the jurors and the organizer get the reports, and only after closing" with scenarios {
   with_server(() => {
     contest = open_contest()
-    architects = contest.enter_four()
-    codes = architects.map(it => contest.code_of(it))
+    Jury { architects, codes, .. } = contest.enter_plans("ABCO")
     (list, failed) = ("{contest.path}/reports", "{contest.path}/reports/{codes[3]}")
     for insider in [contest.town, contest.jurors[0]] {
       expect [list, failed].all(path => insider.get(path).text_at("error") == "sealed")
     }
 
     wait(day)
+    expect architects.map(it => contest.code_of(it)) == codes
     expect [list, failed].all(path => architects[0].get(path).status() == 403)
     expect contest.town.get(list).int_at("reports.size") == 4
 
@@ -644,10 +634,7 @@ test "a jury gets no report from another competition, even with its cursor or it
     with scenarios {
   with_server(() => {
     contests = List.filled_by(2, i => open_contest("c{i}"))
-    codes = List.filled_by(2, i => {
-      contests[i].enter_four("c{i}").map(it => contests[i].code_of(it)).sorted()
-    })
-
+    codes = List.filled_by(2, i => contests[i].enter_plans("ABCO", prefix: "c{i}").codes.sorted())
     wait(day)
     for (own, other) in [(0, 1), (1, 0)] {
       (juror, list) = (contests[own].jurors[0], "{contests[own].path}/reports")
@@ -664,15 +651,6 @@ test "a jury gets no report from another competition, even with its cursor or it
   })
 }
 
-// A contest whose four entries have been measured, with their architects and their codes.
-fn closed_contest(round_seconds: Int? = none) -> (Contest, List<TestClient>, List<Int>) {
-  contest = open_contest(round_seconds: round_seconds)
-  architects = contest.enter_four()
-  wait(day)
-  codes = architects.map(it => contest.code_of(it))
-  (contest, architects, codes)
-}
-
 fn Contest.vote(self, voter: TestClient, round: Int, against: [Int]) -> Reply {
   voter.put("{@path}/rounds/{round}/ballot", json.object().put("against", copy against).finish())
 }
@@ -681,68 +659,79 @@ fn Contest.progress(self) -> Reply { @town.get("{@path}/jury") }
 
 test "jurors who vote at the same time eliminate entries until one is left" with scenarios {
   with_server(() => {
-    (contest, _, codes) = closed_contest()
-    expect contest.progress().json_at("round.remaining") == json.encode(codes[..3].sorted())
-    for round, against in [[codes[0], codes[0], codes[1]], [codes[2], codes[1], codes[2]]] {
-      replies = simulate(
-        only: [],
-        () => tasks.map_index(3, i => contest.vote(contest.jurors[i], round + 1, [against[i]])),
-      )
+    jury = open_contest().measure("ABCO")
+    expect jury.is_in_round(1, "ABC")
+    for round, against in [["A", "A", "B"], ["C", "B", "C"]] {
+      replies =
+        simulate(only: [], () => tasks.map_index(3, i => jury.vote(i, round + 1, against[i])))
       expect replies.all(reply => reply.status() == 204)
     }
 
-    verdict = contest.progress()
+    verdict = jury.contest.progress()
     expect verdict.text_at("stage") == "signing" and verdict.int_at("ranking.size") == 3
-    expect [0, 1, 2].map(i => verdict.int_at("ranking.{i}.code")) == [codes[1], codes[2], codes[0]]
+    expect [0, 1, 2].map(i => verdict.int_at("ranking.{i}.code")) == jury.codes_of("BCA")
   })
 }
 
 test "a ballot has to be a juror's, for the open round, and against entries that are in it"
     with scenarios {
   with_server(() => {
-    (contest, architects, codes) = closed_contest()
-    jo = contest.jurors[0]
-    expect contest.vote(contest.town, 1, [codes[0]]).status() == 403
-    expect contest.vote(architects[1], 1, [codes[0]]).status() == 403
-    expect contest.vote(jo, 2, [codes[0]]).text_at("error") == "wrong_round"
-    expect contest.vote(jo, 1, [codes[3]]).text_at("field") == "against"
+    jury = open_contest().measure("ABCO")
+    contest = jury.contest
+    expect contest.vote(contest.town, 1, jury.codes_of("A")).status() == 403
+    expect contest.vote(jury.architects[1], 1, jury.codes_of("A")).status() == 403
+    expect jury.vote(0, 2, "A").text_at("error") == "wrong_round"
+    expect jury.vote(0, 1, "O").text_at("field") == "against"
 
-    expect contest.vote(jo, 1, [codes[0]]).status() == 204
-    expect jo.get("{contest.path}/jury").int_at("round.own_ballot.0") == codes[0]
-    seen_by_kim = contest.jurors[1].get("{contest.path}/jury")
+    expect jury.vote(0, 1, "A").status() == 204
+    expect jury.seen_by(0).int_at("round.own_ballot.0") == jury.codes[0]
+    seen_by_kim = jury.seen_by(1)
     expect seen_by_kim.json_at("round.voted") == `["jo"]` and not seen_by_kim.contains("ballot")
-    expect architects[0].get("{contest.path}/jury").status() == 403
+    expect jury.architects[0].get("{contest.path}/jury").status() == 403
   })
 }
 
 test "the organizer can close a round without an absent juror, but not without a majority"
     with scenarios {
   with_server(() => {
-    (contest, _, codes) = closed_contest(round_seconds: 0)
-    close = "{contest.path}/rounds/1/close"
-    for _ in 0..2 {
-      expect contest.vote(contest.jurors[0], 1, [codes[0]]).status() == 204
-    }
+    jury = open_contest(round_seconds: 0).measure("ABCO")
+    contest = jury.contest
+    for _ in 0..2 { jury.cast(1, "A") }
+    expect jury.close(1).text_at("error") == "no_quorum"
 
-    expect contest.town.post(close, "").text_at("error") == "no_quorum"
-
-    expect contest.vote(contest.jurors[1], 1, [codes[0]]).status() == 204
-    expect contest.jurors[0].post(close, "").status() == 403
-    expect contest.town.post(close, "").status() == 204
-    expect contest.vote(contest.jurors[2], 1, [codes[1]]).text_at("error") == "wrong_round"
+    expect jury.vote(1, 1, "A").status() == 204
+    expect contest.jurors[0].post("{contest.path}/rounds/1/close", "").status() == 403
+    expect jury.close(1).status() == 204
+    expect jury.vote(2, 1, "B").text_at("error") == "wrong_round"
     expect contest.progress().json_at("round.eliminated")
-      == `[{"code":` + "{codes[0]}" + `,"round":1,"votes":2}]`
+      == `[{"code":` + "{jury.codes[0]}" + `,"round":1,"votes":2}]`
   })
 }
 
-// A contest in round 1, with an entry that passed for each letter.
-data Jury { contest: Contest, letters: Text, codes: List<Int> }
+// A contest whose entries are known by letters. `codes` and `architects` are in the same order.
+data Jury { contest: Contest, letters: Text, codes: List<Int>, architects: List<TestClient> = [] }
 
-fn Contest.judge(self, letters: Str) -> Jury {
-  codes = letters.bytes.map(it => @enter(sign_up("architect{it}"), "Studio").int_at("code"))
+// For each letter, a new member enters that plan from samples.tests. So A's is entered by
+// "architectA", as "Studio A".
+fn Contest.enter_plans(self, letters: Str, prefix: Str = "") -> Jury {
+  var jury = Jury { contest: self, letters, codes: [] }
+  for letter in letters.bytes {
+    architect = sign_up("{prefix}architect{Char(letter)}")
+    receipt = @enter(architect, "Studio {prefix}{Char(letter)}", samples.lettered_plan(letter))
+    expect receipt.status() == 200
+    jury.codes.push(receipt.int_at("code"))
+    jury.architects.push(architect)
+  }
+
+  jury
+}
+
+// Enters those plans, and waits until they're measured.
+fn Contest.measure(self, letters: Str) -> Jury {
+  jury = @enter_plans(letters)
   wait(closing - Clock.now())
-  wait_for(1m, () => @stage() == "voting")
-  Jury { contest: self, letters, codes }
+  wait_for(1m, () => @stage() is not "open" | "measuring")
+  jury
 }
 
 fn Jury.codes_of(self, letters: Str) -> List<Int> {
@@ -784,7 +773,7 @@ fn Jury.listed(self, list: Str, field: Str) -> Text {
 test "one juror's long ballot doesn't choose the winner, and the next round needs longer ones"
     with scenarios {
   with_server(() => {
-    jury = open_contest().judge("ABCDEFGHIJ")
+    jury = open_contest().measure("ABCDEFGHIJ")
     expect jury.min_against() == 1
     jury.cast(1, "BCDEFGH I J")
     expect jury.is_in_round(2, "ABCDEFGHIJ") and jury.min_against() == 5
@@ -799,7 +788,7 @@ test "one juror's long ballot doesn't choose the winner, and the next round need
 
 test "a ballot that's too short leaves the juror's earlier one in place" with scenarios {
   with_server(() => {
-    jury = open_contest().judge("ABC")
+    jury = open_contest().measure("ABC")
     jury.cast(1, "A B C")
     jury.cast(2, "AB")
     expect jury.vote(0, 2, "C").text_at("field") == "against"
@@ -811,7 +800,7 @@ test "a ballot that's too short leaves the juror's earlier one in place" with sc
 test "the round after a dead heat decides, or else first place is shared" with scenarios {
   (ballots, places) = each(("AB BC AC", "A1 B1 C1"), ("AB AB AC", "A3 B2 C1"))
   with_server(() => {
-    jury = open_contest().judge("ABC")
+    jury = open_contest().measure("ABC")
     jury.cast(1, "A B C")
     expect jury.min_against() == 2
     jury.cast(2, ballots)
@@ -821,7 +810,7 @@ test "the round after a dead heat decides, or else first place is shared" with s
 
 test "the entries with the fewest votes stay, even if a majority names them" with scenarios {
   with_server(() => {
-    jury = open_contest(jury: "jo kim lee max nia").judge("ABC")
+    jury = open_contest(jury: "jo kim lee max nia").measure("ABC")
     jury.cast(1, "A A B B C")
     expect jury.is_in_round(2, "ABC")
     jury.cast(2, "AB AB BC BC AC")
@@ -837,8 +826,7 @@ test "a round's time runs from its opening, and neither a ballot nor a restart m
     with scenarios {
   with_server(() => {
     contest = open_contest(round_seconds: 600)
-    codes = contest.enter_four().map(it => contest.code_of(it))
-    jury = Jury { contest, letters: "ABCD", codes }
+    jury = contest.enter_plans("ABCO")
 
     // The server is down at closing, so the measuring ends late.
     kill()
@@ -867,7 +855,7 @@ fn Jury.close(self, round: Int) -> Reply {
 
 test "the organizer can't shut out the juror who would break a tie" with scenarios {
   with_server(() => {
-    jury = open_contest().judge("AB")
+    jury = open_contest().measure("AB")
     jury.cast(1, "A B")
     expect jury.close(1).text_at("error") == "too_early"
     expect jury.vote(2, 1, "B").status() == 204
@@ -878,7 +866,7 @@ test "the organizer can't shut out the juror who would break a tie" with scenari
 test "each round can be closed from its own closable_at on, and time alone closes none"
     with scenarios {
   with_server(() => {
-    jury = open_contest(round_seconds: 5).judge("AB")
+    jury = open_contest(round_seconds: 5).measure("AB")
     closable_at = jury.closable_at()
     jury.cast(1, "A")
     expect jury.close(1).text_at("error") == "no_quorum"
@@ -930,7 +918,7 @@ test "a member who may no longer announce can still enter, and run their own com
     expect ann.get("/competitions").int_at("competitions.size") == 3
 
     expect towns.enter(ann, "Ann & Co").status() == 200
-    jury = anns.judge("AB")
+    jury = anns.measure("AB")
     jury.cast(1, "A A")
     expect jury.close(1).status() == 204
   })
@@ -1018,7 +1006,7 @@ test "if the last ballot and a close come together, just one of them closes the 
     with scenarios {
   is_closable = each(false, true)
   with_server(() => {
-    jury = open_contest(round_seconds: 60).judge("AB")
+    jury = open_contest(round_seconds: 60).measure("AB")
     jury.cast(1, "A B")
     if is_closable { wait(1m) }
     (ballot, close) =
@@ -1033,17 +1021,14 @@ test "if the last ballot and a close come together, just one of them closes the 
 
 fn Contest.sign(self, signer: TestClient) -> Reply { signer.post("{@path}/signatures", "") }
 
-fn Contest.eliminate(self, round: Int, against: [Int]) {
-  for juror in @jurors { expect @vote(juror, round, against).status() == 204 }
-}
-
 test "the names are revealed once a majority has signed, and then nothing changes" with scenarios {
   with_server(() => {
-    (contest, architects, codes) = closed_contest()
+    jury = open_contest().measure("ABCO")
+    Jury { contest, architects, codes, .. } = jury
     ([jo, kim, lee], results) =
       (contest.jurors[..], "{contest.path}/results") else panic("there are three jurors")
     expect contest.sign(jo).text_at("error") == "no_ranking"
-    contest.eliminate(1, [codes[0], codes[2]])
+    jury.cast(1, "AC AC AC")
 
     expect contest.sign(contest.town).status() == 403
     for _ in 0..2 { expect contest.sign(jo).status() == 204 }
@@ -1052,13 +1037,13 @@ test "the names are revealed once a majority has signed, and then nothing change
     expect contest.sign(lee).status() == 204
     revealed = architects[0].get(results)
     expect revealed.json_at("signed_by") == `["jo","lee"]`
-    expect revealed.text_at("ranking.0.author") == "Studio bo"
-      and revealed.text_at("ranking.0.member") == "bo"
+    expect revealed.text_at("ranking.0.author") == "Studio B"
+      and revealed.text_at("ranking.0.member") == "architectB"
     expect [0, 1, 2].map(i => revealed.int_at("ranking.{i}.place")) == [1, 2, 2]
-    expect revealed.text_at("not_passed.0.author") == "Studio di"
+    expect revealed.text_at("not_passed.0.author") == "Studio O"
     for row in ["ranking.0", "ranking.1", "ranking.2", "not_passed.0"] {
       entrant = codes.find(revealed.int_at("{row}.code")) else panic("the code isn't an entry's")
-      expect revealed.text_at("{row}.member") == ["ann", "bo", "cy", "di"][entrant]
+      expect revealed.text_at("{row}.member") == "architect{Char(jury.letters[entrant])}"
     }
 
     expect contest.sign(kim).text_at("error") == "revealed"
@@ -1074,8 +1059,9 @@ test "the names are revealed once a majority has signed, and then nothing change
 test "whatever fails while the jurors sign, the names stay hidden or the signatures are kept"
     with scenarios {
   with_server(() => {
-    (contest, _, codes) = closed_contest()
-    contest.eliminate(1, [codes[0], codes[2]])
+    jury = open_contest().measure("ABCO")
+    contest = jury.contest
+    jury.cast(1, "AC AC AC")
     replies = simulate(() => tasks.map_index(3, i => contest.sign(contest.jurors[i])))
 
     progress = contest.progress()
@@ -1118,18 +1104,6 @@ test "an entry keeps its architect's labels, and is judged under the brief's" wi
       expect not ["gym", "studio"].any(word => shown.json_at("report").contains(word))
     }
   })
-}
-
-// Enters these plans from samples.tests, and waits until they're measured. The entries are then
-// known by `letters`, or else by their plans' own.
-fn Contest.measure(self, plans: Str, letters: Str? = none) -> Jury {
-  codes = List.filled_by(plans.size, i => {
-    @enter(sign_up("architect{i}"), "Studio {i}", samples.lettered_plan(plans[i])).int_at("code")
-  })
-
-  wait(closing - Clock.now())
-  wait_for(1m, () => @stage() is not "open" | "measuring")
-  Jury { contest: self, letters: letters else plans, codes }
 }
 
 fn waiving_contest(jury: Str = "jo kim lee", round_seconds: Int? = none) -> Contest {
@@ -1247,7 +1221,7 @@ test "an admission ballot can be replaced, and is refused in the same order as a
 
 test "admitting nobody isn't a dead heat" with scenarios {
   with_server(() => {
-    jury = waiving_contest().measure("PPPN", letters: "ABCN")
+    jury = waiving_contest().measure("ABCN")
     jury.cast_admissions("- - -")
     expect jury.is_in_round(1, "ABC") and jury.min_against() == 1
     jury.cast(1, "A B C")
@@ -1257,7 +1231,7 @@ test "admitting nobody isn't a dead heat" with scenarios {
 
 test "with no admissible entry, round 1 follows measuring at once" with scenarios {
   with_server(() => {
-    jury = waiving_contest().measure("PPK", letters: "ABK")
+    jury = waiving_contest().measure("ABK")
     expect jury.is_in_round(1, "AB") and jury.has_decided([])
     expect is_refusal(jury.admit(0, "-"), 409, "no_admission")
   })
@@ -1428,7 +1402,7 @@ fn Contest.try_writes(self, member: TestClient, code: Int) {
 }
 
 fn vote_in_secret(edit worlds: two_worlds.Worlds) {
-  (contest, architects, codes) = closed_contest()
+  Jury { contest, architects, codes, .. } = open_contest().measure("ABCO")
   [jo, kim, _] = contest.jurors[..] else panic("there are three jurors")
   outsiders = [contest.town, kim, architects[0]]
   _ = worlds.secretly_either(
@@ -1502,7 +1476,7 @@ test "until the results, an architect can't tell that her entry was admitted" wi
     contest = waiving_contest()
     ann = sign_up("ann")
     code = contest.enter(ann, "Studio ann", samples.lettered_plan('N')).int_at("code")
-    jury = contest.measure("PP")
+    jury = contest.measure("AB")
     expect jury.admit(0, "-").status() == 204
       and contest.admit(contest.jurors[1], [code]).status() == 204
     _ = worlds.secretly_either(
@@ -1551,7 +1525,7 @@ test "a new password ends the old one and every earlier token, and the entry sta
 
 test "a juror who changes their password keeps their ballot, and can replace it" with scenarios {
   with_server(() => {
-    jury = open_contest().judge("ABC")
+    jury = open_contest().measure("ABC")
     jury.cast(1, "A")
     jo = as_user("jo")
       .with_login(change_password(jury.contest.jurors[0], first_password, "a better one"))
@@ -1642,12 +1616,13 @@ test "of two changes of password at once, just one is made" with scenarios {
 // search's replays don't get as far as a ballot, so state.tests has generated steps for the jury.
 fn set_up_customer(name: Str) -> Customer {
   contest = open_contest(prefix: name, closes_at: Clock.now() + 1m, round_seconds: 0)
-  architects = contest.enter_four(prefix: name)
+  jury = contest.enter_plans("ABCO", prefix: name)
+  architects = jury.architects
   wait(2m)
-  codes = architects.map(it => contest.code_of(it))
-  contest.eliminate(1, [codes[0]])
-  for juror in contest.jurors[..2] { expect contest.vote(juror, 2, [codes[1]]).status() == 204 }
-  expect contest.town.post("{contest.path}/rounds/2/close", "").status() == 204
+  expect architects.map(it => contest.code_of(it)) == jury.codes
+  jury.cast(1, "A A A")
+  jury.cast(2, "B B")
+  expect jury.close(2).status() == 204
   for juror in contest.jurors[..2] { expect contest.sign(juror).status() == 204 }
 
   id = contest.town.post("/competitions", announcement(["{name}jo"])).text_at("id")

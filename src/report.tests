@@ -125,12 +125,12 @@ const all_three = "classroom hall kitchen"
 test "a missing neighbor belongs to the room that lacks it, and not to the neighbor" {
   no_hall: Fault = :too_few_rooms(CountMiss { requirement: "hall", limit: 1, actual: 0 })
   lonely: Fault = :missing_neighbor(MissingNeighbor { room: 2, neighbor: "hall" })
-  strict = measure(waiving_brief(), lettered_plan('H'))
+  strict = measure(waiving_brief(), lettered_plan('L'))
   expect strict.faults == [no_hall, lonely] and not strict.admissible
 
   var brief = waiving_brief(all_three)
   brief.rooms[2] = Requirement { ..brief.rooms[2], next_to: ["hall", "classroom"] }
-  lenient = measure(brief, lettered_plan('H'))
+  lenient = measure(brief, lettered_plan('L'))
   expect lenient.admissible
     and lenient.faults
       == [no_hall, lonely, :missing_neighbor(MissingNeighbor { room: 2, neighbor: "classroom" })]

@@ -73,16 +73,18 @@ pub fn overlapping_plan() -> Plan {
   plan
 }
 
-// P is the school. N has a narrow classroom, M is missing one, K has a small kitchen, and H has no
-// hall. Q calls its hall a gym, and one classroom a studio.
+// P is the school, and so are A to J. N has a narrow classroom, M is missing one, K has a small
+// kitchen, L lacks a hall, and O has an overlap. Q calls its hall a gym, and one classroom a
+// studio.
 pub fn lettered_plan(letter: u8) -> Plan {
   var plan = school_plan()
   match letter {
-    'P' => {}
+    'P' | 'A'..='J' => {}
     'N' => plan.rooms[5].width = 799
     'M' => plan.rooms[5].requirement = none
     'K' => plan.rooms[2] = room(1_000, 400, 600, 300, requirement: "kitchen")
-    'H' => plan.rooms[1].requirement = none
+    'L' => plan.rooms[1].requirement = none
+    'O' => plan = overlapping_plan()
     'Q' => {
       plan.rooms[1].requirement = "gym"
       plan.rooms[5].requirement = "studio"
