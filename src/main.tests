@@ -99,7 +99,7 @@ test "a competition needs a closing time in the future, and a jury of members" w
       (announcement(["jo", "town", "jo"]), "jurors[2]"),
     ] {
       refusal = town.post("/competitions", body)
-      expect refusal.status() == 400 and refusal.text_at("field") == field
+      expect is_bad_input(refusal, field)
     }
   })
 }
@@ -115,7 +115,7 @@ test "round_seconds is a whole number up to 30 days, and a day if it's left out"
     for bad in ["-1", "2592001", "1.5", "null", `"5"`] {
       body = announcement(["town"], round_seconds: 12_345).replace("12345", bad)
       refusal = town.post("/competitions", body)
-      expect refusal.status() == 400 and refusal.text_at("field") == "round_seconds"
+      expect is_bad_input(refusal, "round_seconds")
     }
   })
 }
@@ -139,7 +139,7 @@ test "any future time in RFC 3339 can be a closing time, and is shown that way" 
       expect time.parse(listed) == closes_at
       expect town.get("/competitions/{announced.text_at("id")}").text_at("closes_at") == listed
     } else {
-      expect announced.text_at("field") == "closes_at"
+      expect is_bad_input(announced, "closes_at")
       expect closes_at <= Clock.now() or time.parse("{closes_at}") is none
     }
   })
@@ -189,7 +189,7 @@ test "a requirement has up to 10 other names, which may repeat, but not be anoth
     ]
     for (names, field) in bad {
       refusal = announce_changed(town, `["gym"]`, json.encode(names))
-      expect refusal.status() == 400 and refusal.text_at("field") == field
+      expect is_bad_input(refusal, field)
     }
   })
 }
@@ -197,7 +197,7 @@ test "a requirement has up to 10 other names, which may repeat, but not be anoth
 test "next_to takes only a requirement's own name" with scenarios {
   with_server(() => {
     refusal = announce_changed(sign_up("town"), `"next_to":["hall"]`, `"next_to":["gym"]`)
-    expect refusal.status() == 400 and refusal.text_at("field") == "brief"
+    expect is_bad_input(refusal, "brief")
   })
 }
 
@@ -206,7 +206,7 @@ test "a stranger can't announce on a server that lists its organizers" with scen
     (town, stranger) = (sign_up("town"), sign_up("stranger"))
     start(["ORGANIZERS=town"])
     refusal = stranger.post("/competitions", announcement(["town"]))
-    expect refusal.status() == 403 and refusal.text_at("error") == "may_not_announce"
+    expect is_refusal(refusal, 403, "may_not_announce")
     expect town.get("/competitions").int_at("competitions.size") == 0
   })
 }
@@ -284,7 +284,7 @@ test "a member can sign up with a form too, and nobody else's password lets them
 test "an email address is refused at sign-up, since it couldn't be named to a jury" with scenarios {
   with_server(() => {
     refusal = join("jo@example.com")
-    expect refusal.status() == 400 and refusal.text_at("error") == "bad_name"
+    expect is_refusal(refusal, 400, "bad_name")
     expect log_in("jo@example.com").status() == 401
     expect join("Jö Müller").text_at("name") == "Jö Müller"
   })
@@ -327,7 +327,7 @@ test "whoever can sign up can be named as a juror, and gets that seat" (drawn: D
     path = "/competitions/{announced.text_at("id")}"
     expect town.get(path).json_at("jurors") == json.encode(names)
     for juror in jurors {
-      expect juror.post("{path}/signatures", "").text_at("error") == "no_ranking"
+      expect is_refusal(juror.post("{path}/signatures", ""), 409, "no_ranking")
     }
   })
 }
@@ -372,10 +372,10 @@ test "an architect can try a plan" with scenarios {
     expect bad.json_at("faults.0") == `{"kind":"overlap","room":2,"other_room":1}`
 
     fractional = json.encode(samples.school_plan()).replace(`"width":600`, `"width":600.5`)
-    expect ann.post(trial, fractional).text_at("field") == "rooms[2].width"
+    expect is_bad_input(ann.post(trial, fractional), "rooms[2].width")
 
     signed = json.encode(samples.school_plan()).replace("kitchen", "by Ann")
-    expect ann.post(trial, signed).text_at("field") == "rooms[2].requirement"
+    expect is_bad_input(ann.post(trial, signed), "rooms[2].requirement")
   })
 }
 
@@ -414,6 +414,10 @@ fn Contest.enter(
 ) -> Reply {
   architect.put("{@path}/entry", json.object().put("author", author).put("plan", plan).finish())
 }
+
+fn Contest.entry_of(self, architect: TestClient) -> Reply { architect.get("{@path}/entry") }
+
+fn Contest.withdraw(self, architect: TestClient) -> Reply { architect.delete("{@path}/entry") }
 
 fn Contest.trial(self, plan: Plan) -> Reply { @town.post("{@path}/trial", json.encode(plan)) }
 
@@ -465,8 +469,8 @@ test "a room's name has to be in its own competition's brief, exactly" with scen
       var plan = samples.lettered_plan('Q')
       plan.rooms[1].requirement = label
       (trial, entry) = (contest.trial(plan), contest.enter(ann, "Ann", plan))
-      expect trial.status() == 400 and trial.text_at("field") == "rooms[1].requirement"
-      expect entry.status() == 400 and entry.text_at("field") == "plan.rooms[1].requirement"
+      expect is_bad_input(trial, "rooms[1].requirement")
+      expect is_bad_input(entry, "plan.rooms[1].requirement")
     }
   })
 }
@@ -474,18 +478,18 @@ test "a room's name has to be in its own competition's brief, exactly" with scen
 test "an entry can be replaced or withdrawn until closing" with scenarios {
   with_server(() => {
     contest = open_contest()
-    (ann, bo, entry) = (sign_up("ann"), sign_up("bo"), "{contest.path}/entry")
+    (ann, bo) = (sign_up("ann"), sign_up("bo"))
     code = contest.enter(ann, "Draft", samples.overlapping_plan()).int_at("code")
     expect contest.enter(ann, "Ann & Co").int_at("code") == code
     expect contest.enter(bo, "Bo").int_at("code") != code
-    expect bo.delete(entry).status() == 204 and bo.get(entry).status() == 404
+    expect contest.withdraw(bo).status() == 204 and contest.entry_of(bo).status() == 404
 
     wait(day)
-    expect contest.enter(ann, "Late").text_at("error") == "closed"
-    expect contest.enter(bo, "Late").text_at("error") == "closed"
-    expect ann.delete(entry).text_at("error") == "closed"
-    expect ann.get(entry).text_at("author") == "Ann & Co"
-    expect ann.get(entry).json_at("plan") == json.encode(samples.school_plan())
+    expect is_refusal(contest.enter(ann, "Late"), 409, "closed")
+    expect is_refusal(contest.enter(bo, "Late"), 409, "closed")
+    expect is_refusal(contest.withdraw(ann), 409, "closed")
+    expect contest.entry_of(ann).text_at("author") == "Ann & Co"
+    expect contest.entry_of(ann).json_at("plan") == json.encode(samples.school_plan())
   })
 }
 
@@ -497,11 +501,11 @@ test "an entry or a withdrawal is carried out each time, but a repeated announce
     with scenarios {
   with_server(() => {
     contest = open_contest()
-    (ann, entry) = (under_key(sign_up("ann"), "k"), "{contest.path}/entry")
+    ann = under_key(sign_up("ann"), "k")
     (first, second) = (contest.enter(ann, "A"), contest.enter(ann, "B"))
     expect second.status() == 200 and second.int_at("code") == first.int_at("code")
-    expect ann.get(entry).text_at("author") == "B"
-    expect ann.delete(entry).status() == 204 and ann.delete(entry).status() == 404
+    expect contest.entry_of(ann).text_at("author") == "B"
+    expect contest.withdraw(ann).status() == 204 and contest.withdraw(ann).status() == 404
 
     ids = [0, 1].map(_ => ann.post("/competitions", announcement(["jo"])).text_at("id"))
     expect ids[0] == ids[1] and ann.get("/competitions").int_at("competitions.size") == 2
@@ -517,8 +521,7 @@ test "an insider's entry is refused, and so is one with a name on the plan" with
 
     var signed = samples.school_plan()
     signed.rooms[0].requirement = "by Ann"
-    expect contest.enter(sign_up("ann"), "Ann", signed).text_at("field")
-      == "plan.rooms[0].requirement"
+    expect is_bad_input(contest.enter(sign_up("ann"), "Ann", signed), "plan.rooms[0].requirement")
   })
 }
 
@@ -529,13 +532,7 @@ test "before closing, nobody else can tell that Ann has entered" with scenarios 
     (ann, bo) = (sign_up("ann"), sign_up("bo"))
     outsiders = [contest.town, contest.jurors[0], bo, anonymous()]
     _ = worlds.secretly(owner: ann, outsiders, () => contest.enter(ann, "Ann & Co"))
-    for outsider in outsiders {
-      _ = contest.admit(outsider, [100_000])
-      _ = contest.close_admission(outsider)
-      _ = contest.vote(outsider, 1, [100_000])
-      _ = outsider.post("{contest.path}/rounds/1/close", "")
-      _ = contest.sign(outsider)
-    }
+    for outsider in outsiders { contest.try_writes(outsider, 100_000) }
   })
 }
 
@@ -545,14 +542,14 @@ test "whatever fails at closing, every entry is measured" with scenarios {
   with_server(() => {
     contest = open_contest()
     architects = contest.enter_plans("ABCO").architects
-    expect not architects[0].get("{contest.path}/entry").contains("report")
+    expect not contest.entry_of(architects[0]).contains("report")
 
     wait(closing - Clock.now() - 1s)
     expect contest.stage() == "open"
     simulate(() => wait(2s))
     wait(5m)
     expect contest.stage() == "voting"
-    passed = architects.map(it => it.get("{contest.path}/entry").json_at("report.passed"))
+    passed = architects.map(it => contest.entry_of(it).json_at("report.passed"))
     expect passed == ["true", "true", "true", "false"]
   })
 }
@@ -566,11 +563,11 @@ test "an entry that's sent at the moment of closing is either refused or measure
       simulate(only: [], () => tasks.map_index(3, i => contest.enter(architects[i], "Late")))
     wait(1m)
     for i, reply in replies {
-      entry = architects[i].get("{contest.path}/entry")
+      entry = contest.entry_of(architects[i])
       if reply.status() == 200 {
         expect entry.json_at("report.passed") == "true"
       } else {
-        expect reply.text_at("error") == "closed" and entry.status() == 404
+        expect is_refusal(reply, 409, "closed") and entry.status() == 404
       }
     }
   })
@@ -588,20 +585,18 @@ test "when memory is short, nothing is added, and measuring waits until there's 
     expect is_refusal(contest.enter(ann, "Nan"), 507, "memory")
     expect is_refusal(contest.town.post("/competitions", announcement(["jo"])), 507, "memory")
     expect is_refusal(contest.enter(contest.town, "Town"), 403, "not_eligible")
-    expect bo.delete("{contest.path}/entry").status() == 204
+    expect contest.withdraw(bo).status() == 204
 
     wait(closing - Clock.now() + 1m)
-    expect not ann.get("{contest.path}/entry").contains("report")
+    expect not contest.entry_of(ann).contains("report")
     runtime.simulate_memory_shortage(false)
     expect becomes_true(2m, () => contest.stage() == "signing")
-    entry = ann.get("{contest.path}/entry")
+    entry = contest.entry_of(ann)
     expect entry.text_at("author") == "Ann" and entry.json_at("report.passed") == "true"
   })
 }
 
-fn Contest.code_of(self, architect: TestClient) -> Int {
-  architect.get("{@path}/entry").int_at("code")
-}
+fn Contest.code_of(self, architect: TestClient) -> Int { @entry_of(architect).int_at("code") }
 
 test "only the jurors and the organizer get the reports, and only after closing" with scenarios {
   with_server(() => {
@@ -609,7 +604,7 @@ test "only the jurors and the organizer get the reports, and only after closing"
     Jury { architects, codes, .. } = contest.enter_plans("ABCO")
     (list, failed) = ("{contest.path}/reports", "{contest.path}/reports/{codes[3]}")
     for insider in [contest.town, contest.jurors[0]] {
-      expect [list, failed].all(path => insider.get(path).text_at("error") == "sealed")
+      expect [list, failed].all(path => is_refusal(insider.get(path), 409, "sealed"))
     }
 
     wait(day)
@@ -680,8 +675,8 @@ test "a ballot has to be a juror's, for the open round, and against entries that
     contest = jury.contest
     expect contest.vote(contest.town, 1, jury.codes_of("A")).status() == 403
     expect contest.vote(jury.architects[1], 1, jury.codes_of("A")).status() == 403
-    expect jury.vote(0, 2, "A").text_at("error") == "wrong_round"
-    expect jury.vote(0, 1, "O").text_at("field") == "against"
+    expect is_refusal(jury.vote(0, 2, "A"), 409, "wrong_round")
+    expect is_bad_input(jury.vote(0, 1, "O"), "against")
 
     expect jury.vote(0, 1, "A").status() == 204
     expect jury.seen_by(0).int_at("round.own_ballot.0") == jury.codes[0]
@@ -697,12 +692,12 @@ test "the organizer can close a round without an absent juror, but not without a
     jury = open_contest(round_seconds: 0).measure("ABCO")
     contest = jury.contest
     for _ in 0..2 { jury.cast(1, "A") }
-    expect jury.close(1).text_at("error") == "no_quorum"
+    expect is_refusal(jury.close(1), 409, "no_quorum")
 
     expect jury.vote(1, 1, "A").status() == 204
-    expect contest.jurors[0].post("{contest.path}/rounds/1/close", "").status() == 403
+    expect contest.close_round(contest.jurors[0], 1).status() == 403
     expect jury.close(1).status() == 204
-    expect jury.vote(2, 1, "B").text_at("error") == "wrong_round"
+    expect is_refusal(jury.vote(2, 1, "B"), 409, "wrong_round")
     expect contest.progress().json_at("round.eliminated")
       == `[{"code":` + "{jury.codes[0]}" + `,"round":1,"votes":2}]`
   })
@@ -778,8 +773,7 @@ test "one juror's long ballot doesn't choose the winner, and the next round need
     jury.cast(1, "BCDEFGH I J")
     expect jury.is_in_round(2, "ABCDEFGHIJ") and jury.min_against() == 5
 
-    short = jury.vote(1, 2, "ABCI")
-    expect short.status() == 400 and short.text_at("field") == "against"
+    expect is_bad_input(jury.vote(1, 2, "ABCI"), "against")
     jury.cast(2, "BCDEFGH ABCIJ ABDIJ")
     expect jury.listed("round.eliminated", "votes") == "A2 B3 C2 D2 I2 J2"
     expect jury.is_in_round(3, "EFGH") and jury.min_against() == 1
@@ -791,9 +785,8 @@ test "a ballot that's too short leaves the juror's earlier one in place" with sc
     jury = open_contest().measure("ABC")
     jury.cast(1, "A B C")
     jury.cast(2, "AB")
-    expect jury.vote(0, 2, "C").text_at("field") == "against"
-    expect jury.contest.jurors[0].get("{jury.contest.path}/jury").json_at("round.own_ballot")
-      == json.encode(jury.codes_of("AB"))
+    expect is_bad_input(jury.vote(0, 2, "C"), "against")
+    expect jury.seen_by(0).json_at("round.own_ballot") == json.encode(jury.codes_of("AB"))
   })
 }
 
@@ -849,15 +842,17 @@ test "a round's time runs from its opening, and neither a ballot nor a restart m
   })
 }
 
-fn Jury.close(self, round: Int) -> Reply {
-  @contest.town.post("{@contest.path}/rounds/{round}/close", "")
+fn Contest.close_round(self, closer: TestClient, round: Int) -> Reply {
+  closer.post("{@path}/rounds/{round}/close", "")
 }
+
+fn Jury.close(self, round: Int) -> Reply { @contest.close_round(@contest.town, round) }
 
 test "the organizer can't shut out the juror who would break a tie" with scenarios {
   with_server(() => {
     jury = open_contest().measure("AB")
     jury.cast(1, "A B")
-    expect jury.close(1).text_at("error") == "too_early"
+    expect is_refusal(jury.close(1), 409, "too_early")
     expect jury.vote(2, 1, "B").status() == 204
     expect jury.listed("ranking", "place") == "A1 B2"
   })
@@ -869,16 +864,15 @@ test "each round can be closed from its own closable_at on, and time alone close
     jury = open_contest(round_seconds: 5).measure("AB")
     closable_at = jury.closable_at()
     jury.cast(1, "A")
-    expect jury.close(1).text_at("error") == "no_quorum"
+    expect is_refusal(jury.close(1), 409, "no_quorum")
     expect jury.vote(1, 1, "B").status() == 204
-    expect jury.close(2).text_at("error") == "wrong_round"
-    expect jury.contest.jurors[0].post("{jury.contest.path}/rounds/1/close", "").status() == 403
-    early = jury.close(1)
-    expect early.status() == 409 and early.text_at("error") == "too_early"
+    expect is_refusal(jury.close(2), 409, "wrong_round")
+    expect jury.contest.close_round(jury.contest.jurors[0], 1).status() == 403
+    expect is_refusal(jury.close(1), 409, "too_early")
 
     kill()
     start([])
-    expect jury.closable_at() == closable_at and jury.close(1).text_at("error") == "too_early"
+    expect jury.closable_at() == closable_at and is_refusal(jury.close(1), 409, "too_early")
     wait(closable_at - Clock.now() + each(0s, 1h))
     expect jury.is_in_round(1, "AB")
     sent = Clock.now()
@@ -886,7 +880,7 @@ test "each round can be closed from its own closable_at on, and time alone close
     expect (sent + 5s).round_down(1ms) <= jury.closable_at() <= Clock.now() + 5s
 
     jury.cast(2, "A B")
-    expect jury.close(2).text_at("error") == "too_early"
+    expect is_refusal(jury.close(2), 409, "too_early")
     expect jury.vote(2, 2, "B").status() == 204
     expect jury.listed("ranking", "place") == "A1 B2"
   })
@@ -911,7 +905,7 @@ test "a member who may no longer announce can still enter, and run their own com
 
     expect county.post("/competitions", body).status() == 201
     for refused in [body, announcement(["nobody"])] {
-      expect ann.post("/competitions", refused).text_at("error") == "may_not_announce"
+      expect is_refusal(ann.post("/competitions", refused), 403, "may_not_announce")
     }
 
     expect first_try.post("/competitions", body).text_at("id") == id  // A repeat isn't a new one.
@@ -963,14 +957,14 @@ test "an unlisted architect's earlier entry is judged, and can be withdrawn but 
     with scenarios {
   with_server(() => {
     contest = open_contest()
-    (ann, cy, dee, entry) = (sign_up("ann"), sign_up("cy"), sign_up("dee"), "{contest.path}/entry")
+    (ann, cy, dee) = (sign_up("ann"), sign_up("cy"), sign_up("dee"))
     codes = [ann, cy, dee].map(it => contest.enter(it, "Studio").int_at("code"))
-    sent = cy.get(entry).body
+    sent = contest.entry_of(cy).body
 
     start(["ENTRANTS=ann"])
     expect is_refusal(contest.enter(cy, "Other", samples.overlapping_plan()), 403, "may_not_enter")
-    expect cy.get(entry).body == sent
-    expect dee.delete(entry).status() == 204
+    expect contest.entry_of(cy).body == sent
+    expect contest.withdraw(dee).status() == 204
     expect is_refusal(contest.enter(dee, "Studio"), 403, "may_not_enter")
 
     wait(day)
@@ -1019,6 +1013,13 @@ test "if the last ballot and a close come together, just one of them closes the 
   })
 }
 
+fn Contest.results(self) -> Reply { @town.get("{@path}/results") }
+
+// That's a majority of the usual jury.
+fn Contest.sign_by_two(self) {
+  for juror in @jurors[..2] { expect @sign(juror).status() == 204 }
+}
+
 fn Contest.sign(self, signer: TestClient) -> Reply { signer.post("{@path}/signatures", "") }
 
 test "the names are revealed once a majority has signed, and then nothing changes" with scenarios {
@@ -1027,12 +1028,12 @@ test "the names are revealed once a majority has signed, and then nothing change
     Jury { contest, architects, codes, .. } = jury
     ([jo, kim, lee], results) =
       (contest.jurors[..], "{contest.path}/results") else panic("there are three jurors")
-    expect contest.sign(jo).text_at("error") == "no_ranking"
+    expect is_refusal(contest.sign(jo), 409, "no_ranking")
     jury.cast(1, "AC AC AC")
 
     expect contest.sign(contest.town).status() == 403
     for _ in 0..2 { expect contest.sign(jo).status() == 204 }
-    expect [contest.town, jo, architects[1]].all(it => it.get(results).text_at("error") == "sealed")
+    expect [contest.town, jo, architects[1]].all(it => is_refusal(it.get(results), 409, "sealed"))
 
     expect contest.sign(lee).status() == 204
     revealed = architects[0].get(results)
@@ -1046,10 +1047,10 @@ test "the names are revealed once a majority has signed, and then nothing change
       expect revealed.text_at("{row}.member") == "architect{Char(jury.letters[entrant])}"
     }
 
-    expect contest.sign(kim).text_at("error") == "revealed"
+    expect is_refusal(contest.sign(kim), 409, "revealed")
     expect contest.vote(kim, each(1, 2), [codes[1]]).status() == 409
-    expect contest.town.post("{contest.path}/rounds/2/close", "").status() == 409
-    expect architects[1].delete("{contest.path}/entry").status() == 409
+    expect jury.close(2).status() == 409
+    expect contest.withdraw(architects[1]).status() == 409
     kill()
     start([])
     expect kim.get(results).body == revealed.body
@@ -1069,7 +1070,7 @@ test "whatever fails while the jurors sign, the names stay hidden or the signatu
       if replies[i].end is :status(204) { expect progress.json_at("signed_by").contains(name) }
     }
 
-    results = contest.town.get("{contest.path}/results")
+    results = contest.results()
     expect results.status() == if progress.int_at("signed_by.size") == 2 { 200 } else { 409 }
   })
 }
@@ -1080,8 +1081,8 @@ test "with one entry that passes, or none, the jury has only to sign" with scena
     contest = open_contest()
     if entry_count == 1 { expect contest.enter(sign_up("ann"), "Ann").status() == 200 }
     wait(day)
-    for juror in contest.jurors[..2] { expect contest.sign(juror).status() == 204 }
-    expect contest.town.get("{contest.path}/results").int_at("ranking.size") == entry_count
+    contest.sign_by_two()
+    expect contest.results().int_at("ranking.size") == entry_count
   })
 }
 
@@ -1099,7 +1100,7 @@ test "an entry keeps its architect's labels, and is judged under the brief's" wi
     list = juror.get("{contest.path}/reports")
     summaries = [0, 1].map(i => list.json_at("reports.{i}").replace("{codes.sorted()[i]}", ""))
     expect summaries[0] == summaries[1]
-    for shown in [bo.get("{contest.path}/entry"), juror.get("{contest.path}/reports/{codes[1]}")] {
+    for shown in [contest.entry_of(bo), juror.get("{contest.path}/reports/{codes[1]}")] {
       expect shown.json_at("plan") == json.encode(sent)
       expect not ["gym", "studio"].any(word => shown.json_at("report").contains(word))
     }
@@ -1138,6 +1139,10 @@ fn Jury.has_decided(self, expected: [(Str, Int, Bool)]) -> Bool {
   @contest.progress().json_at("admissions") == "[{decisions.sorted().join(",")}]"
 }
 
+fn is_bad_input(reply: Reply, field: Str) -> Bool {
+  reply.status() == 400 and reply.text_at("field") == field
+}
+
 fn is_refusal(reply: Reply, status: Int, code: Str) -> Bool {
   reply.status() == status and reply.text_at("error") == code
 }
@@ -1163,7 +1168,7 @@ test "the jury admits one of two near misses, which joins round 1" with scenario
     expect jury.admit(0, "NM").status() == 204
     for refusal in ["K", "P", "NN"].map(it => jury.admit(0, it))
         + [contest.admit(contest.jurors[0], [7])] {
-      expect refusal.status() == 400 and refusal.text_at("field") == "admit"
+      expect is_bad_input(refusal, "admit")
     }
 
     expect jury.seen_by(0).json_at("admission.own_ballot") == json.encode(jury.codes_of("NM"))
@@ -1184,7 +1189,7 @@ test "an admitted entry can win, and the results say that it was admitted" with 
     measured = contest.exhibit(jury.codes[1])
     jury.cast_admissions("NM N -")
     jury.cast(1, "P P P")
-    for juror in contest.jurors[..2] { expect contest.sign(juror).status() == 204 }
+    contest.sign_by_two()
     expect jury.has_decided([("N", 2, true), ("M", 1, false)])
 
     results = sign_up("stranger").get("{contest.path}/results")
@@ -1209,7 +1214,7 @@ test "an admission ballot can be replaced, and is refused in the same order as a
     expect is_refusal(contest.admit(stranger, [100_000]), 403, "not_on_jury")
     expect is_refusal(contest.admit(jo, [100_000, 100_000]), 409, "no_admission")
     expect Contest { ..contest, path: "/competitions/unknown" }.admit(jo, []).status() == 404
-    expect stranger.put("{contest.path}/admission/ballot", "\{}").text_at("field") == "admit"
+    expect is_bad_input(stranger.put("{contest.path}/admission/ballot", "\{}"), "admit")
 
     jury = contest.measure("PNM")
     expect jury.admit(0, "NM").status() == 204 and jury.admit(0, "-").status() == 204
@@ -1341,7 +1346,7 @@ test "from entering to signing, no request heeds or keeps an idempotency key" wi
     for _ in 0..2 {
       expect contest.trial(samples.school_plan()).status() == 200
       expect contest.enter(ann, "Ann").status() == 200
-      expect ann.delete("{contest.path}/entry").status() == 204
+      expect contest.withdraw(ann).status() == 204
     }
 
     jury = contest.measure("PN")
@@ -1379,25 +1384,24 @@ test "one signature short of a majority, nobody can tell who drew a plan" with s
 
     wait(day)
     for outsider in [contest.town, contest.jurors[0], cy] {
-      expect outsider.delete("{contest.path}/entry").status() == 409
-      _ = contest.admit(outsider, [rival])
-      _ = contest.close_admission(outsider)
+      expect contest.withdraw(outsider).status() == 409
+      contest.try_writes(outsider, rival)
     }
 
     expect contest.vote(contest.jurors[0], 1, [rival]).status() == 204
     expect contest.vote(contest.jurors[1], 1, [rival]).status() == 204
-    expect contest.town.post("{contest.path}/rounds/1/close", "").status() == 204
+    expect contest.close_round(contest.town, 1).status() == 204
     expect contest.sign(contest.jurors[0]).status() == 204
   })
 }
 
-// Has a member try each write that the jury or an architect could make after closing.
+// Has a member try each write that the jury could make, and a withdrawal.
 fn Contest.try_writes(self, member: TestClient, code: Int) {
   _ = @admit(member, [code])
   _ = @close_admission(member)
   _ = @vote(member, 1, [code])
-  _ = member.post("{@path}/rounds/1/close", "")
-  _ = member.delete("{@path}/entry")
+  _ = @close_round(member, 1)
+  _ = @withdraw(member)
   _ = @sign(member)
 }
 
@@ -1513,7 +1517,7 @@ test "a new password ends the old one and every earlier token, and the entry sta
     third = as_user("ann").with_login(changed)
     for _ in 0..2 {
       expect not is_signed_in(first) and not is_signed_in(second)
-      expect second.delete("{contest.path}/entry").status() == 401
+      expect contest.withdraw(second).status() == 401
       expect log_in("ann").status() == 401
       expect contest.code_of(third) == code
       expect contest.code_of(as_user("ann").with_login(log_in("ann", "a better one"))) == code
@@ -1623,7 +1627,7 @@ fn set_up_customer(name: Str) -> Customer {
   jury.cast(1, "A A A")
   jury.cast(2, "B B")
   expect jury.close(2).status() == 204
-  for juror in contest.jurors[..2] { expect contest.sign(juror).status() == 204 }
+  contest.sign_by_two()
 
   id = contest.town.post("/competitions", announcement(["{name}jo"])).text_at("id")
   expect Contest { ..contest, path: "/competitions/{id}" }.enter(architects[0], name).status()
@@ -1692,7 +1696,7 @@ test "saved eliminations stand, and so does a saved ballot that would now be too
     jury =
       old_jury("0664a30f3e58d803edda886921ad61a8", [236_710, 768_699, 592_184, 683_144, 339_472])
     expect jury.is_in_round(3, "ABC") and jury.min_against() == 2
-    expect jury.vote(1, 3, "A").text_at("field") == "against"
+    expect is_bad_input(jury.vote(1, 3, "A"), "against")
     expect jury.vote(1, 3, "AB").status() == 204 and jury.vote(2, 3, "BC").status() == 204
     expect jury.listed("ranking", "place") == "A2 B2 C1 D4 E4"
   })
@@ -1704,8 +1708,7 @@ test "a saved ranking stands" with scenarios {
     jury = old_jury("0664a30f3e83d012f58d27b1d8f1cfc2", [667_877, 264_067, 296_953])
     expect jury.listed("ranking", "place") == "A1 B2 C2"
     expect jury.contest.sign(jury.contest.jurors[1]).status() == 204
-    expect jury.contest.town.get("{jury.contest.path}/results").text_at("ranking.0.author")
-      == "Studio A"
+    expect jury.contest.results().text_at("ranking.0.author") == "Studio A"
   })
 }
 
@@ -1771,8 +1774,8 @@ test "a saved competition goes on as before, with nothing waivable" with scenari
     expect is_refusal(jury.admit(0, "N"), 409, "no_admission")
 
     expect jury.vote(1, 1, "A").status() == 204 and jury.vote(2, 1, "B").status() == 204
-    for juror in contest.jurors[..2] { expect contest.sign(juror).status() == 204 }
-    results = contest.town.get("{contest.path}/results")
+    contest.sign_by_two()
+    results = contest.results()
     expect results.int_at("ranking.0.code") == jury.codes[1]
     expect ["ranking.0", "not_passed.0"].all(row => results.json_at("{row}.admitted") == "false")
   })
@@ -1812,9 +1815,9 @@ test "a saved competition has no other names" with scenarios {
     expect [0, 1, 2].all(i => terms.json_at("brief.rooms.{i}.also_called") == "[]")
 
     refusal = contest.enter(ann, "Ann & Co", samples.lettered_plan('Q'))
-    expect refusal.status() == 400 and refusal.text_at("field") == "plan.rooms[1].requirement"
+    expect is_bad_input(refusal, "plan.rooms[1].requirement")
     wait(2h)
-    expect ann.get("{contest.path}/entry").json_at("report.passed") == "true"
+    expect contest.entry_of(ann).json_at("report.passed") == "true"
   })
 }
 
