@@ -10,70 +10,19 @@ import server/scenarios {
   Reply, TestClient, anonymous, as_user, becomes_true, day, kill, start, wait, wait_for,
 }
 import server/two_worlds
-import ./brief { Brief, Requirement }
-import ./plan { Plan }
+import ./brief { Requirement }
 import ./samples
-
-fn with_server(scene: fn()) { scenarios.run(main, scene) }
-
-fn with_stopped_server(scene: fn()) { scenarios.run(main, autostart: false, scene) }
-
-// Every account begins with this one.
-const first_password = "a long one"
-
-fn credentials(name: Str, password: Str = first_password) -> Text {
-  json.object().put("name", name).put("password", password).finish()
+import ./scenes/support/clients {
+  credentials, first_password, is_signed_in, join, log_in, sign_up, under_key,
 }
+import ./scenes/support/contest { Contest, announcement, closing, open_contest, waiving_contest }
+import ./scenes/support/jury { Jury }
+import ./scenes/support/names { DrawnNames, spelled }
+import ./scenes/support/refusals { is_bad_input, is_refusal }
 
-fn join(name: Str, password: Str = first_password) -> Reply {
-  anonymous().post("/join", credentials(name, password))
-}
+pub fn with_server(scene: fn()) { scenarios.run(main, scene) }
 
-fn log_in(name: Str, password: Str = first_password) -> Reply {
-  anonymous().post("/login", credentials(name, password))
-}
-
-// A new member, who is signed in.
-fn sign_up(name: Str) -> TestClient { as_user(name).with_login(join(name)) }
-
-// Scenes begin on the morning of 2027-03-01, and this is the following midnight.
-const closing = Moment.from_seconds(1_803_945_600)
-
-fn announcement(
-  jurors: [Text],
-  closes_at: Moment = closing,
-  round_seconds: Int? = none,
-  brief: Brief = samples.school_brief(),
-) -> Text {
-  terms = json.object()
-    .put("title", "New school")
-    .put("closes_at", "{closes_at}")
-    .put("jurors", copy jurors)
-    .put("brief", brief)
-  if round_seconds is some(seconds) {
-    terms.put("round_seconds", seconds).finish()
-  } else {
-    terms.finish()
-  }
-}
-
-// A competition that's open, with the people who run it. `path` is its address.
-data Contest { path: Text, town: TestClient, jurors: List<TestClient> }
-
-fn open_contest(
-  prefix: Str = "",
-  closes_at: Moment = closing,
-  jury: Str = "jo kim lee",
-  round_seconds: Int? = none,
-  brief: Brief = samples.school_brief(),
-) -> Contest {
-  names = jury.words().map(name => "{prefix}{name}")
-  jurors = names.map(name => sign_up(name))
-  town = sign_up("{prefix}town")
-  id = town.post("/competitions", announcement(names, closes_at, round_seconds, brief))
-    .text_at("id")
-  Contest { path: "/competitions/{id}", town, jurors }
-}
+pub fn with_stopped_server(scene: fn()) { scenarios.run(main, autostart: false, scene) }
 
 test "every member can read a competition's terms, even after a crash" with scenarios {
   with_server(() => {
@@ -292,24 +241,6 @@ test "an email address is refused at sign-up, since it couldn't be named to a ju
   })
 }
 
-// Between them, these make names that differ in case, accents or spacing, and addresses.
-table NamePart | text: Str {
-  lower        | "jo"
-  upper        | "JO"
-  accented     | "ö"
-  accent       | "o\u{308}"
-  space        | " "
-  wide_space   | "\u{3000}"
-  at           | "@"
-  domain       | "x.org"
-  slash        | "/"
-}
-
-type DrawnName = List<NamePart> where 1 <= it.size <= 3
-type DrawnNames = List<DrawnName> where it.size <= 5
-
-fn spelled(name: DrawnName) -> Text { name.map(part => part.text).join("") }
-
 test "whoever can sign up can be named as a juror, and gets that seat" (drawn: DrawnNames)
     with scenarios {
   with_server(() => {
@@ -408,21 +339,6 @@ test "the terms show what's waivable, and a trial shows what the jury would have
   })
 }
 
-fn Contest.enter(
-  self,
-  architect: TestClient,
-  author: Str,
-  plan: Plan = samples.school_plan(),
-) -> Reply {
-  architect.put("{@path}/entry", json.object().put("author", author).put("plan", plan).finish())
-}
-
-fn Contest.entry_of(self, architect: TestClient) -> Reply { architect.get("{@path}/entry") }
-
-fn Contest.withdraw(self, architect: TestClient) -> Reply { architect.delete("{@path}/entry") }
-
-fn Contest.trial(self, plan: Plan) -> Reply { @town.post("{@path}/trial", json.encode(plan)) }
-
 test "a trial gives the same report whichever names the rooms use" with scenarios {
   with_server(() => {
     var brief = samples.brief_with_other_names(), plan = samples.lettered_plan('Q')
@@ -495,10 +411,6 @@ test "an entry can be replaced or withdrawn until closing" with scenarios {
   })
 }
 
-fn under_key(client: TestClient, key: Str) -> TestClient {
-  client.with_header("idempotency-key", key)
-}
-
 test "an entry or a withdrawal is carried out each time, but a repeated announcement only once"
     with scenarios {
   with_server(() => {
@@ -537,8 +449,6 @@ test "before closing, nobody else can tell that Ann has entered" with scenarios 
     for outsider in outsiders { contest.try_writes(outsider, 100_000) }
   })
 }
-
-fn Contest.stage(self) -> Text { @town.get(@path).text_at("stage") }
 
 test "whatever fails at closing, every entry is measured" with scenarios {
   with_server(() => {
@@ -598,8 +508,6 @@ test "when memory is short, nothing is added, and measuring waits until there's 
   })
 }
 
-fn Contest.code_of(self, architect: TestClient) -> Int { @entry_of(architect).int_at("code") }
-
 test "only the jurors and the organizer get the reports, and only after closing" with scenarios {
   with_server(() => {
     contest = open_contest()
@@ -647,12 +555,6 @@ test "a jury gets no report from another competition, even with its cursor or it
     }
   })
 }
-
-fn Contest.vote(self, voter: TestClient, round: Int, against: [Int]) -> Reply {
-  voter.put("{@path}/rounds/{round}/ballot", json.object().put("against", copy against).finish())
-}
-
-fn Contest.progress(self) -> Reply { @town.get("{@path}/jury") }
 
 test "jurors who vote at the same time eliminate entries until one is left" with scenarios {
   with_server(() => {
@@ -705,68 +607,6 @@ test "the organizer can close a round without an absent juror, but not without a
   })
 }
 
-// A contest whose entries are known by letters. `codes` and `architects` are in the same order.
-data Jury { contest: Contest, letters: Text, codes: List<Int>, architects: List<TestClient> = [] }
-
-// For each letter, a new member enters that plan from samples.tests. So A's is entered by
-// "architectA", as "Studio A".
-fn Contest.enter_plans(self, letters: Str, prefix: Str = "") -> Jury {
-  var jury = Jury { contest: self, letters, codes: [] }
-  for letter in letters.bytes {
-    architect = sign_up("{prefix}architect{Char(letter)}")
-    receipt = @enter(architect, "Studio {prefix}{Char(letter)}", samples.lettered_plan(letter))
-    expect receipt.status() == 200
-    jury.codes.push(receipt.int_at("code"))
-    jury.architects.push(architect)
-  }
-
-  jury
-}
-
-// Enters those plans, and waits until they're measured.
-fn Contest.measure(self, letters: Str) -> Jury {
-  jury = @enter_plans(letters)
-  wait(closing - Clock.now())
-  wait_for(1m, () => @stage() is not "open" | "measuring")
-  jury
-}
-
-fn Jury.codes_of(self, letters: Str) -> List<Int> {
-  letters.bytes.map(it => @codes[@letters.find(it) else panic("no entry has that letter")])
-}
-
-fn Jury.vote(self, juror: Size, round: Int, against: Str) -> Reply {
-  @contest.vote(@contest.jurors[juror], round, @codes_of(against))
-}
-
-// The jurors vote in their order, and each word is a ballot.
-fn Jury.cast(self, round: Int, ballots: Str) {
-  for juror, against in ballots.words().list() {
-    expect @vote(juror, round, against).status() == 204
-  }
-}
-
-fn Jury.is_in_round(self, round: Int, remaining: Str) -> Bool {
-  shown = @contest.progress()
-  shown.text_at("stage") == "voting"
-    and shown.int_at("round.number") == round
-    and shown.json_at("round.remaining") == json.encode(@codes_of(remaining).sorted())
-}
-
-fn Jury.min_against(self) -> Int { @contest.progress().int_at("round.min_against") }
-
-// Each entry in one of the jury's lists, with one of its numbers, as in "A2 B3".
-fn Jury.listed(self, list: Str, field: Str) -> Text {
-  shown = @contest.progress()
-  List
-    .filled_by(shown.int_at("{list}.size"), i => {
-      at = @codes.find(shown.int_at("{list}.{i}.code")) else panic("the code isn't an entry's")
-      "{Char(@letters[at])}{shown.int_at("{list}.{i}.{field}")}"
-    })
-    .sorted()
-    .join(" ")
-}
-
 test "one juror's long ballot doesn't choose the winner, and the next round needs longer ones"
     with scenarios {
   with_server(() => {
@@ -813,10 +653,6 @@ test "the entries with the fewest votes stay, even if a majority names them" wit
   })
 }
 
-fn Jury.closable_at(self, vote: Str = "round") -> Moment {
-  time.parse(@contest.progress().text_at("{vote}.closable_at")) else panic("it isn't a time")
-}
-
 test "a round's time runs from its opening, and neither a ballot nor a restart moves it"
     with scenarios {
   with_server(() => {
@@ -843,12 +679,6 @@ test "a round's time runs from its opening, and neither a ballot nor a restart m
     expect (sent + 600s).round_down(1ms) <= jury.closable_at() <= Clock.now() + 600s
   })
 }
-
-fn Contest.close_round(self, closer: TestClient, round: Int) -> Reply {
-  closer.post("{@path}/rounds/{round}/close", "")
-}
-
-fn Jury.close(self, round: Int) -> Reply { @contest.close_round(@contest.town, round) }
 
 test "the organizer can't shut out the juror who would break a tie" with scenarios {
   with_server(() => {
@@ -1015,15 +845,6 @@ test "if the last ballot and a close come together, just one of them closes the 
   })
 }
 
-fn Contest.results(self) -> Reply { @town.get("{@path}/results") }
-
-// That's a majority of the usual jury.
-fn Contest.sign_by_two(self) {
-  for juror in @jurors[..2] { expect @sign(juror).status() == 204 }
-}
-
-fn Contest.sign(self, signer: TestClient) -> Reply { signer.post("{@path}/signatures", "") }
-
 test "the names are revealed once a majority has signed, and then nothing changes" with scenarios {
   with_server(() => {
     jury = open_contest().measure("ABCO")
@@ -1107,46 +928,6 @@ test "an entry keeps its architect's labels, and is judged under the brief's" wi
       expect not ["gym", "studio"].any(word => shown.json_at("report").contains(word))
     }
   })
-}
-
-fn waiving_contest(jury: Str = "jo kim lee", round_seconds: Int? = none) -> Contest {
-  open_contest(jury: jury, round_seconds: round_seconds, brief: samples.waiving_brief())
-}
-
-fn Contest.admit(self, voter: TestClient, admit: [Int]) -> Reply {
-  voter.put("{@path}/admission/ballot", json.object().put("admit", copy admit).finish())
-}
-
-// A ballot of "-" admits none.
-fn Jury.admit(self, juror: Size, letters: Str) -> Reply {
-  @contest.admit(@contest.jurors[juror], @codes_of(letters.trim_chars("-")))
-}
-
-fn Jury.cast_admissions(self, ballots: Str) {
-  for juror, letters in ballots.words().list() { expect @admit(juror, letters).status() == 204 }
-}
-
-fn Jury.seen_by(self, juror: Size) -> Reply { @contest.jurors[juror].get("{@contest.path}/jury") }
-
-// Whether `admissions` has just these letters, with their votes and whether they were admitted.
-fn Jury.has_decided(self, expected: [(Str, Int, Bool)]) -> Bool {
-  decisions = expected.map(((letter, votes, admitted)) => {
-    json.object()
-      .put("code", @codes_of(letter)[0])
-      .put("votes", votes)
-      .put("admitted", admitted)
-      .finish()
-  })
-
-  @contest.progress().json_at("admissions") == "[{decisions.sorted().join(",")}]"
-}
-
-fn is_bad_input(reply: Reply, field: Str) -> Bool {
-  reply.status() == 400 and reply.text_at("field") == field
-}
-
-fn is_refusal(reply: Reply, status: Int, code: Str) -> Bool {
-  reply.status() == status and reply.text_at("error") == code
 }
 
 test "the jury admits one of two near misses, which joins round 1" with scenarios {
@@ -1252,10 +1033,6 @@ test "if no entry passed and the jury admits one or none, signing follows at onc
     expect jury.contest.stage() == "signing" and jury.listed("ranking", "place") == places
     expect jury.contest.progress().int_at("admissions.size") == 2
   })
-}
-
-fn Contest.close_admission(self, closer: TestClient) -> Reply {
-  closer.post("{@path}/admission/close", "")
 }
 
 test "the organizer closes the admission vote as a round, and absent jurors admit nobody"
@@ -1499,12 +1276,6 @@ test "until the results, an architect can't tell that her entry was admitted" wi
 fn change_password(member: TestClient, old_password: Str, new_password: Str) -> Reply {
   body = json.object().put("old_password", old_password).put("new_password", new_password)
   member.post("/password", body.finish())
-}
-
-fn is_signed_in(client: TestClient) -> Bool {
-  status = client.get("/competitions").status()
-  expect status is 200 | 401
-  status == 200
 }
 
 test "a new password ends the old one and every earlier token, and the entry stays" with scenarios {
@@ -1761,8 +1532,6 @@ test "an old account whose name is an email address can be in ORGANIZERS" with s
     expect pat.post("/competitions", announcement(["jo"])).status() == 201
   })
 }
-
-fn Contest.exhibit(self, code: Int) -> Reply { @town.get("{@path}/reports/{code}") }
 
 // The kitchen lacks two kinds of neighbor, and only the first was reported.
 test "a saved report keeps its faults" with scenarios {
