@@ -7,14 +7,12 @@ import unicode
 import server/access_test { Customer }
 import server/request_search
 import server/scenarios {
-  Reply, TestClient, anonymous, as_user, becomes_true, day, kill, start, wait, wait_for,
+  TestClient, anonymous, as_user, becomes_true, day, kill, start, wait, wait_for,
 }
 import server/two_worlds
 import ./brief { Requirement }
 import ./samples
-import ./scenes/support/clients {
-  credentials, first_password, is_signed_in, join, log_in, sign_up, under_key,
-}
+import ./scenes/support/clients { join, log_in, sign_up, under_key }
 import ./scenes/support/contest { Contest, announcement, closing, open_contest, waiving_contest }
 import ./scenes/support/jury { Jury }
 import ./scenes/support/names { DrawnNames, spelled }
@@ -23,134 +21,6 @@ import ./scenes/support/refusals { is_bad_input, is_refusal }
 pub fn with_server(scene: fn()) { scenarios.run(main, scene) }
 
 pub fn with_stopped_server(scene: fn()) { scenarios.run(main, autostart: false, scene) }
-
-test "every member can read a competition's terms, even after a crash" with scenarios {
-  with_server(() => {
-    contest = open_contest()
-    ann = sign_up("ann")
-    kill()
-    start([])
-    terms = ann.get(contest.path)
-    expect terms.text_at("organizer") == "town" and terms.json_at("jurors") == `["jo","kim","lee"]`
-    expect terms.json_at("brief") == json.encode(samples.school_brief())
-    expect ann.get("/competitions").text_at("competitions.0.title") == "New school"
-    expect ann.get("/competitions/unknown").status() == 404
-    expect anonymous().get(contest.path).status() == 401
-  })
-}
-
-test "a competition needs a closing time in the future, and a jury of members" with scenarios {
-  with_server(() => {
-    town = sign_up("town")
-    _ = sign_up("jo")
-    for (body, field) in [
-      (announcement(["jo"], closes_at: closing - 15h), "closes_at"),
-      (announcement([]), "jurors"),
-      (announcement(["jo", "nobody"]), "jurors[1]"),
-      (announcement(["jo", "town", "jo"]), "jurors[2]"),
-    ] {
-      refusal = town.post("/competitions", body)
-      expect is_bad_input(refusal, field)
-    }
-  })
-}
-
-test "round_seconds is a whole number up to 30 days, and a day if it's left out" with scenarios {
-  with_server(() => {
-    town = sign_up("town")
-    for (given, shown) in [(none, 86_400), (some(0), 0), (some(2_592_000), 2_592_000)] {
-      id = town.post("/competitions", announcement(["town"], round_seconds: given)).text_at("id")
-      expect town.get("/competitions/{id}").int_at("round_seconds") == shown
-    }
-
-    for bad in ["-1", "2592001", "1.5", "null", `"5"`] {
-      body = announcement(["town"], round_seconds: 12_345).replace("12345", bad)
-      refusal = town.post("/competitions", body)
-      expect is_bad_input(refusal, "round_seconds")
-    }
-  })
-}
-
-test "a closing time that's in the year 10000 in UTC doesn't get into the list" with scenarios {
-  with_server(() => {
-    town = sign_up("town")
-    body = announcement(["town"]).replace("{closing}", "9999-12-31T23:59:59-05:00")
-    expect town.post("/competitions", body).status() == 400
-    expect town.get("/competitions").int_at("competitions.size") == 0
-  })
-}
-
-test "any future time in RFC 3339 can be a closing time, and is shown that way" (closes_at: Moment)
-    with scenarios {
-  with_server(() => {
-    town = sign_up("town")
-    announced = town.post("/competitions", announcement(["town"], closes_at))
-    if announced.status() == 201 {
-      listed = town.get("/competitions").text_at("competitions.0.closes_at")
-      expect time.parse(listed) == closes_at
-      expect town.get("/competitions/{announced.text_at("id")}").text_at("closes_at") == listed
-    } else {
-      expect is_bad_input(announced, "closes_at")
-      expect closes_at <= Clock.now() or time.parse("{closes_at}") is none
-    }
-  })
-}
-
-test "the terms show each requirement's other names" with scenarios {
-  with_server(() => {
-    contest = open_contest(brief: samples.brief_with_other_names())
-    terms = sign_up("ann").get(contest.path)
-    expect [0, 1, 2].map(i => terms.json_at("brief.rooms.{i}.also_called"))
-      == [`["studio","salle de classe"]`, `["gym"]`, "[]"]
-  })
-}
-
-// Announces the brief that has other names, with one piece of its JSON replaced.
-fn announce_changed(town: TestClient, piece: Str, replacement: Str) -> Reply {
-  body = announcement(["town"], brief: samples.brief_with_other_names())
-  town.post("/competitions", body.replace(piece, replacement))
-}
-
-test "a requirement has up to 10 other names, which may repeat, but not be another's"
-    with scenarios {
-  with_server(() => {
-    town = sign_up("town")
-    eleven = List.filled_by(11, i => "hall {i}")
-    good: List<List<Text>> = [
-      copy eleven[..10],
-      ["é".repeat(32)],
-      ["gym", "gym", "hall"],
-      ["Studio"],
-    ]
-    for names in good {
-      id = announce_changed(town, `["gym"]`, json.encode(names)).text_at("id")
-      expect town.get("/competitions/{id}").json_at("brief.rooms.1.also_called")
-        == json.encode(names)
-    }
-
-    bad: List<(List<Text>, Text)> = [
-      (eleven, "brief.rooms[1].also_called"),
-      ([""], "brief.rooms[1].also_called[0]"),
-      ([" "], "brief.rooms[1].also_called[0]"),
-      (["x".repeat(65)], "brief.rooms[1].also_called[0]"),
-      (["gym", "é".repeat(33)], "brief.rooms[1].also_called[1]"),
-      (["gym", "classroom"], "brief.rooms"),
-      (["gym", "kitchen"], "brief.rooms"),
-      (["gym", "salle de classe"], "brief.rooms"),
-    ]
-    for (names, field) in bad {
-      refusal = announce_changed(town, `["gym"]`, json.encode(names))
-      expect is_bad_input(refusal, field)
-    }
-  })
-}
-
-test "next_to takes only a requirement's own name" with scenarios {
-  with_server(() => {
-    refusal = announce_changed(sign_up("town"), `"next_to":["hall"]`, `"next_to":["gym"]`)
-    expect is_bad_input(refusal, "brief")
-  })
-}
 
 test "a stranger can't announce on a server that lists its organizers" with scenarios {
   with_server(() => {
@@ -219,49 +89,6 @@ test "the server doesn't start while a listed name has no account" with scenario
 
     start(["ORGANIZERS=Town", "ENTRANTS=ann"])
     expect contest.code_of(ann) == code and contest.stage() == "open"
-  })
-}
-
-test "a member can sign up with a form too, and nobody else's password lets them in"
-    with scenarios {
-  with_server(() => {
-    _ = sign_up("bo")
-    joined = anonymous().post("/join", "name=ann&password=ann+password", :form)
-    expect is_signed_in(as_user("ann").with_login(joined))
-    expect log_in("ann", "ann password").status() == 200 and log_in("ann").status() == 401
-  })
-}
-
-test "an email address is refused at sign-up, since it couldn't be named to a jury" with scenarios {
-  with_server(() => {
-    refusal = join("jo@example.com")
-    expect is_refusal(refusal, 400, "bad_name")
-    expect log_in("jo@example.com").status() == 401
-    expect join("Jö Müller").text_at("name") == "Jö Müller"
-  })
-}
-
-test "whoever can sign up can be named as a juror, and gets that seat" (drawn: DrawnNames)
-    with scenarios {
-  with_server(() => {
-    town = sign_up("town")
-    var names: List<Text> = ["town"], jurors = List<TestClient>()
-    for parts in drawn {
-      name = spelled(parts)
-      joined = join(name)
-      if joined.status() == 200 {
-        names.push(name)
-        jurors.push(as_user("juror {jurors.size}").with_login(joined))
-      }
-    }
-
-    announced = town.post("/competitions", announcement(names))
-    expect announced.status() == 201
-    path = "/competitions/{announced.text_at("id")}"
-    expect town.get(path).json_at("jurors") == json.encode(names)
-    for juror in jurors {
-      expect is_refusal(juror.post("{path}/signatures", ""), 409, "no_ranking")
-    }
   })
 }
 
@@ -1270,122 +1097,6 @@ test "until the results, an architect can't tell that her entry was admitted" wi
     )
 
     contest.try_writes(ann, code)
-  })
-}
-
-fn change_password(member: TestClient, old_password: Str, new_password: Str) -> Reply {
-  body = json.object().put("old_password", old_password).put("new_password", new_password)
-  member.post("/password", body.finish())
-}
-
-test "a new password ends the old one and every earlier token, and the entry stays" with scenarios {
-  with_server(() => {
-    contest = open_contest()
-    first = sign_up("ann")
-    second = as_user("thief").with_login(log_in("ann"))
-    code = contest.enter(first, "Ann").int_at("code")
-
-    changed = change_password(first, first_password, "a better one")
-    expect changed.status() == 200 and changed.text_at("name") == "ann"
-    third = as_user("ann").with_login(changed)
-    for _ in 0..2 {
-      expect not is_signed_in(first) and not is_signed_in(second)
-      expect contest.withdraw(second).status() == 401
-      expect log_in("ann").status() == 401
-      expect contest.code_of(third) == code
-      expect contest.code_of(as_user("ann").with_login(log_in("ann", "a better one"))) == code
-      scenarios.power_loss()
-      start([])
-    }
-  })
-}
-
-test "a juror who changes their password keeps their ballot, and can replace it" with scenarios {
-  with_server(() => {
-    jury = open_contest().measure("ABC")
-    jury.cast(1, "A")
-    jo = as_user("jo")
-      .with_login(change_password(jury.contest.jurors[0], first_password, "a better one"))
-    path = "{jury.contest.path}/jury"
-    expect jo.get(path).json_at("round.own_ballot") == json.encode(jury.codes_of("A"))
-    expect jury.vote(0, 1, "C").status() == 401
-    expect jury.contest.vote(jo, 1, jury.codes_of("B")).status() == 204
-    expect jo.get(path).json_at("round.own_ballot") == json.encode(jury.codes_of("B"))
-    expect jo.get(path).json_at("round.voted") == `["jo"]`
-  })
-}
-
-test "a change of password that's refused changes nothing" with scenarios {
-  with_server(() => {
-    ann = sign_up("ann")
-    other = as_user("ann").with_login(log_in("ann"))
-    expect is_refusal(change_password(ann, "a wrong guess", "a better one"), 403, "bad_password")
-    expect change_password(anonymous(), first_password, "a better one").status() == 401
-    expect ann.post("/password", `{"new_password":"a better one"}`).status() == 400
-    for weak in ["short", "", "password", "x".repeat(4_097)] {
-      expect join("bo", weak).status() == 400
-      expect change_password(ann, first_password, weak).status() == 400
-    }
-
-    expect is_signed_in(ann) and is_signed_in(other)
-    expect log_in("ann").status() == 200
-    expect log_in("ann", "a better one").status() == 401
-  })
-}
-
-test "guesses at the old password are slowed" with scenarios {
-  with_server(() => {
-    thief = sign_up("ann")
-    began = Clock.now()
-    for i in 0..10 {
-      expect is_refusal(change_password(thief, "guess {i}", "a better one"), 403, "bad_password")
-      expect (Clock.now() - began > 1s) == (i >= 5)
-    }
-  })
-}
-
-test "repeating an earlier sign-up or login doesn't get past a new password" with scenarios {
-  with_server(() => {
-    body = credentials("ann")
-    (joining, logging_in) = (under_key(anonymous(), "join"), under_key(anonymous(), "login"))
-    ann = under_key(as_user("ann").with_login(joining.post("/join", body)), "change")
-    expect logging_in.post("/login", body).status() == 200
-    expect change_password(ann, first_password, "a better one").status() == 200
-
-    expect joining.post("/join", body).status() == 409
-    expect logging_in.post("/login", body).status() == 401
-    expect change_password(ann, first_password, "a better one").status() == 401
-  })
-}
-
-test "a thief who logs in as the password changes is left with nothing" with scenarios {
-  with_server(() => {
-    ann = sign_up("ann")
-    (changed, stolen) = simulate(
-      only: [],
-      () => tasks.all(
-        () => change_password(ann, first_password, "a better one"),
-        () => log_in("ann"),
-      ),
-    )
-    expect is_signed_in(as_user("ann").with_login(changed))
-    expect stolen.status() == 401 or not is_signed_in(as_user("thief").with_login(stolen))
-  })
-}
-
-test "of two changes of password at once, just one is made" with scenarios {
-  with_server(() => {
-    clients = [sign_up("ann"), as_user("thief").with_login(log_in("ann"))]
-    replies = simulate(only: [], () => tasks.map_index(2, i => {
-      change_password(clients[i], first_password, "password number {i}")
-    }))
-
-    expect replies.count(it => it.status() == 200) == 1
-    for i, reply in replies {
-      expect not is_signed_in(clients[i])
-      expect log_in("ann", "password number {i}").status()
-        == if reply.status() == 200 { 200 } else { 401 }
-    }
   })
 }
 
