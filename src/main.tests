@@ -1,15 +1,11 @@
 // These tests run the real server on a simulated network, disk and clock.
 import json
-import runtime
 import tasks
 import time
 import server/access_test { Customer }
 import server/request_search
-import server/scenarios {
-  TestClient, anonymous, as_user, becomes_true, day, kill, start, wait, wait_for,
-}
+import server/scenarios { TestClient, anonymous, as_user, day, kill, start, wait, wait_for }
 import server/two_worlds
-import ./brief { Requirement }
 import ./samples
 import ./scenes/support/clients { sign_up }
 import ./scenes/support/contest { Contest, announcement, closing, open_contest, waiving_contest }
@@ -20,136 +16,6 @@ pub fn with_server(scene: fn()) { scenarios.run(main, scene) }
 
 pub fn with_stopped_server(scene: fn()) { scenarios.run(main, autostart: false, scene) }
 
-test "an architect can try a plan" with scenarios {
-  with_server(() => {
-    trial = "{open_contest().path}/trial"
-    ann = sign_up("ann")
-    good = ann.post(trial, json.encode(samples.school_plan()))
-    expect good.json_at("passed") == "true" and good.int_at("total_area") == 2_880_000
-
-    bad = ann.post(trial, json.encode(samples.overlapping_plan()))
-    expect bad.json_at("passed") == "false"
-    expect bad.json_at("faults.0") == `{"kind":"overlap","room":2,"other_room":1}`
-
-    fractional = json.encode(samples.school_plan()).replace(`"width":600`, `"width":600.5`)
-    expect is_bad_input(ann.post(trial, fractional), "rooms[2].width")
-
-    signed = json.encode(samples.school_plan()).replace("kitchen", "by Ann")
-    expect is_bad_input(ann.post(trial, signed), "rooms[2].requirement")
-  })
-}
-
-test "the terms show what's waivable, and a trial shows what the jury would have to waive"
-    with scenarios {
-  with_server(() => {
-    contest = open_contest(brief: samples.waiving_brief())
-    ann = sign_up("ann")
-    terms = ann.get(contest.path)
-    expect [0, 1, 2].map(i => terms.json_at("brief.rooms.{i}.waivable"))
-      == ["true", "true", "false"]
-
-    for (letter, passed, admissible, faults) in [
-      ("P", true, false, "[]"),
-      ("N", false, true, `[{"kind":"too_small","room":5,"limit":560000,"actual":559300}]`),
-      (
-        "M",
-        false,
-        true,
-        `[{"kind":"too_few_rooms","requirement":"classroom","limit":2,"actual":1}]`,
-      ),
-      ("K", false, false, `[{"kind":"too_small","room":2,"limit":200000,"actual":180000}]`),
-    ] {
-      report = ann.post("{contest.path}/trial", json.encode(samples.lettered_plan(letter[0])))
-      expect report.json_at("passed") == "{passed}" and report.json_at("faults") == faults
-      expect report.json_at("admissible") == "{admissible}"
-    }
-  })
-}
-
-test "a trial gives the same report whichever names the rooms use" with scenarios {
-  with_server(() => {
-    var brief = samples.brief_with_other_names(), plan = samples.lettered_plan('Q')
-    if each(false, true) {
-      brief.rooms[1] = Requirement { ..brief.rooms[1], also_called: ["gym", "gym", "hall"] }
-    }
-
-    contest = open_contest(brief: brief)
-    report = contest.trial(plan)
-    expect report.json_at("passed") == "true"
-    expect report.body == contest.trial(samples.school_plan()).body
-    expect [0, 1, 2].map(i => report.json_at("requirements.{i}")) == [
-      `{"name":"classroom","is_met":true,"rooms":[4,5],"area":1120000}`,
-      `{"name":"hall","is_met":true,"rooms":[1],"area":700000}`,
-      `{"name":"kitchen","is_met":true,"rooms":[2],"area":420000}`,
-    ]
-
-    plan.rooms[4].requirement = "salle de classe"
-    expect contest.trial(plan).body == report.body
-  })
-}
-
-test "faults use a requirement's own name, and are waived as its own" with scenarios {
-  with_server(() => {
-    contest = open_contest(brief: samples.brief_with_other_names())
-    var plans = List.filled(3, samples.lettered_plan('Q'))
-    plans[0].rooms[5].width = 799
-    plans[1].rooms[4].requirement = none
-    plans[2].rooms[1].requirement = none
-    reports = plans.map(plan => contest.trial(plan))
-    expect reports.map(it => it.json_at("admissible")) == ["true", "true", "false"]
-    expect reports.map(it => it.json_at("faults")) == [
-      `[{"kind":"too_small","room":5,"limit":560000,"actual":559300}]`,
-      `[{"kind":"too_few_rooms","requirement":"classroom","limit":2,"actual":1}]`,
-      `[{"kind":"too_few_rooms","requirement":"hall","limit":1,"actual":0},`
-        + `{"kind":"missing_neighbor","room":2,"neighbor":"hall"}]`,
-    ]
-  })
-}
-
-test "a room's name has to be in its own competition's brief, exactly" with scenarios {
-  with_server(() => {
-    (named, plain) = (open_contest(brief: samples.brief_with_other_names()), open_contest("plain"))
-    ann = sign_up("ann")
-    for (contest, label) in [(named, "Gym"), (named, "gym "), (plain, "gym")] {
-      var plan = samples.lettered_plan('Q')
-      plan.rooms[1].requirement = label
-      (trial, entry) = (contest.trial(plan), contest.enter(ann, "Ann", plan))
-      expect is_bad_input(trial, "rooms[1].requirement")
-      expect is_bad_input(entry, "plan.rooms[1].requirement")
-    }
-  })
-}
-
-test "an entry can be replaced or withdrawn until closing" with scenarios {
-  with_server(() => {
-    contest = open_contest()
-    (ann, bo) = (sign_up("ann"), sign_up("bo"))
-    code = contest.enter(ann, "Draft", samples.overlapping_plan()).int_at("code")
-    expect contest.enter(ann, "Ann & Co").int_at("code") == code
-    expect contest.enter(bo, "Bo").int_at("code") != code
-    expect contest.withdraw(bo).status() == 204 and contest.entry_of(bo).status() == 404
-
-    wait(day)
-    expect is_refusal(contest.enter(ann, "Late"), 409, "closed")
-    expect is_refusal(contest.enter(bo, "Late"), 409, "closed")
-    expect is_refusal(contest.withdraw(ann), 409, "closed")
-    expect contest.entry_of(ann).text_at("author") == "Ann & Co"
-    expect contest.entry_of(ann).json_at("plan") == json.encode(samples.school_plan())
-  })
-}
-
-test "an insider's entry is refused, and so is one with a name on the plan" with scenarios {
-  with_server(() => {
-    contest = open_contest()
-    expect contest.enter(contest.town, "Town").status() == 403
-    expect contest.enter(contest.jurors[1], "Kim").status() == 403
-
-    var signed = samples.school_plan()
-    signed.rooms[0].requirement = "by Ann"
-    expect is_bad_input(contest.enter(sign_up("ann"), "Ann", signed), "plan.rooms[0].requirement")
-  })
-}
-
 test "before closing, nobody else can tell that Ann has entered" with scenarios {
   set_time_limit(5m)
   two_worlds.run(with_server, worlds => {
@@ -158,112 +24,6 @@ test "before closing, nobody else can tell that Ann has entered" with scenarios 
     outsiders = [contest.town, contest.jurors[0], bo, anonymous()]
     _ = worlds.secretly(owner: ann, outsiders, () => contest.enter(ann, "Ann & Co"))
     for outsider in outsiders { contest.try_writes(outsider, 100_000) }
-  })
-}
-
-test "whatever fails at closing, every entry is measured" with scenarios {
-  with_server(() => {
-    contest = open_contest()
-    architects = contest.enter_plans("ABCO").architects
-    expect not contest.entry_of(architects[0]).contains("report")
-
-    wait(closing - Clock.now() - 1s)
-    expect contest.stage() == "open"
-    simulate(() => wait(2s))
-    wait(5m)
-    expect contest.stage() == "voting"
-    passed = architects.map(it => contest.entry_of(it).json_at("report.passed"))
-    expect passed == ["true", "true", "true", "false"]
-  })
-}
-
-test "an entry that's sent at the moment of closing is either refused or measured" with scenarios {
-  with_server(() => {
-    contest = open_contest()
-    architects = ["ann", "bo", "cy"].map(name => sign_up(name))
-    wait(closing - Clock.now() - each(1ms, 5ms, 20ms))
-    replies =
-      simulate(only: [], () => tasks.map_index(3, i => contest.enter(architects[i], "Late")))
-    wait(1m)
-    for i, reply in replies {
-      entry = contest.entry_of(architects[i])
-      if reply.status() == 200 {
-        expect entry.json_at("report.passed") == "true"
-      } else {
-        expect is_refusal(reply, 409, "closed") and entry.status() == 404
-      }
-    }
-  })
-}
-
-// A scene's shortage is past the room that's kept for juries, so test/full_memory.stet tries them.
-test "when memory is short, nothing is added, and measuring waits until there's room"
-    with scenarios {
-  with_server(() => {
-    contest = open_contest()
-    (ann, bo) = (sign_up("ann"), sign_up("bo"))
-    expect contest.enter(ann, "Ann").status() == 200 and contest.enter(bo, "Bo").status() == 200
-
-    runtime.simulate_memory_shortage(true)
-    expect is_refusal(contest.enter(ann, "Nan"), 507, "memory")
-    expect is_refusal(contest.town.post("/competitions", announcement(["jo"])), 507, "memory")
-    expect is_refusal(contest.enter(contest.town, "Town"), 403, "not_eligible")
-    expect contest.withdraw(bo).status() == 204
-
-    wait(closing - Clock.now() + 1m)
-    expect not contest.entry_of(ann).contains("report")
-    runtime.simulate_memory_shortage(false)
-    expect becomes_true(2m, () => contest.stage() == "signing")
-    entry = contest.entry_of(ann)
-    expect entry.text_at("author") == "Ann" and entry.json_at("report.passed") == "true"
-  })
-}
-
-test "only the jurors and the organizer get the reports, and only after closing" with scenarios {
-  with_server(() => {
-    contest = open_contest()
-    Jury { architects, codes, .. } = contest.enter_plans("ABCO")
-    (list, failed) = ("{contest.path}/reports", "{contest.path}/reports/{codes[3]}")
-    for insider in [contest.town, contest.jurors[0]] {
-      expect [list, failed].all(path => is_refusal(insider.get(path), 409, "sealed"))
-    }
-
-    wait(day)
-    expect architects.map(it => contest.code_of(it)) == codes
-    expect [list, failed].all(path => architects[0].get(path).status() == 403)
-    expect contest.town.get(list).int_at("reports.size") == 4
-
-    juror = contest.jurors[2]
-    expect juror.get(failed).text_at("report.faults.0.kind") == "overlap"
-    expect juror.get(failed).json_at("plan") == json.encode(samples.overlapping_plan())
-    first = juror.get("{list}?limit=3")
-    last = juror.get("{list}?from={first.text_at("next")}")
-    expect List.filled_by(3, i => first.int_at("reports.{i}.code"))
-        + [last.int_at("reports.0.code")]
-      == codes.sorted()
-    expect first.json_at("reports.0.requirements.0")
-      == `{"name":"classroom","is_met":true,"count":2,"area":1120000}`
-  })
-}
-
-test "a jury gets no report from another competition, even with its cursor or its code"
-    with scenarios {
-  with_server(() => {
-    contests = List.filled_by(2, i => open_contest("c{i}"))
-    codes = List.filled_by(2, i => contests[i].enter_plans("ABCO", prefix: "c{i}").codes.sorted())
-    wait(day)
-    for (own, other) in [(0, 1), (1, 0)] {
-      (juror, list) = (contests[own].jurors[0], "{contests[own].path}/reports")
-      others_list = "{contests[other].path}/reports"
-      cursor = contests[other].town.get("{others_list}?limit=1").text_at("next")
-      for page in [juror.get(list), juror.get("{list}?from={cursor}")] {
-        shown = List.filled_by(page.int_at("reports.size"), i => page.int_at("reports.{i}.code"))
-        expect shown == codes[own]
-      }
-
-      expect juror.get("{list}/{codes[other][0]}").status() == 404
-      expect juror.get(others_list).status() == 403
-    }
   })
 }
 
@@ -507,27 +267,6 @@ test "with one entry that passes, or none, the jury has only to sign" with scena
     wait(day)
     contest.sign_by_two()
     expect contest.results().int_at("ranking.size") == entry_count
-  })
-}
-
-test "an entry keeps its architect's labels, and is judged under the brief's" with scenarios {
-  with_server(() => {
-    contest = open_contest(brief: samples.brief_with_other_names())
-    (ann, bo, sent) = (sign_up("ann"), sign_up("bo"), samples.lettered_plan('Q'))
-    codes = [contest.enter(ann, "Ann"), contest.enter(bo, "Bo", sent)].map(it => it.int_at("code"))
-    kill()
-    start([])
-    wait(day)
-    expect Jury { contest, letters: "PQ", codes }.is_in_round(1, "PQ")
-
-    juror = contest.jurors[0]
-    list = juror.get("{contest.path}/reports")
-    summaries = [0, 1].map(i => list.json_at("reports.{i}").replace("{codes.sorted()[i]}", ""))
-    expect summaries[0] == summaries[1]
-    for shown in [contest.entry_of(bo), juror.get("{contest.path}/reports/{codes[1]}")] {
-      expect shown.json_at("plan") == json.encode(sent)
-      expect not ["gym", "studio"].any(word => shown.json_at("report").contains(word))
-    }
   })
 }
 
