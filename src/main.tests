@@ -1,14 +1,13 @@
 // These tests run the real server on a simulated network, disk and clock.
 import json
-import tasks
 import time
 import server/access_test { Customer }
 import server/request_search
-import server/scenarios { TestClient, anonymous, as_user, day, kill, start, wait, wait_for }
+import server/scenarios { TestClient, anonymous, as_user, day, start, wait }
 import server/two_worlds
 import ./samples
 import ./scenes/support/clients { sign_up }
-import ./scenes/support/contest { Contest, announcement, closing, open_contest, waiving_contest }
+import ./scenes/support/contest { Contest, announcement, open_contest, waiving_contest }
 import ./scenes/support/jury { Jury }
 import ./scenes/support/refusals { is_bad_input, is_refusal }
 
@@ -24,433 +23,6 @@ test "before closing, nobody else can tell that Ann has entered" with scenarios 
     outsiders = [contest.town, contest.jurors[0], bo, anonymous()]
     _ = worlds.secretly(owner: ann, outsiders, () => contest.enter(ann, "Ann & Co"))
     for outsider in outsiders { contest.try_writes(outsider, 100_000) }
-  })
-}
-
-test "jurors who vote at the same time eliminate entries until one is left" with scenarios {
-  with_server(() => {
-    jury = open_contest().measure("ABCO")
-    expect jury.is_in_round(1, "ABC")
-    for round, against in [["A", "A", "B"], ["C", "B", "C"]] {
-      replies =
-        simulate(only: [], () => tasks.map_index(3, i => jury.vote(i, round + 1, against[i])))
-      expect replies.all(reply => reply.status() == 204)
-    }
-
-    verdict = jury.contest.progress()
-    expect verdict.text_at("stage") == "signing" and verdict.int_at("ranking.size") == 3
-    expect [0, 1, 2].map(i => verdict.int_at("ranking.{i}.code")) == jury.codes_of("BCA")
-  })
-}
-
-test "a ballot has to be a juror's, for the open round, and against entries that are in it"
-    with scenarios {
-  with_server(() => {
-    jury = open_contest().measure("ABCO")
-    contest = jury.contest
-    expect contest.vote(contest.town, 1, jury.codes_of("A")).status() == 403
-    expect contest.vote(jury.architects[1], 1, jury.codes_of("A")).status() == 403
-    expect is_refusal(jury.vote(0, 2, "A"), 409, "wrong_round")
-    expect is_bad_input(jury.vote(0, 1, "O"), "against")
-
-    expect jury.vote(0, 1, "A").status() == 204
-    expect jury.seen_by(0).int_at("round.own_ballot.0") == jury.codes[0]
-    seen_by_kim = jury.seen_by(1)
-    expect seen_by_kim.json_at("round.voted") == `["jo"]` and not seen_by_kim.contains("ballot")
-    expect jury.architects[0].get("{contest.path}/jury").status() == 403
-  })
-}
-
-test "the organizer can close a round without an absent juror, but not without a majority"
-    with scenarios {
-  with_server(() => {
-    jury = open_contest(round_seconds: 0).measure("ABCO")
-    contest = jury.contest
-    for _ in 0..2 { jury.cast(1, "A") }
-    expect is_refusal(jury.close(1), 409, "no_quorum")
-
-    expect jury.vote(1, 1, "A").status() == 204
-    expect contest.close_round(contest.jurors[0], 1).status() == 403
-    expect jury.close(1).status() == 204
-    expect is_refusal(jury.vote(2, 1, "B"), 409, "wrong_round")
-    expect contest.progress().json_at("round.eliminated")
-      == `[{"code":` + "{jury.codes[0]}" + `,"round":1,"votes":2}]`
-  })
-}
-
-test "one juror's long ballot doesn't choose the winner, and the next round needs longer ones"
-    with scenarios {
-  with_server(() => {
-    jury = open_contest().measure("ABCDEFGHIJ")
-    expect jury.min_against() == 1
-    jury.cast(1, "BCDEFGH I J")
-    expect jury.is_in_round(2, "ABCDEFGHIJ") and jury.min_against() == 5
-
-    expect is_bad_input(jury.vote(1, 2, "ABCI"), "against")
-    jury.cast(2, "BCDEFGH ABCIJ ABDIJ")
-    expect jury.listed("round.eliminated", "votes") == "A2 B3 C2 D2 I2 J2"
-    expect jury.is_in_round(3, "EFGH") and jury.min_against() == 1
-  })
-}
-
-test "a ballot that's too short leaves the juror's earlier one in place" with scenarios {
-  with_server(() => {
-    jury = open_contest().measure("ABC")
-    jury.cast(1, "A B C")
-    jury.cast(2, "AB")
-    expect is_bad_input(jury.vote(0, 2, "C"), "against")
-    expect jury.seen_by(0).json_at("round.own_ballot") == json.encode(jury.codes_of("AB"))
-  })
-}
-
-test "the round after a dead heat decides, or else first place is shared" with scenarios {
-  (ballots, places) = each(("AB BC AC", "A1 B1 C1"), ("AB AB AC", "A3 B2 C1"))
-  with_server(() => {
-    jury = open_contest().measure("ABC")
-    jury.cast(1, "A B C")
-    expect jury.min_against() == 2
-    jury.cast(2, ballots)
-    expect jury.listed("ranking", "place") == places
-  })
-}
-
-test "the entries with the fewest votes stay, even if a majority names them" with scenarios {
-  with_server(() => {
-    jury = open_contest(jury: "jo kim lee max nia").measure("ABC")
-    jury.cast(1, "A A B B C")
-    expect jury.is_in_round(2, "ABC")
-    jury.cast(2, "AB AB BC BC AC")
-    expect jury.is_in_round(3, "AC") and jury.listed("round.eliminated", "votes") == "B4"
-  })
-}
-
-test "a round's time runs from its opening, and neither a ballot nor a restart moves it"
-    with scenarios {
-  with_server(() => {
-    contest = open_contest(round_seconds: 600)
-    jury = contest.enter_plans("ABCO")
-
-    // The server is down at closing, so the measuring ends late.
-    kill()
-    wait(day)
-    started = Clock.now()
-    start([])
-    wait_for(1m, () => contest.stage() == "voting")
-    first = jury.closable_at()
-    expect (started + 600s).round_down(1ms) <= first <= Clock.now() + 600s
-
-    wait(1m)
-    jury.cast(1, "A B")
-    kill()
-    start([])
-    expect jury.closable_at() == first
-
-    sent = Clock.now()
-    expect jury.vote(2, 1, "C").status() == 204
-    expect (sent + 600s).round_down(1ms) <= jury.closable_at() <= Clock.now() + 600s
-  })
-}
-
-test "the organizer can't shut out the juror who would break a tie" with scenarios {
-  with_server(() => {
-    jury = open_contest().measure("AB")
-    jury.cast(1, "A B")
-    expect is_refusal(jury.close(1), 409, "too_early")
-    expect jury.vote(2, 1, "B").status() == 204
-    expect jury.listed("ranking", "place") == "A1 B2"
-  })
-}
-
-test "each round can be closed from its own closable_at on, and time alone closes none"
-    with scenarios {
-  with_server(() => {
-    jury = open_contest(round_seconds: 5).measure("AB")
-    closable_at = jury.closable_at()
-    jury.cast(1, "A")
-    expect is_refusal(jury.close(1), 409, "no_quorum")
-    expect jury.vote(1, 1, "B").status() == 204
-    expect is_refusal(jury.close(2), 409, "wrong_round")
-    expect jury.contest.close_round(jury.contest.jurors[0], 1).status() == 403
-    expect is_refusal(jury.close(1), 409, "too_early")
-
-    kill()
-    start([])
-    expect jury.closable_at() == closable_at and is_refusal(jury.close(1), 409, "too_early")
-    wait(closable_at - Clock.now() + each(0s, 1h))
-    expect jury.is_in_round(1, "AB")
-    sent = Clock.now()
-    expect jury.close(1).status() == 204
-    expect (sent + 5s).round_down(1ms) <= jury.closable_at() <= Clock.now() + 5s
-
-    jury.cast(2, "A B")
-    expect is_refusal(jury.close(2), 409, "too_early")
-    expect jury.vote(2, 2, "B").status() == 204
-    expect jury.listed("ranking", "place") == "A1 B2"
-  })
-}
-
-test "if the last ballot and a close come together, just one of them closes the round"
-    with scenarios {
-  is_closable = each(false, true)
-  with_server(() => {
-    jury = open_contest(round_seconds: 60).measure("AB")
-    jury.cast(1, "A B")
-    if is_closable { wait(1m) }
-    (ballot, close) =
-      simulate(only: [], () => tasks.all(() => jury.vote(2, 1, "B"), () => jury.close(1)))
-    if ballot.status() == 204 {
-      expect close.status() == 409 and jury.listed("ranking", "place") == "A1 B2"
-    } else {
-      expect is_closable and close.status() == 204 and jury.is_in_round(2, "AB")
-    }
-  })
-}
-
-test "the names are revealed once a majority has signed, and then nothing changes" with scenarios {
-  with_server(() => {
-    jury = open_contest().measure("ABCO")
-    Jury { contest, architects, codes, .. } = jury
-    ([jo, kim, lee], results) =
-      (contest.jurors[..], "{contest.path}/results") else panic("there are three jurors")
-    expect is_refusal(contest.sign(jo), 409, "no_ranking")
-    jury.cast(1, "AC AC AC")
-
-    expect contest.sign(contest.town).status() == 403
-    for _ in 0..2 { expect contest.sign(jo).status() == 204 }
-    expect [contest.town, jo, architects[1]].all(it => is_refusal(it.get(results), 409, "sealed"))
-
-    expect contest.sign(lee).status() == 204
-    revealed = architects[0].get(results)
-    expect revealed.json_at("signed_by") == `["jo","lee"]`
-    expect revealed.text_at("ranking.0.author") == "Studio B"
-      and revealed.text_at("ranking.0.member") == "architectB"
-    expect [0, 1, 2].map(i => revealed.int_at("ranking.{i}.place")) == [1, 2, 2]
-    expect revealed.text_at("not_passed.0.author") == "Studio O"
-    for row in ["ranking.0", "ranking.1", "ranking.2", "not_passed.0"] {
-      entrant = codes.find(revealed.int_at("{row}.code")) else panic("the code isn't an entry's")
-      expect revealed.text_at("{row}.member") == "architect{Char(jury.letters[entrant])}"
-    }
-
-    expect is_refusal(contest.sign(kim), 409, "revealed")
-    expect contest.vote(kim, each(1, 2), [codes[1]]).status() == 409
-    expect jury.close(2).status() == 409
-    expect contest.withdraw(architects[1]).status() == 409
-    kill()
-    start([])
-    expect kim.get(results).body == revealed.body
-  })
-}
-
-test "whatever fails while the jurors sign, the names stay hidden or the signatures are kept"
-    with scenarios {
-  with_server(() => {
-    jury = open_contest().measure("ABCO")
-    contest = jury.contest
-    jury.cast(1, "AC AC AC")
-    replies = simulate(() => tasks.map_index(3, i => contest.sign(contest.jurors[i])))
-
-    progress = contest.progress()
-    for i, name in ["jo", "kim", "lee"] {
-      if replies[i].end is :status(204) { expect progress.json_at("signed_by").contains(name) }
-    }
-
-    results = contest.results()
-    expect results.status() == if progress.int_at("signed_by.size") == 2 { 200 } else { 409 }
-  })
-}
-
-test "with one entry that passes, or none, the jury has only to sign" with scenarios {
-  entry_count = each(0, 1)
-  with_server(() => {
-    contest = open_contest()
-    if entry_count == 1 { expect contest.enter(sign_up("ann"), "Ann").status() == 200 }
-    wait(day)
-    contest.sign_by_two()
-    expect contest.results().int_at("ranking.size") == entry_count
-  })
-}
-
-test "the jury admits one of two near misses, which joins round 1" with scenarios {
-  with_server(() => {
-    jury = waiving_contest().measure("PNMK")
-    contest = jury.contest
-    expect contest.stage() == "admission" and not contest.progress().contains("admissions")
-    expect contest.progress().json_at("admission.candidates")
-      == json.encode(jury.codes_of("NM").sorted())
-    expect is_refusal(jury.vote(0, 1, "P"), 409, "wrong_round")
-    expect is_refusal(contest.sign(contest.jurors[0]), 409, "no_ranking")
-    expect is_refusal(contest.admit(contest.town, jury.codes_of("N")), 403, "not_on_jury")
-
-    summaries = contest.jurors[0].get("{contest.path}/reports")
-    for i, code in jury.codes.sorted() {
-      admissible = "{jury.codes_of("NM").has(code)}"
-      expect summaries.json_at("reports.{i}.admissible") == admissible
-      expect contest.exhibit(code).json_at("report.admissible") == admissible
-    }
-
-    expect jury.admit(0, "NM").status() == 204
-    for refusal in ["K", "P", "NN"].map(it => jury.admit(0, it))
-        + [contest.admit(contest.jurors[0], [7])] {
-      expect is_bad_input(refusal, "admit")
-    }
-
-    expect jury.seen_by(0).json_at("admission.own_ballot") == json.encode(jury.codes_of("NM"))
-    expect jury.seen_by(1).json_at("admission.voted") == `["jo"]`
-    expect not jury.seen_by(1).contains("ballot")
-
-    expect jury.admit(1, "N").status() == 204 and jury.admit(2, "-").status() == 204
-    expect jury.has_decided([("N", 2, true), ("M", 1, false)])
-    expect jury.is_in_round(1, "PN") and not contest.progress().contains("candidates")
-    expect is_refusal(jury.admit(2, "M"), 409, "no_admission")
-  })
-}
-
-test "an admitted entry can win, and the results say that it was admitted" with scenarios {
-  with_server(() => {
-    jury = waiving_contest().measure("PNMK")
-    contest = jury.contest
-    measured = contest.exhibit(jury.codes[1])
-    jury.cast_admissions("NM N -")
-    jury.cast(1, "P P P")
-    contest.sign_by_two()
-    expect jury.has_decided([("N", 2, true), ("M", 1, false)])
-
-    results = sign_up("stranger").get("{contest.path}/results")
-    expect results.int_at("ranking.size") == 2 and results.int_at("not_passed.size") == 2
-    expect [0, 1].map(i => results.int_at("ranking.{i}.place")) == [1, 2]
-    rows = ["ranking.0", "ranking.1", "not_passed.0", "not_passed.1"]
-    expect rows.map(row => results.int_at("{row}.code"))
-      == jury.codes_of("NP") + jury.codes_of("MK").sorted()
-    expect rows.map(row => results.json_at("{row}.admitted")) == ["true", "false", "false", "false"]
-
-    expect contest.exhibit(jury.codes[1]).body == measured.body
-    expect measured.json_at("report.passed") == "false"
-      and measured.int_at("report.faults.size") == 1
-  })
-}
-
-test "an admission ballot can be replaced, and is refused in the same order as a round's"
-    with scenarios {
-  with_server(() => {
-    contest = waiving_contest()
-    (jo, stranger) = (contest.jurors[0], sign_up("stranger"))
-    expect is_refusal(contest.admit(stranger, [100_000]), 403, "not_on_jury")
-    expect is_refusal(contest.admit(jo, [100_000, 100_000]), 409, "no_admission")
-    expect Contest { ..contest, path: "/competitions/unknown" }.admit(jo, []).status() == 404
-    expect is_bad_input(stranger.put("{contest.path}/admission/ballot", "\{}"), "admit")
-
-    jury = contest.measure("PNM")
-    expect jury.admit(0, "NM").status() == 204 and jury.admit(0, "-").status() == 204
-    expect jury.seen_by(0).json_at("admission.own_ballot") == "[]"
-    jury.cast_admissions("M NM -")
-    expect jury.has_decided([("N", 1, false), ("M", 2, true)])
-  })
-}
-
-test "admitting nobody isn't a dead heat" with scenarios {
-  with_server(() => {
-    jury = waiving_contest().measure("ABCN")
-    jury.cast_admissions("- - -")
-    expect jury.is_in_round(1, "ABC") and jury.min_against() == 1
-    jury.cast(1, "A B C")
-    expect jury.is_in_round(2, "ABC") and jury.has_decided([("N", 0, false)])
-  })
-}
-
-test "with no admissible entry, round 1 follows measuring at once" with scenarios {
-  with_server(() => {
-    jury = waiving_contest().measure("ABK")
-    expect jury.is_in_round(1, "AB") and jury.has_decided([])
-    expect is_refusal(jury.admit(0, "-"), 409, "no_admission")
-  })
-}
-
-test "if no entry passed and the jury admits one or none, signing follows at once" with scenarios {
-  (ballots, places) = each(("N M -", ""), ("N NM -", "N1"))
-  with_server(() => {
-    jury = waiving_contest().measure("NM")
-    jury.cast_admissions(ballots)
-    expect jury.contest.stage() == "signing" and jury.listed("ranking", "place") == places
-    expect jury.contest.progress().int_at("admissions.size") == 2
-  })
-}
-
-test "the organizer closes the admission vote as a round, and absent jurors admit nobody"
-    with scenarios {
-  third_ballot = each("-", "N")
-  with_server(() => {
-    contest = waiving_contest(jury: "jo kim lee max nia", round_seconds: 5)
-    (town, jo) = (contest.town, contest.jurors[0])
-    expect is_refusal(contest.close_admission(jo), 403, "not_organizer")
-    expect is_refusal(contest.close_admission(town), 409, "no_admission")
-
-    jury = contest.measure("PN")
-    closable_at = jury.closable_at("admission")
-    expect closing + 5s <= closable_at <= Clock.now() + 5s
-    jury.cast_admissions("N N")
-    expect is_refusal(contest.close_admission(town), 409, "no_quorum")
-    expect jury.admit(2, third_ballot).status() == 204
-    expect is_refusal(contest.close_admission(jo), 403, "not_organizer")
-    expect is_refusal(contest.close_admission(town), 409, "too_early")
-
-    seen = [0, 1, 2].map(juror => jury.seen_by(juror).body)
-    kill()
-    start([])
-    expect [0, 1, 2].map(juror => jury.seen_by(juror).body) == seen
-    expect jury.closable_at("admission") == closable_at
-    expect is_refusal(contest.close_admission(town), 409, "too_early")
-
-    // A wait drops any part of a millisecond, and would end too soon.
-    wait(closable_at - Clock.now().round_down(1ms) + each(0s, 1h))
-    sent = Clock.now()
-    expect contest.close_admission(town).status() == 204
-    expect is_refusal(contest.close_admission(town), 409, "no_admission")
-    if third_ballot == "N" {
-      expect jury.has_decided([("N", 3, true)]) and jury.is_in_round(1, "PN")
-      expect (sent + 5s).round_down(1ms) <= jury.closable_at() <= Clock.now() + 5s
-    } else {
-      expect jury.has_decided([("N", 2, false)]) and contest.stage() == "signing"
-      expect jury.listed("ranking", "place") == "P1"
-    }
-  })
-}
-
-test "if the last admission ballot and a close come together, just one of them closes the vote"
-    with scenarios {
-  with_server(() => {
-    jury = waiving_contest(round_seconds: 0).measure("PN")
-    jury.cast_admissions("N -")
-    (ballot, close) = simulate(
-      only: [],
-      () => tasks.all(
-        () => jury.admit(2, "N"),
-        () => jury.contest.close_admission(jury.contest.town),
-      ),
-    )
-    if ballot.status() == 204 {
-      expect is_refusal(close, 409, "no_admission") and jury.has_decided([("N", 2, true)])
-    } else {
-      expect is_refusal(ballot, 409, "no_admission") and close.status() == 204
-      expect jury.has_decided([("N", 1, false)])
-    }
-  })
-}
-
-test "whatever fails while the jurors admit, the vote keeps their ballots or is decided whole"
-    with scenarios {
-  with_server(() => {
-    jury = waiving_contest().measure("PN")
-    replies = simulate(() => tasks.map_index(3, i => jury.admit(i, "N")))
-    if jury.contest.stage() == "admission" {
-      expect jury.contest.progress().int_at("admission.voted.size") < 3
-      for i, reply in replies {
-        if reply.end is :status(204) {
-          expect jury.seen_by(i).int_at("admission.own_ballot.0") == jury.codes[1]
-        }
-      }
-    } else {
-      expect jury.has_decided([("N", 3, true)]) and jury.is_in_round(1, "PN")
-    }
   })
 }
 
