@@ -1,7 +1,7 @@
-// Signing up, signing in, and changing a password.
+// Signing up, logging in and out, and changing a password.
 import json
 import tasks
-import server/scenarios { Reply, TestClient, anonymous, as_user, start }
+import server/scenarios { Reply, TestClient, anonymous, as_user, kill, start }
 import /src/main { with_server }
 import ./support/clients {
   credentials, first_password, is_signed_in, join, log_in, sign_up, under_key,
@@ -53,6 +53,18 @@ test "whoever can sign up can be named as a juror, and gets that seat" (drawn: D
   })
 }
 
+test "logging out ends just that token, even after a restart" {
+  with_server(() => {
+    (first, second) = (sign_up("ann"), as_user("ann").with_login(log_in("ann")))
+    expect first.post("/logout", "").status() == 204
+    for _ in 0..2 {
+      expect not is_signed_in(first) and is_signed_in(second)
+      kill()
+      start([])
+    }
+  })
+}
+
 // ## Changing a password
 
 fn change_password(member: TestClient, old_password: Str, new_password: Str) -> Reply {
@@ -79,6 +91,16 @@ test "a new password ends the old one and every earlier token, and the entry sta
       scenarios.power_loss()
       start([])
     }
+  })
+}
+
+test "a new password may be the old one, and then only the tokens end" {
+  with_server(() => {
+    ann = sign_up("ann")
+    changed = change_password(ann, first_password, first_password)
+    expect changed.status() == 200
+    expect not is_signed_in(ann) and is_signed_in(as_user("ann").with_login(changed))
+    expect is_signed_in(as_user("ann").with_login(log_in("ann")))
   })
 }
 

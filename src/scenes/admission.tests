@@ -4,7 +4,7 @@ import tasks
 import server/scenarios { kill, start, wait }
 import /src/main { with_server }
 import ./support/clients { sign_up }
-import ./support/contest { Contest, closing, waiving_contest }
+import ./support/contest { Contest, closing, open_contest, waiving_contest }
 import ./support/refusals { is_bad_input, is_refusal }
 
 with scenarios
@@ -82,6 +82,17 @@ test "an admission ballot can be replaced, and is refused in the same order as a
     expect jury.seen_by(0).json_at("admission.own_ballot") == "[]"
     jury.cast_admissions("M NM -")
     expect jury.has_decided([("N", 1, false), ("M", 2, true)])
+  })
+}
+
+test "a number that can't be a code is refused first, and only a round's ballot says which" {
+  with_server(() => {
+    (contest, ann) = (open_contest(), sign_up("ann"))
+    expect contest.enter(ann, "Ann").status() == 200
+    for sender in [contest.jurors[0], ann] {
+      expect is_bad_input(contest.vote(sender, 1, [7]), "against[0]")
+      expect is_bad_input(contest.admit(sender, [7]), "admit")
+    }
   })
 }
 

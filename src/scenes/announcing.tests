@@ -25,6 +25,38 @@ test "every member can read a competition's terms, even after a crash" {
   })
 }
 
+fn announce_titled(town: TestClient, title: Str) -> Reply {
+  town.post("/competitions", announcement(["town"]).replace("New school", title))
+}
+
+fn titles_on(page: Reply) -> List<Text> {
+  List.filled_by(page.int_at("competitions.size"), i => page.text_at("competitions.{i}.title"))
+}
+
+test "competitions are listed in the order of their announcements, up to 100 to a page" {
+  with_server(() => {
+    town = sign_up("town")
+    for title in ["C", "A", "B"] { expect announce_titled(town, title).status() == 201 }
+    first = town.get("/competitions?limit=2")
+    expect titles_on(first) == ["C", "A"]
+    last = town.get("/competitions?limit=2&from={first.text_at("next")}")
+    expect titles_on(last) == ["B"] and not last.body.contains(`"next"`)
+    for limit in [0, 101] {
+      expect is_bad_input(town.get("/competitions?limit={limit}"), "limit")
+    }
+  })
+}
+
+test "a title has up to 200 characters, and isn't blank" {
+  with_server(() => {
+    town = sign_up("town")
+    expect announce_titled(town, "é".repeat(200)).status() == 201
+    for title in ["é".repeat(201), " "] {
+      expect is_bad_input(announce_titled(town, title), "title")
+    }
+  })
+}
+
 test "a competition needs a closing time in the future, and a jury of members" {
   with_server(() => {
     town = sign_up("town")

@@ -40,6 +40,22 @@ test "an insider's entry is refused, and so is one with a name on the plan" {
   })
 }
 
+test "an author or a plan that's over its limit is refused, and the earlier entry stays" {
+  with_server(() => {
+    (contest, ann) = (open_contest(), sign_up("ann"))
+    expect contest.enter(ann, "é".repeat(200)).status() == 200
+    earlier = contest.entry_of(ann).body
+    for author in ["é".repeat(201), " "] {
+      expect is_bad_input(contest.enter(ann, author), "author")
+    }
+
+    rooms = List<Text>.filled(1_001, `{"floor":0,"x":0,"y":0,"width":1,"depth":1}`).join(",")
+    entry = `{"author":"Ann","plan":{"rooms":[` + rooms + "]}}"
+    expect is_bad_input(ann.put("{contest.path}/entry", entry), "plan.rooms")
+    expect contest.entry_of(ann).body == earlier
+  })
+}
+
 test "an entry keeps its architect's labels, and is judged under the brief's" {
   with_server(() => {
     contest = open_contest(brief: samples.brief_with_other_names())

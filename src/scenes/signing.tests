@@ -1,9 +1,11 @@
 // Signing the ranking, and the results.
+import json
 import tasks
 import server/scenarios { day, kill, start, wait }
 import /src/main { with_server }
+import /src/samples
 import ./support/clients { sign_up }
-import ./support/contest { open_contest }
+import ./support/contest { Contest, announcement, open_contest }
 import ./support/jury { Jury }
 import ./support/refusals { is_refusal }
 
@@ -41,6 +43,33 @@ test "the names are revealed once a majority has signed, and then nothing change
     kill()
     start([])
     expect kim.get(results).body == revealed.body
+  })
+}
+
+test "half of a jury isn't enough to close a round or to reveal the names" {
+  with_server(() => {
+    names: List<Text> = ["town", "jo", "kim", "lee"]
+    jurors = names.map(name => sign_up(name))
+    [town, jo, _, lee] = jurors[..] else panic("there are four jurors")
+    id = town.post("/competitions", announcement(names, round_seconds: 0)).text_at("id")
+    contest = Contest { path: "/competitions/{id}", town, jurors }
+    jury = contest.measure("AB")
+
+    jury.cast(1, "A A")
+    expect is_refusal(jury.close(1), 409, "no_quorum")
+    expect jury.vote(2, 1, "B").status() == 204 and jury.close(1).status() == 204
+
+    expect contest.sign(lee).status() == 204 and contest.sign(town).status() == 204
+    expect is_refusal(contest.results(), 409, "sealed")
+    expect contest.sign(jo).status() == 204
+    results = contest.results()
+    expect [0, 1].map(i => results.text_at("ranking.{i}.member")) == ["architectB", "architectA"]
+    expect [0, 1].map(i => results.int_at("ranking.{i}.place")) == [1, 2]
+    expect results.json_at("signed_by") == `["town","jo","lee"]`
+
+    trial = jury.architects[0].post("{contest.path}/trial", json.encode(samples.school_plan()))
+    expect trial.status() == 200
+    expect trial.body == contest.entry_of(jury.architects[0]).json_at("report")
   })
 }
 
