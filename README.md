@@ -203,7 +203,7 @@ Proved of the functions that the routes call:
 - Whose name is on someone else's entry makes no difference to a withdrawal, the measuring, a ballot,
   the closing of a vote, or a signature.
 
-Proved of the function behind each GET, in src/secrecy.stet. Neither a reply nor a refusal tells you:
+Proved of the function behind each GET, in src/state/secrecy.stet. Neither a reply nor a refusal tells you:
 - Whether anyone else has entered, until closing.
 - Whose name is on someone else's entry, until the names are revealed. A plan's labels or style may
   still hint at its author, and it isn't proved that a code gives no hint.

@@ -26,7 +26,7 @@ claim never uses saved_state.Database.write except [
 ]
 
 fn add_routes(edit router: http.Router<Text>) {
-  // A new read can't be left out of the proofs in secrecy.stet by mistake.
+  // A new read can't be left out of the proofs in state/secrecy.stet by mistake.
   claim before http.Router.adds(_, route, _) { route.writes or state.is_known_read(route.text) }
 
   accounts.add_routes(edit router)

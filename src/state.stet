@@ -1,5 +1,12 @@
 // The stored data, and the rules that every change to it has to follow.
-part admitting, closing, consistency, entries, judging, procedure, results, secrecy
+part state/admitting
+part state/closing
+part state/consistency
+part state/entries
+part state/judging
+part state/procedure
+part state/results
+part state/secrecy
 
 import error
 import json { Json }
