@@ -6,6 +6,7 @@ part state/entries
 part state/judging
 part state/procedure
 part state/results
+part state/rules
 part state/secrecy
 
 import error
@@ -64,202 +65,112 @@ pub const database = saved_state.Database<State>.new()
 pub State is saved_state.Stored {
   keeps_members = true
 
+  // Each rule is checked on every change as the server runs, and its `proved require` has the
+  // prover show that no route or job can break it. Their conditions are in state/rules.stet.
   fn rules(before: State, after: State, edit tx: Tx) {
     // A new table won't compile until it's listed here.
-    State { competitions, stages, admissions, envelopes, plans, reports } = after
+    State { competitions: _, stages: _, admissions: _, envelopes: _, plans: _, reports: _ } = after
 
-    terms_are_fixed = competitions.all_old_rows(before.competitions, _ => false)
-    kept_terms = tx.keeps_rule("a competition's terms never change", terms_are_fixed)
-    proved require kept_terms
-
-    only_organizers = competitions.all_changes(before.competitions, (_, _, _) => {
-      :only(ids) = settings.Given<Rosters>.get().organizers else return true
-      ids.has(tx.user_id)
-    })
-
-    kept_organizers =
-      tx.keeps_rule("where organizers are listed, nobody else announces", only_organizers)
-    proved require kept_organizers
-
-    jurors_differ = competitions.all_changes(before.competitions, (_, _, new) => {
-      competition = new else return true
-      competition.jurors.all(one => competition.jurors.count(other => other.id == one.id) == 1)
-    })
-
-    kept_jury = tx.keeps_rule("nobody is on a jury twice", jurors_differ)
-    proved require kept_jury
-
-    only_own_entries = envelopes.all_old_rows(before.envelopes, it => it.member.id == tx.user_id)
-      and envelopes.all_new_values(before.envelopes, it => it.member.id, id => id == tx.user_id)
-      and plans.all_changes(before.plans, (key, _, _) => {
-        (before.envelopes.get(key) else envelopes.get(key))?.member.id == tx.user_id
-      })
-
-    kept_own_entries = tx.keeps_rule("only its author can change an entry", only_own_entries)
-    proved require kept_own_entries
-
-    is_entrant = match settings.Given<Rosters>.get().entrants {
-      :anyone => true
-      :only(ids) => ids.has(tx.user_id)
-    }
-
-    only_entrants = envelopes.all_changes(
-      before.envelopes,
-      (_, _, new) => new is none or is_entrant,
-    ) and plans.all_changes(before.plans, (_, _, new) => new is none or is_entrant)
-    kept_entrants = tx.keeps_rule("where entrants are listed, nobody else enters", only_entrants)
-    proved require kept_entrants
-
-    in_time = envelopes.all_changes(before.envelopes, ((id, _), _, _) => before.is_open(id, tx.now))
-      and plans.all_changes(before.plans, ((id, _), _, _) => before.is_open(id, tx.now))
-    kept_in_time = tx.keeps_rule("no entry changes after closing", in_time)
-    proved require kept_in_time
-
-    only_outsiders = envelopes.all_changes(before.envelopes, ((id, _), _, new) => {
-      envelope = new else return true
-      competition = competitions.get(id) else return false
-      (competition.jurors + [competition.organizer]).all(
-        insider => insider.id != envelope.member.id
-      )
-    })
-
-    kept_outsiders = tx.keeps_rule("the organizer and the jurors don't enter", only_outsiders)
-    proved require kept_outsiders
-
-    only_forward = stages.all_changes(before.stages, (id, old_stage, new_stage) => {
-      new = new_stage else return false
-      was = old_stage else return new is :open(_)
-      new.phase().order >= was.phase().order
-        and (was is not :open(_) or not before.is_open(id, tx.now))
-    })
-
-    kept_order = tx.keeps_rule("a competition never closes early or goes back", only_forward)
-    proved require kept_order
-
-    made_at_closing = reports.all_changes(before.reports, ((id, _), old_report, _) => {
-      old_report is none and before.stages.get(id) is some(:measuring(_))
-    })
-
-    kept_reports = tx.keeps_rule("a report is made at closing, and never changes", made_at_closing)
-    proved require kept_reports
-
-    only_own_admissions = stages.all_changes(before.stages, (id, old_stage, new_stage) => {
-      some(:admission(new)) = new_stage else return true
-      new.ballots.all(ballot => {
-        was_cast = old_stage is some(:admission(was)) and was.ballots.has(ballot)
-        was_cast or (ballot.juror_id == tx.user_id and before.is_juror(id, tx.user_id))
-      })
-    })
-
-    kept_admitters =
-      tx.keeps_rule("only a juror admits, and only for themselves", only_own_admissions)
-    proved require kept_admitters
-
-    admission_is_intact = stages.all_changes(before.stages, (_, old_stage, new_stage) => {
-      (some(:admission(was)), some(:admission(new))) = (old_stage, new_stage) else return true
-      others = new.ballots.filter(ballot => ballot.juror_id != tx.user_id)
-      others == was.ballots.filter(ballot => ballot.juror_id != tx.user_id)
-        and new.ballots.size <= others.size + 1
-        and Admission { ..new, ballots: was.ballots } == was
-    })
-
-    kept_admission =
-      tx.keeps_rule("during admission, a juror changes just their one ballot", admission_is_intact)
-    proved require kept_admission
-
-    admission_opens_now = stages.all_changes(before.stages, (_, old_stage, new_stage) => {
-      some(:admission(new)) = new_stage else return true
-      old_stage is some(:admission(_)) or new.opened_at == tx.now
-    })
-
-    kept_admission_opening =
-      tx.keeps_rule("the admission vote's time runs from when it opens", admission_opens_now)
-    proved require kept_admission_opening
-
-    decided_once = admissions.all_changes(before.admissions, (id, old_decisions, _) => {
-      old_decisions is none
-        and before.stages.get(id) is some(:admission(_))
-        and stages.get(id) is some(:voting(_) | :signing(_))
-    })
-
-    kept_decisions =
-      tx.keeps_rule("admission is decided as its vote closes, and is final", decided_once)
-    proved require kept_decisions
-
-    only_own_ballots = stages.all_changes(before.stages, (id, old_stage, new_stage) => {
-      some(:voting(new)) = new_stage else return true
-      new.ballots.all(ballot => {
-        was_cast = old_stage is some(:voting(was)) and was.ballots.has(ballot)
-        was_cast or (ballot.juror_id == tx.user_id and before.is_juror(id, tx.user_id))
-      })
-    })
-
-    kept_ballots = tx.keeps_rule("only a juror votes, and only for themselves", only_own_ballots)
-    proved require kept_ballots
-
-    round_is_intact = stages.all_changes(before.stages, (_, old_stage, new_stage) => {
-      (some(:voting(was)), some(:voting(new))) = (old_stage, new_stage) else return true
-      if new.round != was.round { return true }
-      others = new.ballots.filter(ballot => ballot.juror_id != tx.user_id)
-      others == was.ballots.filter(ballot => ballot.juror_id != tx.user_id)
-        and new.ballots.size <= others.size + 1
-        and Voting { ..new, ballots: was.ballots } == was
-    })
-
-    kept_round =
-      tx.keeps_rule("during a round, a juror changes just their one ballot", round_is_intact)
-    proved require kept_round
-
-    opens_now = stages.all_changes(before.stages, (_, old_stage, new_stage) => {
-      some(:voting(new)) = new_stage else return true
-      (old_stage is some(:voting(was)) and was.round == new.round) or new.opened_at == tx.now
-    })
-
-    kept_opening = tx.keeps_rule("a round's time runs from when it opens", opens_now)
-    proved require kept_opening
-
-    ranking_is_final = stages.all_changes(
-      before.stages,
-      (_, old_stage, new_stage) => match old_stage {
-        some(:signing(was)) =>
-          new_stage is some(:signing(new) | :revealed(new)) and new.ranking == was.ranking
-        some(:revealed(_)) => new_stage == old_stage
-        else => true
-      },
+    // Terms
+    var kept =
+      tx.keeps_rule("a competition's terms never change", terms_never_change(before, after))
+    proved require kept
+    kept = tx.keeps_rule(
+      "where organizers are listed, nobody else announces",
+      only_listed_organizers_announce(before, after, tx),
     )
-    kept_ranking = tx.keeps_rule("a ranking never changes", ranking_is_final)
-    proved require kept_ranking
+    proved require kept
+    kept = tx.keeps_rule("nobody is on a jury twice", nobody_is_on_a_jury_twice(before, after))
+    proved require kept
 
-    only_own_signatures = stages.all_changes(before.stages, (id, old_stage, new_stage) => {
-      some(:signing(new) | :revealed(new)) = new_stage else return true
-      new.signed_by.all(signer => {
-        had_signed = old_stage is some(:signing(was)) and was.signed_by.has(signer)
-        had_signed or (signer == tx.user_id and before.is_juror(id, signer))
-      })
-    })
+    // Entries
+    kept = tx.keeps_rule(
+      "only its author can change an entry",
+      only_its_author_changes_an_entry(before, after, tx),
+    )
+    proved require kept
+    kept = tx.keeps_rule(
+      "where entrants are listed, nobody else enters",
+      only_listed_entrants_enter(before, after, tx),
+    )
+    proved require kept
+    kept = tx.keeps_rule(
+      "no entry changes after closing",
+      no_entry_changes_after_closing(before, after, tx),
+    )
+    proved require kept
+    kept = tx.keeps_rule(
+      "the organizer and the jurors don't enter",
+      organizer_and_jurors_dont_enter(before, after),
+    )
+    proved require kept
 
-    kept_signatures =
-      tx.keeps_rule("only a juror signs, and only for themselves", only_own_signatures)
-    proved require kept_signatures
+    // Closing and measuring
+    kept = tx.keeps_rule(
+      "a competition never closes early or goes back",
+      never_closes_early_or_goes_back(before, after, tx),
+    )
+    proved require kept
+    kept = tx.keeps_rule(
+      "a report is made at closing, and never changes",
+      report_is_made_at_closing(before, after),
+    )
+    proved require kept
 
-    signatures_stay = stages.all_changes(before.stages, (_, old_stage, new_stage) => {
-      some(:signing(was)) = old_stage else return true
-      new_stage is some(:signing(new) | :revealed(new))
-        and was.signed_by.all(signer => new.signed_by.has(signer))
-    })
+    // The admission vote
+    kept = tx.keeps_rule(
+      "only a juror admits, and only for themselves",
+      only_a_juror_admits(before, after, tx),
+    )
+    proved require kept
+    kept = tx.keeps_rule(
+      "during admission, a juror changes just their one ballot",
+      admission_changes_one_ballot(before, after, tx),
+    )
+    proved require kept
+    kept = tx.keeps_rule(
+      "the admission vote's time runs from when it opens",
+      admission_time_runs_from_opening(before, after, tx),
+    )
+    proved require kept
+    kept = tx.keeps_rule(
+      "admission is decided as its vote closes, and is final",
+      admission_is_decided_as_it_closes(before, after),
+    )
+    proved require kept
 
-    kept_signers = tx.keeps_rule("a signature is never removed", signatures_stay)
-    proved require kept_signers
+    // The rounds
+    kept = tx.keeps_rule(
+      "only a juror votes, and only for themselves",
+      only_a_juror_votes(before, after, tx),
+    )
+    proved require kept
+    kept = tx.keeps_rule(
+      "during a round, a juror changes just their one ballot",
+      round_changes_one_ballot(before, after, tx),
+    )
+    proved require kept
+    kept = tx.keeps_rule(
+      "a round's time runs from when it opens",
+      round_time_runs_from_opening(before, after, tx),
+    )
+    proved require kept
 
-    signed_first = stages.all_changes(before.stages, (id, _, new_stage) => {
-      some(:revealed(verdict)) = new_stage else return true
-      competition = competitions.get(id) else return false
-      competition.jurors.count(juror => verdict.signed_by.has(juror.id))
-        > competition.jurors.size / 2
-    })
-
-    kept_secret = tx.keeps_rule("names are revealed only once a majority has signed", signed_first)
-    proved require kept_secret
+    // The ranking and its signatures
+    kept = tx.keeps_rule("a ranking never changes", ranking_never_changes(before, after))
+    proved require kept
+    kept = tx.keeps_rule(
+      "only a juror signs, and only for themselves",
+      only_a_juror_signs(before, after, tx),
+    )
+    proved require kept
+    kept = tx.keeps_rule("a signature is never removed", signature_is_never_removed(before, after))
+    proved require kept
+    kept = tx.keeps_rule(
+      "names are revealed only once a majority has signed",
+      revealed_only_once_signed(before, after),
+    )
+    proved require kept
 
     // These are proved, but not checked as the server runs. Only tests skip them.
     if not tx.skips_proof {
@@ -272,18 +183,6 @@ pub State is saved_state.Stored {
       proved require after.follows_procedure(before, tx.user_id, tx.now)
     }
   }
-}
-
-// These are for the rules alone, so that a slip in a route's own test isn't in them too.
-fn State.is_open(self, id: Str, now: Moment) -> Bool {
-  @stages.get(id) is some(:open(_))
-    and @competitions.get(id) is some(competition)
-    and now < competition.closes_at
-}
-
-fn State.is_juror(self, id: Str, member_id: Str) -> Bool {
-  @competitions.get(id) is some(competition)
-    and competition.jurors.any(juror => juror.id == member_id)
 }
 
 // Makes a route's change as if the request had no idempotency key. The store would keep each key in
