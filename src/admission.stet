@@ -1,4 +1,4 @@
-// The jury's vote on which admissible entries go into round 1.
+// Counting the jury's vote on which admissible entries go into round 1.
 import json { Json }
 import ./competition { Code, Competition }
 

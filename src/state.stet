@@ -1,13 +1,16 @@
 // The stored data, and the rules that every change to it has to follow.
-part state/admitting
+part state/admission_requests
 part state/closing
 part state/consistency
 part state/entries
-part state/judging
+part state/jury
 part state/procedure
+part state/reports
 part state/results
+part state/round_requests
 part state/rules
 part state/secrecy
+part state/signing
 
 import error
 import json { Json }

@@ -1,4 +1,4 @@
-// The jury's voting rounds, and the ranking that comes of them.
+// Counting the jury's voting rounds, and the ranking that comes of them.
 part proofs/voting
 
 import ./competition { Code, Competition }

@@ -1,4 +1,5 @@
-// The admission vote, between the measuring and round 1. It too knows entries only by their codes.
+// Showing the admission vote, voting in it and closing it: who may, and what's saved.
+// admission.stet counts the ballots.
 part of state
 
 // Everyone here sees who has voted, but only their own ballot.
