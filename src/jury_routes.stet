@@ -41,7 +41,9 @@ fn deliberate(request: Request, caller: SignedIn<Text>, act: saved_state.Edit<St
   })
 }
 
-// As a List<Code>, a number that can't be a code would be refused with a field such as `admit[0]`.
+// Whatever is wrong with an admission ballot's list, its `field` has to be `admit`. As a
+// List<Code>, a number that can't be a code would get `admit[0]`. A round's ballot makes no such
+// promise, and does get `against[0]`, so it needs no type like this.
 type SentCodes = List<Int>
   where it.all(number => Code.of(number) is not none), "must list only codes"
 

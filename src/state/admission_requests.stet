@@ -40,10 +40,7 @@ pub fn State.vote_on_admission(edit self, tx: Tx, id: Str, admit: List<Code>) {
   }
 
   competition = @competition(id)
-  if not competition.has_juror(tx.user_id) {
-    fail error.forbidden("only a juror may vote", code: "not_on_jury")
-  }
-
+  check_may_vote(competition, tx.user_id)
   var vote = @open_admission(id)
   if not vote.accepts(admit) {
     fail error.with_field(error.bad_request("must name only candidates, once each"), "admit")

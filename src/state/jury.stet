@@ -6,7 +6,7 @@ pub data Progress {
   stage: Phase,
   admission: OpenAdmission? = none,
   admissions: List<Decision>? = none,
-  round: Round? = none,
+  round: OpenRound? = none,
   ranking: List<Place>? = none,
   signed_by: List<Text>? = none,
 }
@@ -43,7 +43,7 @@ pub fn State.progress(self, caller: SignedIn<Text>, id: Str) -> Progress {
       and shown.min_against == voting.min_against()
       and @competitions.row(id) is some(terms)
       and every now: Moment {
-        has_had_its_time(terms, voting, now) == (now >= shown.closable_at)
+        has_round_had_its_time(terms, voting, now) == (now >= shown.closable_at)
       }
   }
 
@@ -58,15 +58,7 @@ pub fn State.progress(self, caller: SignedIn<Text>, id: Str) -> Progress {
     :voting(voting) => Progress {
       stage: stage.phase(),
       admissions: @decisions(id),
-      round: Round {
-        number: voting.round,
-        remaining: voting.remaining,
-        min_against: voting.min_against(),
-        closable_at: voting.closable_at(competition),
-        eliminated: voting.eliminated,
-        voted: competition.juror_names(voting.ballots.map(ballot => ballot.juror_id)),
-        own_ballot: voting.ballots.first_where(ballot => ballot.juror_id == caller.id)?.against,
-      },
+      round: OpenRound.of(voting, competition, caller.id),
     }
     :signing(verdict) | :revealed(verdict) => Progress {
       stage: stage.phase(),
@@ -74,6 +66,12 @@ pub fn State.progress(self, caller: SignedIn<Text>, id: Str) -> Progress {
       ranking: verdict.ranking,
       signed_by: competition.juror_names(verdict.signed_by),
     }
+  }
+}
+
+fn check_may_vote(competition: Competition, member_id: Str) {
+  if not competition.has_juror(member_id) {
+    fail error.forbidden("only a juror may vote", code: "not_on_jury")
   }
 }
 

@@ -15,8 +15,8 @@ spec fn State.follows_procedure(self, before: State, member_id: Str, now: Moment
           and (is_admission_vote(competition, member_id, was, new, @admissions.row(id))
             or is_admission_close(competition, member_id, now, was, new, @admissions.row(id)))
         :voting(was) => before.competitions.row(id) is some(competition)
-          and (is_vote(competition, member_id, was, new)
-            or is_close(competition, member_id, now, was, new))
+          and (is_round_vote(competition, member_id, was, new)
+            or is_round_close(competition, member_id, now, was, new))
         :signing(_) | :revealed(_) => true  // Other rules keep the ranking as it is from here on.
       }
     }
@@ -53,7 +53,7 @@ spec fn is_admission_cast(
     is_last = competition.jurors.all(juror => voted.ballots.any(it => it.juror_id == juror.id))
     voted.adds_ballot(was, ballot)
       and if is_last {
-        is_decision(competition, voted, new, decided)
+        is_admission_decision(competition, voted, new, decided)
       } else {
         new == :admission(voted)
       }
@@ -71,7 +71,7 @@ spec fn is_admission_close(
   member_id == competition.organizer.id
     and was.ballots.size > competition.jurors.size / 2
     and has_admission_had_its_time(competition, was, now)
-    and is_decision(competition, was, new, decided)
+    and is_admission_decision(competition, was, new, decided)
 }
 
 spec fn has_admission_had_its_time(competition: Competition, vote: Admission, now: Moment) -> Bool {
@@ -79,7 +79,7 @@ spec fn has_admission_had_its_time(competition: Competition, vote: Admission, no
 }
 
 // What follows is a fresh round 1, so the vote can't count as a dead heat.
-spec fn is_decision(
+spec fn is_admission_decision(
   competition: Competition,
   voted: Admission,
   new: Stage,
@@ -95,26 +95,26 @@ spec fn is_first_round(new: Stage) -> Bool {
   }
 }
 
-spec fn is_vote(competition: Competition, member_id: Str, was: Voting, new: Stage) -> Bool {
+spec fn is_round_vote(competition: Competition, member_id: Str, was: Voting, new: Stage) -> Bool {
   competition.jurors.any(juror => juror.id == member_id) and any ballot: Ballot {
     ballot.juror_id == member_id
       and was.is_fair(ballot.against)
-      and is_cast(competition, ballot, was, new)
+      and is_round_cast(competition, ballot, was, new)
   }
 }
 
 // The ballot is added to the round, and if every juror has now voted, the round is counted.
-spec fn is_cast(competition: Competition, ballot: Ballot, was: Voting, new: Stage) -> Bool {
+spec fn is_round_cast(competition: Competition, ballot: Ballot, was: Voting, new: Stage) -> Bool {
   any voted: Voting {
     is_last = competition.jurors.all(juror => voted.ballots.any(it => it.juror_id == juror.id))
     voted.adds_ballot(was, ballot)
-      and if is_last { is_count(voted, new) } else { new.comes_after(voted) }
+      and if is_last { is_round_count(voted, new) } else { new.comes_after(voted) }
   }
 }
 
 // The organizer has the round counted, once more than half of the jurors have voted and the others
 // have had their time.
-spec fn is_close(
+spec fn is_round_close(
   competition: Competition,
   member_id: Str,
   now: Moment,
@@ -123,15 +123,15 @@ spec fn is_close(
 ) -> Bool {
   member_id == competition.organizer.id
     and was.ballots.size > competition.jurors.size / 2
-    and has_had_its_time(competition, was, now)
-    and is_count(was, new)
+    and has_round_had_its_time(competition, was, now)
+    and is_round_count(was, new)
 }
 
-spec fn has_had_its_time(competition: Competition, voting: Voting, now: Moment) -> Bool {
+spec fn has_round_had_its_time(competition: Competition, voting: Voting, now: Moment) -> Bool {
   opening = voting.opened_at else competition.closes_at
   now >= opening + Duration.from_ms(1_000 * competition.round_seconds)
 }
 
-spec fn is_count(voted: Voting, new: Stage) -> Bool {
+spec fn is_round_count(voted: Voting, new: Stage) -> Bool {
   any next: Voting { next.follows_from(voted) and new.comes_after(next) }
 }

@@ -3,7 +3,7 @@
 part of state
 
 // Everyone here sees who has voted, but only their own ballot.
-pub data Round {
+pub data OpenRound {
   number: Int,
   remaining: List<Code>,
   min_against: Int,
@@ -11,6 +11,18 @@ pub data Round {
   eliminated: List<Elimination>,
   voted: List<Text>,
   own_ballot: List<Code>?,
+}
+
+fn OpenRound.of(voting: Voting, competition: Competition, member_id: Str) -> OpenRound {
+  OpenRound {
+    number: voting.round,
+    remaining: voting.remaining,
+    min_against: voting.min_against(),
+    closable_at: voting.closable_at(competition),
+    eliminated: voting.eliminated,
+    voted: competition.juror_names(voting.ballots.map(ballot => ballot.juror_id)),
+    own_ballot: voting.ballots.first_where(ballot => ballot.juror_id == member_id)?.against,
+  }
 }
 
 // The last juror's ballot closes the round.
@@ -25,7 +37,7 @@ pub fn State.vote(edit self, tx: Tx, id: Str, round: Int, against: List<Code>) {
     @competitions.row(id) is some(terms)
       and (old @stages).row(id) is some(:voting(was))
       and @stages.row(id) is some(new)
-      and is_cast(terms, Ballot { juror_id: tx.user_id, against }, was, new)
+      and is_round_cast(terms, Ballot { juror_id: tx.user_id, against }, was, new)
   }
 
   // Unless it closes the round, it leaves the other ballots alone.
@@ -38,10 +50,7 @@ pub fn State.vote(edit self, tx: Tx, id: Str, round: Int, against: List<Code>) {
   }
 
   competition = @competition(id)
-  if not competition.has_juror(tx.user_id) {
-    fail error.forbidden("only a juror may vote", code: "not_on_jury")
-  }
-
+  check_may_vote(competition, tx.user_id)
   var voting = @open_round(id, round)
   if not voting.accepts(against) {
     reason = error.bad_request(
@@ -64,7 +73,7 @@ pub fn State.close_round(edit self, tx: Tx, id: Str, round: Int) {
       and (old @stages).row(id) is some(:voting(was))
       and was.round == round
       and was.ballots.size > terms.jurors.size / 2
-      and has_had_its_time(terms, was, tx.now))
+      and has_round_had_its_time(terms, was, tx.now))
 
   competition = @competition(id)
   if competition.organizer.id != tx.user_id {
