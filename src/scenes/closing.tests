@@ -44,6 +44,20 @@ test "an entry that's sent at the moment of closing is either refused or measure
   })
 }
 
+test "competitions take turns at measuring, so a large one doesn't hold up a small one" {
+  with_server(() => {
+    (large, small) = (open_contest("large"), open_contest("small", closes_at: closing + 2s))
+    _ = large.enter_plans("ABCDEFGHIJ", prefix: "large")
+    _ = small.enter_plans("A", prefix: "small")
+    wait(closing - Clock.now() - 1s)
+    scenarios.set_disk_fault(:slow(1s))  // so that each step takes a while
+
+    expect becomes_true(1m, () => small.stage() == "signing")
+    expect large.stage() == "measuring"
+    expect becomes_true(1m, () => large.stage() == "voting")
+  })
+}
+
 // A scene's shortage is past the room that's kept for juries, so test/full_memory.stet tries them.
 test "when memory is short, nothing is added, and measuring waits until there's room" {
   with_server(() => {
