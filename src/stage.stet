@@ -5,7 +5,8 @@ import ./voting { Place, Voting }
 // `signed_by` has jurors' ids.
 pub data Verdict { ranking: List<Place>, signed_by: List<Text> = [] }
 
-// The first two hold the time at which the service takes its next step.
+// `open` holds the time at which it's due to close. `measuring` holds about when it did, which only
+// orders the competitions' turns at being measured.
 pub type Stage =
   | open(Moment)
   | measuring(Moment)

@@ -4,6 +4,7 @@ part state/closing
 part state/consistency
 part state/entries
 part state/jury
+part state/measuring
 part state/procedure
 part state/reports
 part state/results

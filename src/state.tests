@@ -380,7 +380,8 @@ fn awaiting_admission() -> State {
     state.plans.put(("c", 100_000 + i), plan)
   }
 
-  while not state.stage("c").is_measured() { take_step(edit state, edit tx, "c") }
+  close_entries(edit state, edit tx, "c")
+  while not state.stage("c").is_measured() { state.take_measuring_step("c", closing) }
   state
 }
 

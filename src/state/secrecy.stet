@@ -177,7 +177,8 @@ pub fn hidden_decision_changes_no_reply(
 // Every change but an announcement or an entry, whose ids and codes are random.
 pub type Change =
   | withdraw(Text)
-  | closing_step(Text)
+  | close_entries(Text)
+  | measuring_step(Text)
   | vote_on_admission(Text, List<Code>)
   | close_admission(Text)
   | vote(Text, Int, List<Code>)
@@ -188,7 +189,8 @@ pub type Change =
 fn attempt(take state: State, edit tx: Tx, change: Change) -> (error.Error?, State) {
   match change {
     :withdraw(id) => state.withdraw(tx, id)
-    :closing_step(id) => take_step(edit state, edit tx, id)
+    :close_entries(id) => close_entries(edit state, edit tx, id)
+    :measuring_step(id) => state.take_measuring_step(id, tx.now)
     :vote_on_admission(id, admit) => state.vote_on_admission(tx, id, admit)
     :close_admission(id) => state.close_admission(tx, id)
     :vote(id, round, against) => state.vote(tx, id, round, against)
@@ -219,7 +221,16 @@ pub fn hidden_author_affects_no_change(
   state.envelopes.put(key, other)
   (second, two) = attempt(copy state, edit tx, change)
   prove identical(first, second) by { cases change }
-  prove one.has_rows_of(two) by { cases change }
+
+  // One step for each kind of change is far quicker to prove than `cases change`.
+  prove if change is :withdraw(_) { one.has_rows_of(two) }
+  prove if change is :close_entries(_) { one.has_rows_of(two) }
+  prove if change is :measuring_step(_) { one.has_rows_of(two) }
+  prove if change is :vote_on_admission(_, _) { one.has_rows_of(two) }
+  prove if change is :close_admission(_) { one.has_rows_of(two) }
+  prove if change is :vote(_, _, _) { one.has_rows_of(two) }
+  prove if change is :close_round(_, _) { one.has_rows_of(two) }
+  prove if change is :sign(_) { one.has_rows_of(two) }
   proof_only(identical(first, second) and one.has_rows_of(two))
 }
 
