@@ -34,7 +34,7 @@ data Announcement is Json {
 data Announced is Json { id: Text }
 
 fn announce(caller: SignedIn<Text>, request: Request, new: Announcement) -> Response {
-  memory.with_room(room => database.write(request, caller, (state, tx) => {
+  memory.with_usage(usage => database.write(request, caller, (state, tx) => {
     rosters.check_may_announce(tx)
     competition = Competition {
       organizer: acting_member(tx),
@@ -46,7 +46,7 @@ fn announce(caller: SignedIn<Text>, request: Request, new: Announcement) -> Resp
     }
 
     id = state.announce(edit tx, competition)
-    room.check()
+    memory.check_not_full(usage)
     Created(Announced { id }).respond()
   }))
 }

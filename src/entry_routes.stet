@@ -36,11 +36,11 @@ data Submission is Json { author: Name, plan: Plan }
 data Receipt is Json { code: Code }
 
 fn submit(caller: SignedIn<Text>, request: Request, id: Str, entry: Submission) -> Response {
-  memory.with_room(room => write_each_time(request, caller, (state, tx) => {
+  memory.with_usage(usage => write_each_time(request, caller, (state, tx) => {
     rosters.check_may_enter(tx)
     check_names(state.competition(id).brief, entry.plan, path: "plan.")
     code = state.submit(tx, id, entry.author, entry.plan)
-    room.check()  // This comes last, so that any other refusal is given first.
+    memory.check_not_full(usage)  // This comes last, so that any other refusal is given first.
     http.json_of(200, Receipt { code })
   }))
 }

@@ -14,21 +14,22 @@ const max_row_bytes = 256 << 10  // about what the largest plan or brief takes
 
 pub locked port Growth = semaphore.Semaphore
 
-pub type Room { is_left: Bool }
+// What the memory was like just before a change.
+pub type Usage { is_full: Bool }
 
-// Calls `save`, whose change has to call `Room.check` if it adds a competition, an entry or a
+// Calls `save`, whose change has to call `check_not_full` if it adds a competition, an entry or a
 // report.
-pub fn with_room<R: Copy + Owned>(save: fn(Room) -> R fails error.Error) -> R {
+pub fn with_usage<R: Copy + Owned>(save: fn(Usage) -> R fails error.Error) -> R {
   semaphore.with_permit(Growth, () => {
-    save(Room { is_left: config.has_memory_for_growth(max_at_once * max_row_bytes) })
+    save(Usage { is_full: not config.has_memory_for_growth(max_at_once * max_row_bytes) })
   }) catch tasks.CancelReason(_) {
     fail error.unavailable("the server is too busy to save it")
   }
 }
 
 // This refuses in the same way as the store does when it's full.
-pub fn Room.check(self) {
-  if not @is_left {
+pub fn check_not_full(usage: Usage) {
+  if usage.is_full {
     fail error.new_with_cause(
       507,
       "the rest of memory is kept for juries",

@@ -60,8 +60,8 @@ fn try_step(id: Str, logs_failure: Bool) -> Bool {
 
 // The last step adds no report, so it's taken even when memory is full.
 fn save_step(id: Str) {
-  memory.with_room(room => database.change(rules.no_caller(), (state, tx) => {
-    if state.next_unmeasured(id) is not none { room.check() }
+  memory.with_usage(usage => database.change(rules.no_caller(), (state, tx) => {
+    if state.next_unmeasured(id) is not none { memory.check_not_full(usage) }
     state.take_measuring_step(id, tx.now)
   }))
 }
