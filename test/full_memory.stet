@@ -1,16 +1,16 @@
 // Fills the built server's memory, which a scene can't, and takes sitting juries to their results.
 import exec
-import json
 import settings
 import system { Setting }
 import tasks
 import web
-import ./support/server { call, get, join, log_in, start, status_of, wait_for_stage }
+import ./support/contest {
+  admit, announce, announcement_of, enter, entry_of, example_brief, example_plan, sign, stage_of,
+  vote_in_round_1, wait_for_stage,
+}
+import ./support/server { call, get, join, log_in, start, status_of, stop_cleanly }
 import /src/brief { Brief, Requirement }
 import /src/plan { Door, Plan, Room, Stair }
-
-const example_brief: [u8] = embed "../example/brief.json"
-const example_plan: [u8] = embed "../example/plan.json"
 
 data People { town: web.Client, jurors: List<web.Client>, architects: List<web.Client> }
 
@@ -21,28 +21,14 @@ fn start_with(memory: Setting) -> exec.Child {
 
 // The example brief, with every requirement waivable.
 fn waiving_brief() -> Brief {
-  brief = json.decode<Brief>(example_brief)
+  brief = example_brief()
   Brief { ..brief, rooms: brief.rooms.map(it => Requirement { ..it, waivable: true }) }
 }
 
-fn terms_of(brief: Brief, closes_at: Moment, juror_count: Int) -> Text {
-  json.object()
-    .put("title", "School")
-    .put("closes_at", "{closes_at}")
-    .put("jurors", List.filled_by(juror_count, i => "juror{i}"))
-    .put("brief", brief)
-    .put("round_seconds", 0)
-    .finish()
-}
+fn juror_names(count: Int) -> List<Text> { List.filled_by(count, i => "juror{i}") }
 
 fn People.announce(self, closes_at: Moment, juror_count: Int = 3) -> Text {
-  call(@town, "POST", "/competitions", terms_of(waiving_brief(), closes_at, juror_count))
-    .at("id")
-    .text()
-}
-
-fn entry_of(author: Str, plan: Plan) -> Text {
-  json.object().put("author", author).put("plan", plan).finish()
+  announce(@town, announcement_of(waiving_brief(), closes_at, juror_names(juror_count)))
 }
 
 // A competition whose jury will begin at the stage `first`.
@@ -50,14 +36,10 @@ data Jury { id: Text, first: Text, juror_count: Int, codes: List<Int> }
 
 fn People.seat(self, closes_at: Moment, first: Str, juror_count: Int, entry_count: Int) -> Jury {
   id = @announce(closes_at, juror_count)
-  var plan = json.decode<Plan>(example_plan)
+  var plan = example_plan()
   if first == "admission" { plan.rooms[5].width = 799 }
-  codes = tasks.map_index(entry_count, 8, i => {
-    call(@architects[i], "PUT", "/competitions/{id}/entry", entry_of("Studio {i}", plan))
-      .at("code")
-      .int()
-  })
-
+  codes =
+    tasks.map_index(entry_count, 8, i => enter(@architects[i], id, entry_of("Studio {i}", plan)))
   Jury { id, first, juror_count, codes }
 }
 
@@ -65,24 +47,16 @@ fn People.seat(self, closes_at: Moment, first: Str, juror_count: Int, entry_coun
 fn People.decide(self, jury: Jury) {
   (id, majority) = (jury.id, @jurors[..jury.juror_count / 2 + 1])
   if jury.first == "admission" {
-    ballot = json.object().put("admit", jury.codes).finish()
-    for juror in majority {
-      _ = call(juror, "PUT", "/competitions/{id}/admission/ballot", ballot)
-    }
-
+    for juror in majority { admit(juror, id, jury.codes) }
     _ = call(@town, "POST", "/competitions/{id}/admission/close")
   }
 
   if jury.first != "signing" {
-    ballot = json.object().put("against", copy jury.codes[1..]).finish()
-    for juror in majority {
-      _ = call(juror, "PUT", "/competitions/{id}/rounds/1/ballot", ballot)
-    }
-
+    for juror in majority { vote_in_round_1(juror, id, jury.codes[1..]) }
     _ = call(@town, "POST", "/competitions/{id}/rounds/1/close")
   }
 
-  for juror in majority { _ = call(juror, "POST", "/competitions/{id}/signatures") }
+  for juror in majority { sign(juror, id) }
 }
 
 fn People.check_results(self, jury: Jury) {
@@ -136,7 +110,7 @@ fn People.fill_with_announcements(self) {
 
   // The small ones take what room the large ones leave.
   for brief in [Brief { ..waiving_brief(), rooms }, waiving_brief()] {
-    terms = terms_of(brief, Clock.now() + 1h, juror_count: 1)
+    terms = announcement_of(brief, Clock.now() + 1h, juror_names(1))
     while @architects.all(it => status_of(it, "POST", "/competitions", terms) != 507) {}
   }
 }
@@ -153,7 +127,7 @@ fn main() {
   var server = start_with(memory: "64M")
   people = People {
     town: join(url, "town"),
-    jurors: List.filled_by(25, i => join(url, "juror{i}")),
+    jurors: juror_names(25).map(name => join(url, name)),
     architects: tasks.map_index(300, 4, i => join(url, "architect{i}")),
   }
 
@@ -171,7 +145,7 @@ fn main() {
   _ = exec.stop(server, :kill, 0s)
   server = start_with(memory: "192M")
   entered = people.fill_with_entries()
-  if entered.all(id => get(people.town, "/competitions/{id}").at("stage").text() != "measuring") {
+  if entered.all(id => stage_of(people.town, id) != "measuring") {
     panic("there was room to measure every entry")
   }
 
@@ -186,5 +160,5 @@ fn main() {
     wait_for_stage(people.town, id, "signing", Clock.now() + 120s)
   }
 
-  if exec.stop(server, :term, 10s) is not :exited(0) { panic("the server didn't stop cleanly") }
+  stop_cleanly(server)
 }

@@ -1,30 +1,21 @@
 // Replaces a few tiny entries again and again, each time under a new idempotency key. The built
 // server has too little memory to keep that many keys.
 import exec
-import json
 import settings
 import tasks
 import web
-import ./support/server { call, join, start }
-
-const example_brief: [u8] = embed "../example/brief.json"
-const example_plan: [u8] = embed "../example/plan.json"
-
-const tiny_entry =
-  `{"author": "x", "plan": {"rooms": [{"floor": 0, "x": 0, "y": 0, "width": 1, "depth": 1}]}}`
+import ./support/contest { announce, announcement_of, enter, entry_of, example_brief, example_plan }
+import ./support/server { join, start, stop_cleanly }
+import /src/plan { Plan, Room }
 
 fn main() {
   url = settings.url("URL") else panic("URL isn't set")
   server = start([exec.EnvVar { name: "STET_MEMORY", value: "32M" }], log: :discard)
   (town, ann) = (join(url, "town"), join(url, "ann"))
   strangers = List.filled_by(32, i => join(url, "stranger{i}"))
-  terms = json.object()
-    .put("title", "School")
-    .put("closes_at", "{Clock.now() + 1h}")
-    .put("jurors", List<Text>.filled(1, "town"))
-    .put("brief", json.decode<json.Tree>(example_brief))
-  id = call(town, "POST", "/competitions", terms.finish()).at("id").text()
+  id = announce(town, announcement_of(example_brief(), Clock.now() + 1h))
 
+  tiny_entry = entry_of("x", Plan { rooms: [Room { floor: 0, x: 0, y: 0, width: 1, depth: 1 }] })
   _ = tasks.map(strangers, stranger => {
     for i in 0..3_000 {
       headers: [(Str, Str)] = [("idempotency-key", "key-{i}")]
@@ -33,7 +24,6 @@ fn main() {
     }
   })
 
-  entry = json.object().put("author", "Ann").put("plan", json.decode<json.Tree>(example_plan))
-  _ = call(ann, "PUT", "/competitions/{id}/entry", entry.finish())
-  if exec.stop(server, :term, 10s) is not :exited(0) { panic("the server didn't stop cleanly") }
+  _ = enter(ann, id, entry_of("Ann", example_plan()))
+  stop_cleanly(server)
 }

@@ -5,7 +5,10 @@ import exec
 import json
 import settings
 import web
-import ./support/server { call, get, join, start, status_of, wait_for_stage }
+import ./support/contest {
+  admit, announce, announcement_of, enter, entry_of, sign, vote_in_round_1, wait_for_stage,
+}
+import ./support/server { call, get, join, start, status_of, stop_cleanly }
 import /src/brief { Brief, Requirement }
 import /src/plan { Door, Plan, Room, Stair }
 
@@ -101,23 +104,13 @@ fn heap_of_rooms() -> Plan {
   }
 }
 
-fn announcement_of(brief: Brief, closes_at: Moment) -> Text {
-  json.object()
-    .put("title", "School")
-    .put("closes_at", "{closes_at}")
-    .put("jurors", List<Text>.filled(1, "town"))
-    .put("brief", brief)
-    .finish()
-}
-
 // The competition's one entry has as many faults as the jury could be asked to waive.
 fn admit_longest_report(town: web.Client, id: Str, code: Int) {
   faults = get(town, "/competitions/{id}/reports/{code}").at("report").at("faults").items().count()
   if faults != 12_000 { panic("a fault is missing") }
 
-  ballot = json.object().put("admit", List.filled(1, code)).finish()
-  _ = call(town, "PUT", "/competitions/{id}/admission/ballot", ballot)
-  _ = call(town, "POST", "/competitions/{id}/signatures")
+  admit(town, id, [code])
+  sign(town, id)
   if not get(town, "/competitions/{id}/results").at("ranking").item(0).at("admitted").bool() {
     panic("the entry wasn't admitted")
   }
@@ -132,17 +125,13 @@ fn main() {
 
   closes_at = Clock.now() + 15s
   announcement = announcement_of(largest_brief(), closes_at)
-  id = call(town, "POST", "/competitions", announcement).at("id").text()
-  codes = List.filled_by(plans.size, i => {
-    entry = json.object().put("author", "Studio {i}").put("plan", plans[i]).finish()
-    call(architects[i], "PUT", "/competitions/{id}/entry", entry).at("code").int()
-  })
+  id = announce(town, announcement)
+  codes =
+    List.filled_by(plans.size, i => enter(architects[i], id, entry_of("Studio {i}", plans[i])))
 
-  strict_id = call(town, "POST", "/competitions", announcement_of(strictest_brief(), closes_at))
-    .at("id")
-    .text()
-  miss = json.object().put("author", "Studio 0").put("plan", plans[1]).finish()
-  miss_code = call(architects[0], "PUT", "/competitions/{strict_id}/entry", miss).at("code").int()
+  strict_id = announce(town, announcement_of(strictest_brief(), closes_at))
+  miss = entry_of("Studio 0", plans[1])
+  miss_code = enter(architects[0], strict_id, miss)
 
   // The entries are really on the disk.
   _ = exec.stop(server, :kill, 0s)
@@ -170,9 +159,8 @@ fn main() {
     if report != trials[i] { panic("a report differs from its trial") }
   }
 
-  ballot = json.object().put("against", List.filled(1, codes[0])).finish()
-  _ = call(town, "PUT", "/competitions/{id}/rounds/1/ballot", ballot)
-  _ = call(town, "POST", "/competitions/{id}/signatures")
+  vote_in_round_1(town, id, codes[..1])
+  sign(town, id)
   results = get(architects[0], "/competitions/{id}/results")
   if results.at("ranking").item(0).at("author").text() != "Studio 1" {
     panic("the wrong entry won")
@@ -181,5 +169,5 @@ fn main() {
   wait_for_stage(town, strict_id, "admission", closes_at + 60s)
   admit_longest_report(town, strict_id, miss_code)
 
-  if exec.stop(server, :term, 10s) is not :exited(0) { panic("the server didn't stop cleanly") }
+  stop_cleanly(server)
 }

@@ -2,7 +2,6 @@
 import exec
 import json
 import settings
-import tasks
 import web
 
 // Starts the server, and waits until it says that it's ready.
@@ -18,6 +17,10 @@ pub fn start(variables: List<exec.EnvVar> = [], log: exec.Stdio = :inherit) -> e
   :started(server) = exec.start(program, options) else panic("the server didn't start")
   if Exec.stream(server, :output)?.next() is none { panic("the server didn't start") }
   server
+}
+
+pub fn stop_cleanly(server: exec.Child) {
+  if exec.stop(server, :term, 10s) is not :exited(0) { panic("the server didn't stop cleanly") }
 }
 
 pub fn call(client: web.Client, method: Str, path: Url, body: Str = "\{}") -> json.Doc {
@@ -41,11 +44,4 @@ fn sign_in(url: Url, path: Url, name: Str) -> web.Client {
   login = json.object().put("name", name).put("password", "a long password").finish()
   token = call(guest, "POST", path, login).at("token").text()
   web.Client { site: web.site(url), auth: web.bearer_from_secret(token, url) }
-}
-
-pub fn wait_for_stage(client: web.Client, id: Str, stage: Str, deadline: Moment) {
-  while get(client, "/competitions/{id}").at("stage").text() != stage {
-    if Clock.now() > deadline { panic("the entries weren't measured") }
-    _ = tasks.sleep(200ms)
-  }
 }
