@@ -12,6 +12,8 @@ import ./support/server { call, get, join, start, status_of, stop_cleanly }
 import /src/brief { Brief, Requirement }
 import /src/plan { Door, Plan, Room, Stair }
 
+// ## The briefs and the plans
+
 fn kind(number: Int) -> Text { "kind {number % 200}".pad_end(64, '.') }
 
 fn other_name(number: Int, which: Int) -> Text {
@@ -104,14 +106,69 @@ fn heap_of_rooms() -> Plan {
   }
 }
 
-// The competition's one entry has as many faults as the jury could be asked to waive.
-fn admit_longest_report(town: web.Client, id: Str, code: Int) {
-  faults = get(town, "/competitions/{id}/reports/{code}").at("report").at("faults").items().count()
-  if faults != 12_000 { panic("a fault is missing") }
+// ## The checks
 
-  admit(town, id, [code])
-  sign(town, id)
-  if not get(town, "/competitions/{id}/results").at("ranking").item(0).at("admitted").bool() {
+// The town is every competition's organizer, and its whole jury.
+data People { town: web.Client, architects: List<web.Client> }
+
+// A competition, with its entries' plans and codes in the order of their architects.
+data Contest { id: Text, closes_at: Moment, plans: List<Plan>, codes: List<Int> }
+
+fn People.open(self, brief: Brief, closes_at: Moment, plans: List<Plan>) -> Contest {
+  id = announce(@town, announcement_of(brief, closes_at))
+  codes =
+    List.filled_by(plans.size, i => enter(@architects[i], id, entry_of("Studio {i}", plans[i])))
+  Contest { id, closes_at, plans, codes }
+}
+
+// With both lists set but empty, nobody may announce or enter.
+fn People.check_empty_lists(self, contest: Contest) {
+  announcement = announcement_of(largest_brief(), contest.closes_at)
+  if status_of(@town, "POST", "/competitions", announcement) != 403 {
+    panic("an announcement wasn't refused")
+  }
+
+  entry = entry_of("Studio 0", contest.plans[0])
+  if status_of(@architects[0], "PUT", "/competitions/{contest.id}/entry", entry) != 403 {
+    panic("an entry wasn't refused")
+  }
+}
+
+// The first two plans differ only in the names that their rooms use.
+fn People.check_reports_match_trials(self, contest: Contest) {
+  Contest { id, closes_at, plans, codes } = contest
+  trials = plans.map(
+    plan => call(@town, "POST", "/competitions/{id}/trial", json.encode(plan)).root().json()
+  )
+  if trials[0] != trials[1] { panic("other names changed a report") }
+
+  wait_for_stage(@town, id, "voting", closes_at + 60s)
+  for i, code in codes {
+    report = get(@town, "/competitions/{id}/reports/{code}").at("report").json()
+    if report != trials[i] { panic("a report differs from its trial") }
+  }
+}
+
+// Only the first two entries passed.
+fn People.check_second_entry_can_win(self, contest: Contest) {
+  vote_in_round_1(@town, contest.id, contest.codes[..1])
+  sign(@town, contest.id)
+  results = get(@architects[0], "/competitions/{contest.id}/results")
+  if results.at("ranking").item(0).at("author").text() != "Studio 1" {
+    panic("the wrong entry won")
+  }
+}
+
+// The one entry has as many faults as the jury could be asked to waive.
+fn People.check_longest_report_is_admitted(self, contest: Contest) {
+  Contest { id, closes_at, codes, .. } = contest
+  wait_for_stage(@town, id, "admission", closes_at + 60s)
+  report = get(@town, "/competitions/{id}/reports/{codes[0]}")
+  if report.at("report").at("faults").items().count() != 12_000 { panic("a fault is missing") }
+
+  admit(@town, id, codes)
+  sign(@town, id)
+  if not get(@town, "/competitions/{id}/results").at("ranking").item(0).at("admitted").bool() {
     panic("the entry wasn't admitted")
   }
 }
@@ -119,55 +176,28 @@ fn admit_longest_report(town: web.Client, id: Str, code: Int) {
 fn main() {
   url = settings.url("URL") else panic("URL isn't set")
   var server = start()
-  town = join(url, "town")
   plans = [long_row(), long_row_by_other_names(), many_doors(), heap_of_rooms()]
-  architects = List.filled_by(plans.size, i => join(url, "architect{i}"))
+  people = People {
+    town: join(url, "town"),
+    architects: List.filled_by(plans.size, i => join(url, "architect{i}")),
+  }
 
+  // Both close together, so that the script waits only once.
   closes_at = Clock.now() + 15s
-  announcement = announcement_of(largest_brief(), closes_at)
-  id = announce(town, announcement)
-  codes =
-    List.filled_by(plans.size, i => enter(architects[i], id, entry_of("Studio {i}", plans[i])))
+  costly = people.open(largest_brief(), closes_at, plans)
+  strict = people.open(strictest_brief(), closes_at, [long_row_by_other_names()])
 
-  strict_id = announce(town, announcement_of(strictest_brief(), closes_at))
-  miss = entry_of("Studio 0", plans[1])
-  miss_code = enter(architects[0], strict_id, miss)
-
-  // The entries are really on the disk.
+  // The checks below also show that the entries were really on the disk, and that competitions go
+  // on as usual under empty lists.
   _ = exec.stop(server, :kill, 0s)
   server = start([
     exec.EnvVar { name: "ORGANIZERS", value: "" },
     exec.EnvVar { name: "ENTRANTS", value: "" },
   ])
 
-  // With those set but empty, nobody may announce or enter, and the rest goes on as usual.
-  if status_of(town, "POST", "/competitions", announcement) != 403 {
-    panic("an announcement wasn't refused")
-  }
-
-  if status_of(architects[0], "PUT", "/competitions/{strict_id}/entry", miss) != 403 {
-    panic("an entry wasn't refused")
-  }
-
-  trials = plans.map(
-    plan => call(town, "POST", "/competitions/{id}/trial", json.encode(plan)).root().json()
-  )
-  if trials[0] != trials[1] { panic("other names changed a report") }
-  wait_for_stage(town, id, "voting", closes_at + 60s)
-  for i, code in codes {
-    report = get(town, "/competitions/{id}/reports/{code}").at("report").json()
-    if report != trials[i] { panic("a report differs from its trial") }
-  }
-
-  vote_in_round_1(town, id, codes[..1])
-  sign(town, id)
-  results = get(architects[0], "/competitions/{id}/results")
-  if results.at("ranking").item(0).at("author").text() != "Studio 1" {
-    panic("the wrong entry won")
-  }
-
-  wait_for_stage(town, strict_id, "admission", closes_at + 60s)
-  admit_longest_report(town, strict_id, miss_code)
-
+  people.check_empty_lists(strict)
+  people.check_reports_match_trials(costly)
+  people.check_second_entry_can_win(costly)
+  people.check_longest_report_is_admitted(strict)
   stop_cleanly(server)
 }
