@@ -1,14 +1,20 @@
 # Anonymous Floor Plan Contest
 
-An HTTP service that measures sealed architectural entries against a competition's room
-requirements, and keeps their authors hidden until the jury has signed its ranking.
+This HTTP service runs a design competition, such as a town's for a new school. The organizer announces a
+brief, which lists the rooms that the building needs, and architects enter floor plans, which stay sealed
+until closing. The service then measures every plan against the brief. The jurors read the reports under
+code numbers, and vote entries out in rounds. The authors' names are revealed only once the jury has
+signed its ranking.
 
-## Running it
+## Running a competition
+Build the server and start it. It serves http://127.0.0.1:8080 and saves its data in data/, unless you
+set `HOST`, `PORT` or `DATA`.
 
     stet build
-    tmp/main    # serves http://127.0.0.1:8080, and saves in data/. HOST, PORT and DATA change those.
+    tmp/main
 
-This runs a whole competition in about ten seconds, with the brief and the plan in example/:
+Then run this in a second terminal, in the same folder. It takes a whole competition to its results in
+about ten seconds. It signs up four members, so to run it again, start the server on an empty data folder.
 
 ```sh
 field() { python3 -c "import json, sys; print(json.load(sys.stdin)['$1'])"; }
@@ -16,84 +22,45 @@ join() { curl -s 127.0.0.1:8080/join --json "{\"name\": \"$1\", \"password\": \"
 as() { curl -s -H "Authorization: Bearer $1" -X "$2" "127.0.0.1:8080$3" ${4:+--json "$4"}; }
 town=$(join town) jo=$(join jo) ann=$(join ann) bo=$(join bo)
 
+# The town announces a competition that closes in eight seconds, with Jo as its only juror.
 closes=$(date -u -d '+8 seconds' +%FT%TZ)
 c=/competitions/$(as $town POST /competitions "{\"title\": \"New school\", \"closes_at\": \"$closes\",
   \"jurors\": [\"jo\"], \"brief\": $(cat example/brief.json)}" | field id)
-as $ann PUT $c/entry "{\"author\": \"Ann & Co\", \"plan\": $(cat example/plan.json)}"
-code=$(as $bo PUT $c/entry "{\"author\": \"Studio Bo\", \"plan\": $(cat example/plan.json)}" | field code)
 
+# Ann and Bo enter the same plan, and each gets a code.
+anns=$(as $ann PUT $c/entry "{\"author\": \"Ann & Co\", \"plan\": $(cat example/plan.json)}" | field code)
+bos=$(as $bo PUT $c/entry "{\"author\": \"Studio Bo\", \"plan\": $(cat example/plan.json)}" | field code)
+echo "codes: $anns $bos"
+
+# After closing, Jo reads the reports, votes Bo's entry out and signs. Then any member can read the results.
 sleep 10
-as $jo GET $c/reports
-as $jo PUT $c/rounds/1/ballot "{\"against\": [$code]}"
+echo "reports: $(as $jo GET $c/reports)"
+as $jo PUT $c/rounds/1/ballot "{\"against\": [$bos]}"
 as $jo POST $c/signatures
-as $bo GET $c/results
+echo "results: $(as $bo GET $c/results)"
 ```
 
-## Keeping strangers out
-Anyone may sign up, and by default any member may announce and enter. To list those who may, set
-`ORGANIZERS` and `ENTRANTS`, with commas between the names. Each name needs an account first. So start
-with both lists empty, which lets nobody announce or enter, and have everyone sign up:
+It prints three lines, with other codes each time. The reports, which are cut short here, name nobody, and
+the results put Ann & Co first.
 
-    ORGANIZERS= ENTRANTS= tmp/main
-    curl 127.0.0.1:8080/join --json '{"name": "town", "password": "a long password"}'    # and so on
+    codes: 204817 731562
+    reports: {"reports":[{"code":204817,"passed":true,"admissible":false,"fault_count":0,"total_area":2880000,…},{"code":731562,…}]}
+    results: {"signed_by":["jo"],"ranking":[{"place":1,"code":204817,"author":"Ann & Co","member":"ann","admitted":false},{"place":2,"code":731562,"author":"Studio Bo","member":"bo","admitted":false}],"not_passed":[]}
 
-Ask each of them which name they got, since a stranger may have taken it first. Then restart:
+## What goes into a brief and a plan
+Lengths are whole centimeters and areas are square centimeters, so 56 m² is 560000.
 
-    ORGANIZERS="town, county" ENTRANTS="ann, bo" tmp/main
+A **brief**, such as [example/brief.json](example/brief.json), gives three lengths: `max_walk`,
+`stair_length` and `daylight_clearance`. Its `rooms` has a requirement for each kind of room. A requirement
+has a `name` and a `min_area`, and may have a `count` (1 if it's left out), a `max_area`, a `min_daylight`
+and a list `next_to`.
 
-Others then get 403 `may_not_announce` or `may_not_enter`. Names match as they do at login, blank items
-are skipped, and a name that has a comma can't be listed. If a name has no account, the server exits
-with 2, and gives the setting and the name. A competition or an entry that was made earlier stays, and
-goes on as usual. An unlisted architect can read or withdraw theirs, but not replace it.
+A **plan**, such as [example/plan.json](example/plan.json), lists its `rooms`, `doors` and `stairs`. Each of
+those has a `floor`, an `x` and a `y`. A room is a rectangle with a `width` to the east and a `depth` to
+the north, and may name the `requirement` that it's for. A door may have a `kind`.
 
-| | A stranger can still |
-|-|-|
-| Without `ENTRANTS` | Take all 1,000 places of a competition, from as many accounts. That shuts out the next architect, and tells the stranger how many had entered. They can also fill the memory with entries |
-| Without `ORGANIZERS` | Fill the memory with announcements |
-| With both | Sign up, read the terms and the results, and keep the server busy with trials. Their accounts and sessions take memory too, and so do the idempotency keys of their logins and logouts, for a day. That's far slower, but can fill it in the end |
-
-**When memory is full,** which is at about 70% of `STET_MEMORY` or else of the machine's, announcements
-and entries get 507, and a competition that closes sticks at `measuring`. Stuck measuring finishes after
-a restart with more memory, as in `STET_MEMORY=4G tmp/main`. The next 5% is kept for juries that are
-already sitting, so they can still vote, have their votes closed, and sign. If accounts use that up too,
-or an earlier version has filled it, a ballot may get 507 until that restart.
-
-## Routes
-`POST /join` and `POST /login` take a `name` and a `password`, and return a bearer `token`, which the
-other routes need. `POST /logout` ends it. A refusal has an `error` code, a `message`, and for bad
-input a `field`. The two lists take `?limit=` (up to 100), and `?from=` with the last page's `next`.
-
-`POST /password` takes a signed-in member's `old_password` and `new_password`, and returns a new `token`.
-The old password and all of their earlier tokens stop working. A wrong `old_password` gets 403
-`bad_password`, and guesses are slowed. There's no reset, so a forgotten password loses the account, and
-**a thief who changes the password first keeps it.**
-
-An announcement that's sent again under the same `idempotency-key` header is made only once. Requests
-about accounts heed that header too, and every other request ignores it.
-
-A competition's `stage` goes `open`, `measuring`, `admission` (if any entry is admissible), `voting`,
-`signing`, `revealed`. Below, `…` is `/competitions/:id`.
-
-| Route | Who | What |
-|-|-|-|
-| `POST /competitions` | Any member, or just those in `ORGANIZERS`. They become its organizer | Announces `title`, `closes_at`, `jurors` (members' names), `brief` and `round_seconds` (0 to 2,592,000, or 86,400 if it's left out) |
-| `GET /competitions`, `GET …` | Any member | The list, and one competition's terms and stage |
-| `POST …/trial` | Any member | Takes a plan, and returns the report that it would get. Saves nothing |
-| `PUT …/entry` | Any member, or just those in `ENTRANTS`, until closing. Never the organizer or a juror | Takes `author` and `plan`, in place of any earlier entry, and returns its `code` |
-| `DELETE …/entry` | Its architect, until closing | Withdraws it |
-| `GET …/entry` | Its architect | The entry, with its report once it's measured |
-| `GET …/reports`, `GET …/reports/:code` | Jurors and organizer, after measuring | Summaries to compare, and one full report with its plan |
-| `GET …/jury` | The same | The open `admission` vote. Later its `admissions`, with the open round, or the ranking and who has signed it |
-| `PUT …/admission/ballot` | A juror | Takes `admit`, the candidates to let in: none, some or all |
-| `POST …/admission/close` | The organizer | Closes the admission vote, on the same terms as a round |
-| `PUT …/rounds/:round/ballot` | A juror | Takes `against`, the codes to eliminate: at least the round's `min_against`, and not all |
-| `POST …/rounds/:round/close` | The organizer | Closes a round in which more than half of the jurors have voted, from its `closable_at` on |
-| `POST …/signatures` | A juror | Signs the ranking. Once more than half have, the names are revealed |
-| `GET …/results` | Any member, once revealed | The ranking with its authors, and in `not_passed` the entries with no place. Each says whether it was `admitted` |
-
-## How a plan is measured
-Lengths are whole centimeters and areas are square centimeters, so 56 m² is 560000. A report names
-rooms, doors and stairs by their positions in the plan, from 0. A plan passes if it has no faults.
+Measuring a plan gives a **report**, which names rooms, doors and stairs by their positions in the plan,
+from 0. A plan passes if it has no faults.
 
 | A plan has | Or else the fault is |
 |-|-|
@@ -108,8 +75,7 @@ rooms, doors and stairs by their positions in the plan, from 0. A plan passes if
 | `min_daylight` of **daylight** wall: wall with `daylight_clearance` of open space in front, whose far edge no higher room covers. A basement has none | `too_dark` |
 
 `too_few_rooms`, `too_small`, `too_large`, `too_dark` and `too_far_from_exit` give `limit`, the brief's
-figure, and `actual`, the plan's. A room has a `missing_neighbor` for each kind that it lacks. So with
-the largest brief, a report can take 1.4 MB, and a competition of 1,000 such entries 1.5 GB of memory.
+figure, and `actual`, the plan's. A room has a `missing_neighbor` for each kind that it lacks.
 
 A requirement may have `also_called`, a list of up to 10 other names, as in `"also_called": ["gym"]` for
 a `hall`. A room that gives one of those, exactly, is for that requirement. No two requirements may
@@ -142,6 +108,79 @@ Until then, such a close gets 409 `too_early`. Time alone never closes a round.
 Voting ends when one entry is left, or after two rounds in a row in which nobody goes out, and then
 those left share first place. The others rank by how long they lasted, and then by fewer votes
 against. Entries that are level share a place, as in 1, 2, 2, 4.
+
+## Routes
+`POST /join` and `POST /login` take a `name` and a `password`, and return a bearer `token`, which the
+other routes need. `POST /logout` ends that token, and leaves the member's others alone. A refusal has an
+`error` code, a `message`, and for bad input a `field`.
+
+`POST /password` takes a signed-in member's `old_password` and `new_password`, and returns a new `token`.
+The old password and all of their earlier tokens stop working. A wrong `old_password` gets 403
+`bad_password`, and guesses are slowed. There's no reset, so a forgotten password loses the account, and
+**a thief who changes the password first keeps it.**
+
+A competition's `stage` goes `open`, `measuring`, `admission` (if any entry is admissible), `voting`,
+`signing`, `revealed`. Below, `…` is `/competitions/:id`.
+
+| Route | Who | What |
+|-|-|-|
+| `POST /competitions` | Any member, or just those in `ORGANIZERS`. They become its organizer | Announces `title`, `closes_at`, `jurors` (members' names), `brief` and `round_seconds` (0 to 2,592,000, or 86,400 if it's left out) |
+| `GET /competitions`, `GET …` | Any member | The list, and one competition's terms and stage |
+| `POST …/trial` | Any member | Takes a plan, and returns the report that it would get. Saves nothing |
+| `PUT …/entry` | Any member, or just those in `ENTRANTS`, until closing. Never the organizer or a juror | Takes `author` and `plan`, in place of any earlier entry, and returns its `code` |
+| `DELETE …/entry` | Its architect, until closing | Withdraws it |
+| `GET …/entry` | Its architect | The entry, with its report once it's measured |
+| `GET …/reports`, `GET …/reports/:code` | Jurors and organizer, after measuring | Summaries to compare, and one full report with its plan |
+| `GET …/jury` | The same | The open `admission` vote. Later its `admissions`, with the open round, or the ranking and who has signed it |
+| `PUT …/admission/ballot` | A juror | Takes `admit`, the candidates to let in: none, some or all |
+| `POST …/admission/close` | The organizer | Closes the admission vote, on the same terms as a round |
+| `PUT …/rounds/:round/ballot` | A juror | Takes `against`, the codes to eliminate: at least the round's `min_against`, and not all |
+| `POST …/rounds/:round/close` | The organizer | Closes a round in which more than half of the jurors have voted, from its `closable_at` on |
+| `POST …/signatures` | A juror | Signs the ranking. Once more than half have, the names are revealed |
+| `GET …/results` | Any member, once revealed | The ranking with its authors, and in `not_passed` the entries with no place. Each says whether it was `admitted` |
+
+`GET /competitions` lists the oldest first, and `GET …/reports` the lowest code first. Both reply a page at a
+time, with 50 items unless `?limit=` asks for 1 to 100. If a page has a `next`, pass it as `?from=` to get
+the following one.
+
+An announcement that's sent again under the same `idempotency-key` header is made only once. Requests
+about accounts heed that header too, and every other request ignores it.
+
+## Keeping strangers out
+Anyone may sign up, and by default any member may announce and enter. To list those who may, set
+`ORGANIZERS` and `ENTRANTS`, with commas between the names. Each name needs an account first. So start
+with both lists empty, which lets nobody announce or enter, and have everyone sign up:
+
+    ORGANIZERS= ENTRANTS= tmp/main
+    curl 127.0.0.1:8080/join --json '{"name": "town", "password": "a long password"}'    # and so on
+
+Ask each of them which name they got, since a stranger may have taken it first. Then restart:
+
+    ORGANIZERS="town, county" ENTRANTS="ann, bo" tmp/main
+
+Others then get 403 `may_not_announce` or `may_not_enter`. Names match as they do at login, blank items
+are skipped, and a name that has a comma can't be listed. If a name has no account, the server exits
+with 2, and gives the setting and the name. A competition or an entry that was made earlier stays, and
+goes on as usual. An unlisted architect can read or withdraw theirs, but not replace it.
+
+| | A stranger can still |
+|-|-|
+| Without `ENTRANTS` | Take all 1,000 places of a competition, from as many accounts. That shuts out the next architect, and tells the stranger how many had entered. They can also fill the memory with entries |
+| Without `ORGANIZERS` | Fill the memory with announcements |
+| With both | Sign up, read the terms and the results, and keep the server busy with trials. Their accounts and sessions take memory too, and so do the idempotency keys of their logins and logouts, for a day. That's far slower, but can fill it in the end, and sign-up can't be closed |
+
+## Memory and the data folder
+The server keeps its data in memory too. With the largest brief, a report can take 1.4 MB, and a
+competition of 1,000 such entries 1.5 GB.
+
+**When memory is full,** which is at about 70% of `STET_MEMORY` or else of the machine's, announcements
+and entries get 507, and a competition that closes sticks at `measuring`. Stuck measuring finishes after
+a restart with more memory, as in `STET_MEMORY=4G tmp/main`. The next 5% is kept for juries that are
+already sitting, so they can still vote, have their votes closed, and sign. If accounts use that up too,
+or an earlier version has filled it, a ballot may get 507 until that restart.
+
+Whoever can read the data folder can read the entries and their authors, so don't let a juror run the
+server. An entry that was withdrawn or replaced can stay in that folder for a day.
 
 ## What's proved, and what's tested
 Proved, for every brief and plan:
@@ -242,6 +281,3 @@ Only tested:
 
 The proofs trust the server library's store and sign-in. They cover calls that return, so they don't
 rule out a panic. They also assume that there's room to save, in memory and on the disk.
-
-Whoever can read the data folder can read the entries and their authors, so don't let a juror run the
-server. An entry that was withdrawn or replaced can stay in that folder for a day.
