@@ -182,102 +182,81 @@ or an earlier version has filled it, a ballot may get 507 until that restart.
 Whoever can read the data folder can read the entries and their authors, so don't let a juror run the
 server. An entry that was withdrawn or replaced can stay in that folder for a day.
 
-## What's proved, and what's tested
-Proved, for every brief and plan:
-- A plan passes exactly when its rooms don't overlap, its doors and stairs are in place, each room can
-  be reached from outdoors by an entrance and then doors and stairs, each requirement has its count,
-  areas, neighbors and daylight, and no walk is too long. Daylight and walks are judged by the
-  figures in the report, and that those figures are right is only tested.
-- A plan is admissible exactly when it doesn't pass, and all of that holds but for waivable requirements.
-- Each room's area, each requirement's and the total are exact, and no room is counted toward two
-  requirements. A requirement's rooms are just those that give its own name or one of its others.
-- A plan gets the same report whichever of a requirement's names its rooms use.
-- With a brief that has no `also_called`, no room is relabeled before it's measured. That the report is
-  then the one that earlier versions gave is only tested.
+## What's proved, and what's only tested
+`stet prove` checks the proofs, and `stet test --scripts` runs the tests. The proofs have these limits:
+- They're about the changes that are saved, or the functions that the routes call. That a route passes
+  its request on and sends the answer, and which refusal a request gets, is only tested.
+- They trust the server library's store and sign-in, and assume that there's room to save, in memory and
+  on the disk. They cover calls that return, so they don't rule out a panic.
+- They show only that GETs keep secrets. That no write's reply gives away an entry, an author, a ballot
+  or an admission is only tested, by comparing two runs of the server that differ only in the secret.
+  Those tests leave out `POST /password`. Nothing checks how long a reply takes, or what a 507 says of
+  others' entries.
+- Those marked † assume that all of the saved data already follows the marked rules. A report that was
+  saved before there was a `waivable` may not, and then those rules aren't proved for any competition on
+  that server, even a new one.
+- The server also checks most rules about its data on every change, but not those marked †, or how votes
+  are counted and closed.
 
-Proved for every route and for the closing step (which closes entries and measures them), and also
-checked on every change as the server runs:
-- A competition's brief, jury, closing time and `round_seconds` never change, and it never closes
-  early or goes back a stage. Nobody is on a jury twice.
-- If the server was started with a list of organizers, nobody else announces. With a list of entrants,
-  nobody else makes or replaces an entry. Reading those lists from `ORGANIZERS` and `ENTRANTS`, that their
-  names match as they do at login, and that a name with no account stops the start, is only tested.
-- Only its architect can change an entry, and nobody can after closing. The organizer and the jurors
-  can't enter from their own accounts. A report never changes.
-- A ballot or a signature can only be added by the juror whose it is. During a round or the
-  admission vote, nobody can change another's ballot or which entries are in it. A signature is never
-  removed.
-- The opening of a round or of the admission vote is the time of the change that opened it, and it
-  never moves.
-- Who was admitted is saved only as the vote closes, and never changes.
-- A ranking never changes once it's drawn up, and a competition reaches `revealed` only when more
-  than half of its jurors have signed.
+### What an architect relies on
+- **The check is right.** It's proved that a plan passes exactly when it has all that the table of
+  faults asks for, and is admissible exactly when it doesn't, but misses only waivable requirements.
+  Areas are exact. A room counts toward just the requirement that it names, by any of its names, and the
+  report is the same whichever it uses. But daylight and walks are judged by the report's own figures,
+  and those are only tested, against slow, plain versions. So are the faults that a report lists, with
+  their names and figures, and that a room's name is refused just if it's nowhere in the brief.
+- **My entry stays as I sent it.** It's proved that an accepted entry is saved as it was sent, that only
+  I can change it, and that nobody can after closing. It's measured against its own competition's brief
+  before the jury begins†, and its report never changes. It's only tested that a valid entry or
+  withdrawal is accepted, that a withdrawn entry is gone, and that I can read mine.
+- **My entry is secret.** It's proved that no GET tells anyone else that I've entered, until closing, or
+  whose name is on my entry, until the names are revealed. No GET shows my plan to others, except to the
+  jurors and the organizer after measuring. For my report, that's proved only of the routes for entries
+  and reports. It isn't proved that a code gives no hint of its author, and a plan's labels or style
+  may.
+- **My name makes no difference.** That's proved of the closing, the measuring, ballots, the closing of
+  a vote, signatures and others' withdrawals.
+- **The results are true.** It's proved that they're refused until more than half of the jurors have
+  signed. They then have the signed places, every other entry, each code's own author, and whether it
+  was admitted.
 
-Proved for every route and for the closing step, but not checked as the server runs. The first three
-assume that all of the saved data already follows them. A report that was saved before there was a
-`waivable` may not, and then they aren't proved for any competition on that server, even a new one:
-- A saved report is the measure of that entry's own plan against its own competition's brief, and
-  every entry has one before the jury begins.
-- There's an admission vote just if some entry is admissible, and it has each of those once, and no
-  other. An entry is admitted exactly when more than half of the whole jury have a ballot that names it.
-- The rounds and the ranking have each entry that passed or was admitted once, and no other. So no
-  ranked plan has overlapping or unreachable rooms. Round 1 starts afresh, however the admission went.
-- Each round and the ranking follow from the ballots, as "How the jury decides" says. No entry goes
-  out unless more than half of its round's ballots name it, and no ballot is added that's too short.
-- A round or the admission vote closes only when every juror has a ballot in it, or by the organizer
-  from its `closable_at` on, once more than half have voted.
+### What a juror relies on
+- **My ballot counts.** It's proved that a valid ballot for the open vote is accepted and counts as it
+  was sent, and that one that's too short isn't. Nobody else can cast or change it, or change which
+  entries the vote is on.
+- **The right entries are judged†.** It's proved that the admission vote has just the admissible
+  entries, and the rounds and the ranking just those that passed or were admitted, once each. So no
+  ranked plan has overlapping or unreachable rooms.
+- **The count is right.** It's proved that an entry is admitted exactly when more than half of the whole
+  jury name it†, which is final, and that round 1 then starts afresh†. Each round and the ranking follow
+  from the ballots, as "How the jury decides" says.
+- **I have my time.** It's proved that a vote's time runs from when it opens. It closes only when every
+  juror has voted, or by the organizer from its `closable_at` on, once more than half have.
+- **I sign what I see.** It's proved that I'm shown the real `candidates`, `min_against`, `closable_at`,
+  `admissions` and ranking, which never changes. I can sign it until the names are revealed, and nobody
+  else can add or remove my signature. The one that makes a majority reveals them. The rest of what I'm
+  shown is only tested: `remaining`, `eliminated`, `voted`, `own_ballot`, `signed_by`, the order of
+  codes, the summaries' names, figures and `admissible`, that no summary is left out, and that jurors
+  and the organizer get these views at all.
+- **The votes are secret.** It's proved that no GET shows what my ballot names to anyone else while its
+  vote is open. No GET tells an outsider who was admitted, until the names are revealed, though the
+  `stage` may hint at it.
 
-Proved of the functions that the routes call:
-- A juror's valid ballot for the open round or admission vote is accepted, and counts as it was sent. A
-  juror can sign a ranking until the names are revealed, and the signature that makes a majority
-  reveals them. An entry that's accepted is saved as it was sent.
-- The `candidates`, `min_against` and `closable_at` that are shown are the ones that are enforced. From
-  `closable_at` on, the organizer's close of a vote in which more than half have voted is accepted.
-- The results are refused until `revealed`. They then have the signed codes and places, every other
-  entry with no place, each code's own author, and whether it was admitted. Jurors are shown the
-  admissions that were decided, and the ranking that they would sign.
-- `GET …/entry` gives you only your own entry and its report. `GET …/reports` and `GET …/reports/:code`
-  are refused to everyone until measuring is over, and after that to all but that competition's jurors
-  and organizer.
-- Whose name is on someone else's entry makes no difference to a withdrawal, the measuring, a ballot,
-  the closing of a vote, or a signature.
-
-Proved of the function behind each GET, in src/state/secrecy.stet. Neither a reply nor a refusal tells you:
-- Whether anyone else has entered, until closing.
-- Whose name is on someone else's entry, until the names are revealed. A plan's labels or style may
-  still hint at its author, and it isn't proved that a code gives no hint.
-- Someone else's plan, even once the names are revealed, unless you're a juror or the organizer and
-  measuring is over. This doesn't cover its report, which has its rooms' areas and its faults. The
-  routes for reports are guarded as above, but it isn't proved that no other GET shows part of one.
-- What another juror's ballot names, while its round or the admission vote is open.
-- Who was admitted, until the names are revealed, unless you're a juror or the organizer. You may still
-  guess it from the `stage`.
-
-Only tested:
-- The figures for daylight and walking distances (against slow, plain versions), which faults a
-  report names and their `limit` and `actual`, the figures and `admissible` in the summaries that
-  jurors compare, and that their list leaves none out.
-- That a room's name is refused just if it's nowhere in the brief, and that faults and summaries use
-  requirements' own names.
-- That architects, jurors and the organizer do get the entries, reports and votes that they may see,
-  and which refusal any other request gets.
-- The `remaining`, `eliminated`, `voted`, `own_ballot` and `signed_by` that are shown, and that
-  `candidates` and `admissions` are in the order of their codes.
-- That no write's reply gives away an author, a sealed entry, an open vote's ballot or who was
-  admitted. Each test compares two runs of the whole server that differ only in the secret. Nothing
-  checks how long a reply takes, or what a 507 says of others' entries, and those tests leave out
-  `POST /password`.
-- That a new password ends the old one and every earlier token, and that a refused one changes nothing.
-- That sitting juries reach their results once entries, reports or announcements have filled the
-  memory. That's tried on the built server, with up to 25 jurors and 300 entries.
-- That other requests ignore an idempotency key, and take no more memory when they're repeated. The
-  compiler checks only that every `database.write` but an announcement's or an account's goes through
-  the one function that drops the key.
-- That each handler passes its request on to those functions, and sends what they return, and that
-  a jury is the members who were named.
-- That a valid announcement, entry or withdrawal is accepted, that the brief and the other terms are
-  saved as they were announced, that a withdrawn entry is gone, that the closing step runs on time and
-  finishes, that an earlier version's data opens, and recovery from crashes and a failing disk.
-
-The proofs trust the server library's store and sign-in. They cover calls that return, so they don't
-rule out a panic. They also assume that there's room to save, in memory and on the disk.
+### What an organizer relies on
+- **The terms hold.** It's proved that the brief, the jury, the closing time and `round_seconds` never
+  change, and that a competition never closes early or goes back a stage. Nobody is on a jury twice, and
+  neither I nor a juror can enter from our own accounts. It's only tested that a valid announcement is
+  accepted and saved as it was sent, with the jurors that it named, and that closing and measuring run
+  on time and finish.
+- **An absent juror can't hold up a vote.** It's proved that my close is accepted from `closable_at` on,
+  once more than half have voted.
+- **Strangers stay out.** It's proved that where organizers or entrants are listed, nobody else
+  announces, or makes or replaces an entry. Reading the lists from `ORGANIZERS` and `ENTRANTS`, matching
+  their names, and refusing to start on an unknown one are only tested. So is all that a change of
+  password does.
+- **The service keeps going.** All of this is only tested: that it recovers from crashes and a failing
+  disk, that an earlier version's data opens, that a brief with no `also_called` gives the reports that
+  it did before there were other names, and that sitting juries finish when memory is full, which is
+  tried with up to 25 jurors and 300 entries. It's also only tested that a request which should ignore
+  an idempotency key does, and takes no more memory when it's repeated. The compiler checks just that it
+  saves through the function that drops the key.
