@@ -61,9 +61,9 @@ Entries:
   organizer can't remove an entry.
 - A code is six random digits, and stays the same when an entry is replaced. Withdrawing and entering
   again draws a new one, so an architect can go on until it suits them. They could get their office's
-  house number, or a low code, which is listed first.
-- A plan has no free text, and is refused if a room has a name that's nowhere in the brief. A plan with
-  faults is accepted, and fails at closing.
+  house number, or a low code, which is listed first for the jurors, and among entries that share a place.
+- A plan has no free text. One with faults is accepted, and fails at closing.
+- An entry has to arrive whole before closing, however early its request began.
 
 Measuring:
 - Walls have no thickness. A walk may go through any room, and is rounded up to a whole centimeter.

@@ -57,7 +57,8 @@ and a list `next_to`.
 
 A **plan**, such as [example/plan.json](example/plan.json), lists its `rooms`, `doors` and `stairs`. Each of
 those has a `floor`, an `x` and a `y`. A room is a rectangle with a `width` to the east and a `depth` to
-the north, and may name the `requirement` that it's for. A door may have a `kind`.
+the north, and may name the `requirement` that it's for. A name that's nowhere in the brief is refused. A
+door may have a `kind`.
 
 Measuring a plan gives a **report**, which names rooms, doors and stairs by their positions in the plan,
 from 0. A plan passes if it has no faults.
@@ -180,7 +181,9 @@ already sitting, so they can still vote, have their votes closed, and sign. If a
 or an earlier version has filled it, a ballot may get 507 until that restart.
 
 Whoever can read the data folder can read the entries and their authors, so don't let a juror run the
-server. An entry that was withdrawn or replaced can stay in that folder for a day.
+server. An entry that was withdrawn or replaced can stay in that folder for a day. If something else
+overwrites its files while the server runs, the damage is reported only at the next start. An earlier
+version of the server may refuse to start on data that a later one has written.
 
 ## What's proved, and what's only tested
 `stet prove` checks the proofs, and `stet test --scripts` runs the tests. The proofs have these limits:
