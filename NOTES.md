@@ -61,7 +61,8 @@ Entries:
   organizer can't remove an entry.
 - A code is six random digits, and stays the same when an entry is replaced. Withdrawing and entering
   again draws a new one, so an architect can go on until it suits them. They could get their office's
-  house number, or a low code, which is listed first for the jurors, and among entries that share a place.
+  house number, or a low code, which is listed first for the jurors, and among entries that share a
+  place.
 - A plan has no free text. One with faults is accepted, and fails at closing.
 - An entry has to arrive whole before closing, however early its request began.
 
